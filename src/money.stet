@@ -1,0 +1,20 @@
+// Divides whole units, such as rupiah, so that none is lost.
+import decimal
+
+// Returns a share of `amount` for each weight. The odd units go to the largest remainders.
+pub fn split(amount: Int, weights: [Int]) -> List<Int> {
+  claim result.size == weights.size and result.sum() == amount
+
+  if amount == 0 { return List.filled(weights.size, 0) }
+  decimal.split_by_weights(amount, weights) else panic("something has to bear the amount")
+}
+
+pub fn split_equally(amount: Int, count: Size) -> List<Int> {
+  claim result.size == count and result.sum() == amount
+
+  split(amount, List.filled(count, 1))
+}
+
+expect split(100, [1, 0, 2]) == [33, 0, 67]
+expect split(0, [0, 0]) == [0, 0]
+expect split_equally(10_000, 3) == [3334, 3333, 3333]

@@ -1,0 +1,38 @@
+// What members contribute, once it has been read.
+import ./minutes { Minute }
+import ./timeline { Period }
+
+// The limits are far above any real row. They catch a slip, and keep the totals from overflowing.
+pub type Rupiah = Int where 0 <= it <= 1_000_000_000
+pub type Meters = Int where 0 <= it <= 10_000_000_000
+
+// Each stands for a name, however it was spelled.
+pub type Platform = distinct Int
+pub type District = distinct Int
+
+// Where a record was read from. `folder` is a position on the command line.
+pub data Origin { folder: Size = 0, line: Int = 0 }
+
+pub data Trip {
+  platform: Platform,
+  district: District,
+  accepted: Minute,
+  picked_up: Minute?,  // This is none if the order was canceled.
+  ended: Minute,
+  pay: Rupiah,
+  carried: Meters,
+  order: Text = "",
+  origin: Origin = Origin {},
+} where accepted <= (picked_up else accepted) < ended
+
+pub fn Trip.period(self) -> Period { Period { start: @accepted, end: @ended } }
+
+pub data Online {
+  platform: Platform,
+  district: District,
+  period: Period,
+  origin: Origin = Origin {},
+}
+
+// One courier's records.
+pub data Courier { trips: List<Trip> = [], online: List<Online> = [] }

@@ -1,0 +1,30 @@
+// Records for the tests of several modules. Times are minutes after a midnight.
+import ./minutes { Minute }
+import ./records { District, Meters, Online, Platform, Rupiah, Trip }
+import ./timeline { Period }
+
+pub const red = Platform(0)
+pub const green = Platform(1)
+pub const north = District(0)
+pub const south = District(1)
+
+pub fn online(
+  platform: Platform,
+  start: Minute,
+  end: Minute,
+  district: District = north,
+) -> Online {
+  Online { platform, district, period: Period { start, end } }
+}
+
+pub fn trip(
+  platform: Platform,
+  accepted: Minute,
+  picked_up: Minute?,
+  ended: Minute,
+  pay: Rupiah = 0,
+  carried: Meters = 0,
+  district: District = north,
+) -> Trip {
+  Trip { platform, district, accepted, picked_up, ended, pay, carried }
+}

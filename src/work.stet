@@ -1,0 +1,141 @@
+// Divides a courier's working time into carrying, fetching and waiting, and gives each part to a
+// platform and a district.
+import ./money
+import ./records { Courier, District, Platform }
+import ./timeline { Period, Slot }
+
+// A minute that's several of these counts as the last.
+pub type Activity = waiting | fetching | carrying
+
+// A time online, or one stage of a trip. `trip` is a position in the courier's trips.
+pub data Stage {
+  period: Period,
+  activity: Activity,
+  platform: Platform,
+  district: District,
+  trip: Size?,
+}
+
+// One stage's share of a slot. The pieces of a slot have the same period and the same activity.
+pub data Piece {
+  period: Period,
+  activity: Activity,
+  seconds: Int,
+  stage: Stage,
+  district: District,
+}
+
+// Returns the pieces in order of time.
+pub fn divide(courier: Courier) -> List<Piece> {
+  stages = stages_of(courier)
+  var pieces = share_slots(timeline.merge(stages.map(stage => stage.period)), stages)
+  place_waits(edit pieces)
+  pieces
+}
+
+// Returns them in order of their start.
+fn stages_of(courier: Courier) -> List<Stage> {
+  var stages = courier.online.map(online => Stage {
+    period: online.period,
+    activity: :waiting,
+    platform: online.platform,
+    district: online.district,
+    trip: none,
+  })
+
+  for index, trip in courier.trips {
+    whole = Stage {
+      period: trip.period(),
+      activity: :fetching,
+      platform: trip.platform,
+      district: trip.district,
+      trip: index,
+    }
+
+    picked_up = trip.picked_up else trip.ended
+    if trip.accepted < picked_up {
+      stages.push(Stage { ..whole, period: Period { start: trip.accepted, end: picked_up } })
+    }
+
+    if picked_up < trip.ended {
+      stages.push(Stage {
+        ..whole,
+        period: Period { start: picked_up, end: trip.ended },
+        activity: :carrying,
+      })
+    }
+  }
+
+  stages.sort_by(stage => stage.period.start)
+  stages
+}
+
+fn share_slots(slots: [Slot], stages: [Stage]) -> List<Piece> {
+  // However many apps share a minute, their shares add up to one minute.
+  claim result.sum(piece => piece.seconds) == slots.sum(slot => 60 * slot.period.size())
+
+  var pieces = List<Piece>()
+  for slot in slots {
+    pieces.append(share_slot(slot.period, slot.active.map(index => stages[index])))
+  }
+
+  pieces
+}
+
+fn share_slot(period: Period, active: [Stage]) -> List<Piece> {
+  claim result.sum(piece => piece.seconds) == 60 * period.size()
+
+  activity = activity_of(active)
+  owners = owners_of(active)
+  seconds = money.split_equally(60 * period.size(), owners.size)
+  List.filled_by(owners.size, index => Piece {
+    period,
+    activity,
+    seconds: seconds[index],
+    stage: owners[index],
+    district: owners[index].district,
+  })
+}
+
+fn activity_of(active: [Stage]) -> Activity {
+  if active.any(stage => stage.activity is :carrying) { return :carrying }
+  if active.any(stage => stage.activity is :fetching) { :fetching } else { :waiting }
+}
+
+// Time belongs to the trips that are under way or, with none, to each app that's online.
+fn owners_of(active: [Stage]) -> List<Stage> {
+  trips = active.filter(stage => stage.trip is not none)
+  if not trips.is_empty() { return trips }
+
+  // If an app's periods overlap, the one that began last says best where the courier is.
+  var apps = List<Stage>()
+  for stage in reverse active {
+    if not apps.any(app => app.platform == stage.platform) { apps.push(stage) }
+  }
+
+  apps
+}
+
+// A courier waits where the next order is, and not where they went online hours ago. Without this,
+// every other district would have trips with no waiting, and look better paid than it is. The wait
+// that ends a spell of work goes with its last trip, and a spell with no trip stays where it is.
+fn place_waits(edit pieces: List<Piece>) {
+  var spell_start: Size = 0
+  for index in 1..=pieces.size {
+    if index == pieces.size or pieces[index].period.start > pieces[index - 1].period.end {
+      place_waits_in_spell(edit pieces[spell_start..index])
+      spell_start = index
+    }
+  }
+}
+
+fn place_waits_in_spell(edit spell: [Piece]) {
+  var district = (spell.last_where(piece => piece.activity is not :waiting) else return).district
+  for index in reverse 0..spell.size {
+    if spell[index].activity is :waiting {
+      spell[index].district = district
+    } else {
+      district = spell[index].district
+    }
+  }
+}
