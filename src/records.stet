@@ -34,5 +34,16 @@ pub data Online {
   origin: Origin = Origin {},
 }
 
+pub type Target = Int where it >= 1
+
+// A bonus that was paid. With no target, every trip delivered in its period earned it.
+pub data Bonus {
+  platform: Platform,
+  period: Period,
+  target: Target?,
+  amount: Rupiah,
+  origin: Origin = Origin {},
+}
+
 // One courier's records.
-pub data Courier { trips: List<Trip> = [], online: List<Online> = [] }
+pub data Courier { trips: List<Trip> = [], online: List<Online> = [], bonuses: List<Bonus> = [] }

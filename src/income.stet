@@ -1,0 +1,89 @@
+// Spreads bonuses over trips, and each trip's income over its time.
+import ./money
+import ./problems { Problem, refuse_if_any }
+import ./records { Bonus, Trip }
+import ./work { Piece }
+
+// A trip that's delivered in the period's last minute counts, and one at its very end doesn't.
+fn counts_toward(trip: Trip, bonus: Bonus) -> Bool {
+  bonus.period.covers(trip.ended) and trip.platform == bonus.platform and trip.picked_up is not none
+}
+
+// Returns the positions of the trips that earned the bonus. Trips after the target didn't.
+fn earners(bonus: Bonus, trips: [Trip]) -> List<Size> {
+  claim every index in result { index < trips.size and counts_toward(trips[index], bonus) }
+  claim if bonus.target is some(target) { result.size <= target }
+
+  var found = List<Size>()
+  for index, trip in trips {
+    if counts_toward(trip, bonus) { found.push(index) }
+  }
+
+  found.sort_by(index => (trips[index].ended, trips[index].accepted))
+  if bonus.target is some(target) and target < found.size { found.truncate(target) }
+  found
+}
+
+// Returns each trip's share of the bonuses. A bonus that the trips can't account for means that
+// some are missing, along with their pay and their time.
+pub fn bonus_by_trip(bonuses: [Bonus], trips: [Trip]) -> List<Int> {
+  claim if succeeds {
+    result.size == trips.size and result.sum() == bonuses.sum(bonus => bonus.amount)
+  }
+
+  // A trip gets nothing from another platform or another day, or if it was canceled.
+  claim if succeeds {
+    every index, trip in trips {
+      result[index] == 0
+        or trip.picked_up is not none and any bonus in bonuses {
+          bonus.platform == trip.platform and bonus.period.start <= trip.ended < bonus.period.end
+        }
+    }
+  }
+
+  var shares = List.filled(trips.size, 0), problems = List<Problem>()
+  for bonus in bonuses {
+    earned = earners(bonus, trips)
+    needed = bonus.target else 1
+    if earned.size < needed {
+      message = "the bonus needs {needed.with_noun("delivery", "deliveries")} in its period, and the records have {earned.size}"
+      problems.push(Problem { sheet: :bonuses, origin: bonus.origin, message })
+      continue
+    }
+
+    add_at(edit shares, earned, money.split_equally(bonus.amount, earned.size))
+  }
+
+  refuse_if_any(problems)
+  shares
+}
+
+// Returns each piece's share of an amount that's given for each trip. It goes by the length of the
+// trip's pieces that are `wanted`.
+pub fn spread_over_trips(amounts: [Int], pieces: [Piece], wanted: fn(Piece) -> Bool) -> List<Int> {
+  claim result.size == pieces.size and result.sum() == amounts.sum()
+
+  var by_trip = List.filled(amounts.size, List<Size>())
+  for index, piece in pieces {
+    if piece.stage.trip is some(trip) and wanted(piece) { by_trip[trip].push(index) }
+  }
+
+  var shares = List.filled(pieces.size, 0)
+  for trip, amount in amounts {
+    weights = by_trip[trip].map(index => pieces[index].period.size())
+    add_at(edit shares, by_trip[trip], money.split(amount, weights))
+  }
+
+  shares
+}
+
+fn add_at(edit totals: List<Int>, positions: [Size], shares: [Int]) {
+  require positions.size == shares.size
+
+  claim totals.size == (old totals).size and totals.sum() == (old totals).sum() + shares.sum()
+  claim every index in 0..totals.size {
+    positions.has(index) or totals[index] == (old totals)[index]
+  }
+
+  for at, share in shares { totals[positions[at]] += share }
+}
