@@ -13,6 +13,7 @@ pub fn parse(text: Str) -> Minute? {
   Minute.of(Int(date.day_number()) * 24 * 60 + Int(clock.hour) * 60 + Int(clock.minute))
 }
 
+pub fn day(minute: Minute) -> Int { minute.floor_div(24 * 60) }
 pub fn next_hour(minute: Minute) -> Int { minute - minute.floor_mod(60) + 60 }
 
 pub table DayPart | label: Str {
@@ -43,10 +44,10 @@ expect parse(each("", "2027-01-04", "2027-02-30 07:00", "2027-01-04 24:00", "4/1
 expect parse("2027-01-04T07:30:00Z") is none
 
 test "each part of the day begins on its hour" {
-  day = each(-1, 0, 20_000) * 24 * 60
+  midnight = each(-1, 0, 20_000) * 24 * 60
   starts = [0, 6, 11, 15, 18, 24]
   for index, part in DayPart.all {
-    expect day_part(day + starts[index] * 60) == part
-    expect day_part(day + starts[index + 1] * 60 - 1) == part
+    expect day_part(midnight + starts[index] * 60) == part
+    expect day_part(midnight + starts[index + 1] * 60 - 1) == part
   }
 }

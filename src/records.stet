@@ -45,5 +45,14 @@ pub data Bonus {
   origin: Origin = Origin {},
 }
 
+pub data Reading { time: Minute, odometer: Meters, origin: Origin = Origin {} }
+pub data Purchase { time: Minute, cost: Rupiah, origin: Origin = Origin {} }
+
 // One courier's records.
-pub data Courier { trips: List<Trip> = [], online: List<Online> = [], bonuses: List<Bonus> = [] }
+pub data Courier {
+  trips: List<Trip> = [],
+  online: List<Online> = [],
+  bonuses: List<Bonus> = [],
+  readings: List<Reading> = [],
+  purchases: List<Purchase> = [],
+}

@@ -1,6 +1,6 @@
 // Records for the tests of several modules. Times are minutes after a midnight.
 import ./minutes { Minute }
-import ./records { District, Meters, Online, Platform, Rupiah, Trip }
+import ./records { District, Meters, Online, Platform, Purchase, Reading, Rupiah, Trip }
 import ./timeline { Period }
 
 pub const red = Platform(0)
@@ -28,3 +28,6 @@ pub fn trip(
 ) -> Trip {
   Trip { platform, district, accepted, picked_up, ended, pay, carried }
 }
+
+pub fn reading(time: Minute, odometer: Meters) -> Reading { Reading { time, odometer } }
+pub fn purchase(time: Minute, cost: Rupiah) -> Purchase { Purchase { time, cost } }

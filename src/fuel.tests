@@ -1,0 +1,73 @@
+import ./problems { Refused, Sheet }
+import ./samples { green, online, purchase, reading, red, trip }
+import ./work
+
+fn costs(courier: Courier) -> Costs {
+  check_records(courier)
+  divide(courier, work.divide(courier))
+}
+
+fn refused_sheets(courier: Courier) -> List<Sheet> {
+  _ = costs(courier) catch Refused(refused) {
+    return refused.problems.map(problem => problem.sheet)
+  }
+
+  []
+}
+
+// Rides 6 km with an order, 3 km empty and then 1 km off duty.
+fn short_day() -> Courier {
+  Courier {
+    online: [online(red, 0, 50)],
+    trips: [trip(red, 20, 30, 50, carried: 6000)],
+    readings: [reading(50, 109_000), reading(0, 100_000), reading(500, 110_000)],
+    purchases: [purchase(600, 10_000)],
+  }
+}
+
+test "fuel is divided by distance, and private riding isn't a cost of work" {
+  expect costs(short_day()) == Costs {
+    distance: Distance { carrying: 6000, empty: 3000, private: 1000 },
+    by_piece: [2000, 1000, 6000],
+    private: 1000,
+  }
+}
+
+test "orders that are carried together are ridden once" {
+  trips = [trip(red, 0, 0, 20, carried: 6000), trip(green, 10, 10, 30, carried: 6000)]
+  result = costs(Courier { ..short_day(), online: [], trips })
+  expect result.distance == Distance { carrying: 9000, empty: 0, private: 1000 }
+  expect result.by_piece == [2250, 2250, 2250, 2250]
+}
+
+test "with no time spent empty, the trips bear the empty riding" {
+  trips = [trip(red, 0, 0, 20, carried: 6000)]
+  expect costs(Courier { ..short_day(), online: [], trips }).by_piece == [9000]
+}
+
+test "a courier who did no work has only private costs" {
+  expect costs(Courier { ..short_day(), online: [], trips: [] }).private == 10_000
+}
+
+test "work has to lie between two readings" {
+  expect refused_sheets(Courier { ..short_day(), readings: [] }) == [:trips, :online, :fuel]
+  expect refused_sheets(Courier { ..short_day(), online: [online(red, -1, 50)] }) == [:online]
+  expect refused_sheets(Courier { ..short_day(), online: [online(red, 0, 501)] }) == [:online]
+}
+
+test "fuel has to be recorded, on the days of the readings" {
+  expect refused_sheets(Courier { ..short_day(), purchases: [] }) == [:odometer]
+  expect refused_sheets(Courier { ..short_day(), purchases: [purchase(each(-1, 1440), 1)] })
+    == [:fuel]
+  expect refused_sheets(Courier { ..short_day(), purchases: [purchase(each(0, 1439), 0)] }) == []
+}
+
+test "an odometer can't run backward, jump or show less than the trips" {
+  var courier = short_day()
+  courier.readings.push(each(reading(501, 109_999), reading(500, 110_001), reading(1, 99_999)))
+  expect refused_sheets(courier) == [:odometer]
+  expect refused_sheets(Courier { ..short_day(), trips: [trip(red, 20, 30, 50, carried: 9001)] })
+    == [:odometer]
+  expect refused_sheets(Courier { readings: [reading(0, 5)], purchases: [purchase(0, 1)] })
+    == [:odometer]
+}
