@@ -1,0 +1,99 @@
+// One courier's time and money, for each platform, district and part of the day.
+import ./fuel { Distance }
+import ./income
+import ./minutes { DayPart }
+import ./records { Courier, District, Platform }
+import ./work { Piece }
+
+pub data Cell { platform: Platform, district: District, day_part: DayPart }
+
+// The first three are seconds, and the rest are rupiah.
+pub data Tally {
+  carrying: Int = 0,
+  fetching: Int = 0,
+  waiting: Int = 0,
+  pay: Int = 0,
+  bonus: Int = 0,
+  fuel: Int = 0,
+}
+
+pub fn Tally.seconds(self) -> Int { @carrying + @fetching + @waiting }
+pub fn Tally.take_home(self) -> Int { @pay + @bonus - @fuel }
+
+pub fn Tally.add(edit self, other: Tally) {
+  @carrying += other.carrying
+  @fetching += other.fetching
+  @waiting += other.waiting
+  @pay += other.pay
+  @bonus += other.bonus
+  @fuel += other.fuel
+}
+
+pub data Ledger { cells: Map<Cell, Tally>, distance: Distance = Distance {}, private_fuel: Int = 0 }
+
+pub fn Ledger.of(courier: Courier) -> Ledger {
+  // Every rupiah that was recorded is in the ledger.
+  claim if succeeds {
+    result.cells.values().sum(tally => tally.pay) == courier.trips.sum(trip => trip.pay)
+  }
+
+  claim if succeeds {
+    result.cells.values().sum(tally => tally.bonus) == courier.bonuses.sum(bonus => bonus.amount)
+  }
+
+  claim if succeeds {
+    result.cells.values().sum(tally => tally.fuel) + result.private_fuel
+      == courier.purchases.sum(purchase => purchase.cost)
+  }
+
+  fuel.check_records(courier)
+  bonus_by_trip = income.bonus_by_trip(courier.bonuses, courier.trips)
+  pieces = work.divide(courier)
+  pay = income.spread_over_trips(courier.trips.map(trip => Int(trip.pay)), pieces, _ => true)
+  bonus = income.spread_over_trips(bonus_by_trip, pieces, _ => true)
+  costs = fuel.divide(courier, pieces)
+  Ledger {
+    cells: add_up(pieces, pay, bonus, costs.by_piece),
+    distance: costs.distance,
+    private_fuel: costs.private,
+  }
+}
+
+fn add_up(pieces: [Piece], pay: [Int], bonus: [Int], cost: [Int]) -> Map<Cell, Tally> {
+  require pay.size == pieces.size, bonus.size == pieces.size, cost.size == pieces.size
+
+  // Each second is just one of carrying, fetching and waiting.
+  claim result.values().sum(tally => tally.carrying + tally.fetching + tally.waiting)
+    == pieces.sum(piece => piece.seconds)
+  claim result.values().sum(tally => tally.pay) == pay.sum()
+  claim result.values().sum(tally => tally.bonus) == bonus.sum()
+  claim result.values().sum(tally => tally.fuel) == cost.sum()
+
+  var cells = Map<Cell, Tally>()
+  for index, piece in pieces {
+    invariant cells.values().sum(each => each.pay) == pay[..index].sum()
+    invariant cells.values().sum(each => each.bonus) == bonus[..index].sum()
+    invariant cells.values().sum(each => each.fuel) == cost[..index].sum()
+    invariant cells.values().sum(each => each.carrying + each.fetching + each.waiting)
+      == pieces[..index].sum(each => each.seconds)
+
+    cell = Cell {
+      platform: piece.stage.platform,
+      district: piece.district,
+      day_part: minutes.day_part(piece.period.start),
+    }
+
+    tally = Tally { ..time_of(piece), pay: pay[index], bonus: bonus[index], fuel: cost[index] }
+    cells.get_or_insert(cell, Tally {}).add(tally)
+  }
+
+  cells
+}
+
+fn time_of(piece: Piece) -> Tally {
+  match piece.activity {
+    :carrying => Tally { carrying: piece.seconds }
+    :fetching => Tally { fetching: piece.seconds }
+    :waiting => Tally { waiting: piece.seconds }
+  }
+}
