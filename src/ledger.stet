@@ -29,6 +29,16 @@ pub fn Tally.add(edit self, other: Tally) {
   @fuel += other.fuel
 }
 
+pub fn Tally.total(tallies: [Tally]) -> Tally {
+  claim result.pay == tallies.sum(tally => tally.pay)
+  claim result.bonus == tallies.sum(tally => tally.bonus)
+  claim result.fuel == tallies.sum(tally => tally.fuel)
+
+  var total = Tally {}
+  for tally in tallies { total.add(tally) }
+  total
+}
+
 pub data Ledger { cells: Map<Cell, Tally>, distance: Distance = Distance {}, private_fuel: Int = 0 }
 
 pub fn Ledger.of(courier: Courier) -> Ledger {

@@ -1,0 +1,71 @@
+import ./samples { green, north, red, south }
+
+const three = Policy { min_couriers: 3, min_seconds: 3600 }
+
+fn hour(platform: Platform, district: District, pay: Int) -> (Cell, Tally) {
+  (
+    Cell { platform, district, day_part: :morning },
+    Tally { carrying: 1800, fetching: 720, waiting: 1080, pay, bonus: 500, fuel: 2000 },
+  )
+}
+
+fn ledger_of(cells: [(Cell, Tally)]) -> Ledger { Ledger { cells: Map.of_pairs(copy cells) } }
+
+fn three_on_red() -> List<Ledger> {
+  [10_000, 30_000, 20_000].map(pay => ledger_of([hour(red, north, pay)]))
+}
+
+expect quartiles([7]) == Quartiles { low: 7, median: 7, high: 7 }
+expect quartiles([50, 10, 40, 20, 30]) == Quartiles { low: 20, median: 30, high: 40 }
+expect quartiles([-100, 0, 100, 1000]) == Quartiles { low: -25, median: 50, high: 325 }
+
+test "a row has the quartiles of its couriers' own hourly rates" {
+  expect rows(three_on_red(), [:platform], three) == [
+    Row {
+      group: Group { platform: red },
+      couriers: 3,
+      take_home: Quartiles { low: 13_500, median: 18_500, high: 23_500 },
+      pay: 20_000,
+      bonus: 500,
+      fuel: 2000,
+      carrying: 50,
+      fetching: 20,
+      waiting: 30,
+    },
+  ]
+}
+
+test "a courier who worked in several of a group's cells counts once" {
+  busy = ledger_of([hour(red, north, 1), hour(red, south, 1), hour(green, north, 1)])
+  expect rows([busy, busy], each([], [Dimension.platform], [Dimension.district]), three).is_empty()
+  expect totals([busy, busy], three) is none
+}
+
+test "a courier with too little time in a group doesn't make up its numbers" {
+  var ledgers = three_on_red()
+  for _, edit tally in ledgers[0].cells { tally.waiting -= 1 }
+  expect rows(ledgers, [:platform], three).is_empty()
+  expect totals(ledgers, three) is none
+}
+
+test "a withheld group leaves no trace among the rows" (pay: u32) {
+  ledgers = three_on_red() + [ledger_of([hour(green, south, Int(pay))])]
+  by = [each(Dimension.platform, Dimension.district)]
+  expect rows(ledgers, by, three) == rows(three_on_red(), by, three)
+}
+
+test "a combination needs enough couriers of its own" {
+  ledgers = three_on_red() + [
+    ledger_of([hour(red, south, 1)]),
+    ledger_of([hour(green, south, 1)]),
+    ledger_of([hour(green, south, 1)]),
+  ]
+  expect rows(ledgers, [:district], three).size == 2
+  expect rows(ledgers, [:platform, :district], three).map(row => row.group)
+    == [Group { platform: red, district: north }]
+}
+
+test "the totals take in every courier" {
+  expect totals(three_on_red(), three)?.tally
+    == Tally { carrying: 5400, fetching: 2160, waiting: 3240, pay: 60_000, bonus: 1500, fuel: 6000 }
+}
