@@ -1,0 +1,198 @@
+// Reads members' CSV files into one pool of records.
+import csv
+import ./cells { BadRow }
+import ./ledger { Ledger }
+import ./names { Names }
+import ./problems { Problem, Refused, Sheet, refuse_if_any }
+import ./records { Bonus, Courier, District, Online, Origin, Platform, Purchase, Reading, Trip }
+import ./timeline { Period }
+
+pub type Pool {
+  pub readonly platforms: Names,
+  pub readonly districts: Names,
+  members: Names,  // Private, so that no report can name one.
+  couriers: List<Courier> = [],
+  problems: List<Problem> = [],
+}
+
+pub fn Pool.new() -> Pool {
+  Pool { platforms: Names.new(), districts: Names.new(), members: Names.new() }
+}
+
+table required_columns(sheet: Sheet) -> Str {
+  :trips    => "courier platform district accepted picked_up ended pay km"
+  :online   => "courier platform district start end"
+  :bonuses  => "courier platform start end target amount"
+  :odometer => "courier time km"
+  :fuel     => "courier time cost"
+}
+
+// Whatever is wrong with the file is kept for `ledgers` to report.
+pub fn Pool.add_file(edit self, sheet: Sheet, folder: Size, contents: [u8]) {
+  @add_rows(sheet, folder, contents) catch failure {
+    (line, message) = match failure {
+      csv.ParseError(error) => (Int(error.line), "{error.kind.message()}")
+      BadRow(header) => (1, header.message)
+    }
+
+    @problems.push(Problem { sheet, origin: Origin { folder, line }, message })
+  }
+}
+
+fn Pool.add_rows(edit self, sheet: Sheet, folder: Size, contents: [u8]) {
+  text = contents.utf8() else fail BadRow { message: "the file isn't UTF-8; save it as CSV UTF-8" }
+  var row = csv.named_reader(text, csv.guess_separator(text))
+  row.rename_columns(name => name.trim().lower_ascii())
+  missing = required_columns(sheet).words().filter(column => not row.names.has(column))
+  if not missing.is_empty() {
+    fail BadRow { message: "the header lacks {missing.join(", ")}" }
+  }
+
+  while row.next() {
+    if row.row.all(cell => cell.is_blank()) { continue }
+    origin = Origin { folder, line: row.line }
+    @add_row(sheet, row, origin) catch bad {
+      @problems.push(Problem { sheet, origin, message: bad.message })
+    }
+  }
+}
+
+fn Pool.add_row(edit self, sheet: Sheet, row: csv.Reader, origin: Origin) {
+  member = @members.number(cells.name(row, "courier"))
+  if member == @couriers.size { @couriers.push(Courier {}) }
+  match sheet {
+    :trips => {
+      trip = read_trip(row, @platform(row), @district(row), origin)
+      @couriers[member].trips.push(trip)
+    }
+    :online => {
+      platform = @platform(row)
+      district = @district(row)
+
+      // An app that was on and off within one minute adds no time.
+      period = read_period(row) else return
+      @couriers[member].online.push(Online { platform, district, period, origin })
+    }
+    :bonuses => {
+      bonus = read_bonus(row, @platform(row), origin)
+      @couriers[member].bonuses.push(bonus)
+    }
+    :odometer => @couriers[member].readings.push(Reading {
+      time: cells.minute(row, "time"),
+      odometer: cells.kilometers(row, "km"),
+      origin,
+    })
+    :fuel => @couriers[member].purchases.push(Purchase {
+      time: cells.minute(row, "time"),
+      cost: cells.rupiah(row, "cost"),
+      origin,
+    })
+  }
+}
+
+fn Pool.platform(edit self, row: csv.Reader) -> Platform {
+  Platform(@platforms.number(cells.name(row, "platform")))
+}
+
+fn Pool.district(edit self, row: csv.Reader) -> District {
+  District(@districts.number(cells.name(row, "district")))
+}
+
+fn read_trip(row: csv.Reader, platform: Platform, district: District, origin: Origin) -> Trip {
+  is_canceled = cells.text(row, "picked_up").is_empty()
+  accepted = cells.minute(row, "accepted")
+  last_stage = if is_canceled { accepted } else { cells.minute(row, "picked_up") }
+  ended = cells.minute(row, "ended")
+  if not (accepted <= last_stage <= ended) {
+    fail BadRow { message: "accepted, picked_up and ended must be in that order" }
+  }
+
+  carried = if is_canceled and cells.text(row, "km").is_empty() {
+    0
+  } else {
+    cells.kilometers(row, "km")
+  }
+
+  if is_canceled and carried > 0 {
+    fail BadRow { message: "a trip with no picked_up was canceled, so its km must be empty or 0" }
+  }
+
+  Trip {
+    platform,
+    district,
+    accepted,
+    picked_up: if is_canceled { none } else { last_stage },
+    // A last stage that's over within a minute counts that minute, to hold its pay and distance.
+    ended: max(ended, last_stage + 1),
+    pay: cells.rupiah(row, "pay"),
+    carried,
+    order: cells.text(row, "order"),
+    origin,
+  }
+}
+
+fn read_bonus(row: csv.Reader, platform: Platform, origin: Origin) -> Bonus {
+  Bonus {
+    platform,
+    period: read_period(row) else fail BadRow { message: "end must be after start" },
+    target: cells.target(row, "target"),
+    amount: cells.rupiah(row, "amount"),
+    origin,
+  }
+}
+
+// Returns none if it has no minutes.
+fn read_period(row: csv.Reader) -> Period? {
+  start = cells.minute(row, "start")
+  end = cells.minute(row, "end")
+  if end < start { fail BadRow { message: "end is before start" } }
+  if start < end { Period { start, end } } else { none }
+}
+
+// Returns a ledger for each courier who worked, unless anything is wrong with anyone's records.
+pub fn Pool.ledgers(self) -> List<Ledger> {
+  // A row that couldn't be read would make the others look wrong, so those are reported alone.
+  refuse_if_any(@problems)
+  var ledgers = List<Ledger>(), problems = List<Problem>()
+  for courier in @couriers {
+    problems.append(repeats(courier))
+    ledger = Ledger.of(courier) catch refused {
+      problems.extend(refused.problems)
+      continue
+    }
+
+    if not ledger.cells.is_empty() { ledgers.push(ledger) }
+  }
+
+  refuse_if_any(problems)
+  ledgers
+}
+
+// Money that's sent in twice would be counted twice. Repeated periods and readings do no harm.
+fn repeats(courier: Courier) -> List<Problem> {
+  trips =
+    repeated(courier.trips, trip => (trip.platform, trip.accepted, trip.ended, copy trip.order))
+  bonuses =
+    repeated(courier.bonuses, bonus => (bonus.platform, bonus.period, bonus.target, bonus.amount))
+  purchases = repeated(courier.purchases, purchase => (purchase.time, purchase.cost))
+  trips.map(trip => Problem {
+    sheet: :trips,
+    origin: trip.origin,
+    message: "this trip is listed twice; if there were two, give each its own `order`",
+  })
+    + bonuses.map(bonus => Problem {
+      sheet: :bonuses,
+      origin: bonus.origin,
+      message: "this bonus is listed twice",
+    })
+    + purchases.map(purchase => Problem {
+      sheet: :fuel,
+      origin: purchase.origin,
+      message: "this purchase is listed twice",
+    })
+}
+
+fn repeated<T: Copy, K: Key + Copy + Owned>(items: [T], key: fn(T) -> K) -> List<T> {
+  var seen = Set<K>()
+  items.filter(item => not seen.add(key(item)))
+}

@@ -1,0 +1,110 @@
+import ./ledger { Tally }
+
+table valid_file(sheet: Sheet) -> Str {
+  :trips    => "courier,platform,district,accepted,picked_up,ended,pay,km\nAni,Red,Tebet,2027-01-04 07:10,2027-01-04 07:20,2027-01-04 07:50,15000,6\n"
+  :online   => "courier,platform,district,start,end\nAni,Red,Tebet,2027-01-04 07:00,2027-01-04 08:00\n"
+  :bonuses  => "courier,platform,start,end,target,amount\nAni,Red,2027-01-04 00:00,2027-01-05 00:00,1,4000\n"
+  :odometer => "courier,time,km\nAni,2027-01-04 07:00,100\nAni,2027-01-04 08:00,110\n"
+  :fuel     => "courier,time,cost\nAni,2027-01-04 06:50,3000\n"
+}
+
+fn pool_with(changed: Sheet, contents: [u8]) -> Pool {
+  var pool = Pool.new()
+  for sheet in Sheet.all {
+    pool.add_file(sheet, 0, if sheet == changed { contents } else { valid_file(sheet).bytes })
+  }
+
+  pool
+}
+
+fn totals(sheet: Sheet, contents: Str) -> List<Tally> {
+  pool_with(sheet, contents).ledgers().map(ledger => Tally.total(ledger.cells.values()))
+}
+
+fn complaints(sheet: Sheet, contents: [u8]) -> List<Text> {
+  _ = pool_with(sheet, contents).ledgers() catch refused {
+    return refused.problems.map(
+      problem => "{problem.sheet.name}:{problem.origin.line}: {problem.message}"
+    )
+  }
+
+  []
+}
+
+fn complaints_after(sheet: Sheet, from: Str, to: Str) -> List<Text> {
+  complaints(sheet, valid_file(sheet).replace(from, to))
+}
+
+const one_hour = Tally {
+  carrying: 1800,
+  fetching: 600,
+  waiting: 1200,
+  pay: 15_000,
+  bonus: 4000,
+  fuel: 3000,
+}
+
+test "the five files make a ledger" { expect totals(:fuel, valid_file(:fuel)) == [one_hour] }
+
+test "a spreadsheet's semicolons, capitals, spaces and empty rows are understood" {
+  file = "\u{feff}KM; Courier ;Time;Note\r\n100,5;ANI ;2027-01-04 07:00:30;\r\n;;;\r\n110,5; ani;2027-01-04 08:00;home\r\n"
+  expect totals(:odometer, file) == [one_hour]
+}
+
+test "a trip that's canceled at once keeps its fee, and counts one minute" {
+  file = valid_file(:trips) + "Ani,Red,Tebet,2027-01-04 07:55,,2027-01-04 07:55,2000,\n"
+  expect totals(:trips, file) == [Tally { ..one_hour, fetching: 660, waiting: 1140, pay: 17_000 }]
+}
+
+test "someone who never worked isn't counted as a courier" {
+  file = valid_file(:online) + "Budi,Red,Tebet,2027-01-04 07:00,2027-01-04 07:00\n"
+  expect totals(:online, file) == [one_hour]
+}
+
+test "a bad row is refused, with its line" {
+  expect complaints_after(:trips, "07:20", each("07:09", "07:51"))
+    == ["trips:2: accepted, picked_up and ended must be in that order"]
+  expect complaints_after(:trips, "2027-01-04 07:20", "")
+    == ["trips:2: a trip with no picked_up was canceled, so its km must be empty or 0"]
+  expect complaints_after(:online, "08:00", "06:59") == ["online:2: end is before start"]
+  expect complaints_after(:bonuses, "01-05", "01-04") == ["bonuses:2: end must be after start"]
+  expect complaints_after(:bonuses, ",1,", ",0,")
+    == ["bonuses:2: target must be empty, or a number of trips from 1 up"]
+  expect complaints_after(:odometer, "Ani", " ")
+    == ["odometer:2: courier is empty", "odometer:3: courier is empty"]
+}
+
+test "a bad file is refused" {
+  expect complaints(:fuel, "") == ["fuel:1: the header lacks courier, time, cost"]
+  expect complaints(:fuel, [0xff]) == ["fuel:1: the file isn't UTF-8; save it as CSV UTF-8"]
+  expect complaints_after(:fuel, "3000", "3,000")
+    == ["fuel:2: a row has a different number of cells than the header"]
+}
+
+test "money that's listed twice is refused, and time is merged" {
+  sheet = each(Sheet.all)
+  file = valid_file(sheet) + valid_file(sheet).lines()[1]
+  if sheet is :online | :odometer {
+    expect totals(sheet, file) == [one_hour]
+  } else {
+    expect complaints(sheet, file) is [only]
+      and only.starts_with("{sheet.name}:3: ")
+      and only.contains("listed twice")
+  }
+}
+
+test "two orders with the same times are told apart by their numbers" {
+  [header, row] = valid_file(:trips).lines() else panic("the file has one row")
+  expect totals(:trips, "{header},order\n{row},A\n{row},B\n") == [Tally { ..one_hour, pay: 30_000 }]
+}
+
+test "a damaged file is read or refused, and never crashes" (
+  sheet: Sheet,
+  position: u16,
+  byte: u8?,
+) {
+  var contents = copy valid_file(sheet).bytes
+  index = Int(position) % contents.size
+  if byte is some(changed) { contents[index] = changed } else { contents.truncate(index) }
+  _ = complaints(sheet, contents)
+}
