@@ -5,10 +5,11 @@ import ./minutes { DayPart }
 import ./records { District, Platform }
 
 pub type CourierCount = Int where it >= 1
+pub type MinuteCount = Int where 1 <= it <= 1_000_000_000
 
-// A courier counts in a group after `min_seconds` of work there, since a few minutes give a wild
+// A courier counts in a group after `min_minutes` of work there, since a few minutes give a wild
 // hourly rate. A group is published if `min_couriers` count in it.
-pub data Policy { min_couriers: CourierCount, min_seconds: Int } where min_seconds >= 1
+pub data Policy { min_couriers: CourierCount, min_minutes: MinuteCount }
 
 pub table Dimension | heading: Str {
   platform          | "Platform"
@@ -80,7 +81,7 @@ fn row_for(group: Group, couriers: [Map<Group, Tally>], policy: Policy) -> Row? 
   // A group is published just when enough couriers have worked long enough in it.
   spec counted = couriers.count(
     tallies => tallies.get(group) is some(tally)
-      and tally.carrying + tally.fetching + tally.waiting >= policy.min_seconds
+      and tally.carrying + tally.fetching + tally.waiting >= 60 * policy.min_minutes
   )
   claim (result is not none) == (counted >= policy.min_couriers)
   claim if result is some(row) { row.group == group and row.couriers == counted }
@@ -92,7 +93,7 @@ fn row_for(group: Group, couriers: [Map<Group, Tally>], policy: Policy) -> Row? 
 
 fn counted_tally(tallies: Map<Group, Tally>, group: Group, policy: Policy) -> Tally? {
   tally = try tallies.get(group)
-  if tally.seconds() >= policy.min_seconds { tally } else { none }
+  if tally.seconds() >= 60 * policy.min_minutes { tally } else { none }
 }
 
 fn summarize(group: Group, sample: [Tally]) -> Row {

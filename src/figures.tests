@@ -1,6 +1,6 @@
 import ./samples { green, north, red, south }
 
-const three = Policy { min_couriers: 3, min_seconds: 3600 }
+const three = Policy { min_couriers: 3, min_minutes: 60 }
 
 fn hour(platform: Platform, district: District, pay: Int) -> (Cell, Tally) {
   (

@@ -1,0 +1,107 @@
+// Writes out the figures. It's given only what may be published, and no courier's own records.
+import unicode { Align }
+import ./figures { Dimension, Group, Policy, Row, Totals }
+
+pub data Table { by: List<Dimension>, rows: List<Row> }
+
+pub data Report {
+  policy: Policy,
+  totals: Totals,
+  tables: List<Table>,
+  platforms: List<Text>,
+  districts: List<Text>,
+}
+
+const headings: List<Text> = [
+  "Couriers", "Low", "Median", "High", "Pay", "Bonus", "Fuel", "Carry", "Fetch", "Wait",
+]
+
+pub fn Report.text(self) -> Text {
+  var lines = List<List<Text>>()
+  for each in @tables {
+    title = each.by.map(dimension => dimension.heading).join(" / ")
+    if not lines.is_empty() { lines.push([]) }
+    lines.push([title] + headings)
+    if each.rows.is_empty() { lines.push(["(none has enough couriers)"]) }
+    for row in @in_order(each.rows) { lines.push([@label(row.group)] + figures_of(row)) }
+  }
+
+  alignments = [Align.left] + List.filled(headings.size, Align.right)
+  [
+    "Take-home pay per working hour, in rupiah, after fuel\n",
+    unicode.format_table(lines, alignments),
+    legend(@policy),
+    totals_text(@totals),
+  ].join("\n")
+}
+
+fn figures_of(row: Row) -> List<Text> {
+  amounts = [
+    row.couriers,
+    row.take_home.low,
+    row.take_home.median,
+    row.take_home.high,
+    row.pay,
+    row.bonus,
+    row.fuel,
+  ]
+  amounts.map(amount => amount.with_commas())
+    + [row.carrying, row.fetching, row.waiting].map(share => "{share}%")
+}
+
+fn Report.platform(self, group: Group) -> Str? { @platforms[Int(try group.platform)] }
+fn Report.district(self, group: Group) -> Str? { @districts[Int(try group.district)] }
+
+fn Report.label(self, group: Group) -> Text {
+  names = [@platform(group), @district(group), group.day_part?.label].filter_map(name => name)
+  if names.is_empty() { "All work" } else { names.join(" / ") }
+}
+
+fn Report.in_order(self, rows: [Row]) -> List<Row> {
+  rows.sorted_by(
+    row => (
+      unicode.name_key(@platform(row.group) else ""),
+      unicode.name_key(@district(row.group) else ""),
+      row.group.day_part.map(part => Int(part)) else 0,
+    )
+  )
+}
+
+fn legend(policy: Policy) -> Text {
+  couriers = policy.min_couriers.with_noun("courier", "couriers")
+  """
+    Low and High are quartiles: the middle half of a group's couriers take home between them.
+    Pay, Bonus and Fuel are per hour. Carry, Fetch and Wait are shares of working time.
+    Each of those six is its own median, so they need not add up.
+    A group is left out unless at least {couriers} each worked {policy.min_minutes.with_noun("minute", "minutes")} or more in it.
+
+    """
+}
+
+fn totals_text(totals: Totals) -> Text {
+  tally = totals.tally
+  lines: List<List<Text>> = [
+    ["Working hours", hours(tally.seconds())],
+    ["  carrying", hours(tally.carrying)],
+    ["  fetching", hours(tally.fetching)],
+    ["  waiting", hours(tally.waiting)],
+    ["Kilometers carrying", kilometers(totals.distance.carrying)],
+    ["Kilometers empty", kilometers(totals.distance.empty)],
+    ["Kilometers off duty", kilometers(totals.distance.private)],
+    ["Pay and bonuses", (tally.pay + tally.bonus).with_commas()],
+    ["Fuel for work", tally.fuel.with_commas()],
+    ["Take-home pay", tally.take_home().with_commas()],
+    ["Fuel off duty, not taken off", totals.private_fuel.with_commas()],
+  ]
+
+  "Totals for {totals.couriers.with_noun("courier", "couriers")}\n"
+    + unicode.format_table(lines, [:left, :right])
+}
+
+fn hours(seconds: Int) -> Text { to_tenths(seconds, 3600) }
+fn kilometers(meters: Int) -> Text { to_tenths(meters, 1000) }
+
+fn to_tenths(amount: Int, unit: Int) -> Text {
+  tenths = amount.mul_div(10, unit, :half_even) else panic("a unit is more than ten")
+  "{(tenths / 10).with_commas()}.{tenths % 10}"
+}
