@@ -14,13 +14,15 @@ import ./report { Report, Table }
 // online.csv, bonuses.csv, odometer.csv and fuel.csv.
 data Options {
   folders: Folders,
+  by: List<Dimension>,             // print one table, split by this; repeat it to combine several
+  csv: Bool,                       // print the tables as CSV, for a spreadsheet
   min_couriers: CourierCount = 5,  // publish a group only if it has N couriers
   min_minutes: MinuteCount = 60,   // count a courier in a group after N minutes of work there
 }
 
 type Folders = List<cli.File> where it.size > 0
 
-Options is cli.Cli { folders as "FOLDER" }
+Options is cli.Cli { folders as "FOLDER", by as "--by" }
 
 type TooFewCouriers {}
 
@@ -35,16 +37,21 @@ fn read_pool(folders: [cli.File]) -> Pool {
   records
 }
 
+// Returns what each table is split by. The first has all work in one row.
+fn groupings(chosen: [Dimension]) -> List<List<Dimension>> {
+  if chosen.is_empty() { return [[], [:platform], [:district], [:time]] }
+  [[], Dimension.all.filter(dimension => chosen.has(dimension))]
+}
+
 fn make_report(options: Options) -> Report {
   records = read_pool(options.folders)
   ledgers = records.ledgers()
   policy = Policy { min_couriers: options.min_couriers, min_minutes: options.min_minutes }
   totals = figures.totals(ledgers, policy) else fail TooFewCouriers {}
-  groupings: List<List<Dimension>> = [[], [:platform], [:district], [:time]]
   Report {
     policy,
     totals,
-    tables: groupings.map(by => Table { by, rows: figures.rows(ledgers, by, policy) }),
+    tables: groupings(options.by).map(by => Table { by, rows: figures.rows(ledgers, by, policy) }),
     platforms: records.platforms.spellings,
     districts: records.districts.spellings,
   }
@@ -78,9 +85,8 @@ fn main() -> u8 {
     }
   }
 
-  io.with_stdout(print => print(result.text())) catch e {
-    return stop(3, "the output is incomplete: {e}")
-  }
+  output = if options.csv { result.csv() } else { result.text() }
+  io.with_stdout(print => print(output)) catch e { return stop(3, "the output is incomplete: {e}") }
 
   0
 }

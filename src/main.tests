@@ -1,4 +1,5 @@
 // These tests run the real main on a simulated machine.
+import csv
 import server/scenarios { CommandResult, run_command, write_file }
 
 // Two hours across 11:00, on Red throughout and on Green for the first. There's one trip on each.
@@ -137,5 +138,31 @@ test "a missing file or a wrong option exits with 2" with scenarios {
     expect run_command("x")
       == CommandResult { exit_code: 2, stderr: "earnings: x/trips.csv: no such file or folder\n" }
     expect run_command(each("", "ani --min-couriers 0", "ani --min-minutes 0")).exit_code == 2
+  })
+}
+
+test "--by combines groups, and --csv prints them for a spreadsheet" with scenarios {
+  with_members(() => {
+    expect run_command("{everyone} --by time --by platform --by time --min-minutes 30 --csv")
+      == CommandResult {
+        stdout: """
+          platform,district,time_of_day,couriers,take_home_low,take_home_median,take_home_high,pay,bonus,fuel,carrying_percent,fetching_percent,waiting_percent
+          ,,,5,15200,16200,17200,17000,2500,3300,50,17,33
+          Green,,Morning 06-11,5,11520,13920,16320,16800,0,2880,60,20,20
+          Red,,Midday 11-15,5,21400,21400,21400,20000,5000,3600,50,17,33
+
+          """,
+      }
+
+    expect run_command("{everyone} --by platform --by district").stdout.contains("\nRed / Menteng ")
+  })
+}
+
+test "in a spreadsheet, a name can't run as a formula and a loss is still a number" with scenarios {
+  with_members(() => {
+    add_member("ani", 0, second_district: "=1+1")
+    output = run_command("ani --min-couriers 1 --by district --csv").stdout
+    expect csv.rows(output, ',')[2..].map(row => "{row[1]} {row[5]}")
+      == ["'=1+1 21400", "Tebet -3000"]
   })
 }

@@ -1,4 +1,6 @@
 // Writes out the figures. It's given only what may be published, and no courier's own records.
+import csv
+import printf
 import unicode { Align }
 import ./figures { Dimension, Group, Policy, Row, Totals }
 
@@ -15,6 +17,10 @@ pub data Report {
 const headings: List<Text> = [
   "Couriers", "Low", "Median", "High", "Pay", "Bonus", "Fuel", "Carry", "Fetch", "Wait",
 ]
+
+const csv_header =
+  "platform district time_of_day couriers take_home_low take_home_median take_home_high "
+    + "pay bonus fuel carrying_percent fetching_percent waiting_percent"
 
 pub fn Report.text(self) -> Text {
   var lines = List<List<Text>>()
@@ -35,25 +41,44 @@ pub fn Report.text(self) -> Text {
   ].join("\n")
 }
 
+// All of the tables as one. A group's column is empty where it takes in every value.
+pub fn Report.csv(self) -> Text {
+  var writer = csv.Writer.for_people(',', line_ending: :lf)
+  writer.write_row(csv_header.words().map(name => "{name}"))
+  for each in @tables {
+    for row in @in_order(each.rows) {
+      for name in @names(row.group) {
+        writer.write_cell(printf.replace_control_chars(name else ""))
+      }
+
+      for figure in amounts(row) + percentages(row) { writer.write_cell("{figure}") }
+      writer.end_row()
+    }
+  }
+
+  writer.take_text()
+}
+
+fn amounts(row: Row) -> List<Int> {
+  range = row.take_home
+  [row.couriers, range.low, range.median, range.high, row.pay, row.bonus, row.fuel]
+}
+
+fn percentages(row: Row) -> List<Int> { [row.carrying, row.fetching, row.waiting] }
+
 fn figures_of(row: Row) -> List<Text> {
-  amounts = [
-    row.couriers,
-    row.take_home.low,
-    row.take_home.median,
-    row.take_home.high,
-    row.pay,
-    row.bonus,
-    row.fuel,
-  ]
-  amounts.map(amount => amount.with_commas())
-    + [row.carrying, row.fetching, row.waiting].map(share => "{share}%")
+  amounts(row).map(amount => amount.with_commas()) + percentages(row).map(share => "{share}%")
 }
 
 fn Report.platform(self, group: Group) -> Str? { @platforms[Int(try group.platform)] }
 fn Report.district(self, group: Group) -> Str? { @districts[Int(try group.district)] }
 
+fn Report.names(self, group: Group) -> List<Str?> {
+  [@platform(group), @district(group), group.day_part?.label]
+}
+
 fn Report.label(self, group: Group) -> Text {
-  names = [@platform(group), @district(group), group.day_part?.label].filter_map(name => name)
+  names = @names(group).filter_map(name => name)
   if names.is_empty() { "All work" } else { names.join(" / ") }
 }
 
