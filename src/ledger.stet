@@ -42,6 +42,12 @@ pub fn Tally.total(tallies: [Tally]) -> Tally {
 pub data Ledger { cells: Map<Cell, Tally>, distance: Distance = Distance {}, private_fuel: Int = 0 }
 
 pub fn Ledger.of(courier: Courier) -> Ledger {
+  // Each minute online or on a trip counts once, and no other minute counts.
+  claim if succeeds {
+    result.cells.values().sum(tally => tally.carrying + tally.fetching + tally.waiting)
+      == 60 * work.minutes_worked(courier)
+  }
+
   // Every rupiah that was recorded is in the ledger.
   claim if succeeds {
     result.cells.values().sum(tally => tally.pay) == courier.trips.sum(trip => trip.pay)

@@ -3,7 +3,9 @@
 import time
 
 // Minutes since the start of 1970. The range covers every year of four digits.
-pub type Minute = Int where -2_000_000_000 <= it <= 5_000_000_000
+pub type Minute = Int where earliest <= it <= latest
+pub const earliest = -2_000_000_000
+pub const latest = 5_000_000_000
 
 // Reads a time such as "2027-01-04 07:30". Seconds are allowed, and dropped.
 pub fn parse(text: Str) -> Minute? {

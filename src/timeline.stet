@@ -1,5 +1,5 @@
 // Merges one courier's overlapping periods into a single timeline.
-import ./minutes { Minute, next_hour }
+import ./minutes { Minute, earliest, latest, next_hour }
 
 // The minutes from `start` up to `end`, which isn't one of them.
 pub data Period { start: Minute, end: Minute } where start < end
@@ -91,4 +91,33 @@ pub spec fn is_right(slot: Slot, periods: [Period]) -> Bool {
 
 pub spec fn is_counted(minute: Int, slots: [Slot]) -> Bool {
   any slot in slots { slot.period.start <= minute < slot.period.end }
+}
+
+// The sizes of slots that don't overlap add up to the number of minutes in them.
+pub proof fn sizes_count_minutes(slots: [Slot], until: Int) {
+  require earliest <= until, every slot in slots { slot.period.end <= until }
+  require every i in 0..slots.size {
+    every j in 0..i { slots[j].period.end <= slots[i].period.start }
+  }
+
+  claim slots.sum(slot => 60 * (slot.period.end - slot.period.start))
+    == 60 * range_list(earliest, until).count(minute => is_counted(minute, slots))
+
+  if slots.size == 0 {
+    count_range(range_list(earliest, until), minute => is_counted(minute, slots))
+  } else {
+    last = slots[slots.size - 1].period
+    before = slots[..slots.size - 1]
+    sizes_count_minutes(before, last.start)
+    range_list_join(earliest, last.start, until)
+    range_list_join(last.start, last.end, until)
+    count_same(
+      range_list(earliest, last.start),
+      minute => is_counted(minute, before),
+      minute => is_counted(minute, slots),
+    )
+    prove range_list(last.start, last.end).count(minute => is_counted(minute, slots))
+      == last.end - last.start
+    prove range_list(last.end, until).count(minute => is_counted(minute, slots)) == 0
+  }
 }

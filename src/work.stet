@@ -1,5 +1,6 @@
 // Divides a courier's working time into carrying, fetching and waiting, and gives each part to a
 // platform and a district.
+import ./minutes { earliest, latest }
 import ./money
 import ./records { Courier, District, Platform }
 import ./timeline { Period, Slot }
@@ -25,16 +26,44 @@ pub data Piece {
   district: District,
 }
 
+pub spec fn is_working(courier: Courier, minute: Int) -> Bool {
+  (any online in courier.online { online.period.start <= minute < online.period.end })
+    or (any trip in courier.trips { trip.accepted <= minute < trip.ended })
+}
+
+pub spec fn minutes_worked(courier: Courier) -> Int {
+  range_list(earliest, latest).count(minute => is_working(courier, minute))
+}
+
 // Returns the pieces in order of time.
 pub fn divide(courier: Courier) -> List<Piece> {
+  claim result.sum(piece => piece.seconds) == 60 * minutes_worked(courier)
+
   stages = stages_of(courier)
-  var pieces = share_slots(timeline.merge(stages.map(stage => stage.period)), stages)
+  slots = timeline.merge(stages.map(stage => stage.period))
+  proof timeline.sizes_count_minutes(slots, latest)
+  prove every minute: Int {
+    timeline.is_counted(minute, slots) == is_staged(minute, stages)
+  }
+
+  proof count_same(
+    range_list(earliest, latest),
+    minute => timeline.is_counted(minute, slots),
+    minute => is_working(courier, minute),
+  )
+  var pieces = share_slots(slots, stages)
   place_waits(edit pieces)
   pieces
 }
 
+spec fn is_staged(minute: Int, stages: [Stage]) -> Bool {
+  any stage in stages { stage.period.start <= minute < stage.period.end }
+}
+
 // Returns them in order of their start.
 fn stages_of(courier: Courier) -> List<Stage> {
+  claim every minute: Int { is_staged(minute, result) == is_working(courier, minute) }
+
   var stages = courier.online.map(online => Stage {
     period: online.period,
     activity: :waiting,
@@ -120,6 +149,8 @@ fn owners_of(active: [Stage]) -> List<Stage> {
 // every other district would have trips with no waiting, and look better paid than it is. The wait
 // that ends a spell of work goes with its last trip, and a spell with no trip stays where it is.
 fn place_waits(edit pieces: List<Piece>) {
+  claim pieces.sum(piece => piece.seconds) == (old pieces).sum(piece => piece.seconds)
+
   var spell_start: Size = 0
   for index in 1..=pieces.size {
     if index == pieces.size or pieces[index].period.start > pieces[index - 1].period.end {
@@ -130,6 +161,8 @@ fn place_waits(edit pieces: List<Piece>) {
 }
 
 fn place_waits_in_spell(edit spell: [Piece]) {
+  claim spell.sum(piece => piece.seconds) == (old spell).sum(piece => piece.seconds)
+
   var district = (spell.last_where(piece => piece.activity is not :waiting) else return).district
   for index in reverse 0..spell.size {
     if spell[index].activity is :waiting {
