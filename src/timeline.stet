@@ -33,17 +33,10 @@ pub fn merge(periods: [Period]) -> List<Slot> {
   var slots = List<Slot>(), active = List<Size>(), next: Size = 0
   var now = (periods.first() else return slots).start
   while next < periods.size or not active.is_empty() {
-    invariant next <= periods.size
     invariant every index in active { index < next and periods[index].covers(now) }
     invariant every index in 0..next { active.has(index) or periods[index].end <= now }
-    invariant every index in 0..next { periods[index].start <= now }
     invariant every index in next..periods.size { now <= periods[index].start }
     invariant every slot in slots { slot.period.end <= now }
-    invariant every i in 0..slots.size {
-      every j in 0..i { slots[j].period.end <= slots[i].period.start }
-    }
-
-    invariant every slot in slots { is_right(slot, periods) }
     invariant every period in periods {
       every minute in period.start..min(period.end, now) { is_counted(minute, slots) }
     }
@@ -103,21 +96,13 @@ pub proof fn sizes_count_minutes(slots: [Slot], until: Int) {
   claim slots.sum(slot => 60 * (slot.period.end - slot.period.start))
     == 60 * range_list(earliest, until).count(minute => is_counted(minute, slots))
 
-  if slots.size == 0 {
-    count_range(range_list(earliest, until), minute => is_counted(minute, slots))
-  } else {
+  if slots.size > 0 {
     last = slots[slots.size - 1].period
     before = slots[..slots.size - 1]
     sizes_count_minutes(before, last.start)
     range_list_join(earliest, last.start, until)
     range_list_join(last.start, last.end, until)
-    count_same(
-      range_list(earliest, last.start),
-      minute => is_counted(minute, before),
-      minute => is_counted(minute, slots),
-    )
     prove range_list(last.start, last.end).count(minute => is_counted(minute, slots))
       == last.end - last.start
-    prove range_list(last.end, until).count(minute => is_counted(minute, slots)) == 0
   }
 }

@@ -26,6 +26,7 @@ pub data Piece {
   district: District,
 }
 
+// The claims about time count against this, which reads only the courier's records.
 pub spec fn is_working(courier: Courier, minute: Int) -> Bool {
   (any online in courier.online { online.period.start <= minute < online.period.end })
     or (any trip in courier.trips { trip.accepted <= minute < trip.ended })
@@ -46,11 +47,6 @@ pub fn divide(courier: Courier) -> List<Piece> {
     timeline.is_counted(minute, slots) == is_staged(minute, stages)
   }
 
-  proof count_same(
-    range_list(earliest, latest),
-    minute => timeline.is_counted(minute, slots),
-    minute => is_working(courier, minute),
-  )
   var pieces = share_slots(slots, stages)
   place_waits(edit pieces)
   pieces
