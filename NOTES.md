@@ -15,3 +15,31 @@
 4. A bonus goes only to the trips that earned it.
 5. No figure drawn from fewer than the minimum number of couriers is published, and no report names me.
 6. Records that are unreadable, repeated or contradictory stop the report. They're never skipped or guessed at.
+
+## Other rules
+Time
+- A trip is working time even if no online period covers it. It's fetching until the pickup and carrying after. A canceled one is all fetching.
+- A minute is carrying if any order is on board, or else fetching if any is accepted, or else waiting.
+- Seconds are dropped, and a period leaves out the minute of its `end`. So a day's bonus ends at 00:00 on the next day.
+- A trip's last stage counts at least one minute. An online period that ends in its first minute counts none.
+- An online period counts in full however long it is, so an app that's left on overnight lowers that courier's rate.
+- Waiting goes to the district of the next trip, or else of the last, if there's no break from work in between. With neither, it goes to the online period's district.
+- The parts of the day begin at 00:00, 06:00, 11:00, 15:00 and 18:00.
+
+Money
+- A trip's pay and bonus are spread evenly over its minutes. Odd rupiah go to the largest remainders.
+- A canceled trip keeps its pay, and doesn't count toward a bonus.
+- Each kilometer that a courier rode costs the same share of all their fuel, whatever was in the tank at either end. So short records give rough costs.
+- Riding between two readings with no work between them is off duty, and its fuel isn't taken off.
+- Empty riding is the working distance less the distance carrying, in which orders carried together count once. Its fuel is spread evenly over fetching and waiting time, or over the trips if there is none.
+
+Records
+- Names that differ only in capitals or spacing are the same, in every folder. The first spelling is the one that's printed.
+- These are refused: work with no odometer reading on each side, an odometer that runs backward or shows less than the trips, fuel outside the readings' days or with no distance, a courier with no fuel row, and a bonus with fewer deliveries than its target.
+- So are two trips with the same platform, accepted, ended and order, two identical bonuses, and two identical purchases. Repeated online periods and readings are merged.
+- A row holds at most a billion rupiah or 10 million kilometers.
+
+The report
+- Each courier counts equally in a group, however many hours they worked. Someone with no working time isn't counted at all.
+- Rows have no sums or means, so a withheld group can't be worked out by subtraction. The only totals are over everyone, including work in withheld groups, and `--csv` leaves them out.
+- A withheld group isn't named or counted.
