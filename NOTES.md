@@ -21,7 +21,7 @@ Time
 - A trip is working time even if no online period covers it. It's fetching until the pickup and carrying after. A canceled one is all fetching.
 - A minute is carrying if any order is on board, or else fetching if any is accepted, or else waiting.
 - Seconds are dropped, and a period leaves out the minute of its `end`. So a day's bonus ends at 00:00 on the next day.
-- A trip's last stage counts at least one minute. An online period that ends in its first minute counts none.
+- A trip's last stage counts at least one minute, though a bonus goes by its recorded end. An online period that ends in its first minute counts none.
 - An online period counts in full however long it is, so an app that's left on overnight lowers that courier's rate.
 - Waiting goes to the district of the next trip, or else of the last, if there's no break from work in between. With neither, it goes to the online period's district.
 - The parts of the day begin at 00:00, 06:00, 11:00, 15:00 and 18:00.

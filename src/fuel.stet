@@ -23,7 +23,7 @@ pub fn check_records(courier: Courier) {
 
   unmeasured = "this needs an odometer reading at or before its start, and one at or after its end"
   for trip in courier.trips {
-    if is_between(readings, trip.accepted, trip.ended) { continue }
+    if is_between(readings, trip.accepted, trip.period().end) { continue }
     problems.push(Problem { sheet: :trips, origin: trip.origin, message: unmeasured })
   }
 

@@ -122,8 +122,7 @@ fn read_trip(row: csv.Reader, platform: Platform, district: District, origin: Or
     district,
     accepted,
     picked_up: if is_canceled { none } else { last_stage },
-    // A last stage that's over within a minute counts that minute, to hold its pay and distance.
-    ended: max(ended, last_stage + 1),
+    ended,
     pay: cells.rupiah(row, "pay"),
     carried,
     order: cells.text(row, "order"),

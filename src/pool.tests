@@ -56,6 +56,20 @@ test "a trip that's canceled at once keeps its fee, and counts one minute" {
   expect totals(:trips, file) == [Tally { ..one_hour, fetching: 660, waiting: 1140, pay: 17_000 }]
 }
 
+test "a delivery that's over within a bonus's last minute earns it, and not the next bonus" {
+  trips = valid_file(:trips).replace("07:20", "07:50")
+  var pool = Pool.new()
+  for sheet in [Sheet.online, :odometer, :fuel] { pool.add_file(sheet, 0, valid_file(sheet)) }
+  pool.add_file(:trips, 0, trips)
+
+  var ending = copy pool, beginning = copy pool
+  ending.add_file(:bonuses, 0, valid_file(:bonuses).replace("01-05 00:00", "01-04 07:51"))
+  beginning.add_file(:bonuses, 0, valid_file(:bonuses).replace("01-04 00:00", "01-04 07:51"))
+  expect ending.ledgers().map(ledger => Tally.total(ledger.cells.values()))
+    == [Tally { ..one_hour, carrying: 60, fetching: 2400, waiting: 1140 }]
+  expect beginning.ledgers() fails Refused { .. }
+}
+
 test "someone who never worked isn't counted as a courier" {
   file = valid_file(:online) + "Budi,Red,Tebet,2027-01-04 07:00,2027-01-04 07:00\n"
   expect totals(:online, file) == [one_hour]

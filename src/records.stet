@@ -1,5 +1,5 @@
 // What members contribute, once it has been read.
-import ./minutes { Minute }
+import ./minutes { Minute, latest }
 import ./timeline { Period }
 
 // The limits are far above any real row. They catch a slip, and keep the totals from overflowing.
@@ -23,9 +23,13 @@ pub data Trip {
   carried: Meters,
   order: Text = "",
   origin: Origin = Origin {},
-} where accepted <= (picked_up else accepted) < ended
+} where accepted <= (picked_up else accepted) <= ended < latest
 
-pub fn Trip.period(self) -> Period { Period { start: @accepted, end: @ended } }
+// The minutes that it counts as work. A last stage that's over within a minute counts that minute,
+// to hold its pay and distance.
+pub fn Trip.period(self) -> Period {
+  Period { start: @accepted, end: max(@ended, (@picked_up else @accepted) + 1) }
+}
 
 pub data Online {
   platform: Platform,

@@ -29,7 +29,9 @@ pub data Piece {
 // The claims about time count against this, which reads only the courier's records.
 pub spec fn is_working(courier: Courier, minute: Int) -> Bool {
   (any online in courier.online { online.period.start <= minute < online.period.end })
-    or (any trip in courier.trips { trip.accepted <= minute < trip.ended })
+    or (any trip in courier.trips {
+      trip.accepted <= minute < trip.ended or minute == (trip.picked_up else trip.accepted)
+    })
 }
 
 pub spec fn minutes_worked(courier: Courier) -> Int {
@@ -77,17 +79,14 @@ fn stages_of(courier: Courier) -> List<Stage> {
       trip: index,
     }
 
-    picked_up = trip.picked_up else trip.ended
+    end = whole.period.end
+    picked_up = trip.picked_up else end
     if trip.accepted < picked_up {
       stages.push(Stage { ..whole, period: Period { start: trip.accepted, end: picked_up } })
     }
 
-    if picked_up < trip.ended {
-      stages.push(Stage {
-        ..whole,
-        period: Period { start: picked_up, end: trip.ended },
-        activity: :carrying,
-      })
+    if picked_up < end {
+      stages.push(Stage { ..whole, period: Period { start: picked_up, end }, activity: :carrying })
     }
   }
 
