@@ -36,7 +36,7 @@ Money
 Records
 - Names that differ only in capitals or spacing are the same, in every folder. The first spelling is the one that's printed.
 - These are refused: work with no odometer reading on each side, an odometer that runs backward or shows less than the trips, fuel outside the readings' days or with no distance, a courier with no fuel row, and a bonus with fewer deliveries than its target.
-- So are two trips with the same platform, accepted, ended and order, two identical bonuses, and two identical purchases. Repeated online periods and readings are merged.
+- So are two trips with the same platform, accepted and ended, unless each has its own order, two identical bonuses, and two identical purchases. Repeated online periods and readings are merged.
 - A row holds at most a billion rupiah or 10 million kilometers.
 
 The report

@@ -5,6 +5,7 @@ import ./ledger { Ledger }
 import ./names { Names }
 import ./problems { Problem, Refused, Sheet, refuse_if_any }
 import ./records { Bonus, Courier, District, Online, Origin, Platform, Purchase, Reading, Trip }
+import ./repeats
 import ./timeline { Period }
 
 pub type Pool {
@@ -154,7 +155,7 @@ pub fn Pool.ledgers(self) -> List<Ledger> {
   refuse_if_any(@problems)
   var ledgers = List<Ledger>(), problems = List<Problem>()
   for courier in @couriers {
-    problems.append(repeats(courier))
+    problems.append(repeats.find(courier))
     ledger = Ledger.of(courier) catch refused {
       problems.extend(refused.problems)
       continue
@@ -165,33 +166,4 @@ pub fn Pool.ledgers(self) -> List<Ledger> {
 
   refuse_if_any(problems)
   ledgers
-}
-
-// Money that's sent in twice would be counted twice. Repeated periods and readings do no harm.
-fn repeats(courier: Courier) -> List<Problem> {
-  trips =
-    repeated(courier.trips, trip => (trip.platform, trip.accepted, trip.ended, copy trip.order))
-  bonuses =
-    repeated(courier.bonuses, bonus => (bonus.platform, bonus.period, bonus.target, bonus.amount))
-  purchases = repeated(courier.purchases, purchase => (purchase.time, purchase.cost))
-  trips.map(trip => Problem {
-    sheet: :trips,
-    origin: trip.origin,
-    message: "this trip is listed twice; if there were two, give each its own `order`",
-  })
-    + bonuses.map(bonus => Problem {
-      sheet: :bonuses,
-      origin: bonus.origin,
-      message: "this bonus is listed twice",
-    })
-    + purchases.map(purchase => Problem {
-      sheet: :fuel,
-      origin: purchase.origin,
-      message: "this purchase is listed twice",
-    })
-}
-
-fn repeated<T: Copy, K: Key + Copy + Owned>(items: [T], key: fn(T) -> K) -> List<T> {
-  var seen = Set<K>()
-  items.filter(item => not seen.add(key(item)))
 }

@@ -112,6 +112,26 @@ test "two orders with the same times are told apart by their numbers" {
   expect totals(:trips, "{header},order\n{row},A\n{row},B\n") == [Tally { ..one_hour, pay: 30_000 }]
 }
 
+test "a trip that's sent in with and without its number is refused" {
+  [header, row] = valid_file(:trips).lines() else panic("the file has one row")
+  (orders, line) = each((["A", ""], 3), (["", "A"], 2))
+  expect complaints(:trips, "{header},order\n{row},{orders[0]}\n{row},{orders[1]}\n")
+    == ["trips:{line}: this trip is listed twice; if there were two, give each its own `order`"]
+}
+
+test "a second copy of a trip is refused, whatever it says of pay, distance, district or pickup" {
+  (from, to) = each(("15000", "16000"), (",6", ",3"), ("Tebet", "Senen"), ("07:20", "07:25"))
+  again = valid_file(:trips).lines()[1].replace(from, to)
+  expect complaints(:trips, valid_file(:trips) + again)
+    == ["trips:3: this trip is listed twice; if there were two, give each its own `order`"]
+}
+
+test "a copy is found even if its delivery took under a minute" {
+  again = "Ani,Red,Tebet,2027-01-04 07:10,2027-01-04 07:50,2027-01-04 07:50,15000,1"
+  expect complaints(:trips, valid_file(:trips) + again)
+    == ["trips:3: this trip is listed twice; if there were two, give each its own `order`"]
+}
+
 test "a damaged file is read or refused, and never crashes" (
   sheet: Sheet,
   position: u16,
