@@ -8,7 +8,7 @@ pub fn Names.new() -> Names { Names {} }
 // Numbers count up from 0. The spelling that's kept is the first.
 pub fn Names.number(edit self, name: Str) -> Size {
   if @numbers.get(name) is some(known) { return known }
-  spelling = name.words().list().join(" ")
+  spelling = unicode.words(name).join(" ")
   number = @numbers.get_or_insert(unicode.name_key(spelling), @spellings.size)
   if number == @spellings.size { @spellings.push(spelling) }
   @numbers[name] = number  // Most rows repeat a spelling, and the key is slow to work out.
@@ -21,4 +21,11 @@ test "a name is the same whatever its capitals and spacing" {
     ["Tanah  Abang", "Tebet", "TANAH ABANG", "tanah abang", "Tebet"].map(name => names.number(name))
   expect numbers == [0, 1, 0, 0, 1]
   expect names.spellings == ["Tanah Abang", "Tebet"]
+}
+
+// Else one member could count as two toward the minimum.
+test "a no-break space is a space" {
+  var names = Names.new()
+  expect names.number("Siti\u{a0}Nur") == names.number("Siti Nur")
+  expect names.spellings == ["Siti Nur"]
 }
