@@ -33,6 +33,19 @@ test "fuel is divided by distance, and private riding isn't a cost of work" {
   }
 }
 
+test "the night's riding is off duty when the readings are taken on the very minutes of work" {
+  (goes_offline, goes_online, private) = each((50, 1440, 20_000), (51, 1440, 0), (50, 1439, 0))
+  courier = Courier {
+    online: [online(red, 0, goes_offline), online(red, goes_online, 1500)],
+    readings: [reading(0, 0), reading(50, 5000), reading(1440, 25_000), reading(1500, 30_000)],
+    purchases: [purchase(0, 30_000)],
+  }
+
+  result = costs(courier)
+  expect result.distance == Distance { empty: 30_000 - private, private }
+  expect result.private == private
+}
+
 test "orders that are carried together are ridden once" {
   trips = [trip(red, 0, 0, 20, carried: 6000), trip(green, 10, 10, 30, carried: 6000)]
   result = costs(Courier { ..short_day(), online: [], trips })

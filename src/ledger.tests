@@ -1,83 +1,19 @@
 // Compares the ledger with a model that looks at one minute at a time, and never rounds.
+import ./drawn { Day, closing, first_reading, fuel_cost, last_reading, meters_a_minute, opening }
 import ./records { Bonus, Online, Trip }
-import ./samples { north, online, purchase, reading, south, trip }
-import ./timeline { Period }
 
-type App = Int where 0 <= it <= 2
-type Start = Int where 0 <= it <= 60
-type Length = Int where 0 <= it <= 20
+const ridden = (last_reading - first_reading) * meters_a_minute
 
-data Ride { app: App, is_north: Bool, start: Start, fetch: Length, carry: Length, pay: u8, km: u8 }
-data Shift { app: App, is_north: Bool, start: Start, size: Length }
-
-// Up to six trips share a minute in whole seconds, so that the model's times are exact.
-type Rides = List<Ride> where it.size <= 6
-
-const opening = 330  // Half an hour before night turns to morning.
-const closing = 500
-const at_work = 2_000_000  // Meters.
-const off_duty = 500_000
-const fuel_cost = 999_999_937
-const bonus_amount = 100_000_007
-
-fn drawn_trip(ride: Ride) -> Trip {
-  accepted = opening + ride.start
-  picked_up = accepted + ride.fetch
-  pay = Int(ride.pay) * 1_000_003
-  district = if ride.is_north { north } else { south }
-  if ride.carry == 0 {
-    return trip(Platform(ride.app), accepted, none, picked_up + 1, pay, 0, district)
-  }
-
-  trip(
-    Platform(ride.app),
-    accepted,
-    picked_up,
-    picked_up + ride.carry,
-    pay,
-    Int(ride.km) * 1000,
-    district,
-  )
+fn is_on(ride: Trip, minute: Int) -> Bool {
+  ride.accepted <= minute < ride.ended or minute == (ride.picked_up else ride.accepted)
 }
-
-fn drawn_online(shift: Shift) -> Online {
-  start = opening + shift.start
-  online(
-    Platform(shift.app),
-    start,
-    start + 3 * shift.size + 1,
-    if shift.is_north { north } else { south },
-  )
-}
-
-fn drawn_courier(rides: Rides, shifts: [Shift], target: u8) -> Courier {
-  trips = rides.map(drawn_trip)
-  delivered = trips.count(each => each.platform == Platform(0) and each.picked_up is not none)
-  period = Period { start: opening, end: closing }
-  Courier {
-    trips,
-    online: shifts.map(drawn_online),
-    bonuses: if delivered == 0 {
-      []
-    } else {
-      [
-        Bonus {
-          platform: Platform(0),
-          period,
-          target: Int(target) % delivered + 1,
-          amount: bonus_amount,
-        },
-      ]
-    },
-    readings: [reading(opening, 0), reading(closing, at_work), reading(900, at_work + off_duty)],
-    purchases: [purchase(opening, fuel_cost)],
-  }
-}
-
-fn is_on(ride: Trip, minute: Int) -> Bool { ride.accepted <= minute < ride.ended }
 
 fn is_loaded(ride: Trip, minute: Int) -> Bool {
-  ride.picked_up is some(picked_up) and picked_up <= minute < ride.ended
+  ride.picked_up is some(picked_up) and picked_up <= minute and is_on(ride, minute)
+}
+
+fn count_minutes(is_counted: fn(Int) -> Bool) -> F64 {
+  F64(List.filled_by(closing - opening, at => opening + at).count(is_counted))
 }
 
 fn shifts_at(courier: Courier, minute: Int) -> List<Online> {
@@ -109,16 +45,26 @@ fn wait_district(courier: Courier, minute: Int) -> District? {
   none
 }
 
-fn model_bonus(courier: Courier, index: Int) -> F64 {
-  bonus = courier.bonuses.first() else return 0.0
-  target = bonus.target else panic("a drawn bonus has a target")
+fn model_bonus(bonus: Bonus, trips: [Trip], index: Int) -> F64 {
   ranked = List
-    .filled_by(courier.trips.size, at => at)
-    .filter(
-      at => courier.trips[at].platform == bonus.platform and courier.trips[at].picked_up is not none
-    )
-    .sorted_by(at => (courier.trips[at].ended, courier.trips[at].accepted))
+    .filled_by(trips.size, at => at)
+    .filter(at => trips[at].platform == bonus.platform and trips[at].picked_up is not none)
+    .filter(at => bonus.period.start <= trips[at].ended < bonus.period.end)
+    .sorted_by(at => (trips[at].ended, trips[at].accepted))
+  target = bonus.target else ranked.size
   if ranked[..target].any(at => at == index) { F64(bonus.amount) / F64(target) } else { 0.0 }
+}
+
+// Whether the courier works at some time between the readings on each side of this minute.
+fn is_riding_for_work(courier: Courier, minute: Int) -> Bool {
+  times = courier.readings.map(reading => Int(reading.time))
+  from = times.filter(time => time <= minute).max() else panic("there's an earlier reading")
+  to = times.filter(time => time > minute).min() else panic("there's a later reading")
+  for at in from..to {
+    if is_working(courier, at) { return true }
+  }
+
+  false
 }
 
 // One trip's or one app's part of one minute.
@@ -131,7 +77,7 @@ fn shares_at(courier: Courier, minute: Int) -> List<Share> {
   var shares = List<Share>()
   for index, ride in courier.trips {
     if not is_on(ride, minute) { continue }
-    size = F64(ride.ended - ride.accepted)
+    size = count_minutes(at => is_on(ride, at))
     shares.push(Share {
       cell: Cell { platform: ride.platform, district: ride.district, day_part },
       time: if is_carrying {
@@ -140,9 +86,9 @@ fn shares_at(courier: Courier, minute: Int) -> List<Share> {
         Tally { fetching: 60 / trip_count }
       },
       pay: F64(ride.pay) / size,
-      bonus: model_bonus(courier, index) / size,
+      bonus: courier.bonuses.sum(bonus => model_bonus(bonus, courier.trips, index)) / size,
       meters: if is_loaded(ride, minute) {
-        F64(ride.carried) / F64(ride.ended - (ride.picked_up else 0))
+        F64(ride.carried) / count_minutes(at => is_loaded(ride, at))
       } else {
         0.0
       },
@@ -163,17 +109,13 @@ fn shares_at(courier: Courier, minute: Int) -> List<Share> {
   })
 }
 
-// Rounding moves less than a rupiah for each share, and a meter's fuel costs 400.
+// Rounding moves less than a rupiah for each share, and a meter's fuel costs less than one.
 fn is_near(actual: Int, exact: F64, tolerance: Int) -> Bool {
   (F64(actual) - exact).abs() <= F64(tolerance)
 }
 
-test "the ledger agrees with a model that goes minute by minute" (
-  rides: Rides,
-  shifts: List<Shift>,
-  target: u8,
-) {
-  courier = drawn_courier(rides, shifts, target)
+test "the ledger agrees with a model that goes minute by minute" (day: Day) {
+  courier = drawn.courier(day)
   ledger = Ledger.of(courier)
   var shares = List<Share>(), carrying = 0.0, worked = 0
   for minute in opening..closing {
@@ -186,7 +128,14 @@ test "the ledger agrees with a model that goes minute by minute" (
   expect ledger.cells.values().sum(tally => tally.seconds()) == 60 * worked
   expect ledger.private_fuel + ledger.cells.values().sum(tally => tally.fuel) == fuel_cost
   expect is_near(ledger.distance.carrying, carrying, shares.size)
-  expect ledger.distance.private == off_duty + if worked == 0 { at_work } else { 0 }
+
+  at_work = meters_a_minute
+    * List
+      .filled_by(closing - first_reading, at => first_reading + at)
+      .count(minute => is_riding_for_work(courier, minute))
+  expect ledger.distance.carrying + ledger.distance.empty == at_work
+  expect ledger.distance.private == ridden - at_work
+  expect is_near(ledger.private_fuel, fuel_for(F64(ridden - at_work)), 1)
 
   by_cell = shares.group_by(share => share.cell)
   expect Set.of(ledger.cells.keys()) == Set.of(by_cell.keys())
@@ -196,12 +145,16 @@ test "the ledger agrees with a model that goes minute by minute" (
     expect tally.fetching == parts.sum(share => share.time.fetching)
     expect tally.waiting == parts.sum(share => share.time.waiting)
     expect is_near(tally.pay, parts.sum(share => share.pay), parts.size)
-    expect is_near(tally.bonus, parts.sum(share => share.bonus), 2 * parts.size)
-    expect is_near(tally.fuel, model_fuel(parts, shares, carrying), 2 * 400 * (shares.size + 1))
+    expect is_near(
+      tally.bonus,
+      parts.sum(share => share.bonus),
+      (1 + courier.bonuses.size) * parts.size,
+    )
+    expect is_near(tally.fuel, model_fuel(parts, shares, carrying, at_work), 4 * (shares.size + 1))
   }
 }
 
-fn model_fuel(parts: [Share], all: [Share], carrying: F64) -> F64 {
+fn model_fuel(parts: [Share], all: [Share], carrying: F64, at_work: Int) -> F64 {
   var empty = empty_seconds(parts) / empty_seconds(all)
   if empty_seconds(all) == 0.0 {
     empty =
@@ -214,8 +167,10 @@ fn model_fuel(parts: [Share], all: [Share], carrying: F64) -> F64 {
     parts.sum(share => share.meters) / all.sum(share => share.meters)
   }
 
-  (loaded * carrying + empty * (F64(at_work) - carrying)) * F64(fuel_cost) / F64(at_work + off_duty)
+  fuel_for(loaded * carrying + empty * (F64(at_work) - carrying))
 }
+
+fn fuel_for(meters: F64) -> F64 { meters * F64(fuel_cost) / F64(ridden) }
 
 fn empty_seconds(shares: [Share]) -> F64 {
   F64(shares.sum(share => share.time.fetching + share.time.waiting))

@@ -1,0 +1,98 @@
+// Makes a courier's valid records from generated values.
+import ./records { Bonus, Courier, Online, Platform, Trip }
+import ./samples { north, online, purchase, reading, south, trip }
+import ./timeline { Period }
+
+pub type App = Int where 0 <= it <= 2
+pub type Start = Int where 0 <= it <= 60
+pub type Length = Int where 0 <= it <= 20
+
+// When the courier reads the odometer, around a trip or a time online.
+pub data Habit { reads_before: Bool, reads_after: Bool }
+
+pub data Ride {
+  app: App,
+  is_north: Bool,
+  start: Start,
+  fetch: Length,
+  carry: Length?,  // This is none if it's canceled.
+  pay: u8,
+  km: u8,
+  habit: Habit,
+}
+
+pub data Shift { app: App, is_north: Bool, start: Start, size: Length, habit: Habit }
+pub data Offer { app: App, start: Start, size: Start, target: u8? }
+
+// Up to six trips share a minute in whole seconds, so that a model's times are exact.
+pub type Rides = List<Ride> where it.size <= 6
+
+pub data Day { rides: Rides, shifts: List<Shift>, offers: List<Offer>, stops: List<Start> }
+
+pub const opening = 330  // Half an hour before night turns to morning.
+pub const closing = 500
+pub const first_reading = 320
+pub const last_reading = 900
+pub const meters_a_minute = 2_000_000  // The odometer turns steadily, and outruns any trips.
+pub const fuel_cost = 999_999_937
+
+pub fn courier(day: Day) -> Courier {
+  trips = day.rides.map(drawn_trip)
+  shifts = day.shifts.map(drawn_online)
+  var times = [last_reading, first_reading, closing] + day.stops.map(stop => opening + 2 * stop)
+  for index, ride in day.rides {
+    if ride.habit.reads_before { times.push(trips[index].accepted) }
+    if ride.habit.reads_after { times.push(trips[index].ended) }
+  }
+
+  for index, shift in day.shifts {
+    if shift.habit.reads_before { times.push(shifts[index].period.start) }
+    if shift.habit.reads_after { times.push(shifts[index].period.end) }
+  }
+
+  var bonuses = List<Bonus>()
+  for index, offer in day.offers {
+    if drawn_bonus(offer, index, trips) is some(bonus) { bonuses.push(bonus) }
+  }
+
+  Courier {
+    trips,
+    online: shifts,
+    bonuses,
+    readings: times.map(time => reading(time, time * meters_a_minute)),
+    purchases: [purchase(opening, fuel_cost - 1000), purchase(closing, 1000)],
+  }
+}
+
+fn drawn_trip(ride: Ride) -> Trip {
+  accepted = opening + ride.start
+  arrived = accepted + ride.fetch
+  pay = Int(ride.pay) * 1_000_003
+  district = if ride.is_north { north } else { south }
+  platform = Platform(ride.app)
+  carry = ride.carry else return trip(platform, accepted, none, arrived, pay, 0, district)
+  trip(platform, accepted, arrived, arrived + carry, pay, Int(ride.km) * 1000, district)
+}
+
+fn drawn_online(shift: Shift) -> Online {
+  start = opening + shift.start
+  district = if shift.is_north { north } else { south }
+  online(Platform(shift.app), start, start + 3 * shift.size + 1, district)
+}
+
+// Returns none if no trip could have earned it.
+fn drawn_bonus(offer: Offer, index: Size, trips: [Trip]) -> Bonus? {
+  start = opening + offer.start
+  end = start + 2 * offer.size + 1
+  platform = Platform(offer.app)
+  delivered = trips.count(
+    each => each.platform == platform and each.picked_up is not none and start <= each.ended < end
+  )
+  if delivered == 0 { return none }
+  Bonus {
+    platform,
+    period: Period { start, end },
+    target: offer.target.map(target => Int(target) % delivered + 1),
+    amount: 100_000_007 + index,
+  }
+}
