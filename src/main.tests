@@ -1,6 +1,10 @@
 // These tests run the real main on a simulated machine.
 import csv
 import server/scenarios { CommandResult, run_command, write_file }
+import ./drawn { Day }
+import ./folders { Folder }
+import ./ledger { Ledger }
+import ./plain_report { Split }
 
 // Two hours across 11:00, on Red throughout and on Green for the first. There's one trip on each.
 // Riding is 10 km with an order, 12 km empty and 8 km off duty, at 300 rupiah a kilometer.
@@ -96,13 +100,16 @@ test "the report for five couriers, as worked out by hand" with scenarios {
   })
 }
 
+fn too_few(minimum: Int) -> CommandResult {
+  CommandResult {
+    exit_code: 1,
+    stderr: "earnings: no report, because too few couriers worked long enough (the minimum is {minimum})\n",
+  }
+}
+
 test "nothing is published for four couriers" with scenarios {
   with_members(() => {
-    expect run_command("ani budi citra dewi") == CommandResult {
-      exit_code: 1,
-      stderr: "earnings: no report, because too few couriers worked long enough (the minimum is 5)\n",
-    }
-
+    expect run_command("ani budi citra dewi") == too_few(5)
     expect run_command("ani budi citra dewi --min-couriers 4").exit_code == 0
   })
 }
@@ -164,5 +171,62 @@ test "in a spreadsheet, a name can't run as a formula and a loss is still a numb
     output = run_command("ani --min-couriers 1 --by district --csv").stdout
     expect csv.rows(output, ',')[2..].map(row => "{row[1]} {row[5]}")
       == ["'=1+1 21400", "Tebet -3000"]
+  })
+}
+
+type Minimum = Int where 1 <= it <= 10
+type Minutes = Int where 1 <= it <= 60
+
+// The number that ends the line of the totals which has this title.
+fn total(report: Str, title: Str) -> Int? {
+  line = try report.lines().first_where(each => each.starts_with(title))
+  line.cut_last(' ').1?.replace(",", "").to_int()
+}
+
+// ledger.tests checks each courier's ledger. This checks the way from the files to the ledgers, and
+// from those to what's printed.
+test "the report agrees with a plain version, for members whose rows are in several folders" (
+  days: [Day; 9],
+  starts: [Folder; 9],
+  split: Split,
+  minimum: Minimum,
+  minutes: Minutes,
+) with scenarios {
+  couriers = days.map(day => drawn.courier(day))
+  workers = couriers.filter(courier => courier.trips.size + courier.online.size > 0)
+  ledgers = workers.map(courier => Ledger.of(courier))
+  var command = "{folders.all} --min-couriers {minimum} --min-minutes {minutes}"
+  if split.platform { command.add(" --by platform") }
+  if split.district { command.add(" --by district") }
+  if split.time { command.add(" --by time") }
+  splits: List<Split> = if split == Split {} {
+    [Split {}, Split { platform: true }, Split { district: true }, Split { time: true }]
+  } else {
+    [Split {}, split]
+  }
+
+  expected = splits.flat_map(each => plain_report.rows(ledgers, each, minimum, minutes))
+  scenarios.run(main, autostart: false, () => {
+    folders.write(couriers, starts)
+    (as_csv, as_text) = (run_command("{command} --csv"), run_command(command))
+    if expected.is_empty() {
+      expect as_csv == as_text and as_text == too_few(minimum)
+      return
+    }
+
+    expect csv.rows(as_csv.stdout, ',')[1..] == expected
+    report = as_text.stdout
+    expect report.lines().count(line => line.ends_with("%")) == expected.size
+    expect report.contains("at least {minimum} courier") and report.contains("worked {minutes} min")
+    expect report.contains("Totals for {workers.size} courier")
+    expect total(report, "Pay and bonuses") == workers.sum(
+      courier => courier.trips.sum(trip => Int(trip.pay))
+        + courier.bonuses.sum(bonus => Int(bonus.amount))
+    )
+
+    off_duty = ledgers.sum(ledger => ledger.private_fuel)
+    expect total(report, "Fuel off duty") == off_duty
+    expect total(report, "Fuel for work") == workers.size * drawn.fuel_cost - off_duty
+    expect not report.lower_ascii().contains("member")
   })
 }

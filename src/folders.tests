@@ -1,0 +1,62 @@
+// Writes couriers' records to a simulated machine, spread over folders as members might send them.
+import server/scenarios { write_file }
+import ./problems { Sheet }
+import ./records { Courier }
+
+pub type Folder = Int where 0 <= it <= 2
+
+pub const all = "f0 f1 f2"
+pub const platforms: List<Text> = ["Antar", "Kilat", "Laju"]
+pub const districts: List<Text> = ["Tanah Abang", "Tebet"]
+
+table header(sheet: Sheet) -> Str {
+  :trips    => "courier,platform,district,accepted,picked_up,ended,pay,km,order"
+  :online   => "courier,platform,district,start,end"
+  :bonuses  => "courier,platform,start,end,target,amount"
+  :odometer => "courier,time,km"
+  :fuel     => "courier,time,cost"
+}
+
+// A member's rows begin in a folder that depends on `starts`, and run on into the later ones. Each
+// folder spells the member's name in its own way.
+pub fn write(couriers: [Courier], starts: [Folder]) {
+  for sheet in Sheet.all {
+    var files = List.filled(3, "{header(sheet)}\n")
+    for member, courier in couriers {
+      for index, row in rows(courier, sheet) {
+        folder = min((starts[member] + Int(sheet)) % 3 + index, 2)
+        name = ["Member {member}", "MEMBER  {member}", " member\u{a0}{member}"][folder]
+        files[folder].add("{name},{row}\n")
+      }
+    }
+
+    for folder, contents in files { write_file("f{folder}/{sheet.file_name}", contents) }
+  }
+}
+
+fn rows(courier: Courier, sheet: Sheet) -> List<Text> {
+  match sheet {
+    :trips => List.filled_by(courier.trips.size, order => {
+      trip = courier.trips[order]
+      place = "{platforms[Int(trip.platform)]},{districts[Int(trip.district)]}"
+      times =
+        "{clock(trip.accepted)},{trip.picked_up.map(at => clock(at)) else ""},{clock(trip.ended)}"
+      "{place},{times},{trip.pay},{trip.carried / 1000},{order}"
+    })
+    :online => courier.online.map(online => {
+      place = "{platforms[Int(online.platform)]},{districts[Int(online.district)]}"
+      "{place},{clock(online.period.start)},{clock(online.period.end)}"
+    })
+    :bonuses => courier.bonuses.map(bonus => {
+      times = "{clock(bonus.period.start)},{clock(bonus.period.end)}"
+      target = bonus.target.map(count => "{count}") else ""
+      "{platforms[Int(bonus.platform)]},{times},{target},{bonus.amount}"
+    })
+    :odometer => courier.readings.map(reading => "{clock(reading.time)},{reading.odometer / 1000}")
+    :fuel => courier.purchases.map(purchase => "{clock(purchase.time)},{purchase.cost}")
+  }
+}
+
+fn clock(minute: Int) -> Text {
+  "2027-01-04 {(minute / 60).zero_pad(2)}:{(minute % 60).zero_pad(2)}"
+}

@@ -1,0 +1,69 @@
+// A slow, plain version of the published rows. It shares no code with figures or report.
+import ./folders { districts, platforms }
+import ./ledger { Cell, Ledger, Tally }
+
+pub data Split { platform: Bool = false, district: Bool = false, time: Bool = false }
+
+// Returns the cells of each row that --csv prints for this split, in order.
+pub fn rows(ledgers: [Ledger], split: Split, couriers: Int, minutes: Int) -> List<List<Text>> {
+  labels = Set.of(ledgers.flat_map(ledger => ledger.cells.keys().map(cell => label(cell, split))))
+  var table_rows = List<List<Text>>()
+  for wanted in labels.keys().sorted_by(names => (names[0], names[1], names[2].last_bytes(5))) {
+    sample = ledgers
+      .map(ledger => ledger.cells.filter_map((cell, tally) => if label(cell, split) == wanted {
+        some(tally)
+      } else {
+        none
+      }))
+      .filter(tallies => seconds(tallies) >= 60 * minutes)
+    if sample.size >= couriers {
+      table_rows.push(wanted + figures(sample).map(each => "{each}"))
+    }
+  }
+
+  table_rows
+}
+
+fn label(cell: Cell, split: Split) -> List<Text> {
+  [
+    if split.platform { platforms[Int(cell.platform)] } else { "" },
+    if split.district { districts[Int(cell.district)] } else { "" },
+    if split.time { "{cell.day_part.label}" } else { "" },
+  ]
+}
+
+fn seconds(tallies: [Tally]) -> Int {
+  tallies.sum(tally => tally.carrying + tally.fetching + tally.waiting)
+}
+
+fn figures(sample: [List<Tally>]) -> List<Int> {
+  [
+    sample.size,
+    quantile(sample, 0.25, tally => 3600 * (tally.pay + tally.bonus - tally.fuel)),
+    quantile(sample, 0.5, tally => 3600 * (tally.pay + tally.bonus - tally.fuel)),
+    quantile(sample, 0.75, tally => 3600 * (tally.pay + tally.bonus - tally.fuel)),
+    quantile(sample, 0.5, tally => 3600 * tally.pay),
+    quantile(sample, 0.5, tally => 3600 * tally.bonus),
+    quantile(sample, 0.5, tally => 3600 * tally.fuel),
+    quantile(sample, 0.5, tally => 100 * tally.carrying),
+    quantile(sample, 0.5, tally => 100 * tally.fetching),
+    quantile(sample, 0.5, tally => 100 * tally.waiting),
+  ]
+}
+
+fn quantile(sample: [List<Tally>], fraction: F64, amount: fn(Tally) -> Int) -> Int {
+  rates = sample.map(tallies => nearest(F64(tallies.sum(amount)) / F64(seconds(tallies)))).sorted()
+  rank = fraction * F64(rates.size - 1)
+  below = F64(rates[whole(rank.floor())])
+  above = F64(rates[whole(rank.ceil())])
+  nearest(below + (above - below) * (rank - rank.floor()))
+}
+
+// A half goes to the even number.
+fn nearest(value: F64) -> Int {
+  below = whole(value.floor())
+  rest = value - value.floor()
+  if rest > 0.5 or rest == 0.5 and below % 2 != 0 { below + 1 } else { below }
+}
+
+fn whole(value: F64) -> Int { value.to_int() else panic("a rate fits") }
