@@ -35,6 +35,14 @@ test "a row has the quartiles of its couriers' own hourly rates" {
   ]
 }
 
+test "a large group's figures are drawn from all of its couriers, in any order" {
+  step = each(1, 7, 500)
+  ledgers = List.filled_by(501, at => ledger_of([hour(red, north, at * step % 501 * 100)]))
+  [row] = rows(ledgers, [], three) else panic("all work is one row")
+  expect row.couriers == 501 and row.pay == 25_000
+  expect row.take_home == Quartiles { low: 11_000, median: 23_500, high: 36_000 }
+}
+
 test "a courier who worked in several of a group's cells counts once" {
   busy = ledger_of([hour(red, north, 1), hour(red, south, 1), hour(green, north, 1)])
   expect rows([busy, busy], each([], [Dimension.platform], [Dimension.district]), three).is_empty()

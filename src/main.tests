@@ -114,6 +114,67 @@ test "nothing is published for four couriers" with scenarios {
   })
 }
 
+test "a stricter minimum withholds what the usual one would publish" with scenarios {
+  with_members(() => {
+    expect run_command("{everyone} --min-couriers 6") == too_few(6)
+
+    for name in ["fitri", "gita", "hadi"] { add_member(name, 20_000, second_district: "Senen") }
+    eight = "{everyone} fitri gita hadi --by district {each("", "--csv")}"
+    expect run_command(eight).stdout.contains("Menteng")
+    strict = run_command("{eight} --min-couriers 8").stdout
+    expect strict.contains("Tebet") and not strict.contains("Menteng")
+    expect run_command("{eight} --min-couriers 9") == too_few(9)
+  })
+}
+
+test "a table with no group to publish says only that" with scenarios {
+  with_members(() => {
+    lines = run_command("{everyone} --by platform --min-minutes 120").stdout
+      .lines()
+      .map(line => line.words().list().join(" "))
+    expect lines[5].starts_with("Platform ") and lines[6..8] == ["(none has enough couriers)", ""]
+  })
+}
+
+test "a courier who waited all day and got no trip is counted, with their loss" with scenarios {
+  with_members(() => {
+    add_member("fitri", 0)
+    write_file("fitri/trips.csv", "courier,platform,district,accepted,picked_up,ended,pay,km\n")
+    write_file("fitri/bonuses.csv", "courier,platform,start,end,target,amount\n")
+    expect run_command("fitri --min-couriers 1 --csv").stdout.lines()[1].replace("\"", "")
+      == ",,,1,-3300,-3300,-3300,0,0,3300,0,0,100"
+    report = run_command("{everyone} fitri --min-couriers 6").stdout
+    expect total(report, "Take-home pay  ") == 162_000 - 6600
+  })
+}
+
+test "a trip that's sent in again from another folder, with other pay, is refused" with scenarios {
+  with_members(() => {
+    add_member("ANI", 99_000)
+    write_file("ANI/bonuses.csv", "courier,platform,start,end,target,amount\n")
+    write_file("ANI/fuel.csv", "courier,time,cost\n")
+    expect run_command("{everyone} ANI") == CommandResult {
+      exit_code: 1,
+      stderr: """
+        ANI/trips.csv:2: this trip is listed twice; if there were two, give each its own `order`
+        ANI/trips.csv:3: this trip is listed twice; if there were two, give each its own `order`
+        earnings: no report, because of 2 problems in the records
+
+        """,
+    }
+  })
+}
+
+test "one member's bad records stop everyone's report" with scenarios {
+  with_members(() => {
+    add_member("fitri", 10_000)
+    write_file("fitri/fuel.csv", each("courier,time,cost\n", "courier,time,cost\nfitri,,9000\n"))
+    result = run_command("{everyone} fitri")
+    expect result.exit_code == 1 and result.stdout == ""
+    expect result.stderr.ends_with("no report, because of 1 problem in the records\n")
+  })
+}
+
 test "a district with too few couriers isn't even named" with scenarios {
   with_members(() => {
     add_member("eko", 10_000, second_district: "Senen")

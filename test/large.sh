@@ -1,12 +1,14 @@
 #!/bin/sh
-# A quarter's records from 300 couriers. The hours and every rupiah have to match the generator's.
+# A quarter's records from 300 couriers. The hours, every rupiah and the range for all work have to
+# match the generator's.
 set -eu
 
 expected=$(python3 "$(dirname "$0")/make_records.py" pool 300 90)
 "$PROGRAM" pool > out
 actual=$(tr -d , < out | awk '
+  /^All work/ { range = $3 " " $4 " " $5 " " $6 }
   /^Working hours/ { hours = $NF }
   /^Pay and bonuses/ { income = $NF }
   /^Fuel (for work|off duty)/ { fuel += $NF }
-  END { printf "%s %s %.0f", hours, income, fuel }')
+  END { printf "%s %s %.0f\n%s", hours, income, fuel, range }')
 test "$actual" = "$expected" || { echo "expected $expected, but got $actual"; exit 1; }

@@ -1,10 +1,11 @@
 """Makes up a pool of records: make_records.py FOLDER COURIERS DAYS.
 
-It prints the totals that the report should have, worked out apart from the program.
+It prints the totals and the take-home quartiles that the report should have, worked out apart from the program.
 """
 import datetime
 import pathlib
 import random
+import statistics
 import sys
 
 HEADERS = {
@@ -69,17 +70,27 @@ for name, header in HEADERS.items():
     write(name, header)
 
 total_minutes = total_income = total_fuel = 0
+rates = []
 for number in range(1, couriers + 1):
     apps = ["Antar", "Kilat", "Laju"] if number % 4 == 0 else ["Antar", "Kilat"]
     odometer = rng.randrange(5000, 90000)
+    first_reading = odometer
+    minutes = income = fuel = at_work = 0
     for day in range(days):
-        minutes, income, fuel, odometer = work_day(f"M{number:03}", apps, day * 1440, odometer)
-        odometer += rng.randrange(15)
-        total_minutes += minutes
-        total_income += income
-        total_fuel += fuel
+        worked, earned, spent, last_reading = work_day(f"M{number:03}", apps, day * 1440, odometer)
+        at_work += last_reading - odometer
+        odometer = last_reading + rng.randrange(15)
+        minutes += worked
+        income += earned
+        fuel += spent
+
+    rates.append(round((income - fuel * at_work / (last_reading - first_reading)) * 60 / minutes))
+    total_minutes += minutes
+    total_income += income
+    total_fuel += fuel
 
 for file in files.values():
     file.close()
 
 print(f"{round(total_minutes / 6) / 10:.1f} {total_income} {total_fuel}")
+print(couriers, *(round(rate) for rate in statistics.quantiles(rates, method="inclusive")))

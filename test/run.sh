@@ -19,3 +19,10 @@ code=0
 "$PROGRAM" ani > out || code=$?
 test "$code" = 1
 test ! -s out
+
+# A report that couldn't be written isn't a success.
+if [ -w /dev/full ]; then
+  code=0
+  "$PROGRAM" ani --min-couriers 1 > /dev/full || code=$?
+  test "$code" = 3
+fi
