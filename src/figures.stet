@@ -21,6 +21,10 @@ pub table Dimension | heading: Str {
 pub data Group { platform: Platform? = none, district: District? = none, day_part: DayPart? = none }
 
 fn group_of(cell: Cell, by: [Dimension]) -> Group {
+  claim every group: Group {
+    (group == result) == (is_split_by(group, by) and is_in(cell, group))
+  }
+
   Group {
     platform: if by.has(:platform) { cell.platform } else { none },
     district: if by.has(:district) { cell.district } else { none },
@@ -52,37 +56,109 @@ pub fn rows(ledgers: [Ledger], by: [Dimension], policy: Policy) -> List<Row> {
     ledgers.count(ledger => has_worked_in(ledger, row.group)) >= policy.min_couriers
   }
 
+  // A row's couriers are just those who worked long enough in its group.
+  claim every row in result {
+    is_split_by(row.group, by)
+      and row.couriers == couriers_in(ledgers, row.group, policy.min_minutes)
+  }
+
+  // No group is withheld that has enough of them.
+  claim every group: Group {
+    if is_split_by(group, by)
+        and couriers_in(ledgers, group, policy.min_minutes) >= policy.min_couriers {
+      any row in result { row.group == group }
+    }
+  }
+
   couriers = ledgers.map(ledger => tally_groups(ledger, by))
+  groups = groups_of(couriers)
+  prove every group: Group {
+    if is_split_by(group, by) {
+      couriers_in(ledgers, group, policy.min_minutes) == count_tallies(couriers, group, policy)
+    }
+  }
+
+  groups.filter_map(group => row_for(group, couriers, policy))
+}
+
+fn groups_of(couriers: [Map<Group, Tally>]) -> List<Group> {
+  claim every group: Group {
+    result.has(group) == couriers.any(tallies => tallies.has(group))
+  }
+
   var groups = Set<Group>()
-  for tallies in couriers { groups.extend(tallies.keys()) }
-  groups.keys().filter_map(group => row_for(group, couriers, policy))
+  for index, tallies in couriers {
+    invariant every group in groups { couriers[..index].any(each => each.has(group)) }
+
+    groups.extend(tallies.keys())
+  }
+
+  groups.keys()
+}
+
+spec fn count_tallies(couriers: [Map<Group, Tally>], group: Group, policy: Policy) -> Int {
+  couriers.count(
+    tallies => tallies.get(group) is some(tally) and seconds_of(tally) >= 60 * policy.min_minutes
+  )
 }
 
 spec fn has_worked_in(ledger: Ledger, group: Group) -> Bool {
-  any cell in ledger.cells.keys() {
-    (group.platform is none or group.platform == cell.platform)
-      and (group.district is none or group.district == cell.district)
-      and (group.day_part is none or group.day_part == cell.day_part)
-  }
+  any cell in ledger.cells.keys() { is_in(cell, group) }
+}
+
+spec fn is_in(cell: Cell, group: Group) -> Bool {
+  (group.platform is none or group.platform == cell.platform)
+    and (group.district is none or group.district == cell.district)
+    and (group.day_part is none or group.day_part == cell.day_part)
+}
+
+spec fn is_split_by(group: Group, by: [Dimension]) -> Bool {
+  (group.platform is not none) == by.has(:platform)
+    and (group.district is not none) == by.has(:district)
+    and (group.day_part is not none) == by.has(:time)
+}
+
+spec fn seconds_in(cells: [MapEntry<Cell, Tally>], group: Group) -> Int {
+  cells.sum(cell => if is_in(cell.key, group) { seconds_of(cell.value) } else { 0 })
+}
+
+spec fn seconds_of(tally: Tally) -> Int { tally.carrying + tally.fetching + tally.waiting }
+
+// The number of couriers who each worked at least `minutes` in the group.
+pub spec fn couriers_in(ledgers: [Ledger], group: Group, minutes: Int) -> Int {
+  ledgers.count(ledger => seconds_in(ledger.cells.entry_list(), group) >= 60 * minutes)
 }
 
 fn tally_groups(ledger: Ledger, by: [Dimension]) -> Map<Group, Tally> {
-  claim every group, _ in result { has_worked_in(ledger, group) }
+  claim every group, _ in result { has_worked_in(ledger, group) and is_split_by(group, by) }
+  claim every group: Group {
+    if is_split_by(group, by) {
+      is_sum(result.get(group) else Tally {}, ledger.cells.entry_list(), group)
+    }
+  }
 
+  cells = ledger.cells.entry_list()
   var tallies = Map<Group, Tally>()
-  for cell, tally in ledger.cells {
-    tallies.get_or_insert(group_of(cell, by), Tally {}).add(tally)
+  for index, cell in cells {
+    invariant every group: Group {
+      if is_split_by(group, by) {
+        is_sum(tallies.get(group) else Tally {}, cells[..index], group)
+      }
+    }
+
+    tallies.get_or_insert(group_of(cell.key, by), Tally {}).add(cell.value)
   }
 
   tallies
 }
 
+spec fn is_sum(tally: Tally, cells: [MapEntry<Cell, Tally>], group: Group) -> Bool {
+  seconds_of(tally) == seconds_in(cells, group)
+}
+
 fn row_for(group: Group, couriers: [Map<Group, Tally>], policy: Policy) -> Row? {
   // A group is published just when enough couriers have worked long enough in it.
-  spec counted = couriers.count(
-    tallies => tallies.get(group) is some(tally)
-      and tally.carrying + tally.fetching + tally.waiting >= 60 * policy.min_minutes
-  )
+  spec counted = count_tallies(couriers, group, policy)
   claim (result is not none) == (counted >= policy.min_couriers)
   claim if result is some(row) { row.group == group and row.couriers == counted }
 
@@ -150,6 +226,8 @@ pub type Totals {
 }
 
 pub fn totals(ledgers: [Ledger], policy: Policy) -> Totals? {
+  claim (result is not none)
+    == (couriers_in(ledgers, Group {}, policy.min_minutes) >= policy.min_couriers)
   claim if result is some(all) {
     all.couriers == ledgers.size
       and ledgers.count(ledger => has_worked_in(ledger, Group {})) >= policy.min_couriers
