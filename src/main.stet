@@ -5,7 +5,7 @@
 import cli
 import io
 import system
-import ./figures { CourierCount, Dimension, MinuteCount, Policy }
+import ./figures { CourierCount, Dimension, Group, MinuteCount, Policy }
 import ./pool { Pool }
 import ./problems { Problem, Refused, Sheet }
 import ./report { Report, Table }
@@ -44,6 +44,19 @@ fn groupings(chosen: [Dimension]) -> List<List<Dimension>> {
 }
 
 fn make_report(options: Options) -> Report {
+  claim if succeeds { keeps_minimum(result, options) }
+
+  // A row's count is that of the pool's couriers who worked long enough in its group.
+  claim if succeeds {
+    last Pool.ledgers returned ledgers
+      and figures.couriers_in(ledgers, Group {}, options.min_minutes) >= options.min_couriers
+      and every each in result.tables {
+        every row in each.rows {
+          row.couriers == figures.couriers_in(ledgers, row.group, options.min_minutes)
+        }
+      }
+  }
+
   records = read_pool(options.folders)
   ledgers = records.ledgers()
   policy = Policy { min_couriers: options.min_couriers, min_minutes: options.min_minutes }
@@ -55,6 +68,35 @@ fn make_report(options: Options) -> Report {
     platforms: records.platforms.spellings,
     districts: records.districts.spellings,
   }
+}
+
+// Every figure has as many couriers behind it as were asked for, and the report says how many that
+// is.
+spec fn keeps_minimum(report: Report, options: Options) -> Bool {
+  report.policy.min_couriers == options.min_couriers
+    and report.policy.min_minutes == options.min_minutes
+    and report.totals.couriers >= options.min_couriers
+    and every each in report.tables {
+      every row in each.rows { row.couriers >= options.min_couriers }
+    }
+}
+
+fn render(report: Report, options: Options) -> Text {
+  if options.csv { report.csv() } else { report.text() }
+}
+
+fn print_report(report: Report, options: Options) fails io.Error {
+  claim if succeeds { io.printed() == render(report, options).bytes }
+
+  output = render(report, options)
+  io.with_stdout(print => print(output))
+}
+
+// Apart from --help, nothing is printed but a report that keeps the command line's minimum.
+claim never uses Stdout except [print_report, cli.read, cli.report]
+
+claim before print_report(report, _) {
+  last cli.read<Options>(_, _, _, _, _) returned options and keeps_minimum(report, options)
 }
 
 fn report_problems(problems: [Problem], folders: [cli.File]) -> u8 {
@@ -85,8 +127,7 @@ fn main() -> u8 {
     }
   }
 
-  output = if options.csv { result.csv() } else { result.text() }
-  io.with_stdout(print => print(output)) catch e { return stop(3, "the output is incomplete: {e}") }
+  print_report(result, options) catch e { return stop(3, "the output is incomplete: {e}") }
 
   0
 }
