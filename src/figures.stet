@@ -62,6 +62,11 @@ pub fn rows(ledgers: [Ledger], by: [Dimension], policy: Policy) -> List<Row> {
       and row.couriers == couriers_in(ledgers, row.group, policy.min_minutes)
   }
 
+  // A row's range is drawn from every one of them.
+  claim every row in result {
+    is_range_of(row.take_home, rates_in(ledgers, row.group, policy.min_minutes))
+  }
+
   // No group is withheld that has enough of them.
   claim every group: Group {
     if is_split_by(group, by)
@@ -76,6 +81,12 @@ pub fn rows(ledgers: [Ledger], by: [Dimension], policy: Policy) -> List<Row> {
     if is_split_by(group, by) {
       couriers_in(ledgers, group, policy.min_minutes) == count_tallies(couriers, group, policy)
     }
+  }
+
+  prove every group in groups {
+    rates_in(ledgers, group, policy.min_minutes) == tallied_rates(couriers, group, policy)
+  } by {
+    rates_agree(ledgers, couriers, group, policy)
   }
 
   groups.filter_map(group => row_for(group, couriers, policy))
@@ -129,6 +140,71 @@ pub spec fn couriers_in(ledgers: [Ledger], group: Group, minutes: Int) -> Int {
   ledgers.count(ledger => seconds_in(ledger.cells.entry_list(), group) >= 60 * minutes)
 }
 
+// The hourly take-home pay in the group of each of those couriers.
+pub spec fn rates_in(ledgers: [Ledger], group: Group, minutes: Int) -> [Int] {
+  ledgers
+    .filter(ledger => seconds_in(ledger.cells.entry_list(), group) >= 60 * minutes)
+    .map(
+      ledger => nearest(
+        3600 * take_home_in(ledger.cells.entry_list(), group),
+        seconds_in(ledger.cells.entry_list(), group),
+      )
+    )
+}
+
+spec fn take_home_in(cells: [MapEntry<Cell, Tally>], group: Group) -> Int {
+  cells.sum(cell => if is_in(cell.key, group) { take_home_of(cell.value) } else { 0 })
+}
+
+spec fn take_home_of(tally: Tally) -> Int { tally.pay + tally.bonus - tally.fuel }
+spec fn rate_of(tally: Tally) -> Int { nearest(3600 * take_home_of(tally), seconds_of(tally)) }
+
+// The whole number that's nearest to the quotient. A half goes to the even one.
+spec fn nearest(amount: Int, divisor: Int) -> Int {
+  opaque
+
+  if divisor <= 0 { return 0 }
+  below = amount.floor_div(divisor)
+  twice_rest = 2 * (amount - below * divisor)
+  if twice_rest > divisor or twice_rest == divisor and below % 2 != 0 { below + 1 } else { below }
+}
+
+pub spec fn is_range_of(range: Quartiles, values: [Int]) -> Bool {
+  is_quartile(range.low, 1, values)
+    and is_quartile(range.median, 2, values)
+    and is_quartile(range.high, 3, values)
+}
+
+// It lies between the two values that rank on each side of that many quarters of the way up.
+spec fn is_quartile(figure: Int, quarter: Int, values: [Int]) -> Bool {
+  4 * values.count(value => value <= figure) > quarter * (values.size - 1)
+    and 4 * values.count(value => value >= figure) > (4 - quarter) * (values.size - 1)
+}
+
+spec fn tallied_rates(couriers: [Map<Group, Tally>], group: Group, policy: Policy) -> [Int] {
+  couriers
+    .filter(tallies => seconds_of(tallies.get(group) else Tally {}) >= 60 * policy.min_minutes)
+    .map(tallies => rate_of(tallies.get(group) else Tally {}))
+}
+
+proof fn rates_agree(
+  ledgers: [Ledger],
+  couriers: [Map<Group, Tally>],
+  group: Group,
+  policy: Policy,
+) {
+  require ledgers.size == couriers.size
+  require every index, ledger in ledgers {
+    is_sum(couriers[index].get(group) else Tally {}, ledger.cells.entry_list(), group)
+  }
+
+  claim rates_in(ledgers, group, policy.min_minutes) == tallied_rates(couriers, group, policy)
+
+  if ledgers.size > 0 {
+    rates_agree(ledgers[..ledgers.size - 1], couriers[..couriers.size - 1], group, policy)
+  }
+}
+
 fn tally_groups(ledger: Ledger, by: [Dimension]) -> Map<Group, Tally> {
   claim every group, _ in result { has_worked_in(ledger, group) and is_split_by(group, by) }
   claim every group: Group {
@@ -154,6 +230,7 @@ fn tally_groups(ledger: Ledger, by: [Dimension]) -> Map<Group, Tally> {
 
 spec fn is_sum(tally: Tally, cells: [MapEntry<Cell, Tally>], group: Group) -> Bool {
   seconds_of(tally) == seconds_in(cells, group)
+    and take_home_of(tally) == take_home_in(cells, group)
 }
 
 fn row_for(group: Group, couriers: [Map<Group, Tally>], policy: Policy) -> Row? {
@@ -161,8 +238,12 @@ fn row_for(group: Group, couriers: [Map<Group, Tally>], policy: Policy) -> Row? 
   spec counted = count_tallies(couriers, group, policy)
   claim (result is not none) == (counted >= policy.min_couriers)
   claim if result is some(row) { row.group == group and row.couriers == counted }
+  claim if result is some(row) {
+    is_range_of(row.take_home, tallied_rates(couriers, group, policy))
+  }
 
   sample = couriers.filter_map(tallies => counted_tally(tallies, group, policy))
+  prove sample.map(tally => rate_of(tally)) == tallied_rates(couriers, group, policy)
   if sample.size < policy.min_couriers { return none }
   summarize(group, sample)
 }
@@ -173,7 +254,10 @@ fn counted_tally(tallies: Map<Group, Tally>, group: Group, policy: Policy) -> Ta
 }
 
 fn summarize(group: Group, sample: [Tally]) -> Row {
+  proved require every tally in sample { seconds_of(tally) > 0 }
+
   claim result.group == group and result.couriers == sample.size
+  claim is_range_of(result.take_home, sample.map(tally => rate_of(tally)))
 
   hour = 3600
   Row {
@@ -191,12 +275,13 @@ fn summarize(group: Group, sample: [Tally]) -> Row {
 
 // The quartiles of each courier's `amount` for every `seconds` that they worked.
 fn rates(sample: [Tally], seconds: Int, amount: fn(Tally) -> Int) -> Quartiles {
-  quartiles(
-    sample.map(
-      tally => amount(tally).mul_div(seconds, tally.seconds(), :half_even)
-        else panic("a courier who counts has worked")
-    )
-  )
+  quartiles(sample.map(tally => rate(amount(tally), seconds, tally.seconds())))
+}
+
+fn rate(amount: Int, seconds: Int, worked: Int) -> Int {
+  claim if worked > 0 { result == nearest(seconds * amount, worked) }
+
+  amount.mul_div(seconds, worked, :half_even) else panic("a courier who counts has worked")
 }
 
 // Interpolates as a spreadsheet's QUARTILE does, so that anyone can check it.
@@ -204,17 +289,30 @@ fn quartiles(take values: List<Int>) -> Quartiles {
   require values.size > 0
 
   claim result.low <= result.median <= result.high
+  claim is_range_of(result, old values)
 
   values.sort()
   Quartiles { low: quartile(values, 1), median: quartile(values, 2), high: quartile(values, 3) }
 }
 
 fn quartile(sorted: [Int], quarter: Int) -> Int {
+  proved require 1 <= quarter <= 3
+  proved require every j in 0..sorted.size {
+    every i in 0..j { sorted[i] <= sorted[j] }
+  }
+
+  claim is_quartile(result, quarter, sorted)
+
   position = (sorted.size - 1) * quarter
   below = sorted[position / 4]
   above = sorted[position.ceil_div(4)]
-  (4 * below + (above - below) * (position % 4)).mul_div(1, 4, :half_even)
+  figure = (4 * below + (above - below) * (position % 4)).mul_div(1, 4, :half_even)
     else panic("a quarter fits")
+  prove below <= figure <= above
+  prove sorted[..position / 4 + 1].count(value => value <= figure) == position / 4 + 1
+  prove sorted[position.ceil_div(4)..].count(value => value >= figure)
+    == sorted.size - position.ceil_div(4)
+  figure
 }
 
 // The only sums that are published, which are over every courier.

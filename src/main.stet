@@ -46,13 +46,17 @@ fn groupings(chosen: [Dimension]) -> List<List<Dimension>> {
 fn make_report(options: Options) -> Report {
   claim if succeeds { keeps_minimum(result, options) }
 
-  // A row's count is that of the pool's couriers who worked long enough in its group.
+  // A row is drawn from all of the pool's couriers who worked long enough in its group.
   claim if succeeds {
     last Pool.ledgers returned ledgers
       and figures.couriers_in(ledgers, Group {}, options.min_minutes) >= options.min_couriers
       and every each in result.tables {
         every row in each.rows {
           row.couriers == figures.couriers_in(ledgers, row.group, options.min_minutes)
+            and figures.is_range_of(
+              row.take_home,
+              figures.rates_in(ledgers, row.group, options.min_minutes),
+            )
         }
       }
   }
