@@ -11,16 +11,45 @@ pub data Distance { carrying: Int = 0, empty: Int = 0, private: Int = 0 }
 
 pub data Costs { distance: Distance, by_piece: List<Int>, private: Int }
 
+// The meters between each two readings that have a minute of work between them, or that have none.
+pub spec fn ridden(courier: Courier, is_for_work: Bool) -> Int {
+  ridden_between(courier.readings.sorted_by(reading => reading.time), courier, is_for_work)
+}
+
+spec fn ridden_between(readings: [Reading], courier: Courier, is_for_work: Bool) -> Int {
+  range_list(1, readings.size)
+    .sum(
+      index => if works_between(courier, readings[index - 1].time, readings[index].time)
+          == is_for_work {
+        readings[index].odometer - readings[index - 1].odometer
+      } else {
+        0
+      }
+    )
+}
+
+spec fn works_between(courier: Courier, from: Int, to: Int) -> Bool {
+  any minute in from..to { work.is_working(courier, minute) }
+}
+
+// In order of time, the odometer never runs backward, and never shows two things at once.
+pub spec fn is_steady(readings: [Reading]) -> Bool {
+  every index in 1..readings.size {
+    readings[index - 1].time < readings[index].time
+        and readings[index - 1].odometer <= readings[index].odometer
+      or readings[index - 1].time == readings[index].time
+        and readings[index - 1].odometer == readings[index].odometer
+  }
+}
+
 // Refuses records that would make riding look cheaper or dearer than it was.
 pub fn check_records(courier: Courier) {
-  readings = in_order(courier.readings)
-  var problems = List<Problem>()
-  for index in 1..readings.size {
-    if disagreement(readings[index - 1], readings[index]) is some(message) {
-      problems.push(Problem { sheet: :odometer, origin: readings[index].origin, message })
-    }
+  claim if succeeds {
+    is_steady(courier.readings.sorted_by(reading => reading.time))
   }
 
+  readings = in_order(courier.readings)
+  var problems = disagreements(readings)
   unmeasured = "this needs an odometer reading at or before its start, and one at or after its end"
   for trip in courier.trips {
     if is_between(readings, trip.accepted, trip.period().end) { continue }
@@ -48,6 +77,23 @@ pub fn check_records(courier: Courier) {
 
 fn in_order(readings: [Reading]) -> List<Reading> { readings.sorted_by(reading => reading.time) }
 
+fn disagreements(readings: [Reading]) -> List<Problem> {
+  proved require every index in 1..readings.size {
+    readings[index - 1].time <= readings[index].time
+  }
+
+  claim result.is_empty() == is_steady(readings)
+
+  var problems = List<Problem>()
+  for index in 1..readings.size {
+    if disagreement(readings[index - 1], readings[index]) is some(message) {
+      problems.push(Problem { sheet: :odometer, origin: readings[index].origin, message })
+    }
+  }
+
+  problems
+}
+
 fn disagreement(earlier: Reading, later: Reading) -> Str? {
   if later.odometer < earlier.odometer { return "the reading is lower than the one before it" }
   if later.time == earlier.time and later.odometer != earlier.odometer {
@@ -69,6 +115,10 @@ fn is_in_days_of(readings: [Reading], day: Int) -> Bool {
 // A tank is burned over several days, so each kilometer that a courier rode costs the same. The
 // records must have passed `check_records`.
 pub fn divide(courier: Courier, pieces: [Piece]) -> Costs {
+  proved require is_steady(courier.readings.sorted_by(reading => reading.time))
+  proved require work.is_timeline_of(pieces, courier)
+
+  claim if succeeds { is_divided_by_duty(courier, result.distance, result.private) }
   claim if succeeds {
     result.by_piece.size == pieces.size
       and result.by_piece.sum() + result.private == courier.purchases.sum(purchase => purchase.cost)
@@ -79,7 +129,7 @@ pub fn divide(courier: Courier, pieces: [Piece]) -> Costs {
     pieces,
     piece => piece.stage.activity is :carrying,
   )
-  distance = measure(in_order(courier.readings), pieces, carried)
+  distance = measure(courier, pieces, carried)
   spent: Int = courier.purchases.sum(purchase => purchase.cost)
   refuse_if_any(contradictions(courier, distance, spent))
 
@@ -89,22 +139,50 @@ pub fn divide(courier: Courier, pieces: [Piece]) -> Costs {
   Costs { distance, by_piece: add_pairs(loaded, empty), private: parts[2] }
 }
 
-fn measure(readings: [Reading], pieces: [Piece], carried: [Int]) -> Distance {
+// Riding off duty is never a cost of work, nor the other way around.
+pub spec fn is_divided_by_duty(courier: Courier, distance: Distance, private_fuel: Int) -> Bool {
+  distance.private == ridden(courier, false)
+    and distance.carrying + distance.empty == ridden(courier, true)
+    and money.is_share(
+      private_fuel,
+      courier.purchases.sum(purchase => purchase.cost),
+      ridden(courier, false),
+      ridden(courier, false) + ridden(courier, true),
+    )
+}
+
+fn measure(courier: Courier, pieces: [Piece], carried: [Int]) -> Distance {
+  proved require is_steady(courier.readings.sorted_by(reading => reading.time))
+  proved require work.is_timeline_of(pieces, courier)
+
+  claim result.private == ridden(courier, false)
+  claim result.carrying + result.empty == ridden(courier, true)
+
+  readings = in_order(courier.readings)
   var at_work = 0, private = 0
-  for index in 1..readings.size {
-    from = readings[index - 1]
-    to = readings[index]
-    next = pieces.get(pieces.partition_point(piece => piece.period.end <= from.time))
-    ridden = to.odometer - from.odometer
-    if next is some(piece) and piece.period.start < to.time {
-      at_work += ridden
-    } else {
-      private += ridden
-    }
+  for index, to in readings {
+    invariant at_work == ridden_between(readings[..index], courier, true)
+    invariant private == ridden_between(readings[..index], courier, false)
+
+    from = readings.get(index - 1) else continue
+    meters = to.odometer - from.odometer
+    if has_work_between(pieces, from.time, to.time) { at_work += meters } else { private += meters }
   }
 
   carrying = distance_carrying(pieces, carried)
   Distance { carrying, empty: at_work - carrying, private }
+}
+
+fn has_work_between(pieces: [Piece], from: Int, to: Int) -> Bool {
+  proved require work.is_in_order(pieces)
+
+  claim if from < to {
+    result == any minute in from..to { work.is_covered(minute, pieces) }
+  }
+
+  next = pieces.get(pieces.partition_point(piece => piece.period.end <= from)) else return false
+  prove work.is_covered(max(from, next.period.start), pieces)
+  next.period.start < to
 }
 
 // Orders that are carried together share the road, so each slot counts only its longest distance.

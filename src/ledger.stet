@@ -62,6 +62,10 @@ pub fn Ledger.of(courier: Courier) -> Ledger {
       == courier.purchases.sum(purchase => purchase.cost)
   }
 
+  claim if succeeds {
+    fuel.is_divided_by_duty(courier, result.distance, result.private_fuel)
+  }
+
   fuel.check_records(courier)
   bonus_by_trip = income.bonus_by_trip(courier.bonuses, courier.trips)
   pieces = work.divide(courier)

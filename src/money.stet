@@ -4,9 +4,15 @@ import decimal
 // Returns a share of `amount` for each weight. The odd units go to the largest remainders.
 pub fn split(amount: Int, weights: [Int]) -> List<Int> {
   claim result.size == weights.size and result.sum() == amount
+  claim every index, share in result { is_share(share, amount, weights[index], weights.sum()) }
 
   if amount == 0 { return List.filled(weights.size, 0) }
   decimal.split_by_weights(amount, weights) else panic("something has to bear the amount")
+}
+
+// It's less than one unit from `amount * part / whole`.
+pub spec fn is_share(share: Int, amount: Int, part: Int, whole: Int) -> Bool {
+  if amount == 0 { share == 0 } else { -whole < share * whole - amount * part < whole }
 }
 
 pub fn split_equally(amount: Int, count: Size) -> List<Int> {

@@ -38,9 +38,28 @@ pub spec fn minutes_worked(courier: Courier) -> Int {
   range_list(earliest, latest).count(minute => is_working(courier, minute))
 }
 
-// Returns the pieces in order of time.
+// The pieces are in order of time, and cover just the minutes that were worked.
+pub spec fn is_timeline_of(pieces: [Piece], courier: Courier) -> Bool {
+  is_in_order(pieces)
+    and every minute: Int { is_covered(minute, pieces) == is_working(courier, minute) }
+}
+
+pub spec fn is_in_order(pieces: [Piece]) -> Bool {
+  every j in 0..pieces.size {
+    every i in 0..j {
+      pieces[i].period.start <= pieces[j].period.start
+        and pieces[i].period.end <= pieces[j].period.end
+    }
+  }
+}
+
+pub spec fn is_covered(minute: Int, pieces: [Piece]) -> Bool {
+  any piece in pieces { piece.period.start <= minute < piece.period.end }
+}
+
 pub fn divide(courier: Courier) -> List<Piece> {
   claim result.sum(piece => piece.seconds) == 60 * minutes_worked(courier)
+  claim is_timeline_of(result, courier)
 
   stages = stages_of(courier)
   slots = timeline.merge(stages.map(stage => stage.period))
@@ -95,11 +114,29 @@ fn stages_of(courier: Courier) -> List<Stage> {
 }
 
 fn share_slots(slots: [Slot], stages: [Stage]) -> List<Piece> {
+  proved require every i in 0..slots.size {
+    every j in 0..i { slots[j].period.end <= slots[i].period.start }
+  }
+
+  claim is_in_order(result)
+  claim every minute: Int {
+    is_covered(minute, result) == timeline.is_counted(minute, slots)
+  }
+
   // However many apps share a minute, their shares add up to one minute.
   claim result.sum(piece => piece.seconds) == slots.sum(slot => 60 * slot.period.size())
 
   var pieces = List<Piece>()
-  for slot in slots {
+  for at, slot in slots {
+    invariant is_in_order(pieces)
+    invariant every piece in pieces {
+      any done in slots[..at] { piece.period == done.period }
+    }
+
+    invariant every done in slots[..at] {
+      any piece in pieces { piece.period == done.period }
+    }
+
     pieces.append(share_slot(slot.period, slot.active.map(index => stages[index])))
   }
 
@@ -108,6 +145,7 @@ fn share_slots(slots: [Slot], stages: [Stage]) -> List<Piece> {
 
 fn share_slot(period: Period, active: [Stage]) -> List<Piece> {
   claim result.sum(piece => piece.seconds) == 60 * period.size()
+  claim result.size > 0 and every piece in result { piece.period == period }
 
   activity = activity_of(active)
   owners = owners_of(active)
@@ -145,6 +183,7 @@ fn owners_of(active: [Stage]) -> List<Stage> {
 // that ends a spell of work goes with its last trip, and a spell with no trip stays where it is.
 fn place_waits(edit pieces: List<Piece>) {
   claim pieces.sum(piece => piece.seconds) == (old pieces).sum(piece => piece.seconds)
+  claim has_same_periods(pieces, old pieces)
 
   var spell_start: Size = 0
   for index in 1..=pieces.size {
@@ -157,6 +196,7 @@ fn place_waits(edit pieces: List<Piece>) {
 
 fn place_waits_in_spell(edit spell: [Piece]) {
   claim spell.sum(piece => piece.seconds) == (old spell).sum(piece => piece.seconds)
+  claim has_same_periods(spell, old spell)
 
   var district = (spell.last_where(piece => piece.activity is not :waiting) else return).district
   for index in reverse 0..spell.size {
@@ -166,4 +206,9 @@ fn place_waits_in_spell(edit spell: [Piece]) {
       district = spell[index].district
     }
   }
+}
+
+spec fn has_same_periods(pieces: [Piece], others: [Piece]) -> Bool {
+  pieces.size == others.size
+    and every index, piece in pieces { piece.period == others[index].period }
 }
