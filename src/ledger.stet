@@ -41,30 +41,25 @@ pub fn Tally.total(tallies: [Tally]) -> Tally {
 
 pub data Ledger { cells: Map<Cell, Tally>, distance: Distance = Distance {}, private_fuel: Int = 0 }
 
-pub fn Ledger.of(courier: Courier) -> Ledger {
+pub spec fn accounts_for(ledger: Ledger, courier: Courier) -> Bool {
+  tallies = ledger.cells.values()
+
   // Each minute online or on a trip counts once, and no other minute counts.
-  claim if succeeds {
-    result.cells.values().sum(tally => tally.carrying + tally.fetching + tally.waiting)
-      == 60 * work.minutes_worked(courier)
-  }
+  has_time = tallies.sum(tally => tally.carrying + tally.fetching + tally.waiting)
+    == 60 * work.minutes_worked(courier)
 
   // Every rupiah that was recorded is in the ledger.
-  claim if succeeds {
-    result.cells.values().sum(tally => tally.pay) == courier.trips.sum(trip => trip.pay)
-  }
-
-  claim if succeeds {
-    result.cells.values().sum(tally => tally.bonus) == courier.bonuses.sum(bonus => bonus.amount)
-  }
-
-  claim if succeeds {
-    result.cells.values().sum(tally => tally.fuel) + result.private_fuel
+  has_money = tallies.sum(tally => tally.pay) == courier.trips.sum(trip => trip.pay)
+    and tallies.sum(tally => tally.bonus) == courier.bonuses.sum(bonus => bonus.amount)
+    and tallies.sum(tally => tally.fuel) + ledger.private_fuel
       == courier.purchases.sum(purchase => purchase.cost)
-  }
 
-  claim if succeeds {
-    fuel.is_divided_by_duty(courier, result.distance, result.private_fuel)
-  }
+  has_time and has_money and fuel.is_divided_by_duty(courier, ledger.distance, ledger.private_fuel)
+}
+
+pub fn Ledger.of(courier: Courier) -> Ledger {
+  claim if succeeds { accounts_for(result, courier) }
+  claim if succeeds { (result.cells.size > 0) == work.has_worked(courier) }
 
   fuel.check_records(courier)
   bonus_by_trip = income.bonus_by_trip(courier.bonuses, courier.trips)
@@ -88,6 +83,7 @@ fn add_up(pieces: [Piece], pay: [Int], bonus: [Int], cost: [Int]) -> Map<Cell, T
   claim result.values().sum(tally => tally.pay) == pay.sum()
   claim result.values().sum(tally => tally.bonus) == bonus.sum()
   claim result.values().sum(tally => tally.fuel) == cost.sum()
+  claim (result.size > 0) == (pieces.size > 0)
 
   var cells = Map<Cell, Tally>()
   for index, piece in pieces {

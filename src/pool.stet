@@ -1,12 +1,13 @@
 // Reads members' CSV files into one pool of records.
 import csv
 import ./cells { BadRow }
-import ./ledger { Ledger }
+import ./ledger { Ledger, accounts_for }
 import ./names { Names }
 import ./problems { Problem, Refused, Sheet, refuse_if_any }
 import ./records { Bonus, Courier, District, Online, Origin, Platform, Purchase, Reading, Trip }
 import ./repeats
 import ./timeline { Period }
+import ./work
 
 pub type Pool {
   pub readonly platforms: Names,
@@ -151,10 +152,23 @@ fn read_period(row: csv.Reader) -> Period? {
 
 // Returns a ledger for each courier who worked, unless anything is wrong with anyone's records.
 pub fn Pool.ledgers(self) -> List<Ledger> {
+  // Everyone who was online or on a trip has one ledger, with all of their time and money.
+  claim if succeeds { are_ledgers_of(result, @couriers) }
+
+  // Nothing is reported if a row couldn't be read, or if any money is listed twice.
+  claim if succeeds {
+    @problems.is_empty() and every courier in @couriers { repeats.has_none(courier) }
+  }
+
   // A row that couldn't be read would make the others look wrong, so those are reported alone.
   refuse_if_any(@problems)
   var ledgers = List<Ledger>(), problems = List<Problem>()
-  for courier in @couriers {
+  for at, courier in @couriers {
+    invariant if problems.is_empty() { are_ledgers_of(ledgers, @couriers[..at]) }
+    invariant if problems.is_empty() {
+      every done in @couriers[..at] { repeats.has_none(done) }
+    }
+
     problems.append(repeats.find(courier))
     ledger = Ledger.of(courier) catch refused {
       problems.extend(refused.problems)
@@ -166,4 +180,10 @@ pub fn Pool.ledgers(self) -> List<Ledger> {
 
   refuse_if_any(problems)
   ledgers
+}
+
+spec fn are_ledgers_of(ledgers: [Ledger], couriers: [Courier]) -> Bool {
+  workers = couriers.filter(courier => work.has_worked(courier))
+  ledgers.size == workers.size
+    and every index, each in ledgers { accounts_for(each, workers[index]) }
 }

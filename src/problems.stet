@@ -12,7 +12,7 @@ pub table Sheet | file_name: Str {
 pub data Problem { sheet: Sheet, origin: Origin, message: Text }
 
 // The failure of anything that refuses records. It lists all that was found, to be mended at once.
-pub data Refused { problems: List<Problem> }
+pub data Refused { problems: List<Problem> } where problems.size > 0
 
 pub fn refuse_if_any(take problems: List<Problem>) {
   if not problems.is_empty() { fail Refused { problems } }

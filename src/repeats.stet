@@ -2,9 +2,38 @@
 // do no harm.
 import ./minutes { Minute }
 import ./problems { Problem }
-import ./records { Courier, Platform, Trip }
+import ./records { Bonus, Courier, Platform, Purchase, Trip }
+
+type Times = (Platform, Minute, Minute)
+
+pub spec fn has_none(courier: Courier) -> Bool {
+  are_told_apart(courier.trips)
+    and (every j, later in courier.bonuses {
+      every earlier in courier.bonuses[..j] { Bonus { ..earlier, origin: later.origin } != later }
+    })
+    and (every j, later in courier.purchases {
+      every earlier in courier.purchases[..j] {
+        Purchase { ..earlier, origin: later.origin } != later
+      }
+    })
+}
+
+// Two trips on one platform with the same times each have an order number, and those differ.
+spec fn are_told_apart(trips: [Trip]) -> Bool {
+  every j, later in trips {
+    every earlier in trips[..j] {
+      if earlier.platform == later.platform
+          and earlier.accepted == later.accepted
+          and earlier.ended == later.ended {
+        earlier.order != "" and later.order != "" and earlier.order != later.order
+      }
+    }
+  }
+}
 
 pub fn find(courier: Courier) -> List<Problem> {
+  claim result.is_empty() == has_none(courier)
+
   bonuses =
     repeated(courier.bonuses, bonus => (bonus.platform, bonus.period, bonus.target, bonus.amount))
   purchases = repeated(courier.purchases, purchase => (purchase.time, purchase.cost))
@@ -27,13 +56,22 @@ pub fn find(courier: Courier) -> List<Problem> {
 
 // A trip with no `order` could be a copy of any trip that has its times.
 fn repeated_trips(trips: [Trip]) -> List<Trip> {
-  var numbered = Set<(Platform, Minute, Minute)>()
-  for trip in trips {
-    if not trip.order.is_empty() { numbered.add(times(trip)) }
-  }
+  claim result.is_empty() == are_told_apart(trips)
 
-  var seen = Set<((Platform, Minute, Minute), Text)>(), found = List<Trip>()
-  for trip in trips {
+  numbered = numbered_times(trips)
+  var seen = Set<(Times, Text)>(), found = List<Trip>()
+  for at, trip in trips {
+    invariant every key: (Times, Text) {
+      seen.has(key) == trips[..at].any(done => (times(done), done.order) == key)
+    }
+
+    invariant if found.is_empty() { are_told_apart(trips[..at]) }
+    invariant if found.is_empty() {
+      every done in trips[..at] { done.order != "" or not numbered.has(times(done)) }
+    }
+
+    invariant if are_told_apart(trips) { found.is_empty() }
+
     is_new = seen.add((times(trip), trip.order))
     if not is_new or trip.order.is_empty() and numbered.has(times(trip)) { found.push(trip) }
   }
@@ -41,9 +79,27 @@ fn repeated_trips(trips: [Trip]) -> List<Trip> {
   found
 }
 
-fn times(trip: Trip) -> (Platform, Minute, Minute) { (trip.platform, trip.accepted, trip.ended) }
+fn numbered_times(trips: [Trip]) -> Set<Times> {
+  claim every trip in trips { trip.order == "" or result.has(times(trip)) }
+  claim every each in result {
+    any trip in trips { trip.order != "" and times(trip) == each }
+  }
+
+  var numbered = Set<Times>()
+  for trip in trips {
+    if not trip.order.is_empty() { numbered.add(times(trip)) }
+  }
+
+  numbered
+}
+
+fn times(trip: Trip) -> Times { (trip.platform, trip.accepted, trip.ended) }
 
 fn repeated<T: Copy, K: Key + Copy + Owned>(items: [T], key: fn(T) -> K) -> List<T> {
+  claim result.is_empty() == every j, later in items {
+    every earlier in items[..j] { key(earlier) != key(later) }
+  }
+
   var seen = Set<K>()
   items.filter(item => not seen.add(key(item)))
 }

@@ -38,6 +38,10 @@ pub spec fn minutes_worked(courier: Courier) -> Int {
   range_list(earliest, latest).count(minute => is_working(courier, minute))
 }
 
+pub spec fn has_worked(courier: Courier) -> Bool {
+  courier.trips.size > 0 or courier.online.size > 0
+}
+
 // The pieces are in order of time, and cover just the minutes that were worked.
 pub spec fn is_timeline_of(pieces: [Piece], courier: Courier) -> Bool {
   is_in_order(pieces)
@@ -60,6 +64,7 @@ pub spec fn is_covered(minute: Int, pieces: [Piece]) -> Bool {
 pub fn divide(courier: Courier) -> List<Piece> {
   claim result.sum(piece => piece.seconds) == 60 * minutes_worked(courier)
   claim is_timeline_of(result, courier)
+  claim (result.size > 0) == has_worked(courier)
 
   stages = stages_of(courier)
   slots = timeline.merge(stages.map(stage => stage.period))
@@ -70,6 +75,9 @@ pub fn divide(courier: Courier) -> List<Piece> {
 
   var pieces = share_slots(slots, stages)
   place_waits(edit pieces)
+  prove if pieces.size > 0 { is_covered(pieces[0].period.start, pieces) }
+  prove if courier.trips.size > 0 { is_working(courier, courier.trips[0].accepted) }
+  prove if courier.online.size > 0 { is_working(courier, courier.online[0].period.start) }
   pieces
 }
 
