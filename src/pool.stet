@@ -16,6 +16,8 @@ pub type Pool {
   couriers: List<Courier> = [],
   problems: List<Problem> = [],
 }
+  // Each member has one set of records, however many folders and spellings they came in.
+  claim @couriers.size == @members.keys.size
 
 pub fn Pool.new() -> Pool {
   Pool { platforms: Names.new(), districts: Names.new(), members: Names.new() }
@@ -60,6 +62,13 @@ fn Pool.add_rows(edit self, sheet: Sheet, folder: Size, contents: [u8]) {
 }
 
 fn Pool.add_row(edit self, sheet: Sheet, row: csv.Reader, origin: Origin) {
+  // A row changes no one's records but those of the member whom it names.
+  claim @couriers.size >= (old @couriers).size
+  claim every index, courier in @couriers {
+    courier == ((old @couriers).get(index) else Courier {})
+      or @members.keys[index] == names.key(cells.text(row, "courier"))
+  }
+
   member = @members.number(cells.name(row, "courier"))
   if member == @couriers.size { @couriers.push(Courier {}) }
   match sheet {
