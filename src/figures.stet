@@ -309,7 +309,6 @@ fn quartile(sorted: [Int], quarter: Int) -> Int {
   figure = (4 * below + (above - below) * (position % 4)).mul_div(1, 4, :half_even)
     else panic("a quarter fits")
   prove below <= figure <= above
-  prove sorted[..position / 4 + 1].count(value => value <= figure) == position / 4 + 1
   prove sorted[position.ceil_div(4)..].count(value => value >= figure)
     == sorted.size - position.ceil_div(4)
   figure

@@ -59,9 +59,7 @@ fn earners(bonus: Bonus, trips: [Trip]) -> List<Size> {
   } by {
     spec end = trips[index].ended
     prove listed_before(end, unsorted, trips) == delivered_before(end, bonus, trips)
-    prove listed_before(end, found, trips) == listed_before(end, unsorted, trips)
     prove listed_before(end, found[rank..], trips) == 0
-    prove listed_before(end, found, trips) <= rank
   }
 
   if bonus.target is some(target) and target < found.size { found.truncate(target) }

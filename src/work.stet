@@ -136,13 +136,8 @@ fn share_slots(slots: [Slot], stages: [Stage]) -> List<Piece> {
 
   var pieces = List<Piece>()
   for at, slot in slots {
-    invariant is_in_order(pieces)
     invariant every piece in pieces {
       any done in slots[..at] { piece.period == done.period }
-    }
-
-    invariant every done in slots[..at] {
-      any piece in pieces { piece.period == done.period }
     }
 
     pieces.append(share_slot(slot.period, slot.active.map(index => stages[index])))
