@@ -127,6 +127,29 @@ test "a stricter minimum withholds what the usual one would publish" with scenar
   })
 }
 
+test "every one of many folders is read, and is in the totals" with scenarios {
+  with_members(() => {
+    folder_names = List.filled_by(60, number => "m{number}")
+    for name in folder_names { add_member(name, 10_000) }
+    report = run_command("{folder_names.join(" ")} --min-couriers 60").stdout
+    expect report.ends_with("""
+      Totals for 60 couriers
+      Working hours                     120.0
+        carrying                         60.0
+        fetching                         20.0
+        waiting                          40.0
+      Kilometers carrying               600.0
+      Kilometers empty                  720.0
+      Kilometers off duty               480.0
+      Pay and bonuses               2,100,000
+      Fuel for work                   396,000
+      Take-home pay                 1,704,000
+      Fuel off duty, not taken off    144,000
+
+      """)
+  })
+}
+
 test "a table with no group to publish says only that" with scenarios {
   with_members(() => {
     lines = run_command("{everyone} --by platform --min-minutes 120").stdout

@@ -70,9 +70,37 @@ test "a delivery that's over within a bonus's last minute earns it, and not the 
   expect beginning.ledgers() fails Refused { .. }
 }
 
+test "a bonus with an empty target is shared by every delivery in its period" {
+  var pool = Pool.new()
+  for sheet in Sheet.all {
+    pool.add_file(sheet, 0, valid_file(sheet).replace(",1,4000", ",,4000"))
+  }
+
+  header = valid_file(:trips).lines()[0]
+  later = "Ani,Red,Senen,2027-01-04 07:50,2027-01-04 07:52,2027-01-04 08:00,9000,1"
+  pool.add_file(:trips, 1, "{header}\n{later}\n")
+  expect pool.ledgers()[0].cells.values().map(tally => tally.bonus) == [2000, 2000]
+}
+
+test "two bonuses or purchases that differ only in amount both count" {
+  expect totals(:bonuses, valid_file(:bonuses) + valid_file(:bonuses).lines()[1] + "0")
+    == [Tally { ..one_hour, bonus: 44_000 }]
+  expect totals(:fuel, valid_file(:fuel) + valid_file(:fuel).lines()[1] + "0")
+    == [Tally { ..one_hour, fuel: 33_000 }]
+}
+
 test "someone who never worked isn't counted as a courier" {
   file = valid_file(:online) + "Budi,Red,Tebet,2027-01-04 07:00,2027-01-04 07:00\n"
   expect totals(:online, file) == [one_hour]
+}
+
+test "the fuel of someone who never worked is in no total" {
+  var pool = pool_with(:fuel, valid_file(:fuel))
+  for sheet in [Sheet.odometer, :fuel] {
+    pool.add_file(sheet, 1, valid_file(sheet).replace("Ani", "Budi"))
+  }
+
+  expect pool.ledgers() == pool_with(:fuel, valid_file(:fuel)).ledgers()
 }
 
 test "a bad row is refused, with its line" {
