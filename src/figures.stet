@@ -322,6 +322,19 @@ pub type Totals {
   pub readonly private_fuel: Int,
 }
 
+// Adding up across couriers loses no second and no rupiah.
+pub spec fn are_totals_of(all: Totals, ledgers: [Ledger]) -> Bool {
+  all.tally.carrying == ledgers.sum(ledger => ledger.cells.values().sum(tally => tally.carrying))
+    and all.tally.fetching
+      == ledgers.sum(ledger => ledger.cells.values().sum(tally => tally.fetching))
+    and all.tally.waiting
+      == ledgers.sum(ledger => ledger.cells.values().sum(tally => tally.waiting))
+    and all.tally.pay == ledgers.sum(ledger => ledger.cells.values().sum(tally => tally.pay))
+    and all.tally.bonus == ledgers.sum(ledger => ledger.cells.values().sum(tally => tally.bonus))
+    and all.tally.fuel == ledgers.sum(ledger => ledger.cells.values().sum(tally => tally.fuel))
+    and all.private_fuel == ledgers.sum(ledger => ledger.private_fuel)
+}
+
 pub fn totals(ledgers: [Ledger], policy: Policy) -> Totals? {
   claim (result is not none)
     == (couriers_in(ledgers, Group {}, policy.min_minutes) >= policy.min_couriers)
@@ -330,17 +343,12 @@ pub fn totals(ledgers: [Ledger], policy: Policy) -> Totals? {
       and ledgers.count(ledger => has_worked_in(ledger, Group {})) >= policy.min_couriers
   }
 
-  claim if result is some(all) {
-    all.tally.pay == ledgers.sum(ledger => ledger.cells.values().sum(tally => tally.pay))
-      and all.tally.bonus == ledgers.sum(ledger => ledger.cells.values().sum(tally => tally.bonus))
-      and all.tally.fuel == ledgers.sum(ledger => ledger.cells.values().sum(tally => tally.fuel))
-      and all.private_fuel == ledgers.sum(ledger => ledger.private_fuel)
-  }
+  claim if result is some(all) { are_totals_of(all, ledgers) }
 
   if rows(ledgers, [], policy).is_empty() { return none }
   Totals {
     couriers: ledgers.size,
-    tally: Tally.total(ledgers.map(ledger => Tally.total(ledger.cells.values()))),
+    tally: grand_total(ledgers),
     distance: Distance {
       carrying: ledgers.sum(ledger => ledger.distance.carrying),
       empty: ledgers.sum(ledger => ledger.distance.empty),
@@ -348,4 +356,15 @@ pub fn totals(ledgers: [Ledger], policy: Policy) -> Totals? {
     },
     private_fuel: ledgers.sum(ledger => ledger.private_fuel),
   }
+}
+
+fn grand_total(ledgers: [Ledger]) -> Tally {
+  claim result.carrying == ledgers.sum(ledger => ledger.cells.values().sum(tally => tally.carrying))
+  claim result.fetching == ledgers.sum(ledger => ledger.cells.values().sum(tally => tally.fetching))
+  claim result.waiting == ledgers.sum(ledger => ledger.cells.values().sum(tally => tally.waiting))
+  claim result.pay == ledgers.sum(ledger => ledger.cells.values().sum(tally => tally.pay))
+  claim result.bonus == ledgers.sum(ledger => ledger.cells.values().sum(tally => tally.bonus))
+  claim result.fuel == ledgers.sum(ledger => ledger.cells.values().sum(tally => tally.fuel))
+
+  Tally.total(ledgers.map(ledger => Tally.total(ledger.cells.values())))
 }

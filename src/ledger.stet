@@ -30,6 +30,9 @@ pub fn Tally.add(edit self, other: Tally) {
 }
 
 pub fn Tally.total(tallies: [Tally]) -> Tally {
+  claim result.carrying == tallies.sum(tally => tally.carrying)
+  claim result.fetching == tallies.sum(tally => tally.fetching)
+  claim result.waiting == tallies.sum(tally => tally.waiting)
   claim result.pay == tallies.sum(tally => tally.pay)
   claim result.bonus == tallies.sum(tally => tally.bonus)
   claim result.fuel == tallies.sum(tally => tally.fuel)

@@ -61,6 +61,10 @@ fn make_report(options: Options) -> Report {
       }
   }
 
+  claim if succeeds {
+    last Pool.ledgers returned ledgers and figures.are_totals_of(result.totals, ledgers)
+  }
+
   records = read_pool(options.folders)
   ledgers = records.ledgers()
   policy = Policy { min_couriers: options.min_couriers, min_minutes: options.min_minutes }
