@@ -107,104 +107,6 @@ fn groups_of(couriers: [Map<Group, Tally>]) -> List<Group> {
   groups.keys()
 }
 
-spec fn count_tallies(couriers: [Map<Group, Tally>], group: Group, policy: Policy) -> Int {
-  couriers.count(
-    tallies => tallies.get(group) is some(tally) and seconds_of(tally) >= 60 * policy.min_minutes
-  )
-}
-
-spec fn has_worked_in(ledger: Ledger, group: Group) -> Bool {
-  any cell in ledger.cells.keys() { is_in(cell, group) }
-}
-
-spec fn is_in(cell: Cell, group: Group) -> Bool {
-  (group.platform is none or group.platform == cell.platform)
-    and (group.district is none or group.district == cell.district)
-    and (group.day_part is none or group.day_part == cell.day_part)
-}
-
-spec fn is_split_by(group: Group, by: [Dimension]) -> Bool {
-  (group.platform is not none) == by.has(:platform)
-    and (group.district is not none) == by.has(:district)
-    and (group.day_part is not none) == by.has(:time)
-}
-
-spec fn seconds_in(cells: [MapEntry<Cell, Tally>], group: Group) -> Int {
-  cells.sum(cell => if is_in(cell.key, group) { seconds_of(cell.value) } else { 0 })
-}
-
-spec fn seconds_of(tally: Tally) -> Int { tally.carrying + tally.fetching + tally.waiting }
-
-// The number of couriers who each worked at least `minutes` in the group.
-pub spec fn couriers_in(ledgers: [Ledger], group: Group, minutes: Int) -> Int {
-  ledgers.count(ledger => seconds_in(ledger.cells.entry_list(), group) >= 60 * minutes)
-}
-
-// The hourly take-home pay in the group of each of those couriers.
-pub spec fn rates_in(ledgers: [Ledger], group: Group, minutes: Int) -> [Int] {
-  ledgers
-    .filter(ledger => seconds_in(ledger.cells.entry_list(), group) >= 60 * minutes)
-    .map(
-      ledger => nearest(
-        3600 * take_home_in(ledger.cells.entry_list(), group),
-        seconds_in(ledger.cells.entry_list(), group),
-      )
-    )
-}
-
-spec fn take_home_in(cells: [MapEntry<Cell, Tally>], group: Group) -> Int {
-  cells.sum(cell => if is_in(cell.key, group) { take_home_of(cell.value) } else { 0 })
-}
-
-spec fn take_home_of(tally: Tally) -> Int { tally.pay + tally.bonus - tally.fuel }
-spec fn rate_of(tally: Tally) -> Int { nearest(3600 * take_home_of(tally), seconds_of(tally)) }
-
-// The whole number that's nearest to the quotient. A half goes to the even one.
-spec fn nearest(amount: Int, divisor: Int) -> Int {
-  opaque
-
-  if divisor <= 0 { return 0 }
-  below = amount.floor_div(divisor)
-  twice_rest = 2 * (amount - below * divisor)
-  if twice_rest > divisor or twice_rest == divisor and below % 2 != 0 { below + 1 } else { below }
-}
-
-pub spec fn is_range_of(range: Quartiles, values: [Int]) -> Bool {
-  is_quartile(range.low, 1, values)
-    and is_quartile(range.median, 2, values)
-    and is_quartile(range.high, 3, values)
-}
-
-// It lies between the two values that rank on each side of that many quarters of the way up.
-spec fn is_quartile(figure: Int, quarter: Int, values: [Int]) -> Bool {
-  4 * values.count(value => value <= figure) > quarter * (values.size - 1)
-    and 4 * values.count(value => value >= figure) > (4 - quarter) * (values.size - 1)
-}
-
-spec fn tallied_rates(couriers: [Map<Group, Tally>], group: Group, policy: Policy) -> [Int] {
-  couriers
-    .filter(tallies => seconds_of(tallies.get(group) else Tally {}) >= 60 * policy.min_minutes)
-    .map(tallies => rate_of(tallies.get(group) else Tally {}))
-}
-
-proof fn rates_agree(
-  ledgers: [Ledger],
-  couriers: [Map<Group, Tally>],
-  group: Group,
-  policy: Policy,
-) {
-  require ledgers.size == couriers.size
-  require every index, ledger in ledgers {
-    is_sum(couriers[index].get(group) else Tally {}, ledger.cells.entry_list(), group)
-  }
-
-  claim rates_in(ledgers, group, policy.min_minutes) == tallied_rates(couriers, group, policy)
-
-  if ledgers.size > 0 {
-    rates_agree(ledgers[..ledgers.size - 1], couriers[..couriers.size - 1], group, policy)
-  }
-}
-
 fn tally_groups(ledger: Ledger, by: [Dimension]) -> Map<Group, Tally> {
   claim every group, _ in result { has_worked_in(ledger, group) and is_split_by(group, by) }
   claim every group: Group {
@@ -226,11 +128,6 @@ fn tally_groups(ledger: Ledger, by: [Dimension]) -> Map<Group, Tally> {
   }
 
   tallies
-}
-
-spec fn is_sum(tally: Tally, cells: [MapEntry<Cell, Tally>], group: Group) -> Bool {
-  seconds_of(tally) == seconds_in(cells, group)
-    and take_home_of(tally) == take_home_in(cells, group)
 }
 
 fn row_for(group: Group, couriers: [Map<Group, Tally>], policy: Policy) -> Row? {
@@ -322,19 +219,6 @@ pub type Totals {
   pub readonly private_fuel: Int,
 }
 
-// Adding up across couriers loses no second and no rupiah.
-pub spec fn are_totals_of(all: Totals, ledgers: [Ledger]) -> Bool {
-  all.tally.carrying == ledgers.sum(ledger => ledger.cells.values().sum(tally => tally.carrying))
-    and all.tally.fetching
-      == ledgers.sum(ledger => ledger.cells.values().sum(tally => tally.fetching))
-    and all.tally.waiting
-      == ledgers.sum(ledger => ledger.cells.values().sum(tally => tally.waiting))
-    and all.tally.pay == ledgers.sum(ledger => ledger.cells.values().sum(tally => tally.pay))
-    and all.tally.bonus == ledgers.sum(ledger => ledger.cells.values().sum(tally => tally.bonus))
-    and all.tally.fuel == ledgers.sum(ledger => ledger.cells.values().sum(tally => tally.fuel))
-    and all.private_fuel == ledgers.sum(ledger => ledger.private_fuel)
-}
-
 pub fn totals(ledgers: [Ledger], policy: Policy) -> Totals? {
   claim (result is not none)
     == (couriers_in(ledgers, Group {}, policy.min_minutes) >= policy.min_couriers)
@@ -367,4 +251,124 @@ fn grand_total(ledgers: [Ledger]) -> Tally {
   claim result.fuel == ledgers.sum(ledger => ledger.cells.values().sum(tally => tally.fuel))
 
   Tally.total(ledgers.map(ledger => Tally.total(ledger.cells.values())))
+}
+
+// The terms that the claims above use. They share no code with what they check.
+
+spec fn has_worked_in(ledger: Ledger, group: Group) -> Bool {
+  any cell in ledger.cells.keys() { is_in(cell, group) }
+}
+
+spec fn is_in(cell: Cell, group: Group) -> Bool {
+  (group.platform is none or group.platform == cell.platform)
+    and (group.district is none or group.district == cell.district)
+    and (group.day_part is none or group.day_part == cell.day_part)
+}
+
+spec fn is_split_by(group: Group, by: [Dimension]) -> Bool {
+  (group.platform is not none) == by.has(:platform)
+    and (group.district is not none) == by.has(:district)
+    and (group.day_part is not none) == by.has(:time)
+}
+
+spec fn seconds_in(cells: [MapEntry<Cell, Tally>], group: Group) -> Int {
+  cells.sum(cell => if is_in(cell.key, group) { seconds_of(cell.value) } else { 0 })
+}
+
+spec fn seconds_of(tally: Tally) -> Int { tally.carrying + tally.fetching + tally.waiting }
+
+// The number of couriers who each worked at least `minutes` in the group.
+pub spec fn couriers_in(ledgers: [Ledger], group: Group, minutes: Int) -> Int {
+  ledgers.count(ledger => seconds_in(ledger.cells.entry_list(), group) >= 60 * minutes)
+}
+
+// The hourly take-home pay in the group of each of those couriers.
+pub spec fn rates_in(ledgers: [Ledger], group: Group, minutes: Int) -> [Int] {
+  ledgers
+    .filter(ledger => seconds_in(ledger.cells.entry_list(), group) >= 60 * minutes)
+    .map(
+      ledger => nearest(
+        3600 * take_home_in(ledger.cells.entry_list(), group),
+        seconds_in(ledger.cells.entry_list(), group),
+      )
+    )
+}
+
+spec fn take_home_in(cells: [MapEntry<Cell, Tally>], group: Group) -> Int {
+  cells.sum(cell => if is_in(cell.key, group) { take_home_of(cell.value) } else { 0 })
+}
+
+spec fn take_home_of(tally: Tally) -> Int { tally.pay + tally.bonus - tally.fuel }
+spec fn rate_of(tally: Tally) -> Int { nearest(3600 * take_home_of(tally), seconds_of(tally)) }
+
+// The whole number that's nearest to the quotient. A half goes to the even one.
+spec fn nearest(amount: Int, divisor: Int) -> Int {
+  opaque
+
+  if divisor <= 0 { return 0 }
+  below = amount.floor_div(divisor)
+  twice_rest = 2 * (amount - below * divisor)
+  if twice_rest > divisor or twice_rest == divisor and below % 2 != 0 { below + 1 } else { below }
+}
+
+pub spec fn is_range_of(range: Quartiles, values: [Int]) -> Bool {
+  is_quartile(range.low, 1, values)
+    and is_quartile(range.median, 2, values)
+    and is_quartile(range.high, 3, values)
+}
+
+// It lies between the two values that rank on each side of that many quarters of the way up.
+spec fn is_quartile(figure: Int, quarter: Int, values: [Int]) -> Bool {
+  4 * values.count(value => value <= figure) > quarter * (values.size - 1)
+    and 4 * values.count(value => value >= figure) > (4 - quarter) * (values.size - 1)
+}
+
+// Adding up across couriers loses no second and no rupiah.
+pub spec fn are_totals_of(all: Totals, ledgers: [Ledger]) -> Bool {
+  all.tally.carrying == ledgers.sum(ledger => ledger.cells.values().sum(tally => tally.carrying))
+    and all.tally.fetching
+      == ledgers.sum(ledger => ledger.cells.values().sum(tally => tally.fetching))
+    and all.tally.waiting
+      == ledgers.sum(ledger => ledger.cells.values().sum(tally => tally.waiting))
+    and all.tally.pay == ledgers.sum(ledger => ledger.cells.values().sum(tally => tally.pay))
+    and all.tally.bonus == ledgers.sum(ledger => ledger.cells.values().sum(tally => tally.bonus))
+    and all.tally.fuel == ledgers.sum(ledger => ledger.cells.values().sum(tally => tally.fuel))
+    and all.private_fuel == ledgers.sum(ledger => ledger.private_fuel)
+}
+
+// These tie the terms to the tallies that the code works with.
+
+spec fn count_tallies(couriers: [Map<Group, Tally>], group: Group, policy: Policy) -> Int {
+  couriers.count(
+    tallies => tallies.get(group) is some(tally) and seconds_of(tally) >= 60 * policy.min_minutes
+  )
+}
+
+spec fn tallied_rates(couriers: [Map<Group, Tally>], group: Group, policy: Policy) -> [Int] {
+  couriers
+    .filter(tallies => seconds_of(tallies.get(group) else Tally {}) >= 60 * policy.min_minutes)
+    .map(tallies => rate_of(tallies.get(group) else Tally {}))
+}
+
+proof fn rates_agree(
+  ledgers: [Ledger],
+  couriers: [Map<Group, Tally>],
+  group: Group,
+  policy: Policy,
+) {
+  require ledgers.size == couriers.size
+  require every index, ledger in ledgers {
+    is_sum(couriers[index].get(group) else Tally {}, ledger.cells.entry_list(), group)
+  }
+
+  claim rates_in(ledgers, group, policy.min_minutes) == tallied_rates(couriers, group, policy)
+
+  if ledgers.size > 0 {
+    rates_agree(ledgers[..ledgers.size - 1], couriers[..couriers.size - 1], group, policy)
+  }
+}
+
+spec fn is_sum(tally: Tally, cells: [MapEntry<Cell, Tally>], group: Group) -> Bool {
+  seconds_of(tally) == seconds_in(cells, group)
+    and take_home_of(tally) == take_home_in(cells, group)
 }
