@@ -6,6 +6,8 @@
 - **Whose is a minute on several apps?** It's shared equally by the trips under way or, if there are none, by the apps that are online. So a platform's hours are fewer than its own app would show.
 - **Which trips earned a bonus?** The first ones delivered in its period, up to its target, in equal shares.
 - **Is fuel the only cost?** It's the only one that the spec names. Repairs, phone data and the motorcycle itself aren't taken off, so real take-home pay is lower than reported.
+- **Does a member who never worked count?** No, and the fuel that they recorded is in no total, not even the off-duty one. That's the one exception to rule 3.
+- **Is a corrected row a repeat?** A trip that's sent in again with another `accepted` or `ended` counts as a second trip, even with the same `order`. So does a bonus or a purchase with another amount, since two can be real.
 - **May two reports be compared?** The minimum protects one report. Subtracting the totals of two reports whose members differ by one would show that member's totals.
 
 ## Rules that must always hold
@@ -30,13 +32,13 @@ Money
 - A trip's pay and bonus are spread evenly over its minutes. Odd rupiah go to the largest remainders.
 - A canceled trip keeps its pay, and doesn't count toward a bonus.
 - Each kilometer that a courier rode costs the same share of all their fuel, whatever was in the tank at either end. So short records give rough costs.
-- Riding between two readings with no work between them is off duty, and its fuel isn't taken off.
+- Riding between two readings with no work between them is off duty, and its fuel isn't taken off. If a trip's last stage is over within a minute, that minute is work, so a reading in it comes before the trip's end.
 - Empty riding is the working distance less the distance carrying, in which orders carried together count once. Its fuel is spread evenly over fetching and waiting time, or over the trips if there is none.
 
 Records
 - Names that differ only in capitals or spacing are the same, in every folder. The first spelling is the one that's printed.
 - These are refused: work with no odometer reading on each side, an odometer that runs backward or shows less than the trips, fuel outside the readings' days or with no distance, a courier with no fuel row, and a bonus with fewer deliveries than its target.
-- So are two trips with the same platform, accepted and ended, unless each has its own order, two identical bonuses, and two identical purchases. Repeated online periods and readings are merged.
+- So are two identical bonuses, two identical purchases, and two trips with the same platform, accepted and ended, unless each has its own `order`. Repeated online periods and readings are merged.
 - A row holds at most a billion rupiah or 10 million kilometers.
 
 The report
