@@ -68,12 +68,7 @@ pub fn rows(ledgers: [Ledger], by: [Dimension], policy: Policy) -> List<Row> {
   }
 
   // No group is withheld that has enough of them.
-  claim every group: Group {
-    if is_split_by(group, by)
-        and couriers_in(ledgers, group, policy.min_minutes) >= policy.min_couriers {
-      any row in result { row.group == group }
-    }
-  }
+  claim has_every_group(result, ledgers, by, policy)
 
   couriers = ledgers.map(ledger => tally_groups(ledger, by))
   groups = groups_of(couriers)
@@ -254,6 +249,20 @@ fn grand_total(ledgers: [Ledger]) -> Tally {
 }
 
 // The terms that the claims above use. They share no code with what they check.
+
+pub spec fn has_every_group(
+  listed: [Row],
+  ledgers: [Ledger],
+  by: [Dimension],
+  policy: Policy,
+) -> Bool {
+  every group: Group {
+    if is_split_by(group, by)
+        and couriers_in(ledgers, group, policy.min_minutes) >= policy.min_couriers {
+      any row in listed { row.group == group }
+    }
+  }
+}
 
 spec fn has_worked_in(ledger: Ledger, group: Group) -> Bool {
   any cell in ledger.cells.keys() { is_in(cell, group) }

@@ -19,6 +19,10 @@ spec fn deliveries(bonus: Bonus, trips: [Trip]) -> Int {
   trips.count(trip => is_delivered_for(trip, bonus))
 }
 
+pub spec fn are_earned(bonuses: [Bonus], trips: [Trip]) -> Bool {
+  every bonus in bonuses { deliveries(bonus, trips) >= (bonus.target else 1) }
+}
+
 // The trip was delivered before others had met the bonus's target.
 spec fn is_in_time(trip: Trip, bonus: Bonus, trips: [Trip]) -> Bool {
   target = bonus.target else return true
@@ -84,7 +88,7 @@ pub fn bonus_by_trip(bonuses: [Bonus], trips: [Trip]) -> List<Int> {
   }
 
   // They're refused just when one of them has too few deliveries.
-  claim succeeds == every bonus in bonuses { deliveries(bonus, trips) >= (bonus.target else 1) }
+  claim succeeds == are_earned(bonuses, trips)
 
   var shares = List.filled(trips.size, 0), problems = List<Problem>()
   for bonus in bonuses {

@@ -60,7 +60,13 @@ pub spec fn accounts_for(ledger: Ledger, courier: Courier) -> Bool {
   has_time and has_money and fuel.is_divided_by_duty(courier, ledger.distance, ledger.private_fuel)
 }
 
+pub spec fn is_consistent(courier: Courier) -> Bool {
+  fuel.is_steady(courier.readings.sorted_by(reading => reading.time))
+    and income.are_earned(courier.bonuses, courier.trips)
+}
+
 pub fn Ledger.of(courier: Courier) -> Ledger {
+  claim if succeeds { is_consistent(courier) }
   claim if succeeds { accounts_for(result, courier) }
   claim if succeeds { (result.cells.size > 0) == work.has_worked(courier) }
 

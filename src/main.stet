@@ -61,8 +61,13 @@ fn make_report(options: Options) -> Report {
       }
   }
 
+  // Nothing that may be published is left out.
   claim if succeeds {
-    last Pool.ledgers returned ledgers and figures.are_totals_of(result.totals, ledgers)
+    last Pool.ledgers returned ledgers
+      and figures.are_totals_of(result.totals, ledgers)
+      and every each in result.tables {
+        figures.has_every_group(each.rows, ledgers, each.by, result.policy)
+      }
   }
 
   records = read_pool(options.folders)
@@ -106,6 +111,8 @@ claim never uses Stdout except [print_report, cli.read, cli.report]
 claim before print_report(report, _) {
   last cli.read<Options>(_, _, _, _, _) returned options and keeps_minimum(report, options)
 }
+
+claim before print_report(report, _) { last make_report returned made and identical(made, report) }
 
 fn report_problems(problems: [Problem], folders: [cli.File]) -> u8 {
   for problem in problems.sorted_by(

@@ -1,7 +1,7 @@
 // Reads members' CSV files into one pool of records.
 import csv
 import ./cells { BadRow }
-import ./ledger { Ledger, accounts_for }
+import ./ledger { Ledger, accounts_for, is_consistent }
 import ./names { Names }
 import ./problems { Problem, Refused, Sheet, refuse_if_any }
 import ./records { Bonus, Courier, District, Online, Origin, Platform, Purchase, Reading, Trip }
@@ -164,9 +164,10 @@ pub fn Pool.ledgers(self) -> List<Ledger> {
   // Everyone who was online or on a trip has one ledger, with all of their time and money.
   claim if succeeds { are_ledgers_of(result, @couriers) }
 
-  // Nothing is reported if a row couldn't be read, or if any money is listed twice.
+  // Nothing is reported if a row couldn't be read, or if anyone's records repeat or disagree.
   claim if succeeds {
-    @problems.is_empty() and every courier in @couriers { repeats.has_none(courier) }
+    @problems.is_empty()
+      and every courier in @couriers { repeats.has_none(courier) and is_consistent(courier) }
   }
 
   // A row that couldn't be read would make the others look wrong, so those are reported alone.
@@ -175,7 +176,7 @@ pub fn Pool.ledgers(self) -> List<Ledger> {
   for at, courier in @couriers {
     invariant if problems.is_empty() { are_ledgers_of(ledgers, @couriers[..at]) }
     invariant if problems.is_empty() {
-      every done in @couriers[..at] { repeats.has_none(done) }
+      every done in @couriers[..at] { repeats.has_none(done) and is_consistent(done) }
     }
 
     problems.append(repeats.find(courier))
