@@ -114,6 +114,27 @@ test "nothing is published for four couriers" with scenarios {
   })
 }
 
+// A name that's copied from a chat app often has a direction mark around it.
+test "a member's second folder, under a name that reads the same, isn't a fifth courier"
+    with scenarios {
+  with_members(() => {
+    add_member("again", 0)
+    name = each("\u{200e}ani", "\u{202a}ani\u{202c}", "A ni")
+    write_file("again/trips.csv", "courier,platform,district,accepted,picked_up,ended,pay,km\n")
+    write_file("again/bonuses.csv", "courier,platform,start,end,target,amount\n")
+    write_file(
+      "again/online.csv",
+      "courier,platform,district,start,end\n{name},Red,Tebet,2027-01-05 10:00,2027-01-05 12:00\n",
+    )
+    write_file(
+      "again/odometer.csv",
+      "courier,time,km\n{name},2027-01-05 10:00,1030\n{name},2027-01-05 12:00,1040\n",
+    )
+    write_file("again/fuel.csv", "courier,time,cost\n{name},2027-01-05 09:00,3000\n")
+    expect run_command("ani budi citra dewi again") == too_few(5)
+  })
+}
+
 test "a stricter minimum withholds what the usual one would publish" with scenarios {
   with_members(() => {
     expect run_command("{everyone} --min-couriers 6") == too_few(6)
