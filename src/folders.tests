@@ -25,7 +25,7 @@ pub fn write(couriers: [Courier], starts: [Folder]) {
     for member, courier in couriers {
       for index, row in rows(courier, sheet) {
         folder = min((starts[member] + Int(sheet)) % 3 + index, 2)
-        name = ["Member {member}", "MEMBER  {member}", " member\u{a0}{member}"][folder]
+        name = ["Member {member}", "\u{200e}MEMBER  {member}", " mem ber\u{a0}{member}"][folder]
         files[folder].add("{name},{row}\n")
       }
     }

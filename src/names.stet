@@ -34,18 +34,3 @@ pub fn Names.number(edit self, name: Str) -> Size {
   @seen[name] = number
   number
 }
-
-test "a name is the same whatever its capitals and spacing" {
-  var names = Names.new()
-  numbers =
-    ["Tanah  Abang", "Tebet", "TANAH ABANG", "tanah abang", "Tebet"].map(name => names.number(name))
-  expect numbers == [0, 1, 0, 0, 1]
-  expect names.spellings == ["Tanah Abang", "Tebet"]
-}
-
-// Else one member could count as two toward the minimum.
-test "a no-break space is a space" {
-  var names = Names.new()
-  expect names.number("Siti\u{a0}Nur") == names.number("Siti Nur")
-  expect names.spellings == ["Siti Nur"]
-}
