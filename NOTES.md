@@ -36,7 +36,7 @@ Money
 - Empty riding is the working distance less the distance carrying, in which orders carried together count once. Its fuel is spread evenly over fetching and waiting time, or over the trips if there is none.
 
 Records
-- Names that differ only in capitals or spacing are the same, in every folder. The first spelling is the one that's printed.
+- Names that differ only in capitals, spaces or invisible marks are the same, in every folder, as Go Jek and Gojek are. The first spelling is the one that's printed.
 - These are refused: work with no odometer reading on each side, an odometer that runs backward or shows less than the trips, fuel outside the readings' days or with no distance, a courier with no fuel row, and a bonus with fewer deliveries than its target.
 - So are two identical bonuses, two identical purchases, and two trips with the same platform, accepted and ended, unless each has its own `order`. Repeated online periods and readings are merged.
 - A row holds at most a billion rupiah or 10 million kilometers.

@@ -2,6 +2,7 @@
 import csv
 import unicode
 import ./minutes { Minute }
+import ./names
 import ./records { Meters, Rupiah, Target }
 
 // It never quotes a cell, which might be a member's name.
@@ -11,7 +12,7 @@ pub fn text(row: csv.Reader, column: Str) -> Str { unicode.trim(row.get(column) 
 
 pub fn name(row: csv.Reader, column: Str) -> Str {
   cell = text(row, column)
-  if cell.is_empty() { fail BadRow { message: "{column} is empty" } }
+  if names.is_missing(cell) { fail BadRow { message: "{column} is empty" } }
   cell
 }
 

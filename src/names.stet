@@ -1,4 +1,4 @@
-// Gives each name a number, so that a difference in capitals or spacing doesn't make two of one.
+// Gives each name a number, so that capitals, spaces and invisible marks don't make two of one.
 import unicode
 
 pub type Names {
@@ -15,8 +15,14 @@ pub type Names {
 
 pub fn Names.new() -> Names { Names {} }
 
+fn is_blank(char: Char) -> Bool { char.is_space() or unicode.is_default_ignorable(char) }
+pub fn is_missing(name: Str) -> Bool { name.chars.all(char => is_blank(char)) }
+
+pub fn key(name: Str) -> Text {
+  unicode.name_key(unicode.split_where(name, is_blank).join(""))
+}
+
 fn tidy(name: Str) -> Text { unicode.words(name).join(" ") }
-pub fn key(name: Str) -> Text { unicode.name_key(tidy(name)) }
 
 // Numbers count up from 0. The spelling that's kept is the first.
 pub fn Names.number(edit self, name: Str) -> Size {

@@ -46,7 +46,7 @@ pub fn Pool.add_file(edit self, sheet: Sheet, folder: Size, contents: [u8]) {
 fn Pool.add_rows(edit self, sheet: Sheet, folder: Size, contents: [u8]) {
   text = contents.utf8() else fail BadRow { message: "the file isn't UTF-8; save it as CSV UTF-8" }
   var row = csv.named_reader(text, csv.guess_separator(text))
-  row.rename_columns(name => name.trim().lower_ascii())
+  row.rename_columns(name => names.key(name))
   missing = required_columns(sheet).words().filter(column => not row.names.has(column))
   if not missing.is_empty() {
     fail BadRow { message: "the header lacks {missing.join(", ")}" }

@@ -51,6 +51,11 @@ test "a spreadsheet's semicolons, capitals, spaces and empty rows are understood
   expect totals(:odometer, file) == [one_hour]
 }
 
+test "a heading is found whatever blanks are around it" {
+  file = valid_file(:fuel).replace("cost", "\u{200e}cost\u{a0}")
+  expect totals(:fuel, file) == [one_hour]
+}
+
 test "a trip that's canceled at once keeps its fee, and counts one minute" {
   file = valid_file(:trips) + "Ani,Red,Tebet,2027-01-04 07:55,,2027-01-04 07:55,2000,\n"
   expect totals(:trips, file) == [Tally { ..one_hour, fetching: 660, waiting: 1140, pay: 17_000 }]
@@ -112,7 +117,7 @@ test "a bad row is refused, with its line" {
   expect complaints_after(:bonuses, "01-05", "01-04") == ["bonuses:2: end must be after start"]
   expect complaints_after(:bonuses, ",1,", ",0,")
     == ["bonuses:2: target must be empty, or a number of trips from 1 up"]
-  expect complaints_after(:odometer, "Ani", " ")
+  expect complaints_after(:odometer, "Ani", each(" ", "\u{200b}"))
     == ["odometer:2: courier is empty", "odometer:3: courier is empty"]
 }
 
