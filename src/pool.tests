@@ -152,6 +152,20 @@ test "a trip that's sent in with and without its number is refused" {
     == ["trips:{line}: this trip is listed twice; if there were two, give each its own `order`"]
 }
 
+test "an order that's sent in again is refused, though a time or its capitals were corrected" {
+  [header, row] = valid_file(:trips).lines() else panic("the file has one row")
+  first = "{row},GF-7"
+  (from, to) = each(("07:50", "07:51"), ("07:10", "07:11"), ("GF", "gf"), ("GF", "\u{200e}GF"))
+  expect complaints(:trips, "{header},order\n{first}\n{first.replace(from, to)}\n")
+    == ["trips:3: this order is listed twice; if there were two, give each its own `order`"]
+}
+
+test "an order's number may be used again once that trip is over" {
+  [header, row] = valid_file(:trips).lines() else panic("the file has one row")
+  next = "Ani,Red,Tebet,2027-01-04 07:50,2027-01-04 07:52,2027-01-04 08:00,9000,1"
+  expect totals(:trips, "{header},order\n{next},1\n{row},1\n").map(tally => tally.pay) == [24_000]
+}
+
 test "a second copy of a trip is refused, whatever it says of pay, distance, district or pickup" {
   (from, to) = each(("15000", "16000"), (",6", ",3"), ("Tebet", "Senen"), ("07:20", "07:25"))
   again = valid_file(:trips).lines()[1].replace(from, to)
