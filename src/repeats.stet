@@ -8,6 +8,7 @@ type Times = (Platform, Minute, Minute)
 
 pub spec fn has_none(courier: Courier) -> Bool {
   are_told_apart(courier.trips)
+    and are_done_once(courier.trips.sorted_by(trip => trip.accepted))
     and (every j, later in courier.bonuses {
       every earlier in courier.bonuses[..j] { Bonus { ..earlier, origin: later.origin } != later }
     })
@@ -26,6 +27,17 @@ spec fn are_told_apart(trips: [Trip]) -> Bool {
           and earlier.accepted == later.accepted
           and earlier.ended == later.ended {
         earlier.order != "" and later.order != "" and earlier.order != later.order
+      }
+    }
+  }
+}
+
+// No order is accepted while it's already under way. The trips are in order of `accepted`.
+spec fn are_done_once(trips: [Trip]) -> Bool {
+  every j, later in trips {
+    every earlier in trips[..j] {
+      if earlier.platform == later.platform and earlier.order == later.order and later.order != "" {
+        earlier.accepted < later.accepted and earlier.ended <= later.accepted
       }
     }
   }
