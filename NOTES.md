@@ -7,7 +7,7 @@
 - **Which trips earned a bonus?** The first ones delivered in its period, up to its target, in equal shares.
 - **Is fuel the only cost?** It's the only one that the spec names. Repairs, phone data and the motorcycle itself aren't taken off, so real take-home pay is lower than reported.
 - **Does a member who never worked count?** No, and the fuel that they recorded is in no total, not even the off-duty one. That's the one exception to rule 3.
-- **Is a corrected row a repeat?** A trip that's sent in again with another `accepted` or `ended` counts as a second trip, even with the same `order`. So does a bonus or a purchase with another amount, since two can be real.
+- **Is a corrected row a repeat?** Only a trip that has the same `order` and overlaps the first is known to be one. Without an `order`, a trip with another `accepted` or `ended` counts as a second trip, and is paid again. So does a bonus with another amount or target, and a purchase with another time or cost, since two can be real. The alternative is to refuse them all unless each has a number.
 - **May two reports be compared?** The minimum protects one report. Subtracting the totals of two reports whose members differ by one would show that member's totals.
 
 ## Rules that must always hold
@@ -38,7 +38,7 @@ Money
 Records
 - Names that differ only in capitals, spaces or invisible marks are the same, in every folder, as Go Jek and Gojek are. The first spelling is the one that's printed.
 - These are refused: work with no odometer reading on each side, an odometer that runs backward or shows less than the trips, fuel outside the readings' days or with no distance, a courier with no fuel row, and a bonus with fewer deliveries than its target.
-- So are two identical bonuses, two identical purchases, and two trips with the same platform, accepted and ended, unless each has its own `order`. Repeated online periods and readings are merged.
+- So are two identical bonuses, two identical purchases, and two trips with the same platform, accepted and ended, unless each has its own `order`. So is an order that's accepted while it's already under way on that platform. Its number is compared as a name is, and may be used again afterward. Repeated online periods and readings are merged.
 - A row holds at most a billion rupiah or 10 million kilometers.
 
 The report

@@ -136,7 +136,7 @@ fn read_trip(row: csv.Reader, platform: Platform, district: District, origin: Or
     ended,
     pay: cells.rupiah(row, "pay"),
     carried,
-    order: cells.text(row, "order"),
+    order: names.key(cells.text(row, "order")),
     origin,
   }
 }

@@ -19,14 +19,14 @@ pub spec fn has_none(courier: Courier) -> Bool {
     })
 }
 
-// Two trips on one platform with the same times each have an order number, and those differ.
+// Two trips on one platform with the same times each have an order number.
 spec fn are_told_apart(trips: [Trip]) -> Bool {
   every j, later in trips {
     every earlier in trips[..j] {
       if earlier.platform == later.platform
           and earlier.accepted == later.accepted
           and earlier.ended == later.ended {
-        earlier.order != "" and later.order != "" and earlier.order != later.order
+        earlier.order != "" and later.order != ""
       }
     }
   }
@@ -46,6 +46,7 @@ spec fn are_done_once(trips: [Trip]) -> Bool {
 pub fn find(courier: Courier) -> List<Problem> {
   claim result.is_empty() == has_none(courier)
 
+  orders = repeated_orders(courier.trips.sorted_by(trip => trip.accepted))
   bonuses =
     repeated(courier.bonuses, bonus => (bonus.platform, bonus.period, bonus.target, bonus.amount))
   purchases = repeated(courier.purchases, purchase => (purchase.time, purchase.cost))
@@ -54,6 +55,11 @@ pub fn find(courier: Courier) -> List<Problem> {
     origin: trip.origin,
     message: "this trip is listed twice; if there were two, give each its own `order`",
   })
+    + orders.map(trip => Problem {
+      sheet: :trips,
+      origin: trip.origin,
+      message: "this order is listed twice; if there were two, give each its own `order`",
+    })
     + bonuses.map(bonus => Problem {
       sheet: :bonuses,
       origin: bonus.origin,
@@ -71,10 +77,10 @@ fn repeated_trips(trips: [Trip]) -> List<Trip> {
   claim result.is_empty() == are_told_apart(trips)
 
   numbered = numbered_times(trips)
-  var seen = Set<(Times, Text)>(), found = List<Trip>()
+  var seen = Set<Times>(), found = List<Trip>()
   for at, trip in trips {
-    invariant every key: (Times, Text) {
-      seen.has(key) == trips[..at].any(done => (times(done), done.order) == key)
+    invariant every key: Times {
+      seen.has(key) == trips[..at].any(done => done.order == "" and times(done) == key)
     }
 
     invariant if found.is_empty() { are_told_apart(trips[..at]) }
@@ -84,8 +90,43 @@ fn repeated_trips(trips: [Trip]) -> List<Trip> {
 
     invariant if are_told_apart(trips) { found.is_empty() }
 
-    is_new = seen.add((times(trip), trip.order))
-    if not is_new or trip.order.is_empty() and numbered.has(times(trip)) { found.push(trip) }
+    if not trip.order.is_empty() { continue }
+    is_new = seen.add(times(trip))
+    if not is_new or numbered.has(times(trip)) { found.push(trip) }
+  }
+
+  found
+}
+
+// A number may be used again once its trip is over, as short ones are from day to day.
+fn repeated_orders(trips: [Trip]) -> List<Trip> {
+  proved require every j in 0..trips.size {
+    every i in 0..j { trips[i].accepted <= trips[j].accepted }
+  }
+
+  claim result.is_empty() == are_done_once(trips)
+
+  var free_from = Map<(Platform, Text), Int>(), found = List<Trip>()
+  for at, trip in trips {
+    invariant every done in trips[..at] {
+      done.order == ""
+        or free_from.get((done.platform, done.order)) is some(minute)
+          and done.accepted < minute
+          and done.ended <= minute
+    }
+
+    invariant every key, minute in free_from {
+      any done in trips[..at] {
+        (done.platform, done.order) == key and minute <= max(done.accepted + 1, done.ended)
+      }
+    }
+
+    invariant found.is_empty() == are_done_once(trips[..at])
+
+    if trip.order.is_empty() { continue }
+    edit free = free_from.get_or_insert((trip.platform, trip.order), trip.accepted)
+    if trip.accepted < free { found.push(trip) }
+    free = max(free, max(trip.accepted + 1, trip.ended))
   }
 
   found
