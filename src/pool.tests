@@ -128,6 +128,19 @@ test "a bad file is refused" {
     == ["fuel:2: a row has a different number of cells than the header"]
 }
 
+test "two ditto marks don't hide the row between them" {
+  [header, row] = valid_file(:trips).lines() else panic("the file has one row")
+  next = "Ani,Red,Tebet,2027-01-04 07:50,2027-01-04 07:52,2027-01-04 08:00,9000,1"
+  expect complaints(:trips, "{header},note\n{row},\"\n{next},\"\n")
+    == ["trips:2: a quotation mark joins this row to a later one"]
+}
+
+test "a note of several lines is ignored" {
+  [header, row] = valid_file(:fuel).lines() else panic("the file has one row")
+  note = "Jl. Tebet Raya 5, RT 1, RW 2,\nTebet, Jakarta, paid at 2027-01-04 06:55"
+  expect totals(:fuel, "{header},note\n{row},\"{note}\"\n") == [one_hour]
+}
+
 test "money that's listed twice is refused, and time is merged" {
   sheet = each(Sheet.all)
   file = valid_file(sheet) + valid_file(sheet).lines()[1]
