@@ -202,3 +202,44 @@ test "a damaged file is read or refused, and never crashes" (
   if byte is some(changed) { contents[index] = changed } else { contents.truncate(index) }
   _ = complaints(sheet, contents)
 }
+
+type Mark = alone | before | after
+data Stray { line: u8, column: u8, mark: Mark }
+
+fn with_stray(cell: Str, mark: Mark) -> Text {
+  match mark {
+    :alone => "\""
+    :before => "\"{cell}"
+    :after => "{cell}\""
+  }
+}
+
+fn record_count(courier: Courier) -> Int {
+  courier.trips.size
+    + courier.online.size
+    + courier.bonuses.size
+    + courier.readings.size
+    + courier.purchases.size
+}
+
+test "wherever quotation marks fall, every row is read or the file is refused" (
+  sheet: Sheet,
+  strays: [Stray; 2],
+  is_in_one_column: Bool,
+  has_semicolons: Bool,
+) {
+  sample = valid_file(sheet).lines()
+  var lines = ["{sample[0]},note", "{sample[1]},a", "{sample[1]},b", "{sample[1]},c"].map(
+    line => line.split(',').map(cell => "{cell}")
+  )
+  for stray in strays {
+    column = Int(if is_in_one_column { strays[0].column } else { stray.column }) % lines[0].size
+    edit cell = lines[Int(stray.line) % lines.size][column]
+    cell = with_stray(cell, stray.mark)
+  }
+
+  separator = if has_semicolons { ";" } else { "," }
+  var pool = Pool.new()
+  pool.add_file(sheet, 0, lines.map(line => line.join(separator)).join("\r\n"))
+  expect not pool.problems.is_empty() or pool.couriers.sum(courier => record_count(courier)) == 3
+}
