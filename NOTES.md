@@ -39,6 +39,7 @@ Records
 - Names that differ only in capitals, spaces or invisible marks are the same, in every folder, as Go Jek and Gojek are. The first spelling is the one that's printed.
 - These are refused: work with no odometer reading on each side, an odometer that runs backward or shows less than the trips, fuel outside the readings' days or with no distance, a courier with no fuel row, and a bonus with fewer deliveries than its target.
 - So are two identical bonuses, two identical purchases, and two trips with the same platform, accepted and ended, unless each has its own `order`. So is an order that's accepted while it's already under way on that platform. Its number is compared as a name is, and may be used again afterward. Repeated online periods and readings are merged.
+- A cell of several lines is refused if a time stands alone in it, since stray quotation marks have then joined rows.
 - A row holds at most a billion rupiah or 10 million kilometers.
 
 The report

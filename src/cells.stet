@@ -36,6 +36,18 @@ pub fn target(row: csv.Reader, column: Str) -> Target? {
   parse_target(cell) else fail misfit(column, "empty, or a number of trips from 1 up")
 }
 
+// Two stray quotation marks, such as ditto marks, make one cell of the rows between them. A note
+// may have several lines too, but only a row has a time that stands alone between separators.
+pub fn check_quotes(row: [Text], separator: csv.Separator) {
+  if row.any(cell => cell.has('\n') and cell.lines().any(line => has_time(line, separator))) {
+    fail BadRow { message: "a quotation mark joins this row to a later one" }
+  }
+}
+
+fn has_time(line: Str, separator: csv.Separator) -> Bool {
+  line.split(separator).any(part => minutes.parse(unicode.trim(part)) is not none)
+}
+
 fn misfit(column: Str, wanted: Str) -> BadRow { BadRow { message: "{column} must be {wanted}" } }
 
 fn parse_rupiah(cell: Str) -> Rupiah? { Rupiah.of(try cell.parse_digits(10)) }

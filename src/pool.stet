@@ -45,7 +45,9 @@ pub fn Pool.add_file(edit self, sheet: Sheet, folder: Size, contents: [u8]) {
 
 fn Pool.add_rows(edit self, sheet: Sheet, folder: Size, contents: [u8]) {
   text = contents.utf8() else fail BadRow { message: "the file isn't UTF-8; save it as CSV UTF-8" }
-  var row = csv.named_reader(text, csv.guess_separator(text))
+  separator = csv.guess_separator(text)
+  var row = csv.named_reader(text, separator)
+  cells.check_quotes(row.names, separator)
   row.rename_columns(name => names.key(name))
   missing = required_columns(sheet).words().filter(column => not row.names.has(column))
   if not missing.is_empty() {
@@ -55,7 +57,10 @@ fn Pool.add_rows(edit self, sheet: Sheet, folder: Size, contents: [u8]) {
   while row.next() {
     if row.row.all(cell => cell.is_blank()) { continue }
     origin = Origin { folder, line: row.line }
-    @add_row(sheet, row, origin) catch bad {
+    {
+      cells.check_quotes(row.row, separator)
+      @add_row(sheet, row, origin)
+    } catch bad {
       @problems.push(Problem { sheet, origin, message: bad.message })
     }
   }

@@ -133,6 +133,8 @@ test "two ditto marks don't hide the row between them" {
   next = "Ani,Red,Tebet,2027-01-04 07:50,2027-01-04 07:52,2027-01-04 08:00,9000,1"
   expect complaints(:trips, "{header},note\n{row},\"\n{next},\"\n")
     == ["trips:2: a quotation mark joins this row to a later one"]
+  expect complaints(:trips, "{header},\"\n{row},\"\n")
+    == ["trips:1: a quotation mark joins this row to a later one"]
 }
 
 test "a note of several lines is ignored" {
