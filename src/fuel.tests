@@ -46,6 +46,16 @@ test "the night's riding is off duty when the readings are taken on the very min
   expect result.private == private
 }
 
+test "a reading in the minute that the last order ended is taken after finishing" {
+  var courier = short_day()
+  courier.trips.push(each(trip(green, 50, none, 50), trip(green, 45, 50, 50)))
+  expect costs(courier).distance == Distance { carrying: 6000, empty: 3000, private: 1000 }
+
+  courier.readings.retain(each => each.time <= 50)
+  courier.purchases = [purchase(0, 9000)]
+  expect refused_sheets(courier) == []
+}
+
 test "orders that are carried together are ridden once" {
   trips = [trip(red, 0, 0, 20, carried: 6000), trip(green, 10, 10, 30, carried: 6000)]
   result = costs(Courier { ..short_day(), online: [], trips })
