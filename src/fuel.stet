@@ -11,7 +11,7 @@ pub data Distance { carrying: Int = 0, empty: Int = 0, private: Int = 0 }
 
 pub data Costs { distance: Distance, by_piece: List<Int>, private: Int }
 
-// The meters between each two readings that have a minute of work between them, or that have none.
+// The meters between each two readings that have work between them, or that have none.
 pub spec fn ridden(courier: Courier, is_for_work: Bool) -> Int {
   ridden_between(courier.readings.sorted_by(reading => reading.time), courier, is_for_work)
 }
@@ -28,8 +28,13 @@ spec fn ridden_between(readings: [Reading], courier: Courier, is_for_work: Bool)
     )
 }
 
+// Work that's recorded as over by `from`, or as not begun before `to`, isn't between them. A trip
+// that covered some distance did so after it was accepted.
 spec fn works_between(courier: Courier, from: Int, to: Int) -> Bool {
-  any minute in from..to { work.is_working(courier, minute) }
+  (any online in courier.online { online.period.start < to and from < online.period.end })
+    or (any trip in courier.trips {
+      trip.accepted < to and (from < trip.ended or from == trip.accepted and trip.carried > 0)
+    })
 }
 
 // In order of time, the odometer never runs backward, and never shows two things at once.

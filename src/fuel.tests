@@ -1,3 +1,4 @@
+import ./drawn { Day }
 import ./problems { Refused, Sheet }
 import ./samples { green, online, purchase, reading, red, trip }
 import ./work
@@ -54,6 +55,21 @@ test "a reading in the minute that the last order ended is taken after finishing
   courier.readings.retain(each => each.time <= 50)
   courier.purchases = [purchase(0, 9000)]
   expect refused_sheets(courier) == []
+}
+
+test "whatever a day's work, one reading at its end is enough, and the rest is off duty" (
+  day: Day,
+) {
+  var courier = drawn.courier(day)
+  ends = courier.online.map(each => Int(each.period.end))
+    + courier.trips.map(each => max(each.ended, each.accepted + min(each.carried, 1)))
+  finished = ends.max() else drawn.opening
+  courier.readings = [reading(0, 0), reading(finished, 2_000_000)]
+  expect refused_sheets(courier) == []
+
+  by_day = costs(courier).distance
+  courier.readings.push(reading(finished + 600, 2_007_000))
+  expect costs(courier).distance == Distance { ..by_day, private: by_day.private + 7000 }
 }
 
 test "orders that are carried together are ridden once" {

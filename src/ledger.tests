@@ -61,7 +61,13 @@ fn is_riding_for_work(courier: Courier, minute: Int) -> Bool {
   from = times.filter(time => time <= minute).max() else panic("there's an earlier reading")
   to = times.filter(time => time > minute).min() else panic("there's a later reading")
   for at in from..to {
-    if is_working(courier, at) { return true }
+    if shifts_at(courier, at).size > 0 { return true }
+    for ride in courier.trips {
+      if ride.accepted <= at < ride.ended { return true }
+
+      // A trip that took no time may be over by a reading in its minute, unless it went somewhere.
+      if ride.accepted == at and (at > from or ride.carried > 0) { return true }
+    }
   }
 
   false
