@@ -32,7 +32,7 @@ Money
 - A trip's pay and bonus are spread evenly over its minutes. Odd rupiah go to the largest remainders.
 - A canceled trip keeps its pay, and doesn't count toward a bonus.
 - Each kilometer that a courier rode costs the same share of all their fuel, whatever was in the tank at either end. So short records give rough costs.
-- Riding between two readings with no work between them is off duty, and its fuel isn't taken off. If a trip's last stage is over within a minute, that minute is work, so a reading in it comes before the trip's end.
+- Riding between two readings with no work between them is off duty, and its fuel isn't taken off. A reading in the minute that a trip ended comes after it, unless the trip was also accepted in that minute and has a distance.
 - Empty riding is the working distance less the distance carrying, in which orders carried together count once. Its fuel is spread evenly over fetching and waiting time, or over the trips if there is none.
 
 Records

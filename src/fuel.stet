@@ -3,7 +3,7 @@ import ./income
 import ./minutes
 import ./money
 import ./problems { Problem, refuse_if_any }
-import ./records { Courier, Reading }
+import ./records { Courier, Reading, Trip }
 import ./work { Piece }
 
 // In meters. `private` is what was ridden between two readings with no work between them.
@@ -57,7 +57,7 @@ pub fn check_records(courier: Courier) {
   var problems = disagreements(readings)
   unmeasured = "this needs an odometer reading at or before its start, and one at or after its end"
   for trip in courier.trips {
-    if is_between(readings, trip.accepted, trip.period().end) { continue }
+    if is_between(readings, trip.accepted, parked(trip)) { continue }
     problems.push(Problem { sheet: :trips, origin: trip.origin, message: unmeasured })
   }
 
@@ -78,6 +78,12 @@ pub fn check_records(courier: Courier) {
   }
 
   refuse_if_any(problems)
+}
+
+// The first minute whose reading comes after the trip. That's the one that it ended in, even if the
+// minute counts as work, unless the trip had no earlier minute in which to cover its distance.
+fn parked(trip: Trip) -> Int {
+  if trip.carried > 0 { max(trip.ended, trip.accepted + 1) } else { trip.ended }
 }
 
 fn in_order(readings: [Reading]) -> List<Reading> { readings.sorted_by(reading => reading.time) }
@@ -121,7 +127,6 @@ fn is_in_days_of(readings: [Reading], day: Int) -> Bool {
 // records must have passed `check_records`.
 pub fn divide(courier: Courier, pieces: [Piece]) -> Costs {
   proved require is_steady(courier.readings.sorted_by(reading => reading.time))
-  proved require work.is_timeline_of(pieces, courier)
 
   claim if succeeds { is_divided_by_duty(courier, result.distance, result.private) }
   claim if succeeds {
@@ -158,12 +163,12 @@ pub spec fn is_divided_by_duty(courier: Courier, distance: Distance, private_fue
 
 fn measure(courier: Courier, pieces: [Piece], carried: [Int]) -> Distance {
   proved require is_steady(courier.readings.sorted_by(reading => reading.time))
-  proved require work.is_timeline_of(pieces, courier)
 
   claim result.private == ridden(courier, false)
   claim result.carrying + result.empty == ridden(courier, true)
 
   readings = in_order(courier.readings)
+  outings = outings_of(courier)
   var at_work = 0, private = 0
   for index, to in readings {
     invariant at_work == ridden_between(readings[..index], courier, true)
@@ -171,23 +176,54 @@ fn measure(courier: Courier, pieces: [Piece], carried: [Int]) -> Distance {
 
     from = readings.get(index - 1) else continue
     meters = to.odometer - from.odometer
-    if has_work_between(pieces, from.time, to.time) { at_work += meters } else { private += meters }
+    if is_out_between(outings, from.time, to.time) { at_work += meters } else { private += meters }
   }
 
   carrying = distance_carrying(pieces, carried)
   Distance { carrying, empty: at_work - carrying, private }
 }
 
-fn has_work_between(pieces: [Piece], from: Int, to: Int) -> Bool {
-  proved require work.is_in_order(pieces)
+// Some work began at `start`. All that had begun by then was over at `until`.
+data Outing { start: Int, until: Int }
 
-  claim if from < to {
-    result == any minute in from..to { work.is_covered(minute, pieces) }
+spec fn overlaps(outings: [Outing], from: Int, to: Int) -> Bool {
+  any outing in outings { outing.start < to and from < outing.until }
+}
+
+spec fn is_rising(outings: [Outing]) -> Bool {
+  every j in 0..outings.size {
+    every i in 0..j {
+      outings[i].start <= outings[j].start and outings[i].until <= outings[j].until
+    }
+  }
+}
+
+fn outings_of(courier: Courier) -> List<Outing> {
+  claim is_rising(result)
+  claim every from: Int, to: Int {
+    overlaps(result, from, to) == works_between(courier, from, to)
   }
 
-  next = pieces.get(pieces.partition_point(piece => piece.period.end <= from)) else return false
-  prove work.is_covered(max(from, next.period.start), pieces)
-  next.period.start < to
+  var outings = courier.online.map(online => Outing {
+    start: online.period.start,
+    until: online.period.end,
+  }) + courier.trips.map(trip => Outing { start: trip.accepted, until: parked(trip) })
+
+  outings.sort_by(outing => outing.start)
+  for index in 1..outings.size {
+    outings[index].until = max(outings[index].until, outings[index - 1].until)
+  }
+
+  outings
+}
+
+fn is_out_between(outings: [Outing], from: Int, to: Int) -> Bool {
+  proved require is_rising(outings)
+
+  claim result == overlaps(outings, from, to)
+
+  next = outings.get(outings.partition_point(outing => outing.until <= from)) else return false
+  next.start < to
 }
 
 // Orders that are carried together share the road, so each slot counts only its longest distance.

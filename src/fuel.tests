@@ -92,9 +92,10 @@ test "work has to lie between two readings" {
   expect refused_sheets(Courier { ..short_day(), readings: [] }) == [:trips, :online, :fuel]
   expect refused_sheets(Courier { ..short_day(), online: [online(red, -1, 50)] }) == [:online]
   expect refused_sheets(Courier { ..short_day(), online: [online(red, 0, 501)] }) == [:online]
-  outside = each(trip(red, -1, 30, 50), trip(red, 20, 30, 501), trip(red, 20, 500, 500))
+  outside =
+    each(trip(red, -1, 30, 50), trip(red, 20, 30, 501), trip(red, 500, 500, 500, carried: 1))
   expect refused_sheets(Courier { ..short_day(), trips: [outside] }) == [:trips]
-  expect refused_sheets(Courier { ..short_day(), trips: [trip(red, 0, 30, 500)] }) == []
+  expect refused_sheets(Courier { ..short_day(), trips: [trip(red, 0, each(30, 500), 500)] }) == []
 }
 
 test "fuel has to be recorded, on the days of the readings" {
