@@ -192,6 +192,20 @@ test "a courier who waited all day and got no trip is counted, with their loss" 
   })
 }
 
+test "a member who never worked isn't a courier, but their fuel is in the off-duty total"
+    with scenarios {
+  with_members(() => {
+    add_member("fitri", 0)
+    write_file("fitri/trips.csv", "courier,platform,district,accepted,picked_up,ended,pay,km\n")
+    write_file("fitri/online.csv", "courier,platform,district,start,end\n")
+    write_file("fitri/bonuses.csv", "courier,platform,start,end,target,amount\n")
+    report = run_command("{everyone} fitri").stdout
+    expect total(report, "Fuel off duty") == 12_000 + 9000
+    expect total(report, "Fuel for work") == 33_000 and report.contains("Totals for 5 couriers")
+    expect run_command("ani budi citra dewi fitri") == too_few(5)
+  })
+}
+
 test "a trip that's sent in again from another folder, with other pay, is refused" with scenarios {
   with_members(() => {
     add_member("ANI", 99_000)
