@@ -313,7 +313,7 @@ test "the report agrees with a plain version, for members whose rows are in seve
 ) with scenarios {
   couriers = days.map(day => drawn.courier(day))
   workers = couriers.filter(courier => courier.trips.size + courier.online.size > 0)
-  ledgers = workers.map(courier => Ledger.of(courier))
+  ledgers = couriers.map(courier => Ledger.of(courier))
   var command = "{folders.all} --min-couriers {minimum} --min-minutes {minutes}"
   if split.platform { command.add(" --by platform") }
   if split.district { command.add(" --by district") }
@@ -345,7 +345,7 @@ test "the report agrees with a plain version, for members whose rows are in seve
 
     off_duty = ledgers.sum(ledger => ledger.private_fuel)
     expect total(report, "Fuel off duty") == off_duty
-    expect total(report, "Fuel for work") == workers.size * drawn.fuel_cost - off_duty
+    expect total(report, "Fuel for work") == couriers.size * drawn.fuel_cost - off_duty
     expect not report.lower_ascii().contains("member")
   })
 }

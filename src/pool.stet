@@ -166,7 +166,7 @@ fn read_period(row: csv.Reader) -> Period? {
 
 // Returns a ledger for each courier who worked, unless anything is wrong with anyone's records.
 pub fn Pool.ledgers(self) -> List<Ledger> {
-  // Everyone who was online or on a trip has one ledger, with all of their time and money.
+  // Every member has one ledger, with all of their time and money.
   claim if succeeds { are_ledgers_of(result, @couriers) }
 
   // Nothing is reported if a row couldn't be read, or if anyone's records repeat or disagree.
@@ -198,7 +198,8 @@ pub fn Pool.ledgers(self) -> List<Ledger> {
 }
 
 spec fn are_ledgers_of(ledgers: [Ledger], couriers: [Courier]) -> Bool {
-  workers = couriers.filter(courier => work.has_worked(courier))
-  ledgers.size == workers.size
-    and every index, each in ledgers { accounts_for(each, workers[index]) }
+  ledgers.size == couriers.size and every index, each in ledgers {
+    accounts_for(each, couriers[index])
+      and (each.cells.size > 0) == work.has_worked(couriers[index])
+  }
 }
