@@ -6,7 +6,6 @@
 - **Whose is a minute on several apps?** It's shared equally by the trips under way or, if there are none, by the apps that are online. So a platform's hours are fewer than its own app would show.
 - **Which trips earned a bonus?** The first ones delivered in its period, up to its target, in equal shares.
 - **Is fuel the only cost?** It's the only one that the spec names. Repairs, phone data and the motorcycle itself aren't taken off, so real take-home pay is lower than reported.
-- **Does a member who never worked count?** No, and the fuel that they recorded is in no total, not even the off-duty one. That's the one exception to rule 3.
 - **Is a corrected row a repeat?** Only a trip that has the same `order` and overlaps the first is known to be one. Without an `order`, a trip with another `accepted` or `ended` counts as a second trip, and is paid again. So does a bonus with another amount or target, and a purchase with another time or cost, since two can be real. The alternative is to refuse them all unless each has a number.
 - **May two reports be compared?** The minimum protects one report. Subtracting the totals of two reports whose members differ by one would show that member's totals.
 
@@ -43,6 +42,6 @@ Records
 - A row holds at most a billion rupiah or 10 million kilometers.
 
 The report
-- Each courier counts equally in a group, however many hours they worked. Someone with no working time isn't counted at all.
+- Each courier counts equally in a group, however many hours they worked. Someone with no working time isn't counted as a courier, but their riding and fuel are in the off-duty totals.
 - Rows have no sums or means, so a withheld group can't be worked out by subtraction. The only totals are over everyone, including work in withheld groups, and `--csv` leaves them out.
 - A withheld group isn't named or counted.

@@ -206,9 +206,9 @@ fn quartile(sorted: [Int], quarter: Int) -> Int {
   figure
 }
 
-// The only sums that are published, which are over every courier.
+// The only sums that are published, which are over every member.
 pub type Totals {
-  pub readonly couriers: Size,
+  pub readonly couriers: Size,  // Those who worked.
   pub readonly tally: Tally,
   pub readonly distance: Distance,
   pub readonly private_fuel: Int,
@@ -218,15 +218,15 @@ pub fn totals(ledgers: [Ledger], policy: Policy) -> Totals? {
   claim (result is not none)
     == (couriers_in(ledgers, Group {}, policy.min_minutes) >= policy.min_couriers)
   claim if result is some(all) {
-    all.couriers == ledgers.size
-      and ledgers.count(ledger => has_worked_in(ledger, Group {})) >= policy.min_couriers
+    all.couriers == ledgers.count(ledger => has_worked_in(ledger, Group {}))
+      and all.couriers >= policy.min_couriers
   }
 
   claim if result is some(all) { are_totals_of(all, ledgers) }
 
   if rows(ledgers, [], policy).is_empty() { return none }
   Totals {
-    couriers: ledgers.size,
+    couriers: ledgers.count(ledger => not ledger.cells.is_empty()),
     tally: grand_total(ledgers),
     distance: Distance {
       carrying: ledgers.sum(ledger => ledger.distance.carrying),

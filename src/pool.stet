@@ -164,7 +164,7 @@ fn read_period(row: csv.Reader) -> Period? {
   if start < end { Period { start, end } } else { none }
 }
 
-// Returns a ledger for each courier who worked, unless anything is wrong with anyone's records.
+// Returns a ledger for each member, unless anything is wrong with anyone's records.
 pub fn Pool.ledgers(self) -> List<Ledger> {
   // Every member has one ledger, with all of their time and money.
   claim if succeeds { are_ledgers_of(result, @couriers) }
@@ -190,7 +190,7 @@ pub fn Pool.ledgers(self) -> List<Ledger> {
       continue
     }
 
-    if not ledger.cells.is_empty() { ledgers.push(ledger) }
+    ledgers.push(ledger)
   }
 
   refuse_if_any(problems)

@@ -1,3 +1,4 @@
+import ./fuel { Distance }
 import ./ledger { Tally }
 
 table valid_file(sheet: Sheet) -> Str {
@@ -94,18 +95,19 @@ test "two bonuses or purchases that differ only in amount both count" {
     == [Tally { ..one_hour, fuel: 33_000 }]
 }
 
-test "someone who never worked isn't counted as a courier" {
+test "someone whose app was never on for a minute has no working time" {
   file = valid_file(:online) + "Budi,Red,Tebet,2027-01-04 07:00,2027-01-04 07:00\n"
-  expect totals(:online, file) == [one_hour]
+  expect totals(:online, file) == [one_hour, Tally {}]
 }
 
-test "the fuel of someone who never worked is in no total" {
+test "the fuel of someone who never worked is all off duty" {
   var pool = pool_with(:fuel, valid_file(:fuel))
   for sheet in [Sheet.odometer, :fuel] {
     pool.add_file(sheet, 1, valid_file(sheet).replace("Ani", "Budi"))
   }
 
-  expect pool.ledgers() == pool_with(:fuel, valid_file(:fuel)).ledgers()
+  idle = Ledger { cells: Map(), distance: Distance { private: 10_000 }, private_fuel: 3000 }
+  expect pool.ledgers() == pool_with(:fuel, valid_file(:fuel)).ledgers() + [idle]
 }
 
 test "a bad row is refused, with its line" {
