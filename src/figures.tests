@@ -43,6 +43,12 @@ test "a large group's figures are drawn from all of its couriers, in any order" 
   expect row.take_home == Quartiles { low: 11_000, median: 23_500, high: 36_000 }
 }
 
+test "many small groups don't each cost a look at every courier" {
+  ledgers = List.filled_by(60_000, at => ledger_of([hour(red, District(at + 1), 1)]))
+  expect rows(ledgers + three_on_red(), [:district], three).map(row => row.group)
+    == [Group { district: north }]
+}
+
 test "a courier who worked in several of a group's cells counts once" {
   busy = ledger_of([hour(red, north, 1), hour(red, south, 1), hour(green, north, 1)])
   expect rows([busy, busy], each([], [Dimension.platform], [Dimension.district]), three).is_empty()
