@@ -71,35 +71,78 @@ pub fn rows(ledgers: [Ledger], by: [Dimension], policy: Policy) -> List<Row> {
   claim has_every_group(result, ledgers, by, policy)
 
   couriers = ledgers.map(ledger => tally_groups(ledger, by))
-  groups = groups_of(couriers)
+  samples = samples_of(couriers, policy)
   prove every group: Group {
     if is_split_by(group, by) {
-      couriers_in(ledgers, group, policy.min_minutes) == count_tallies(couriers, group, policy)
+      couriers_in(ledgers, group, policy.min_minutes) == sample_in(couriers, group, policy).size
+        and rates_in(ledgers, group, policy.min_minutes)
+          == sample_in(couriers, group, policy).map(tally => rate_of(tally))
     }
-  }
-
-  prove every group in groups {
-    rates_in(ledgers, group, policy.min_minutes) == tallied_rates(couriers, group, policy)
   } by {
     rates_agree(ledgers, couriers, group, policy)
   }
 
-  groups.filter_map(group => row_for(group, couriers, policy))
+  groups = samples.keys()
+  prove every group in groups {
+    is_split_by(group, by) and samples[group] == sample_in(couriers, group, policy)
+  }
+
+  prove every group in groups {
+    samples[group].size == couriers_in(ledgers, group, policy.min_minutes)
+      and samples[group].size <= ledgers.count(ledger => has_worked_in(ledger, group))
+      and samples[group].map(tally => rate_of(tally))
+        == rates_in(ledgers, group, policy.min_minutes)
+  }
+
+  prove every group: Group {
+    if is_split_by(group, by) and couriers_in(ledgers, group, policy.min_minutes) > 0 {
+      groups.has(group)
+    }
+  }
+
+  groups.filter_map(group => row_for(group, samples[group], policy))
 }
 
-fn groups_of(couriers: [Map<Group, Tally>]) -> List<Group> {
+// Returns, for each group, the tallies of the couriers who worked long enough in it. It goes by
+// courier, since each has worked in few of the groups.
+fn samples_of(couriers: [Map<Group, Tally>], policy: Policy) -> Map<Group, List<Tally>> {
   claim every group: Group {
-    result.has(group) == couriers.any(tallies => tallies.has(group))
+    (result.get(group) else []) == sample_in(couriers, group, policy)
   }
 
-  var groups = Set<Group>()
+  claim every group, sample in result {
+    couriers.any(tallies => tallies.has(group)) and every tally in sample { seconds_of(tally) > 0 }
+  }
+
+  var samples = Map<Group, List<Tally>>()
   for index, tallies in couriers {
-    invariant every group in groups { couriers[..index].any(each => each.has(group)) }
+    invariant every group: Group {
+      (samples.get(group) else []) == sample_in(couriers[..index], group, policy)
+    }
 
-    groups.extend(tallies.keys())
+    add_to_samples(edit samples, tallies, policy)
   }
 
-  groups.keys()
+  samples
+}
+
+fn add_to_samples(
+  edit samples: Map<Group, List<Tally>>,
+  tallies: Map<Group, Tally>,
+  policy: Policy,
+) {
+  claim every group: Group {
+    tally = tallies.get(group) else Tally {}
+    if seconds_of(tally) >= 60 * policy.min_minutes {
+      samples.get(group) == ((old samples).get(group) else []) + [tally]
+    } else {
+      samples.get(group) == (old samples).get(group)
+    }
+  }
+
+  for group, tally in tallies {
+    if tally.seconds() >= 60 * policy.min_minutes { samples.get_or_insert(group, []).push(tally) }
+  }
 }
 
 fn tally_groups(ledger: Ledger, by: [Dimension]) -> Map<Group, Tally> {
@@ -125,24 +168,18 @@ fn tally_groups(ledger: Ledger, by: [Dimension]) -> Map<Group, Tally> {
   tallies
 }
 
-fn row_for(group: Group, couriers: [Map<Group, Tally>], policy: Policy) -> Row? {
+fn row_for(group: Group, sample: [Tally], policy: Policy) -> Row? {
+  proved require every tally in sample { seconds_of(tally) > 0 }
+
   // A group is published just when enough couriers have worked long enough in it.
-  spec counted = count_tallies(couriers, group, policy)
-  claim (result is not none) == (counted >= policy.min_couriers)
-  claim if result is some(row) { row.group == group and row.couriers == counted }
+  claim (result is not none) == (sample.size >= policy.min_couriers)
+  claim if result is some(row) { row.group == group and row.couriers == sample.size }
   claim if result is some(row) {
-    is_range_of(row.take_home, tallied_rates(couriers, group, policy))
+    is_range_of(row.take_home, sample.map(tally => rate_of(tally)))
   }
 
-  sample = couriers.filter_map(tallies => counted_tally(tallies, group, policy))
-  prove sample.map(tally => rate_of(tally)) == tallied_rates(couriers, group, policy)
   if sample.size < policy.min_couriers { return none }
   summarize(group, sample)
-}
-
-fn counted_tally(tallies: Map<Group, Tally>, group: Group, policy: Policy) -> Tally? {
-  tally = try tallies.get(group)
-  if tally.seconds() >= 60 * policy.min_minutes { tally } else { none }
 }
 
 fn summarize(group: Group, sample: [Tally]) -> Row {
@@ -347,16 +384,10 @@ pub spec fn are_totals_of(all: Totals, ledgers: [Ledger]) -> Bool {
 
 // These tie the terms to the tallies that the code works with.
 
-spec fn count_tallies(couriers: [Map<Group, Tally>], group: Group, policy: Policy) -> Int {
-  couriers.count(
-    tallies => tallies.get(group) is some(tally) and seconds_of(tally) >= 60 * policy.min_minutes
-  )
-}
-
-spec fn tallied_rates(couriers: [Map<Group, Tally>], group: Group, policy: Policy) -> [Int] {
+spec fn sample_in(couriers: [Map<Group, Tally>], group: Group, policy: Policy) -> [Tally] {
   couriers
     .filter(tallies => seconds_of(tallies.get(group) else Tally {}) >= 60 * policy.min_minutes)
-    .map(tallies => rate_of(tallies.get(group) else Tally {}))
+    .map(tallies => tallies.get(group) else Tally {})
 }
 
 proof fn rates_agree(
@@ -370,7 +401,8 @@ proof fn rates_agree(
     is_sum(couriers[index].get(group) else Tally {}, ledger.cells.entry_list(), group)
   }
 
-  claim rates_in(ledgers, group, policy.min_minutes) == tallied_rates(couriers, group, policy)
+  claim rates_in(ledgers, group, policy.min_minutes)
+    == sample_in(couriers, group, policy).map(tally => rate_of(tally))
 
   if ledgers.size > 0 {
     rates_agree(ledgers[..ledgers.size - 1], couriers[..couriers.size - 1], group, policy)
