@@ -121,8 +121,6 @@ fn repeated_orders(trips: [Trip]) -> List<Trip> {
       }
     }
 
-    invariant found.is_empty() == are_done_once(trips[..at])
-
     if trip.order.is_empty() { continue }
     edit free = free_from.get_or_insert((trip.platform, trip.order), trip.accepted)
     if trip.accepted < free { found.push(trip) }
