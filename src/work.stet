@@ -27,7 +27,7 @@ pub data Piece {
 }
 
 // The claims about time count against this, which reads only the courier's records.
-pub spec fn is_working(courier: Courier, minute: Int) -> Bool {
+spec fn is_working(courier: Courier, minute: Int) -> Bool {
   (any online in courier.online { online.period.start <= minute < online.period.end })
     or (any trip in courier.trips {
       trip.accepted <= minute < trip.ended or minute == (trip.picked_up else trip.accepted)
@@ -43,12 +43,12 @@ pub spec fn has_worked(courier: Courier) -> Bool {
 }
 
 // The pieces are in order of time, and cover just the minutes that were worked.
-pub spec fn is_timeline_of(pieces: [Piece], courier: Courier) -> Bool {
+spec fn is_timeline_of(pieces: [Piece], courier: Courier) -> Bool {
   is_in_order(pieces)
     and every minute: Int { is_covered(minute, pieces) == is_working(courier, minute) }
 }
 
-pub spec fn is_in_order(pieces: [Piece]) -> Bool {
+spec fn is_in_order(pieces: [Piece]) -> Bool {
   every j in 0..pieces.size {
     every i in 0..j {
       pieces[i].period.start <= pieces[j].period.start
@@ -57,7 +57,7 @@ pub spec fn is_in_order(pieces: [Piece]) -> Bool {
   }
 }
 
-pub spec fn is_covered(minute: Int, pieces: [Piece]) -> Bool {
+spec fn is_covered(minute: Int, pieces: [Piece]) -> Bool {
   any piece in pieces { piece.period.start <= minute < piece.period.end }
 }
 
