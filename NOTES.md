@@ -1,8 +1,12 @@
 # Notes
 
 ## Open questions about the spec
-- **What is the minimum number of couriers?** The spec gives none. It's 5, and `--min-couriers` changes it. The report prints the minimum that it used.
-- **What is "the range"?** The lowest and highest earnings are each one courier's, so the report gives the lower quartile, the median and the upper quartile. A quartile is drawn from everyone in its group, though it can equal one unnamed courier's rate.
+- **What about a gap in a member's records?** All of their fuel is spread over all of their kilometers, from the first reading to the last. So weeks that they rode but didn't record make their fuel look almost free, and so does an extra digit in the last reading. Two days a month and 3,000 km apart give 89 rupiah an hour in place of 4,500, with no warning. The alternative is to refuse more than some distance between two purchases, which the association would have to choose.
+- **Must the odometer cover the trips each day?** It's only compared with them over all of a courier's records. So a day whose evening reading is a copy of the morning's passes, and its riding counts as off duty. A daily check needs an allowance, since the distance carrying is an estimate: a courier whose only trips were 3 km and 5 km, carried together, can already be refused with 6 km on the odometer.
+- **Who is one member?** Only the name says. Siti N. and Siti Nur count as two toward the minimum, and two members who are both Budi count as one, unless their odometers disagree. Members' numbers in the `courier` column would avoid both.
+- **How long can a time online or a trip be?** It counts in full, so an app that's left on overnight, or a slip in a date, lowers that courier's rate. The alternative is to refuse one that's over some number of hours.
+- **What is the minimum number of couriers?** The spec gives none. It's 5, and `--min-couriers` changes it. The report prints the minimum that it used, except with `--csv`.
+- **What is "the range"?** The lowest and highest earnings are each one courier's, so the report gives the lower quartile, the median and the upper quartile. A quartile is drawn from everyone in its group, though it can equal one unnamed courier's rate. With 5 couriers, all three do. The alternative is a higher minimum, or rounded rates.
 - **Whose is a minute on several apps?** It's shared equally by the trips under way or, if there are none, by the apps that are online. So a platform's hours are fewer than its own app would show.
 - **Which trips earned a bonus?** The first ones delivered in its period, up to its target, in equal shares.
 - **Is fuel the only cost?** It's the only one that the spec names. Repairs, phone data and the motorcycle itself aren't taken off, so real take-home pay is lower than reported.
@@ -23,7 +27,6 @@ Time
 - A minute is carrying if any order is on board, or else fetching if any is accepted, or else waiting.
 - Seconds are dropped, and a period leaves out the minute of its `end`. So a day's bonus ends at 00:00 on the next day.
 - A trip's last stage counts at least one minute, though a bonus goes by its recorded end. An online period that ends in its first minute counts none.
-- An online period counts in full however long it is, so an app that's left on overnight lowers that courier's rate.
 - Waiting goes to the district of the next trip, or else of the last, if there's no break from work in between. With neither, it goes to the online period's district.
 - The parts of the day begin at 00:00, 06:00, 11:00, 15:00 and 18:00.
 
@@ -36,7 +39,7 @@ Money
 
 Records
 - Names that differ only in capitals, spaces or invisible marks are the same, in every folder, as Go Jek and Gojek are. The first spelling is the one that's printed.
-- These are refused: work with no odometer reading on each side, an odometer that runs backward or shows less than the trips, fuel outside the readings' days or with no distance, a courier with no fuel row, and a bonus with fewer deliveries than its target.
+- These are refused: work with no odometer reading on each side, an odometer that runs backward or shows less in all than the trips, fuel outside the readings' days or with no distance, a courier with no fuel row, and a bonus with fewer deliveries than its target.
 - So are two identical bonuses, two identical purchases, and two trips with the same platform, accepted and ended, unless each has its own `order`. So is an order that's accepted while it's already under way on that platform. Its number is compared as a name is, and may be used again afterward. Repeated online periods and readings are merged.
 - A cell of several lines is refused if a time stands alone in it, since stray quotation marks have then joined rows.
 - A row holds at most a billion rupiah or 10 million kilometers.
