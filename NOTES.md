@@ -3,15 +3,7 @@
 ## Open questions about the spec
 - **What about a gap in a member's records?** All of their fuel is spread over all of their kilometers, from the first reading to the last. So weeks that they rode but didn't record make their fuel look almost free, and so does an extra digit in the last reading. Two days a month and 3,000 km apart give 89 rupiah an hour in place of 4,500, with no warning. The alternative is to refuse more than some distance between two purchases, which the association would have to choose.
 - **Must the odometer cover the trips each day?** It's only compared with them over all of a courier's records. So a day whose evening reading is a copy of the morning's passes, and its riding counts as off duty. A daily check needs an allowance, since the distance carrying is an estimate: a courier whose only trips were 3 km and 5 km, carried together, can already be refused with 6 km on the odometer.
-- **Who is one member?** Only the name says. Siti N. and Siti Nur count as two toward the minimum, and two members who are both Budi count as one, unless their odometers disagree. Members' numbers in the `courier` column would avoid both.
 - **How long can a time online or a trip be?** It counts in full, so an app that's left on overnight, or a slip in a date, lowers that courier's rate. The alternative is to refuse one that's over some number of hours.
-- **What is the minimum number of couriers?** The spec gives none. It's 5, and `--min-couriers` changes it. The report prints the minimum that it used, except with `--csv`.
-- **What is "the range"?** The lowest and highest earnings are each one courier's, so the report gives the lower quartile, the median and the upper quartile. A quartile is drawn from everyone in its group, though it can equal one unnamed courier's rate. With 5 couriers, all three do. The alternative is a higher minimum, or rounded rates.
-- **Whose is a minute on several apps?** It's shared equally by the trips under way or, if there are none, by the apps that are online. So a platform's hours are fewer than its own app would show.
-- **Which trips earned a bonus?** The first ones delivered in its period, up to its target, in equal shares.
-- **Is fuel the only cost?** It's the only one that the spec names. Repairs, phone data and the motorcycle itself aren't taken off, so real take-home pay is lower than reported.
-- **Is a corrected row a repeat?** Only a trip that has the same `order` and overlaps the first is known to be one. Without an `order`, a trip with another `accepted` or `ended` counts as a second trip, and is paid again. So does a bonus with another amount or target, and a purchase with another time or cost, since two can be real. The alternative is to refuse them all unless each has a number.
-- **May two reports be compared?** The minimum protects one report. Subtracting the totals of two reports whose members differ by one would show that member's totals.
 
 ## Rules that must always hold
 1. A minute that I worked counts once, however many apps were on, and a minute that I didn't work never counts.
@@ -25,6 +17,7 @@
 Time
 - A trip is working time even if no online period covers it. It's fetching until the pickup and carrying after. A canceled one is all fetching.
 - A minute is carrying if any order is on board, or else fetching if any is accepted, or else waiting.
+- A minute on several apps is shared equally by the trips under way or, if there are none, by the apps that are online. So a platform's hours are fewer than its own app would show.
 - Seconds are dropped, and a period leaves out the minute of its `end`. So a day's bonus ends at 00:00 on the next day.
 - A trip's last stage counts at least one minute, though a bonus goes by its recorded end. An online period that ends in its first minute counts none.
 - Waiting goes to the district of the next trip, or else of the last, if there's no break from work in between. With neither, it goes to the online period's district.
@@ -32,6 +25,7 @@ Time
 
 Money
 - A trip's pay and bonus are spread evenly over its minutes. Odd rupiah go to the largest remainders.
+- A bonus goes in equal shares to the first trips delivered in its period, up to its target.
 - A canceled trip keeps its pay, and doesn't count toward a bonus.
 - Each kilometer that a courier rode costs the same share of all their fuel, whatever was in the tank at either end. So short records give rough costs.
 - Riding between two readings with no work between them is off duty, and its fuel isn't taken off. A reading in the minute that a trip ended comes after it, unless the trip was also accepted in that minute and has a distance.
@@ -39,12 +33,16 @@ Money
 
 Records
 - Names that differ only in capitals, spaces or invisible marks are the same, in every folder, as Go Jek and Gojek are. The first spelling is the one that's printed.
+- A name is the only identity. Siti N. and Siti Nur count as two toward the minimum, and two members who are both Budi count as one, unless their odometers disagree.
 - These are refused: work with no odometer reading on each side, an odometer that runs backward or shows less in all than the trips, fuel outside the readings' days or with no distance, a courier with no fuel row, and a bonus with fewer deliveries than its target.
 - So are two identical bonuses, two identical purchases, and two trips with the same platform, accepted and ended, unless each has its own `order`. So is an order that's accepted while it's already under way on that platform. Its number is compared as a name is, and may be used again afterward. Repeated online periods and readings are merged.
+- Nothing else is a repeat. Without an `order`, a trip with another `accepted` or `ended` is a second trip, and is paid again. So is a bonus with another amount or target, and a purchase with another time or cost counts again too.
 - A cell of several lines is refused if a time stands alone in it, since stray quotation marks have then joined rows.
 - A row holds at most a billion rupiah or 10 million kilometers.
 
 The report
+- The report prints the minimum that it used, except with `--csv`.
+- The range is the quartiles, even where one equals an unnamed member's rate. With 5 couriers, all three do.
 - Each courier counts equally in a group, however many hours they worked. Someone with no working time isn't counted as a courier, but their riding and fuel are in the off-duty totals.
 - Rows have no sums or means, so a withheld group can't be worked out by subtraction. The only totals are over everyone, including work in withheld groups, and `--csv` leaves them out.
 - A withheld group isn't named or counted.
