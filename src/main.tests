@@ -293,6 +293,116 @@ test "in a spreadsheet, a name can't run as a formula and a loss is still a numb
   })
 }
 
+// The rows of one folder, which has no bonuses.
+data Diary { trips: Text = "", online: Text = "", odometer: Text = "", fuel: Text = "" }
+
+// Two hours from 08:00 on a day such as "01-04", with an order of 20 km and 9,000 rupiah of fuel.
+fn Diary.add_morning(
+  edit self,
+  day: Str,
+  opening: Int,
+  closing: Int,
+  name: Str = "Ani",
+  district: Str = "Tebet",
+) {
+  date = "2027-{day}"
+  @trips.add("{name},Kilat,{district},{date} 08:00,{date} 08:30,{date} 09:30,40000,20\n")
+  @online.add("{name},Kilat,{district},{date} 08:00,{date} 10:00\n")
+  @odometer.add("{name},{date} 08:00,{opening}\n{name},{date} 10:00,{closing}\n")
+  @fuel.add("{name},{date} 07:50,9000\n")
+}
+
+fn Diary.report(self, options: Str = "--by district --csv") -> CommandResult {
+  write_file("p/trips.csv", "courier,platform,district,accepted,picked_up,ended,pay,km\n{@trips}")
+  write_file("p/online.csv", "courier,platform,district,start,end\n{@online}")
+  write_file("p/bonuses.csv", "courier,platform,start,end,target,amount\n")
+  write_file("p/odometer.csv", "courier,time,km\n{@odometer}")
+  write_file("p/fuel.csv", "courier,time,cost\n{@fuel}")
+  run_command("p --min-couriers 1 {options}")
+}
+
+fn published(rows: [Str]) -> CommandResult {
+  header = "platform,district,time_of_day,couriers,take_home_low,take_home_median,take_home_high,pay,bonus,fuel,carrying_percent,fetching_percent,waiting_percent"
+  CommandResult { stdout: "{header}\n{rows.join("\n")}\n" }
+}
+
+test "a month that wasn't recorded doesn't make fuel look cheap" with scenarios {
+  var diary = Diary {}
+  diary.add_morning("01-04", 1000, 1030)
+  diary.add_morning("02-04", 4030, 4060)
+  scenarios.run(main, autostart: false, () => {
+    expect diary.report() == published([
+      ",,,1,15500,15500,15500,20000,0,4500,50,25,25",
+      ",Tebet,,1,15500,15500,15500,20000,0,4500,50,25,25",
+    ])
+  })
+}
+
+test "fuel from a break's whole days is off duty, and so is all of it with no other riding"
+    with scenarios {
+  var diary = Diary {}
+  diary.add_morning("01-04", 1000, 1030)
+  diary.add_morning("01-05", 1060, 1090)
+  diary.add_morning("01-20", 2090, 2120)
+  diary.odometer.add("Budi,2027-01-04 08:00,500\nBudi,2027-01-10 08:00,800\n")
+  diary.fuel.add("""
+    Ani,2027-01-05 23:59,9000
+    Ani,2027-01-06 00:00,20000
+    Ani,2027-01-19 23:59,30000
+    Budi,2027-01-04 09:00,7000
+    """)
+  scenarios.run(main, autostart: false, () => {
+    expect diary.report("--by platform") == CommandResult {
+      stdout: """
+        Take-home pay per working hour, in rupiah, after fuel
+
+                  Couriers     Low  Median    High     Pay  Bonus   Fuel  Carry  Fetch  Wait
+        All work         1  15,500  15,500  15,500  20,000      0  4,500    50%    25%   25%
+
+        Platform  Couriers     Low  Median    High     Pay  Bonus   Fuel  Carry  Fetch  Wait
+        Kilat            1  15,500  15,500  15,500  20,000      0  4,500    50%    25%   25%
+
+        Low and High are quartiles: the middle half of a group's couriers take home between them.
+        Pay, Bonus and Fuel are per hour. Carry, Fetch and Wait are shares of working time.
+        Each of those six is its own median, so they need not add up.
+        A group is left out unless at least 1 courier each worked 60 minutes or more in it.
+
+        Totals for 1 courier
+        Working hours                     6.0
+          carrying                        3.0
+          fetching                        1.5
+          waiting                         1.5
+        Kilometers carrying              60.0
+        Kilometers empty                 30.0
+        Kilometers off duty           1,330.0
+        Pay and bonuses               120,000
+        Fuel for work                  27,000
+        Take-home pay                  93,000
+        Fuel off duty, not taken off   66,000
+
+        """,
+    }
+  })
+}
+
+test "a break takes more than 200 km and a whole day" with scenarios {
+  var diary = Diary {}
+  diary.add_morning("01-04", 1000, 1050, "Ani", "Cilandak")
+  diary.add_morning("01-06", 1250, 1300, "Ani", "Cilandak")
+  diary.add_morning("01-04", 1000, 1050, "Budi", "Menteng")
+  diary.add_morning("01-06", 1251, 1301, "Budi", "Menteng")
+  diary.add_morning("01-04", 1000, 1050, "Citra", "Tebet")
+  diary.add_morning("01-05", 1350, 1400, "Citra", "Tebet")
+  scenarios.run(main, autostart: false, () => {
+    expect diary.report() == published([
+      ",,,3,17000,18500,18688,20000,0,1500,50,25,25",
+      ",Cilandak,,1,18500,18500,18500,20000,0,1500,50,25,25",
+      ",Menteng,,1,15500,15500,15500,20000,0,4500,50,25,25",
+      ",Tebet,,1,18875,18875,18875,20000,0,1125,50,25,25",
+    ])
+  })
+}
+
 type Minimum = Int where 1 <= it <= 10
 type Minutes = Int where 1 <= it <= 60
 
