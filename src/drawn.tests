@@ -29,6 +29,12 @@ pub type Rides = List<Ride> where it.size <= 6
 
 pub data Day { rides: Rides, shifts: List<Shift>, offers: List<Offer>, stops: List<Start> }
 
+pub type Hours = Int where 1 <= it <= 72
+pub type NearLimit = Int where 198 <= it <= 204
+
+// A time after the day's work, which ends with a reading. It may be a break or fall just short.
+pub data Absence { hours: Hours, km: NearLimit }
+
 pub const opening = 330  // Half an hour before night turns to morning.
 pub const closing = 500
 pub const first_reading = 320
@@ -62,6 +68,23 @@ pub fn courier(day: Day) -> Courier {
     readings: times.map(time => reading(time, time * meters_a_minute)),
     purchases: [purchase(opening, fuel_cost - 1000), purchase(closing, 1000)],
   }
+}
+
+// The courier buys fuel in the first and the last minute of each later day.
+pub fn courier_with_absences(day: Day, absences: [Absence]) -> Courier {
+  var records = courier(day), time = last_reading, odometer = last_reading * meters_a_minute
+  for absence in absences {
+    time += 60 * absence.hours
+    odometer += 1000 * absence.km
+    records.readings.push(reading(time, odometer))
+  }
+
+  for date in 1..=time / 1440 {
+    records.purchases.push(purchase(1440 * date, 30_000))
+    records.purchases.push(purchase(1440 * date + 1439, 50_000))
+  }
+
+  records
 }
 
 fn drawn_trip(ride: Ride) -> Trip {

@@ -37,6 +37,40 @@ spec fn works_between(courier: Courier, from: Int, to: Int) -> Bool {
     })
 }
 
+// The two readings are more than 200 km apart, with no work and at least one whole day between
+// them.
+spec fn has_break(courier: Courier, from: Reading, to: Reading) -> Bool {
+  to.odometer - from.odometer > 200_000
+    and not works_between(courier, from.time, to.time)
+    and to.time.floor_div(1440) - from.time.floor_div(1440) >= 2
+}
+
+spec fn ridden_in_breaks(readings: [Reading], courier: Courier) -> Int {
+  range_list(1, readings.size)
+    .sum(index => if has_break(courier, readings[index - 1], readings[index]) {
+      readings[index].odometer - readings[index - 1].odometer
+    } else {
+      0
+    })
+}
+
+// The minute is on one of a break's whole days, which the days of its two readings are not.
+spec fn is_on_break(minute: Int, readings: [Reading], courier: Courier) -> Bool {
+  any index in 1..readings.size {
+    has_break(courier, readings[index - 1], readings[index])
+      and readings[index - 1].time.floor_div(1440) < minute.floor_div(1440)
+      and minute.floor_div(1440) < readings[index].time.floor_div(1440)
+  }
+}
+
+spec fn spent_in_breaks(readings: [Reading], courier: Courier) -> Int {
+  courier.purchases.sum(purchase => if is_on_break(purchase.time, readings, courier) {
+    purchase.cost
+  } else {
+    0
+  })
+}
+
 // In order of time, the odometer never runs backward, and never shows two things at once.
 pub spec fn is_steady(readings: [Reading]) -> Bool {
   every index in 1..readings.size {
@@ -149,16 +183,23 @@ pub fn divide(courier: Courier, pieces: [Piece]) -> Costs {
   Costs { distance, by_piece: add_pairs(loaded, empty), private: parts[2] }
 }
 
-// Riding off duty is never a cost of work, nor the other way around.
+// Riding off duty is never a cost of work, nor the other way around. The fuel of breaks is all off
+// duty, and the rest is shared by the meters outside them.
 pub spec fn is_divided_by_duty(courier: Courier, distance: Distance, private_fuel: Int) -> Bool {
+  readings = courier.readings.sorted_by(reading => reading.time)
+  spent = courier.purchases.sum(purchase => purchase.cost)
+  set_aside = spent_in_breaks(readings, courier)
+  at_work = ridden(courier, true)
+  off_duty = ridden(courier, false) - ridden_in_breaks(readings, courier)
+  is_fuel_divided = if at_work + off_duty == 0 {
+    private_fuel == spent
+  } else {
+    money.is_share(private_fuel - set_aside, spent - set_aside, off_duty, at_work + off_duty)
+  }
+
   distance.private == ridden(courier, false)
-    and distance.carrying + distance.empty == ridden(courier, true)
-    and money.is_share(
-      private_fuel,
-      courier.purchases.sum(purchase => purchase.cost),
-      ridden(courier, false),
-      ridden(courier, false) + ridden(courier, true),
-    )
+    and distance.carrying + distance.empty == at_work
+    and is_fuel_divided
 }
 
 fn measure(courier: Courier, pieces: [Piece], carried: [Int]) -> Distance {

@@ -1,5 +1,6 @@
 import ./drawn { Day }
 import ./problems { Refused, Sheet }
+import ./records { Rupiah }
 import ./samples { green, online, purchase, reading, red, trip }
 import ./work
 
@@ -86,6 +87,67 @@ test "with no time spent empty, the trips bear the empty riding" {
 
 test "a courier who did no work has only private costs" {
   expect costs(Courier { ..short_day(), online: [], trips: [] }).private == 10_000
+}
+
+type BreakMeters = Int where 200_000 < it <= 2_000_000
+
+// A break, whose fuel is bought `early` minutes before the last minute of its whole days.
+data Gap { extra_days: u8, meters: BreakMeters, cost: Rupiah, early: u8 }
+
+test "whatever is ridden and spent in breaks, each day between them costs what it would alone" (
+  gaps: List<Gap>,
+) {
+  var courier = short_day(), midnight = 0, odometer = 110_000
+  for gap in gaps {
+    midnight += 1440 * (2 + Int(gap.extra_days))
+    odometer += gap.meters
+    courier.online.push(online(red, midnight, midnight + 50))
+    courier.trips.push(trip(red, midnight + 20, midnight + 30, midnight + 50, carried: 6000))
+    for (minute, meters) in [(0, 0), (50, 9000), (500, 10_000)] {
+      courier.readings.push(reading(midnight + minute, odometer + meters))
+    }
+
+    courier.purchases.push(purchase(midnight - 1 - Int(gap.early), gap.cost))
+    courier.purchases.push(purchase(midnight, 10_000))
+    odometer += 10_000
+  }
+
+  days = gaps.size + 1
+  expect costs(courier) == Costs {
+    distance: Distance {
+      carrying: 6000 * days,
+      empty: 3000 * days,
+      private: 1000 * days + gaps.sum(gap => Int(gap.meters)),
+    },
+    by_piece: List.filled_by(3 * days, index => [2000, 1000, 6000][index % 3]),
+    private: 1000 * days + gaps.sum(gap => Int(gap.cost)),
+  }
+}
+
+test "days with any work in them aren't a break" {
+  courier = Courier {
+    readings: [reading(0, 0), reading(5000, 300_000)],
+    purchases: [purchase(2000, 7000)],
+  }
+
+  expect costs(courier).private == 7000
+  expect costs(Courier {
+    ..courier,
+    online: [each(online(red, 0, 1), online(red, 4999, 5000))],
+  }).private == 0
+
+  expect costs(Courier { ..courier, trips: [trip(red, 1, none, 1)] }).private == 0
+}
+
+test "a courier who only rode in a break has no cost of work" {
+  courier = Courier {
+    online: [online(red, 0, 50)],
+    readings: [reading(0, 0), reading(50, 0), reading(5000, 300_000)],
+    purchases: [purchase(0, 7000), purchase(2000, 500)],
+  }
+
+  expect costs(courier)
+    == Costs { distance: Distance { private: 300_000 }, by_piece: [0], private: 7500 }
 }
 
 test "work has to lie between two readings" {

@@ -1,8 +1,6 @@
 // Compares the ledger with a model that looks at one minute at a time, and never rounds.
-import ./drawn { Day, closing, first_reading, fuel_cost, last_reading, meters_a_minute, opening }
+import ./drawn { Absence, Day, closing, first_reading, meters_a_minute, opening }
 import ./records { Bonus, Online, Trip }
-
-const ridden = (last_reading - first_reading) * meters_a_minute
 
 fn is_on(ride: Trip, minute: Int) -> Bool {
   ride.accepted <= minute < ride.ended or minute == (ride.picked_up else ride.accepted)
@@ -73,6 +71,28 @@ fn is_riding_for_work(courier: Courier, minute: Int) -> Bool {
   false
 }
 
+// What's left of a courier's riding and fuel once their breaks are taken out.
+data Rest { meters: Int, fuel: Int }
+
+fn Rest.fuel_for(self, meters: F64) -> F64 { meters * F64(@fuel) / F64(@meters) }
+
+fn outside_breaks(courier: Courier) -> Rest {
+  readings = courier.readings.sorted_by(reading => reading.time)
+  var meters = 0, days_off = Set<Int>()
+  for index in 1..readings.size {
+    (from, to) = (readings[index - 1], readings[index])
+    var whole_days = List<Int>()
+    for date in from.time / 1440 + 1..to.time / 1440 { whole_days.push(date) }
+    is_break = to.odometer - from.odometer > 200_000
+      and whole_days.size > 0
+      and not is_riding_for_work(courier, from.time)
+    if is_break { days_off.extend(whole_days) } else { meters += to.odometer - from.odometer }
+  }
+
+  kept = courier.purchases.filter(purchase => not days_off.has(purchase.time / 1440))
+  Rest { meters, fuel: kept.sum(purchase => Int(purchase.cost)) }
+}
+
 // One trip's or one app's part of one minute.
 data Share { cell: Cell, time: Tally, pay: F64 = 0.0, bonus: F64 = 0.0, meters: F64 = 0.0 }
 
@@ -120,8 +140,15 @@ fn is_near(actual: Int, exact: F64, tolerance: Int) -> Bool {
   (F64(actual) - exact).abs() <= F64(tolerance)
 }
 
-test "the ledger agrees with a model that goes minute by minute" (day: Day) {
-  courier = drawn.courier(day)
+test "the ledger agrees with a model that goes minute by minute" (
+  day: Day,
+  absences: List<Absence>,
+) {
+  courier = drawn.courier_with_absences(day, absences)
+  odometers = courier.readings.map(reading => Int(reading.odometer)).sorted()
+  ridden = odometers[odometers.size - 1] - odometers[0]
+  spent = courier.purchases.sum(purchase => Int(purchase.cost))
+  rest = outside_breaks(courier)
   ledger = Ledger.of(courier)
   var shares = List<Share>(), carrying = 0.0, worked = 0
   for minute in opening..closing {
@@ -132,7 +159,7 @@ test "the ledger agrees with a model that goes minute by minute" (day: Day) {
   }
 
   expect ledger.cells.values().sum(tally => tally.seconds()) == 60 * worked
-  expect ledger.private_fuel + ledger.cells.values().sum(tally => tally.fuel) == fuel_cost
+  expect ledger.private_fuel + ledger.cells.values().sum(tally => tally.fuel) == spent
   expect is_near(ledger.distance.carrying, carrying, shares.size)
 
   at_work = meters_a_minute
@@ -141,7 +168,7 @@ test "the ledger agrees with a model that goes minute by minute" (day: Day) {
       .count(minute => is_riding_for_work(courier, minute))
   expect ledger.distance.carrying + ledger.distance.empty == at_work
   expect ledger.distance.private == ridden - at_work
-  expect is_near(ledger.private_fuel, fuel_for(F64(ridden - at_work)), 1)
+  expect is_near(ledger.private_fuel, F64(spent) - rest.fuel_for(F64(at_work)), 1)
 
   by_cell = shares.group_by(share => share.cell)
   expect Set.of(ledger.cells.keys()) == Set.of(by_cell.keys())
@@ -156,11 +183,12 @@ test "the ledger agrees with a model that goes minute by minute" (day: Day) {
       parts.sum(share => share.bonus),
       (1 + courier.bonuses.size) * parts.size,
     )
-    expect is_near(tally.fuel, model_fuel(parts, shares, carrying, at_work), 4 * (shares.size + 1))
+    fuel_used = rest.fuel_for(model_meters(parts, shares, carrying, at_work))
+    expect is_near(tally.fuel, fuel_used, 4 * (shares.size + 1))
   }
 }
 
-fn model_fuel(parts: [Share], all: [Share], carrying: F64, at_work: Int) -> F64 {
+fn model_meters(parts: [Share], all: [Share], carrying: F64, at_work: Int) -> F64 {
   var empty = empty_seconds(parts) / empty_seconds(all)
   if empty_seconds(all) == 0.0 {
     empty =
@@ -173,10 +201,8 @@ fn model_fuel(parts: [Share], all: [Share], carrying: F64, at_work: Int) -> F64 
     parts.sum(share => share.meters) / all.sum(share => share.meters)
   }
 
-  fuel_for(loaded * carrying + empty * (F64(at_work) - carrying))
+  loaded * carrying + empty * (F64(at_work) - carrying)
 }
-
-fn fuel_for(meters: F64) -> F64 { meters * F64(fuel_cost) / F64(ridden) }
 
 fn empty_seconds(shares: [Share]) -> F64 {
   F64(shares.sum(share => share.time.fetching + share.time.waiting))
