@@ -1,17 +1,18 @@
 # Notes
 
 ## Open questions about the spec
-- **What about a gap in a member's records?** All of their fuel is spread over all of their kilometers, from the first reading to the last. So weeks that they rode but didn't record make their fuel look almost free, and so does an extra digit in the last reading. Two days a month and 3,000 km apart give 89 rupiah an hour in place of 4,500, with no warning. The alternative is to refuse more than some distance between two purchases, which the association would have to choose.
+- **What about an extra digit in the last reading?** It makes the member's fuel look almost free, with no warning.
 - **Must the odometer cover the trips each day?** It's only compared with them over all of a courier's records. So a day whose evening reading is a copy of the morning's passes, and its riding counts as off duty. A daily check needs an allowance, since the distance carrying is an estimate: a courier whose only trips were 3 km and 5 km, carried together, can already be refused with 6 km on the odometer.
 - **How long can a time online or a trip be?** It counts in full, so an app that's left on overnight, or a slip in a date, lowers that courier's rate. The alternative is to refuse one that's over some number of hours.
 
 ## Rules that must always hold
 1. A minute that I worked counts once, however many apps were on, and a minute that I didn't work never counts.
 2. Each working minute is one of carrying, fetching or waiting.
-3. Every rupiah of my pay, bonuses and fuel ends up in exactly one place. None is lost or made up.
+3. Every rupiah of my pay, bonuses and fuel ends up in exactly one place. None is lost or made up. Each rupiah of fuel is either a cost of work or off duty, and never both.
 4. A bonus goes only to the trips that earned it.
 5. No figure drawn from fewer than the minimum number of couriers is published, and no report names me.
 6. Records that are unreadable, repeated or contradictory stop the report. They're never skipped or guessed at.
+7. While a break stays a break, how far I rode in it and what I spent on its whole days never change my cost of work.
 
 ## Other rules
 Time
@@ -27,7 +28,8 @@ Money
 - A trip's pay and bonus are spread evenly over its minutes. Odd rupiah go to the largest remainders.
 - A bonus goes in equal shares to the first trips delivered in its period, up to its target.
 - A canceled trip keeps its pay, and doesn't count toward a bonus.
-- Each kilometer that a courier rode costs the same share of all their fuel, whatever was in the tank at either end. So short records give rough costs.
+- Each kilometer that a courier rode outside their breaks costs the same share of the rest of their fuel, whatever was in the tank at either end. So short records give rough costs. With no such kilometers, that fuel is off duty too.
+- The days of a break's two readings aren't among its whole days, even if a reading is at 00:00.
 - Riding between two readings with no work between them is off duty, and its fuel isn't taken off. A reading in the minute that a trip ended comes after it, unless the trip was also accepted in that minute and has a distance.
 - Empty riding is the working distance less the distance carrying, in which orders carried together count once. Its fuel is spread evenly over fetching and waiting time, or over the trips if there is none.
 

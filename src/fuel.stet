@@ -1,10 +1,13 @@
 // Works out how far a courier rode, and divides their fuel by distance.
 import ./income
-import ./minutes
+import ./minutes { Minute }
 import ./money
 import ./problems { Problem, refuse_if_any }
 import ./records { Courier, Reading, Trip }
 import ./work { Piece }
+
+// Riding off duty is a break if it's further than this, and takes in a whole day.
+const break_meters = 200_000
 
 // In meters. `private` is what was ridden between two readings with no work between them.
 pub data Distance { carrying: Int = 0, empty: Int = 0, private: Int = 0 }
@@ -157,8 +160,8 @@ fn is_in_days_of(readings: [Reading], day: Int) -> Bool {
     and minutes.day(readings[0].time) <= day <= minutes.day(readings[readings.size - 1].time)
 }
 
-// A tank is burned over several days, so each kilometer that a courier rode costs the same. The
-// records must have passed `check_records`.
+// A tank is burned over several days, so each kilometer that a courier rode outside their breaks
+// costs the same. The records must have passed `check_records`.
 pub fn divide(courier: Courier, pieces: [Piece]) -> Costs {
   proved require is_steady(courier.readings.sorted_by(reading => reading.time))
 
@@ -177,10 +180,38 @@ pub fn divide(courier: Courier, pieces: [Piece]) -> Costs {
   spent: Int = courier.purchases.sum(purchase => purchase.cost)
   refuse_if_any(contradictions(courier, distance, spent))
 
-  parts = money.split(spent, [distance.carrying, distance.empty, distance.private])
+  breaks = breaks_of(courier)
+  outside_breaks = Distance { ..distance, private: distance.private - breaks.meters }
+  (by_piece, private) = share_by_distance(spent - breaks.fuel, outside_breaks, pieces, carried)
+  Costs { distance, by_piece, private: private + breaks.fuel }
+}
+
+// Returns each piece's share of the cost, and the share that's off duty, which is all of it if
+// there's no distance to bear it.
+fn share_by_distance(
+  cost: Int,
+  distance: Distance,
+  pieces: [Piece],
+  carried: [Int],
+) -> (List<Int>, Int) {
+  require carried.size == pieces.size
+
+  claim result.0.size == pieces.size and result.0.sum() + result.1 == cost
+  claim {
+    meters = distance.carrying + distance.empty + distance.private
+    if meters == 0 {
+      result.1 == cost
+    } else {
+      money.is_share(result.1, cost, distance.private, meters)
+    }
+  }
+
+  weights = [distance.carrying, distance.empty, distance.private]
+  if weights.sum() == 0 { return (List.filled(pieces.size, 0), cost) }
+  parts = money.split(cost, weights)
   loaded = money.split(parts[0], carried)
   empty = money.split(parts[1], empty_weights(pieces))
-  Costs { distance, by_piece: add_pairs(loaded, empty), private: parts[2] }
+  (add_pairs(loaded, empty), parts[2])
 }
 
 // Riding off duty is never a cost of work, nor the other way around. The fuel of breaks is all off
@@ -222,6 +253,65 @@ fn measure(courier: Courier, pieces: [Piece], carried: [Int]) -> Distance {
 
   carrying = distance_carrying(pieces, carried)
   Distance { carrying, empty: at_work - carrying, private }
+}
+
+// What was ridden in a courier's breaks, and what was spent on their whole days. A member may not
+// have recorded all of the fuel that a break burned, so neither says what a kilometer costs.
+data Breaks { meters: Int, fuel: Int }
+
+fn breaks_of(courier: Courier) -> Breaks {
+  claim result.meters == ridden_in_breaks(courier.readings.sorted_by(each => each.time), courier)
+  claim result.fuel == spent_in_breaks(courier.readings.sorted_by(each => each.time), courier)
+
+  readings = in_order(courier.readings)
+  outings = outings_of(courier)
+  var meters = 0
+  for index, to in readings {
+    invariant meters == ridden_in_breaks(readings[..index], courier)
+
+    from = readings.get(index - 1) else continue
+    if is_break(from, to, outings) { meters += to.odometer - from.odometer }
+  }
+
+  prove every purchase in courier.purchases {
+    is_day_off(purchase.time, readings, outings) == is_on_break(purchase.time, readings, courier)
+  }
+
+  fuel: Int = courier.purchases.sum(purchase => if is_day_off(purchase.time, readings, outings) {
+    purchase.cost
+  } else {
+    0
+  })
+
+  Breaks { meters, fuel }
+}
+
+fn is_break(from: Reading, to: Reading, outings: [Outing]) -> Bool {
+  proved require is_rising(outings)
+
+  to.odometer - from.odometer > break_meters
+    and minutes.day(from.time) + 1 < minutes.day(to.time)
+    and not is_out_between(outings, from.time, to.time)
+}
+
+// Whether the minute is on one of a break's whole days.
+fn is_day_off(minute: Minute, readings: [Reading], outings: [Outing]) -> Bool {
+  proved require is_rising(outings)
+  proved require every j in 0..readings.size {
+    every i in 0..j { readings[i].time <= readings[j].time }
+  }
+
+  claim result == any index in 1..readings.size {
+    is_break(readings[index - 1], readings[index], outings)
+      and readings[index - 1].time.floor_div(1440) < minute.floor_div(1440)
+      and minute.floor_div(1440) < readings[index].time.floor_div(1440)
+  }
+
+  next = readings.partition_point(reading => reading.time <= minute)
+  from = readings.get(next - 1) else return false
+  to = readings.get(next) else return false
+  minutes.day(from.time) < minutes.day(minute) < minutes.day(to.time)
+    and is_break(from, to, outings)
 }
 
 // Some work began at `start`. All that had begun by then was over at `until`.
