@@ -403,6 +403,24 @@ test "a break takes more than 200 km and a whole day" with scenarios {
   })
 }
 
+fn refused(problem: Str) -> CommandResult {
+  CommandResult {
+    exit_code: 1,
+    stderr: "{problem}\nearnings: no report, because of 1 problem in the records\n",
+  }
+}
+
+test "a copied reading is refused, though the next day has spare kilometers" with scenarios {
+  var diary = Diary {}
+  diary.add_morning("01-04", 1000, 1000)
+  diary.add_morning("01-05", 1050, 1100)
+  scenarios.run(main, autostart: false, () => {
+    expect diary.report() == refused(
+      "p/trips.csv:2: this trip's km is more than 2 km above what the odometer rose; check it, and the readings just before and after it in odometer.csv"
+    )
+  })
+}
+
 type Minimum = Int where 1 <= it <= 10
 type Minutes = Int where 1 <= it <= 60
 
