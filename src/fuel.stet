@@ -84,10 +84,26 @@ pub spec fn is_steady(readings: [Reading]) -> Bool {
   }
 }
 
+// Between any reading before the trip and any after it, the odometer rose by the trip's distance,
+// less 2 km at most.
+pub spec fn is_on_odometer(trip: Trip, readings: [Reading]) -> Bool {
+  every before in readings {
+    every after in readings {
+      if before.time <= trip.accepted and trip.accepted < after.time and trip.ended <= after.time {
+        trip.carried <= after.odometer - before.odometer + 2000
+      }
+    }
+  }
+}
+
 // Refuses records that would make riding look cheaper or dearer than it was.
 pub fn check_records(courier: Courier) {
   claim if succeeds {
     is_steady(courier.readings.sorted_by(reading => reading.time))
+  }
+
+  claim if succeeds {
+    every trip in courier.trips { is_on_odometer(trip, courier.readings) }
   }
 
   readings = in_order(courier.readings)

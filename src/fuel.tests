@@ -167,6 +167,41 @@ test "fuel has to be recorded, on the days of the readings" {
   expect refused_sheets(Courier { ..short_day(), purchases: [purchase(each(0, 1439), 0)] }) == []
 }
 
+type Step = Int where 0 <= it <= 4
+
+// A reading, which is this many minutes and kilometers after the last.
+data Leg { minutes: Step, km: Step }
+
+test "a trip is refused just when it's over 2 km longer than the readings around it show" (
+  legs: List<Leg>,
+  times: [Step; 3],
+) {
+  accepted = Int(times[0])
+  picked_up = accepted + times[1]
+  ended = picked_up + times[2]
+  var readings: List<Reading> = [reading(0, 0)], time = 0, odometer = 0
+  for leg in legs + List.filled(4, Leg { minutes: 4, km: 1 }) {
+    time += leg.minutes
+    if leg.minutes > 0 { odometer += 1000 * leg.km }
+    readings.push(reading(time, odometer))
+  }
+
+  before = readings.last_where(each => each.time <= accepted) else panic("one is at 0")
+  after = readings.first_where(each => each.time >= ended and each.time > accepted)
+    else panic("one is after every trip")
+  excess = each(2000, 2001)
+  refused: List<Sheet> = if excess > 2000 { [:trips] } else { [] }
+  carried = after.odometer - before.odometer + excess
+
+  // An hour's spare riding satisfies the comparison over the whole record.
+  expect refused_sheets(Courier {
+    trips: [trip(red, accepted, picked_up, ended, carried: carried)],
+    online: [online(red, time, time + 60)],
+    readings: (readings + [reading(time + 60, odometer + 50_000)]).reversed(),
+    purchases: [purchase(0, 1000)],
+  }) == refused
+}
+
 test "an odometer can't run backward, jump or show less than the trips" {
   var courier = short_day()
   courier.readings.push(each(reading(501, 109_999), reading(500, 110_001), reading(1, 99_999)))

@@ -62,6 +62,7 @@ pub spec fn accounts_for(ledger: Ledger, courier: Courier) -> Bool {
 
 pub spec fn is_consistent(courier: Courier) -> Bool {
   fuel.is_steady(courier.readings.sorted_by(reading => reading.time))
+    and (every trip in courier.trips { fuel.is_on_odometer(trip, courier.readings) })
     and income.are_earned(courier.bonuses, courier.trips)
 }
 
