@@ -2,7 +2,6 @@
 
 ## Open questions about the spec
 - **What about an extra digit in the last reading?** It makes the member's fuel look almost free, with no warning.
-- **Must the odometer cover the trips each day?** It's only compared with them over all of a courier's records. So a day whose evening reading is a copy of the morning's passes, and its riding counts as off duty. A daily check needs an allowance, since the distance carrying is an estimate: a courier whose only trips were 3 km and 5 km, carried together, can already be refused with 6 km on the odometer.
 - **How long can a time online or a trip be?** It counts in full, so an app that's left on overnight, or a slip in a date, lowers that courier's rate. The alternative is to refuse one that's over some number of hours.
 
 ## Rules that must always hold
@@ -39,6 +38,8 @@ Records
 - These are refused: work with no odometer reading on each side, an odometer that runs backward or shows less in all than the trips, fuel outside the readings' days or with no distance, a courier with no fuel row, and a bonus with fewer deliveries than its target.
 - So are two identical bonuses, two identical purchases, and two trips with the same platform, accepted and ended, unless each has its own `order`. So is an order that's accepted while it's already under way on that platform. Its number is compared as a name is, and may be used again afterward. Repeated online periods and readings are merged.
 - Nothing else is a repeat. Without an `order`, a trip with another `accepted` or `ended` is a second trip, and is paid again. So is a bonus with another amount or target, and a purchase with another time or cost counts again too.
+- The readings on each side of a trip are the last at or before `accepted`, and the first that comes after the trip.
+- The odometer must cover the trips over a member's whole record too, with no allowance. The distance carrying is an estimate, so a courier whose only trips were 3 km and 5 km, carried together, can be refused with 6 km on the odometer.
 - A cell of several lines is refused if a time stands alone in it, since stray quotation marks have then joined rows.
 - A row holds at most a billion rupiah or 10 million kilometers.
 

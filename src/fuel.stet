@@ -9,6 +9,9 @@ import ./work { Piece }
 // Riding off duty is a break if it's further than this, and takes in a whole day.
 const break_meters = 200_000
 
+// A trip's distance is an estimate, so it may be this much more than the odometer shows.
+const spare_meters = 2000
+
 // In meters. `private` is what was ridden between two readings with no work between them.
 pub data Distance { carrying: Int = 0, empty: Int = 0, private: Int = 0 }
 
@@ -114,6 +117,8 @@ pub fn check_records(courier: Courier) {
     problems.push(Problem { sheet: :trips, origin: trip.origin, message: unmeasured })
   }
 
+  problems.append(overlong_trips(courier.trips, readings))
+
   for online in courier.online {
     if is_between(readings, online.period.start, online.period.end) { continue }
     problems.push(Problem { sheet: :online, origin: online.origin, message: unmeasured })
@@ -165,6 +170,37 @@ fn disagreement(earlier: Reading, later: Reading) -> Str? {
   }
 
   none
+}
+
+fn overlong_trips(trips: [Trip], readings: [Reading]) -> List<Problem> {
+  proved require every j in 0..readings.size {
+    every i in 0..j { readings[i].time <= readings[j].time }
+  }
+
+  claim if is_steady(readings) {
+    result.is_empty() == every trip in trips { is_on_odometer(trip, readings) }
+  }
+
+  trips.filter(trip => is_overlong(trip, readings)).map(trip => Problem {
+    sheet: :trips,
+    origin: trip.origin,
+    message: "this trip's km is more than 2 km above what the odometer rose; check it, and the readings just before and after it in odometer.csv",
+  })
+}
+
+// A reading that's missing or runs backward is refused in its own words, and says nothing of the
+// trip.
+fn is_overlong(trip: Trip, readings: [Reading]) -> Bool {
+  proved require every j in 0..readings.size {
+    every i in 0..j { readings[i].time <= readings[j].time }
+  }
+
+  claim if is_steady(readings) { result == not is_on_odometer(trip, readings) }
+
+  before =
+    readings.get(readings.partition_point(each => each.time <= trip.accepted) - 1) else return false
+  after = readings.get(readings.partition_point(each => each.time < parked(trip))) else return false
+  0 <= after.odometer - before.odometer < trip.carried - spare_meters
 }
 
 fn is_between(readings: [Reading], start: Int, end: Int) -> Bool {

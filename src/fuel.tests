@@ -202,6 +202,12 @@ test "a trip is refused just when it's over 2 km longer than the readings around
   }) == refused
 }
 
+test "a trip isn't blamed for an odometer that runs backward" {
+  var courier = short_day()
+  courier.readings[0] = reading(50, 10_900)
+  expect refused_sheets(courier) == [:odometer]
+}
+
 test "an odometer can't run backward, jump or show less than the trips" {
   var courier = short_day()
   courier.readings.push(each(reading(501, 109_999), reading(500, 110_001), reading(1, 99_999)))
