@@ -7,6 +7,9 @@ pub type App = Int where 0 <= it <= 2
 pub type Start = Int where 0 <= it <= 60
 pub type Length = Int where 0 <= it <= 20
 
+// Tens of meters a minute. A trip's distance is whole meters in each minute, so a model's is exact.
+pub type Pace = Int where 0 <= it <= 125
+
 // When the courier reads the odometer, around a trip or a time online.
 pub data Habit { reads_before: Bool, reads_after: Bool }
 
@@ -17,7 +20,7 @@ pub data Ride {
   fetch: Length,
   carry: Length?,  // This is none if it's canceled.
   pay: u8,
-  km: u8,
+  pace: Pace,
   habit: Habit,
 }
 
@@ -39,7 +42,7 @@ pub const opening = 330  // Half an hour before night turns to morning.
 pub const closing = 500
 pub const first_reading = 320
 pub const last_reading = 900
-pub const meters_a_minute = 2_000_000  // The odometer turns steadily, and outruns any trips.
+pub const meters_a_minute = 2500  // The odometer turns steadily, and outruns any trips.
 pub const fuel_cost = 999_999_937
 
 pub fn courier(day: Day) -> Courier {
@@ -94,7 +97,7 @@ fn drawn_trip(ride: Ride) -> Trip {
   district = if ride.is_north { north } else { south }
   platform = Platform(ride.app)
   carry = ride.carry else return trip(platform, accepted, none, arrived, pay, 0, district)
-  trip(platform, accepted, arrived, arrived + carry, pay, Int(ride.km) * 1000, district)
+  trip(platform, accepted, arrived, arrived + carry, pay, 10 * ride.pace * max(carry, 1), district)
 }
 
 fn drawn_online(shift: Shift) -> Online {

@@ -41,7 +41,7 @@ fn rows(courier: Courier, sheet: Sheet) -> List<Text> {
       place = "{platforms[Int(trip.platform)]},{districts[Int(trip.district)]}"
       times =
         "{clock(trip.accepted)},{trip.picked_up.map(at => clock(at)) else ""},{clock(trip.ended)}"
-      "{place},{times},{trip.pay},{trip.carried / 1000},{order}"
+      "{place},{times},{trip.pay},{km(trip.carried)},{order}"
     })
     :online => courier.online.map(online => {
       place = "{platforms[Int(online.platform)]},{districts[Int(online.district)]}"
@@ -52,10 +52,12 @@ fn rows(courier: Courier, sheet: Sheet) -> List<Text> {
       target = bonus.target.map(count => "{count}") else ""
       "{platforms[Int(bonus.platform)]},{times},{target},{bonus.amount}"
     })
-    :odometer => courier.readings.map(reading => "{clock(reading.time)},{reading.odometer / 1000}")
+    :odometer => courier.readings.map(reading => "{clock(reading.time)},{km(reading.odometer)}")
     :fuel => courier.purchases.map(purchase => "{clock(purchase.time)},{purchase.cost}")
   }
 }
+
+fn km(meters: Int) -> Text { "{meters / 1000}.{(meters % 1000 / 10).zero_pad(2)}" }
 
 fn clock(minute: Int) -> Text {
   "2027-01-04 {(minute / 60).zero_pad(2)}:{(minute % 60).zero_pad(2)}"

@@ -65,11 +65,11 @@ test "whatever a day's work, one reading at its end is enough, and the rest is o
   ends = courier.online.map(each => Int(each.period.end))
     + courier.trips.map(each => max(each.ended, each.accepted + min(each.carried, 1)))
   finished = ends.max() else drawn.opening
-  courier.readings = [reading(0, 0), reading(finished, 2_000_000)]
+  courier.readings = [reading(0, 0), reading(finished, 1_000_000)]
   expect refused_sheets(courier) == []
 
   by_day = costs(courier).distance
-  courier.readings.push(reading(finished + 600, 2_007_000))
+  courier.readings.push(reading(finished + 600, 1_007_000))
   expect costs(courier).distance == Distance { ..by_day, private: by_day.private + 7000 }
 }
 
@@ -78,6 +78,12 @@ test "orders that are carried together are ridden once" {
   result = costs(Courier { ..short_day(), online: [], trips })
   expect result.distance == Distance { carrying: 9000, empty: 0, private: 1000 }
   expect result.by_piece == [2250, 2250, 2250, 2250]
+}
+
+test "a distance that doesn't divide evenly over its minutes loses no meter" {
+  trips = [trip(red, 0, 0, 3, carried: 1000), trip(green, 1, 1, 2, carried: 100)]
+  result = costs(Courier { ..short_day(), online: [], trips })
+  expect result.distance == Distance { carrying: 1000, empty: 8000, private: 1000 }
 }
 
 test "with no time spent empty, the trips bear the empty riding" {

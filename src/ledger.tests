@@ -135,7 +135,7 @@ fn shares_at(courier: Courier, minute: Int) -> List<Share> {
   })
 }
 
-// Rounding moves less than a rupiah for each share, and a meter's fuel costs less than one.
+// Rounding moves less than a rupiah for each share.
 fn is_near(actual: Int, exact: F64, tolerance: Int) -> Bool {
   (F64(actual) - exact).abs() <= F64(tolerance)
 }
