@@ -421,6 +421,17 @@ test "a copied reading is refused, though the next day has spare kilometers" wit
   })
 }
 
+test "an extra digit in the last reading is refused" with scenarios {
+  var diary = Diary {}
+  diary.add_morning("01-04", 1000, 1030)
+  diary.odometer.add("Ani,2027-01-04 21:00,10350\n")
+  scenarios.run(main, autostart: false, () => {
+    expect diary.report() == refused(
+      "p/odometer.csv:4: the reading is more than 1,000 km a day above the one before it; check both for a wrong digit or date"
+    )
+  })
+}
+
 type Minimum = Int where 1 <= it <= 10
 type Minutes = Int where 1 <= it <= 60
 
