@@ -77,11 +77,14 @@ spec fn spent_in_breaks(readings: [Reading], courier: Courier) -> Int {
   })
 }
 
-// In order of time, the odometer never runs backward, and never shows two things at once.
+// In order of time, the odometer never runs backward, never shows two things at once, and rises by
+// at most 1,000 km for each 24 hours that have begun.
 pub spec fn is_steady(readings: [Reading]) -> Bool {
   every index in 1..readings.size {
     readings[index - 1].time < readings[index].time
         and readings[index - 1].odometer <= readings[index].odometer
+        and readings[index].odometer - readings[index - 1].odometer
+          <= 1_000_000 * ((readings[index].time - readings[index - 1].time + 1439) / 1440)
       or readings[index - 1].time == readings[index].time
         and readings[index - 1].odometer == readings[index].odometer
   }

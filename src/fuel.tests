@@ -1,6 +1,6 @@
 import ./drawn { Day }
 import ./problems { Refused, Sheet }
-import ./records { Rupiah }
+import ./records { Origin, Rupiah }
 import ./samples { green, online, purchase, reading, red, trip }
 import ./work
 
@@ -206,6 +206,32 @@ test "a trip is refused just when it's over 2 km longer than the readings around
     readings: (readings + [reading(time + 60, odometer + 50_000)]).reversed(),
     purchases: [purchase(0, 1000)],
   }) == refused
+}
+
+type MinuteOfDay = Int where 1 <= it <= 1440
+
+test "a reading is refused just when it's over 1,000 km higher for each 24 hours or part of them" (
+  start: MinuteOfDay,
+  whole_days: Step,
+  rest: MinuteOfDay,
+  is_working: Bool,
+) {
+  excess = each(0, 1)
+  end = start + 1440 * whole_days + rest
+  later = reading(end, 1_000_000 * (whole_days + 1) + excess)
+  courier = Courier {
+    online: if is_working { [online(red, start, start + 1)] } else { [] },
+    readings: [Reading { ..later, origin: Origin { line: 2 } }, reading(start, 0)],
+    purchases: [purchase(start, 1000)],
+  }
+
+  if excess == 0 {
+    expect refused_sheets(courier) == []
+  } else {
+    expect costs(courier) fails Refused { problems: [problem] }
+      and problem.sheet == :odometer
+      and problem.origin.line == 2
+  }
 }
 
 test "a trip isn't blamed for an odometer that runs backward" {
