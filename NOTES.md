@@ -1,7 +1,6 @@
 # Notes
 
 ## Open questions about the spec
-- **What about an extra digit in the last reading?** It makes the member's fuel look almost free, with no warning.
 - **How long can a time online or a trip be?** It counts in full, so an app that's left on overnight, or a slip in a date, lowers that courier's rate. The alternative is to refuse one that's over some number of hours.
 
 ## Rules that must always hold

@@ -12,6 +12,9 @@ const break_meters = 200_000
 // A trip's distance is an estimate, so it may be this much more than the odometer shows.
 const spare_meters = 2000
 
+// The most that an odometer may rise in each 24 hours, or part of 24 hours.
+const meters_a_day = 1_000_000
+
 // In meters. `private` is what was ridden between two readings with no work between them.
 pub data Distance { carrying: Int = 0, empty: Int = 0, private: Int = 0 }
 
@@ -170,6 +173,11 @@ fn disagreement(earlier: Reading, later: Reading) -> Str? {
   if later.odometer < earlier.odometer { return "the reading is lower than the one before it" }
   if later.time == earlier.time and later.odometer != earlier.odometer {
     return "another reading for the same minute differs"
+  }
+
+  if later.odometer - earlier.odometer
+      > meters_a_day * (later.time - earlier.time).ceil_div(24 * 60) {
+    return "the reading is more than 1,000 km a day above the one before it; check both for a wrong digit or date"
   }
 
   none
