@@ -432,6 +432,42 @@ test "an extra digit in the last reading is refused" with scenarios {
   })
 }
 
+test "a time online or a trip that ends on the wrong day is refused" with scenarios {
+  var diary = Diary {}
+  diary.add_morning("01-04", 1000, 1030)
+  diary.add_morning("01-06", 1030, 1060)
+  late_online = Diary { ..diary, online: diary.online.replace("01-04 10:00", "01-05 10:00") }
+  late_trip = Diary { ..diary, trips: diary.trips.replace("01-04 09:30", "01-05 08:01") }
+  scenarios.run(main, autostart: false, () => {
+    expect late_online.report() == refused(
+      "p/online.csv:2: this time online lasts more than 24 hours; check the dates of start and end"
+    )
+    expect late_trip.report() == refused(
+      "p/trips.csv:2: this trip lasts more than 24 hours; check the dates of accepted and ended"
+    )
+  })
+}
+
+test "24 hours online, 1,000 km in them and a trip 2 km over the odometer count in full"
+    with scenarios {
+  var diary = Diary {
+    trips: "Ani,Kilat,Menteng,2027-01-04 08:00,2027-01-04 14:00,2027-01-05 02:00,720000,600\n",
+    online: "Ani,Kilat,Menteng,2027-01-04 08:00,2027-01-05 08:00\n",
+    odometer: "Ani,2027-01-04 08:00,1000\nAni,2027-01-05 08:00,2000\n",
+    fuel: "Ani,2027-01-04 08:00,240000\n",
+  }
+
+  diary.add_morning("01-04", 1000, 1018, "Budi")
+  diary.add_morning("01-05", 1018, 1060, "Budi")
+  scenarios.run(main, autostart: false, () => {
+    expect diary.report() == published([
+      ",,,2,16625,17750,18875,25000,0,7250,50,25,25",
+      ",Menteng,,1,20000,20000,20000,30000,0,10000,50,25,25",
+      ",Tebet,,1,15500,15500,15500,20000,0,4500,50,25,25",
+    ])
+  })
+}
+
 type Minimum = Int where 1 <= it <= 10
 type Minutes = Int where 1 <= it <= 60
 
