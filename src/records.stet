@@ -6,6 +6,9 @@ import ./timeline { Period }
 pub type Rupiah = Int where 0 <= it <= 1_000_000_000
 pub type Meters = Int where 0 <= it <= 10_000_000_000
 
+// The most minutes that a trip or a time online may last. Anything longer is a slip in a date.
+pub const longest_work = 24 * 60
+
 // Each stands for a name, however it was spelled.
 pub type Platform = distinct Int
 pub type District = distinct Int
@@ -23,7 +26,7 @@ pub data Trip {
   carried: Meters,
   order: Text = "",
   origin: Origin = Origin {},
-} where accepted <= (picked_up else accepted) <= ended < latest
+} where accepted <= (picked_up else accepted) <= ended < latest and ended - accepted <= longest_work
 
 // The minutes that it counts as work. A last stage that's over within a minute counts that minute,
 // to hold its pay and distance.
@@ -36,7 +39,7 @@ pub data Online {
   district: District,
   period: Period,
   origin: Origin = Origin {},
-}
+} where period.size() <= longest_work
 
 pub type Target = Int where it >= 1
 
