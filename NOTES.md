@@ -1,7 +1,7 @@
 # Notes
 
 ## Open questions about the spec
-- **How long can a time online or a trip be?** It counts in full, so an app that's left on overnight, or a slip in a date, lowers that courier's rate. The alternative is to refuse one that's over some number of hours.
+None.
 
 ## Rules that must always hold
 1. A minute that I worked counts once, however many apps were on, and a minute that I didn't work never counts.
@@ -18,6 +18,7 @@ Time
 - A minute is carrying if any order is on board, or else fetching if any is accepted, or else waiting.
 - A minute on several apps is shared equally by the trips under way or, if there are none, by the apps that are online. So a platform's hours are fewer than its own app would show.
 - Seconds are dropped, and a period leaves out the minute of its `end`. So a day's bonus ends at 00:00 on the next day.
+- The limit of 24 hours on a trip or a time online goes by its recorded times, without seconds. A bonus's period has no limit.
 - A trip's last stage counts at least one minute, though a bonus goes by its recorded end. An online period that ends in its first minute counts none.
 - Waiting goes to the district of the next trip, or else of the last, if there's no break from work in between. With neither, it goes to the online period's district.
 - The parts of the day begin at 00:00, 06:00, 11:00, 15:00 and 18:00.

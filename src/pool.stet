@@ -4,7 +4,9 @@ import ./cells { BadRow }
 import ./ledger { Ledger, accounts_for, is_consistent }
 import ./names { Names }
 import ./problems { Problem, Refused, Sheet, refuse_if_any }
-import ./records { Bonus, Courier, District, Online, Origin, Platform, Purchase, Reading, Trip }
+import ./records {
+  Bonus, Courier, District, Online, Origin, Platform, Purchase, Reading, Trip, longest_work,
+}
 import ./repeats
 import ./timeline { Period }
 import ./work
@@ -87,6 +89,12 @@ fn Pool.add_row(edit self, sheet: Sheet, row: csv.Reader, origin: Origin) {
 
       // An app that was on and off within one minute adds no time.
       period = read_period(row) else return
+      if period.size() > longest_work {
+        fail BadRow {
+          message: "this time online lasts more than 24 hours; check the dates of start and end",
+        }
+      }
+
       @couriers[member].online.push(Online { platform, district, period, origin })
     }
     :bonuses => {
@@ -121,6 +129,12 @@ fn read_trip(row: csv.Reader, platform: Platform, district: District, origin: Or
   ended = cells.minute(row, "ended")
   if not (accepted <= last_stage <= ended) {
     fail BadRow { message: "accepted, picked_up and ended must be in that order" }
+  }
+
+  if ended - accepted > longest_work {
+    fail BadRow {
+      message: "this trip lasts more than 24 hours; check the dates of accepted and ended",
+    }
   }
 
   carried = if is_canceled and cells.text(row, "km").is_empty() {

@@ -123,6 +123,23 @@ test "a bad row is refused, with its line" {
     == ["odometer:2: courier is empty", "odometer:3: courier is empty"]
 }
 
+test "a trip or a time online may last 24 hours and no longer, and a bonus has no such limit" {
+  (sheet, row, minutes) = each(
+    (Sheet.online, "Ani,Red,Tebet,2027-01-04 07:00,END", 1440),
+    (Sheet.trips, "Ani,Red,Tebet,2027-01-04 07:00,,END,2000,", 1440),
+    // Its last stage counts a minute.
+    (Sheet.trips, "Ani,Red,Tebet,2027-01-04 07:00,END,END,2000,1", 1441),
+  )
+  file = valid_file(sheet) + row
+  var pool = pool_with(sheet, file.replace("END", "2027-01-05 07:00:59"))
+  pool.add_file(:odometer, 1, "courier,time,km\nAni,2027-01-05 07:00,120\n")
+  expect Tally.total(pool.ledgers()[0].cells.values()).seconds() == 60 * minutes
+  expect complaints(sheet, file.replace("END", "2027-01-05 07:01")) is [only]
+    and only.starts_with("{sheet.name}:3: ")
+    and only.contains("lasts more than 24 hours")
+  expect totals(:bonuses, valid_file(:bonuses).replace("01-05", "01-11")) == [one_hour]
+}
+
 test "a bad file is refused" {
   expect complaints(:fuel, "") == ["fuel:1: the header lacks courier, time, cost"]
   expect complaints(:fuel, [0xff]) == ["fuel:1: the file isn't UTF-8; save it as CSV UTF-8"]
