@@ -211,7 +211,28 @@ fn is_overlong(trip: Trip, readings: [Reading]) -> Bool {
   before =
     readings.get(readings.partition_point(each => each.time <= trip.accepted) - 1) else return false
   after = readings.get(readings.partition_point(each => each.time < parked(trip))) else return false
+
+  // The nearest readings are the ones with the least between them.
+  prove if is_steady(readings) {
+    every each in readings {
+      (each.time > trip.accepted or each.odometer <= before.odometer)
+        and (each.time < parked(trip) or after.odometer <= each.odometer)
+    }
+  } by {
+    later_is_no_lower(readings)
+  }
+
   0 <= after.odometer - before.odometer < trip.carried - spare_meters
+}
+
+proof fn later_is_no_lower(readings: [Reading]) {
+  require is_steady(readings)
+
+  claim every j in 0..readings.size {
+    every i in 0..j { readings[i].odometer <= readings[j].odometer }
+  }
+
+  if readings.size > 1 { later_is_no_lower(readings[..readings.size - 1]) }
 }
 
 fn is_between(readings: [Reading], start: Int, end: Int) -> Bool {
