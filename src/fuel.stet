@@ -336,7 +336,6 @@ pub proof fn breaks_cost_work_nothing(courier: Courier, changed: Courier, pieces
   spec readings = courier.readings.sorted_by(reading => reading.time)
   spec others = changed.readings.sorted_by(reading => reading.time)
   same_outside_breaks(courier, changed, readings, others)
-  prove meters_carried(courier.trips, pieces) == meters_carried(changed.trips, pieces)
 }
 
 proof fn same_outside_breaks(
@@ -375,11 +374,6 @@ proof fn same_outside_breaks(
     prove ridden_in_breaks(others, changed)
       == ridden_in_breaks(others[..last], changed)
         + if has_break(changed, others[last - 1], others[last]) { other_rise } else { 0 }
-    prove is_same_or_break(
-      courier,
-      (readings[last - 1], readings[last]),
-      (others[last - 1], others[last]),
-    )
   }
 }
 
