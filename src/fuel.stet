@@ -323,88 +323,6 @@ pub spec fn is_divided_by_duty(courier: Courier, distance: Distance, private_fue
     and is_fuel_divided
 }
 
-// While a break stays a break, what was ridden and spent in it never changes the cost of work.
-pub proof fn breaks_cost_work_nothing(courier: Courier, changed: Courier, pieces: [Piece]) {
-  require is_steady(courier.readings.sorted_by(reading => reading.time))
-  require is_steady(changed.readings.sorted_by(reading => reading.time))
-  require differ_only_in_breaks(courier, changed)
-
-  claim if divide(courier, pieces) succeeds and divide(changed, pieces) succeeds {
-    divide(courier, pieces).by_piece == divide(changed, pieces).by_piece
-  }
-
-  spec readings = courier.readings.sorted_by(reading => reading.time)
-  spec others = changed.readings.sorted_by(reading => reading.time)
-  same_outside_breaks(courier, changed, readings, others)
-}
-
-proof fn same_outside_breaks(
-  courier: Courier,
-  changed: Courier,
-  readings: [Reading],
-  others: [Reading],
-) {
-  require courier.trips == changed.trips, courier.online == changed.online
-  require readings.size == others.size
-  require every index in 1..readings.size {
-    is_same_or_break(
-      courier,
-      (readings[index - 1], readings[index]),
-      (others[index - 1], others[index]),
-    )
-  }
-
-  claim ridden_between(readings, courier, true) == ridden_between(others, changed, true)
-  claim ridden_between(readings, courier, false) - ridden_in_breaks(readings, courier)
-    == ridden_between(others, changed, false) - ridden_in_breaks(others, changed)
-
-  if readings.size > 1 {
-    last = readings.size - 1
-    same_outside_breaks(courier, changed, readings[..last], others[..last])
-    spec rise = readings[last].odometer - readings[last - 1].odometer
-    spec other_rise = others[last].odometer - others[last - 1].odometer
-    spec is_idle = not works_between(courier, readings[last - 1].time, readings[last].time)
-    prove ridden_between(readings, courier, false)
-      == ridden_between(readings[..last], courier, false) + if is_idle { rise } else { 0 }
-    prove ridden_between(others, changed, false)
-      == ridden_between(others[..last], changed, false) + if is_idle { other_rise } else { 0 }
-    prove ridden_in_breaks(readings, courier)
-      == ridden_in_breaks(readings[..last], courier)
-        + if has_break(courier, readings[last - 1], readings[last]) { rise } else { 0 }
-    prove ridden_in_breaks(others, changed)
-      == ridden_in_breaks(others[..last], changed)
-        + if has_break(changed, others[last - 1], others[last]) { other_rise } else { 0 }
-  }
-}
-
-spec fn differ_only_in_breaks(courier: Courier, changed: Courier) -> Bool {
-  readings = courier.readings.sorted_by(reading => reading.time)
-  others = changed.readings.sorted_by(reading => reading.time)
-  identical(courier.trips, changed.trips)
-    and courier.online == changed.online
-    and readings.size == others.size
-    and (every index in 1..readings.size {
-      is_same_or_break(
-        courier,
-        (readings[index - 1], readings[index]),
-        (others[index - 1], others[index]),
-      )
-    })
-    and courier.purchases.sum(purchase => purchase.cost) - spent_in_breaks(readings, courier)
-      == changed.purchases.sum(purchase => purchase.cost) - spent_in_breaks(others, changed)
-}
-
-spec fn is_same_or_break(
-  courier: Courier,
-  pair: (Reading, Reading),
-  other: (Reading, Reading),
-) -> Bool {
-  pair.0.time == other.0.time
-    and pair.1.time == other.1.time
-    and (pair.1.odometer - pair.0.odometer == other.1.odometer - other.0.odometer
-      or has_break(courier, pair.0, pair.1) and has_break(courier, other.0, other.1))
-}
-
 fn measure(courier: Courier, pieces: [Piece], carried: [Int]) -> Distance {
   proved require is_steady(courier.readings.sorted_by(reading => reading.time))
 
@@ -570,4 +488,86 @@ fn add_pairs(left: [Int], right: [Int]) -> List<Int> {
   claim result.size == left.size and result.sum() == left.sum() + right.sum()
 
   List.filled_by(left.size, index => left[index] + right[index])
+}
+
+// While a break stays a break, what was ridden and spent in it never changes the cost of work.
+pub proof fn breaks_cost_work_nothing(courier: Courier, changed: Courier, pieces: [Piece]) {
+  require is_steady(courier.readings.sorted_by(reading => reading.time))
+  require is_steady(changed.readings.sorted_by(reading => reading.time))
+  require differ_only_in_breaks(courier, changed)
+
+  claim if divide(courier, pieces) succeeds and divide(changed, pieces) succeeds {
+    divide(courier, pieces).by_piece == divide(changed, pieces).by_piece
+  }
+
+  spec readings = courier.readings.sorted_by(reading => reading.time)
+  spec others = changed.readings.sorted_by(reading => reading.time)
+  same_outside_breaks(courier, changed, readings, others)
+}
+
+proof fn same_outside_breaks(
+  courier: Courier,
+  changed: Courier,
+  readings: [Reading],
+  others: [Reading],
+) {
+  require courier.trips == changed.trips, courier.online == changed.online
+  require readings.size == others.size
+  require every index in 1..readings.size {
+    is_same_or_break(
+      courier,
+      (readings[index - 1], readings[index]),
+      (others[index - 1], others[index]),
+    )
+  }
+
+  claim ridden_between(readings, courier, true) == ridden_between(others, changed, true)
+  claim ridden_between(readings, courier, false) - ridden_in_breaks(readings, courier)
+    == ridden_between(others, changed, false) - ridden_in_breaks(others, changed)
+
+  if readings.size > 1 {
+    last = readings.size - 1
+    same_outside_breaks(courier, changed, readings[..last], others[..last])
+    spec rise = readings[last].odometer - readings[last - 1].odometer
+    spec other_rise = others[last].odometer - others[last - 1].odometer
+    spec is_idle = not works_between(courier, readings[last - 1].time, readings[last].time)
+    prove ridden_between(readings, courier, false)
+      == ridden_between(readings[..last], courier, false) + if is_idle { rise } else { 0 }
+    prove ridden_between(others, changed, false)
+      == ridden_between(others[..last], changed, false) + if is_idle { other_rise } else { 0 }
+    prove ridden_in_breaks(readings, courier)
+      == ridden_in_breaks(readings[..last], courier)
+        + if has_break(courier, readings[last - 1], readings[last]) { rise } else { 0 }
+    prove ridden_in_breaks(others, changed)
+      == ridden_in_breaks(others[..last], changed)
+        + if has_break(changed, others[last - 1], others[last]) { other_rise } else { 0 }
+  }
+}
+
+spec fn differ_only_in_breaks(courier: Courier, changed: Courier) -> Bool {
+  readings = courier.readings.sorted_by(reading => reading.time)
+  others = changed.readings.sorted_by(reading => reading.time)
+  identical(courier.trips, changed.trips)
+    and courier.online == changed.online
+    and readings.size == others.size
+    and (every index in 1..readings.size {
+      is_same_or_break(
+        courier,
+        (readings[index - 1], readings[index]),
+        (others[index - 1], others[index]),
+      )
+    })
+    and courier.purchases.sum(purchase => purchase.cost) - spent_in_breaks(readings, courier)
+      == changed.purchases.sum(purchase => purchase.cost) - spent_in_breaks(others, changed)
+}
+
+spec fn is_same_or_break(
+  courier: Courier,
+  pair: (Reading, Reading),
+  other: (Reading, Reading),
+) -> Bool {
+  pair.0.time == other.0.time
+    and pair.1.time == other.1.time
+    and (pair.1.odometer - pair.0.odometer == other.1.odometer - other.0.odometer
+      or has_break(courier, pair.0, pair.1) and has_break(courier, other.0, other.1))
 }
