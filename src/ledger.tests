@@ -22,7 +22,7 @@ fn is_working(courier: Courier, minute: Int) -> Bool {
   courier.trips.any(ride => is_on(ride, minute)) or shifts_at(courier, minute).size > 0
 }
 
-// The district of the next trip, or else of the last, with no break in between.
+// The district of the next trip, or else of the last, with no stop in work between.
 fn wait_district(courier: Courier, minute: Int) -> District? {
   in_order = courier.trips.sorted_by(ride => ride.accepted)
   var at = minute
