@@ -11,6 +11,9 @@ None.
 5. No figure drawn from fewer than the minimum number of couriers is published, and no report names me.
 6. Records that are unreadable, repeated or contradictory stop the report. They're never skipped or guessed at.
 7. While a break stays a break, how far I rode in it and what I spent on its whole days never change my cost of work.
+8. Every rupiah of my other costs is either taken off once or counted as not taken off. None is lost or made up.
+9. A cost that names a platform is never borne by my time on another platform.
+10. `--costs` changes none of my hours, kilometers, pay, bonuses or fuel, and never raises my take-home pay in any group.
 
 ## Other rules
 Time
@@ -32,6 +35,17 @@ Money
 - Riding between two readings with no work between them is off duty, and its fuel isn't taken off. A reading in the minute that a trip ended comes after it, unless the trip was also accepted in that minute and has a distance.
 - Empty riding is the working distance less the distance carrying, in which orders carried together count once. Its fuel is spread evenly over fetching and waiting time, or over the trips if there is none.
 
+Other costs, with `--costs`
+- A member's recorded days run from the day of their earliest reading to the day of their latest, less their breaks' whole days.
+- Each row's share for those days is rounded to the nearest rupiah, and a half goes up. The rest is counted as not taken off, even if the row has no recorded day at all.
+- The shares of a member's `motorcycle` costs are added up, and divided by distance as fuel outside breaks is. What falls to off-duty riding isn't taken off, and none is if there are no kilometers outside breaks.
+- The share of a `work` cost is spread evenly over all of the member's working time, or all of it on the platform that the row names. If they never worked, it isn't taken off.
+- A trip's `expenses` are spread over its minutes as its pay is, even if it was canceled.
+- These are refused: a `last_day` before `first_day`, an unknown `kind`, a `motorcycle` cost with a platform, a cost for someone with no reading, and the later of two rows that are the same in all six columns. Rows that only overlap both count.
+- So is a cost for a platform on which the member has no working time, even a cost of 0. An app that was on only during other platforms' trips has none.
+- So is a member who worked but has no row that takes in a recorded day, at the line of their earliest reading. A cost of 0 will do, but a trip's `expenses` won't.
+- A platform is printed as the other files spell it, whatever costs.csv has.
+
 Records
 - Names that differ only in capitals, spaces or invisible marks are the same, in every folder, as Go Jek and Gojek are. The first spelling is the one that's printed.
 - A name is the only identity. Siti N. and Siti Nur count as two toward the minimum, and two members who are both Budi count as one, unless their odometers disagree.
@@ -40,7 +54,7 @@ Records
 - Nothing else is a repeat. Without an `order`, a trip with another `accepted` or `ended` is a second trip, and is paid again. A bonus with another amount or target counts again too, and so does a purchase with another time or cost.
 - The readings on each side of a trip are the last at or before `accepted`, and the first that comes after the trip.
 - The odometer must cover the trips over a member's whole record too, with no allowance. The distance carrying is an estimate, so a courier whose only trips were 3 km and 5 km, carried together, can be refused with 6 km on the odometer.
-- A cell of several lines is refused if a time stands alone in it, since stray quotation marks have then joined rows.
+- A cell of several lines is refused if a time stands alone in it, or in costs.csv a day, since stray quotation marks have then joined rows.
 - A row holds at most a billion rupiah or 10 million kilometers.
 
 The report
