@@ -25,6 +25,10 @@ pub fn rupiah(row: csv.Reader, column: Str) -> Rupiah {
     else fail misfit(column, "whole rupiah in digits alone, such as 12500, up to a billion")
 }
 
+pub fn rupiah_or_zero(row: csv.Reader, column: Str) -> Rupiah {
+  if text(row, column).is_empty() { 0 } else { rupiah(row, column) }
+}
+
 pub fn kilometers(row: csv.Reader, column: Str) -> Meters {
   parse_kilometers(text(row, column))
     else fail misfit(column, "kilometers with at most 2 decimals, such as 4.5, up to 10 million")

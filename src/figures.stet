@@ -40,9 +40,10 @@ pub type Row {
   pub readonly group: Group,
   pub readonly couriers: Size,
   pub readonly take_home: Quartiles,  // Rupiah an hour.
-  pub readonly pay: Int,              // These three are medians, in rupiah an hour.
+  pub readonly pay: Int,              // These four are medians, in rupiah an hour.
   pub readonly bonus: Int,
   pub readonly fuel: Int,
+  pub readonly other: Int,
   pub readonly carrying: Int,  // These three are medians, in percent of working time.
   pub readonly fetching: Int,
   pub readonly waiting: Int,
@@ -196,6 +197,7 @@ fn summarize(group: Group, sample: [Tally]) -> Row {
     pay: rates(sample, hour, tally => tally.pay).median,
     bonus: rates(sample, hour, tally => tally.bonus).median,
     fuel: rates(sample, hour, tally => tally.fuel).median,
+    other: rates(sample, hour, tally => tally.other).median,
     carrying: rates(sample, 100, tally => tally.carrying).median,
     fetching: rates(sample, 100, tally => tally.fetching).median,
     waiting: rates(sample, 100, tally => tally.waiting).median,
@@ -249,6 +251,7 @@ pub type Totals {
   pub readonly tally: Tally,
   pub readonly distance: Distance,
   pub readonly private_fuel: Int,
+  pub readonly other_not_taken: Int,
 }
 
 pub fn totals(ledgers: [Ledger], policy: Policy) -> Totals? {
@@ -271,6 +274,7 @@ pub fn totals(ledgers: [Ledger], policy: Policy) -> Totals? {
       private: ledgers.sum(ledger => ledger.distance.private),
     },
     private_fuel: ledgers.sum(ledger => ledger.private_fuel),
+    other_not_taken: ledgers.sum(ledger => ledger.other_not_taken),
   }
 }
 
@@ -281,6 +285,7 @@ fn grand_total(ledgers: [Ledger]) -> Tally {
   claim result.pay == ledgers.sum(ledger => ledger.cells.values().sum(tally => tally.pay))
   claim result.bonus == ledgers.sum(ledger => ledger.cells.values().sum(tally => tally.bonus))
   claim result.fuel == ledgers.sum(ledger => ledger.cells.values().sum(tally => tally.fuel))
+  claim result.other == ledgers.sum(ledger => ledger.cells.values().sum(tally => tally.other))
 
   Tally.total(ledgers.map(ledger => Tally.total(ledger.cells.values())))
 }
@@ -344,7 +349,7 @@ spec fn take_home_in(cells: [MapEntry<Cell, Tally>], group: Group) -> Int {
   cells.sum(cell => if is_in(cell.key, group) { take_home_of(cell.value) } else { 0 })
 }
 
-spec fn take_home_of(tally: Tally) -> Int { tally.pay + tally.bonus - tally.fuel }
+spec fn take_home_of(tally: Tally) -> Int { tally.pay + tally.bonus - tally.fuel - tally.other }
 spec fn rate_of(tally: Tally) -> Int { nearest(3600 * take_home_of(tally), seconds_of(tally)) }
 
 // The whole number that's nearest to the quotient. A half goes to the even one.
@@ -379,7 +384,9 @@ pub spec fn are_totals_of(all: Totals, ledgers: [Ledger]) -> Bool {
     and all.tally.pay == ledgers.sum(ledger => ledger.cells.values().sum(tally => tally.pay))
     and all.tally.bonus == ledgers.sum(ledger => ledger.cells.values().sum(tally => tally.bonus))
     and all.tally.fuel == ledgers.sum(ledger => ledger.cells.values().sum(tally => tally.fuel))
+    and all.tally.other == ledgers.sum(ledger => ledger.cells.values().sum(tally => tally.other))
     and all.private_fuel == ledgers.sum(ledger => ledger.private_fuel)
+    and all.other_not_taken == ledgers.sum(ledger => ledger.other_not_taken)
 }
 
 // These tie the terms to the tallies that the code works with.

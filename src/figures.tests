@@ -28,6 +28,7 @@ test "a row has the quartiles of its couriers' own hourly rates" {
       pay: 20_000,
       bonus: 500,
       fuel: 2000,
+      other: 0,
       carrying: 50,
       fetching: 20,
       waiting: 30,

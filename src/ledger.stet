@@ -2,6 +2,7 @@
 import ./fuel { Distance }
 import ./income
 import ./minutes { DayPart }
+import ./other_costs { Shares }
 import ./records { Courier, District, Platform }
 import ./work { Piece }
 
@@ -15,18 +16,20 @@ pub data Tally {
   pay: Int = 0,
   bonus: Int = 0,
   fuel: Int = 0,
+  other: Int = 0,  // The costs that aren't fuel.
 }
 
 pub fn Tally.seconds(self) -> Int { @carrying + @fetching + @waiting }
-pub fn Tally.take_home(self) -> Int { @pay + @bonus - @fuel }
+pub fn Tally.take_home(self) -> Int { @pay + @bonus - @fuel - @other }
 
-pub fn Tally.add(edit self, other: Tally) {
-  @carrying += other.carrying
-  @fetching += other.fetching
-  @waiting += other.waiting
-  @pay += other.pay
-  @bonus += other.bonus
-  @fuel += other.fuel
+pub fn Tally.add(edit self, more: Tally) {
+  @carrying += more.carrying
+  @fetching += more.fetching
+  @waiting += more.waiting
+  @pay += more.pay
+  @bonus += more.bonus
+  @fuel += more.fuel
+  @other += more.other
 }
 
 pub fn Tally.total(tallies: [Tally]) -> Tally {
@@ -36,13 +39,19 @@ pub fn Tally.total(tallies: [Tally]) -> Tally {
   claim result.pay == tallies.sum(tally => tally.pay)
   claim result.bonus == tallies.sum(tally => tally.bonus)
   claim result.fuel == tallies.sum(tally => tally.fuel)
+  claim result.other == tallies.sum(tally => tally.other)
 
   var total = Tally {}
   for tally in tallies { total.add(tally) }
   total
 }
 
-pub data Ledger { cells: Map<Cell, Tally>, distance: Distance = Distance {}, private_fuel: Int = 0 }
+pub data Ledger {
+  cells: Map<Cell, Tally>,
+  distance: Distance = Distance {},
+  private_fuel: Int = 0,
+  other_not_taken: Int = 0,  // The other costs that no working time bears.
+}
 
 pub spec fn accounts_for(ledger: Ledger, courier: Courier) -> Bool {
   tallies = ledger.cells.values()
@@ -66,7 +75,7 @@ pub spec fn is_consistent(courier: Courier) -> Bool {
     and income.are_earned(courier.bonuses, courier.trips)
 }
 
-pub fn Ledger.of(courier: Courier) -> Ledger {
+pub fn Ledger.of(courier: Courier, with_costs: Bool = false) -> Ledger {
   claim if succeeds { is_consistent(courier) }
   claim if succeeds { accounts_for(result, courier) }
   claim if succeeds { (result.cells.size > 0) == work.has_worked(courier) }
@@ -77,11 +86,21 @@ pub fn Ledger.of(courier: Courier) -> Ledger {
   pay = income.spread_over_trips(courier.trips.map(trip => Int(trip.pay)), pieces, _ => true)
   bonus = income.spread_over_trips(bonus_by_trip, pieces, _ => true)
   costs = fuel.divide(courier, pieces)
-  Ledger {
+  var ledger = Ledger {
     cells: add_up(pieces, pay, bonus, costs.by_piece),
     distance: costs.distance,
     private_fuel: costs.private,
   }
+
+  if with_costs { ledger.take_off(other_costs.divide(courier, pieces), pieces) }
+  ledger
+}
+
+fn Ledger.take_off(edit self, shares: Shares, pieces: [Piece]) {
+  require shares.by_piece.size == pieces.size
+
+  for index, piece in pieces { @cells[cell_of(piece)].other += shares.by_piece[index] }
+  @other_not_taken += shares.not_taken
 }
 
 fn add_up(pieces: [Piece], pay: [Int], bonus: [Int], cost: [Int]) -> Map<Cell, Tally> {
@@ -103,17 +122,19 @@ fn add_up(pieces: [Piece], pay: [Int], bonus: [Int], cost: [Int]) -> Map<Cell, T
     invariant cells.values().sum(each => each.carrying + each.fetching + each.waiting)
       == pieces[..index].sum(each => each.seconds)
 
-    cell = Cell {
-      platform: piece.stage.platform,
-      district: piece.district,
-      day_part: minutes.day_part(piece.period.start),
-    }
-
     tally = Tally { ..time_of(piece), pay: pay[index], bonus: bonus[index], fuel: cost[index] }
-    cells.get_or_insert(cell, Tally {}).add(tally)
+    cells.get_or_insert(cell_of(piece), Tally {}).add(tally)
   }
 
   cells
+}
+
+fn cell_of(piece: Piece) -> Cell {
+  Cell {
+    platform: piece.stage.platform,
+    district: piece.district,
+    day_part: minutes.day_part(piece.period.start),
+  }
 }
 
 fn time_of(piece: Piece) -> Tally {

@@ -15,6 +15,7 @@ import ./report { Report, Table }
 data Options {
   folders: Folders,
   by: List<Dimension>,             // print one table, split by this; repeat it to combine several
+  costs: Bool,                     // also take off the costs that aren't fuel
   csv: Bool,                       // print the tables as CSV, for a spreadsheet
   min_couriers: CourierCount = 5,  // publish a group only if it has N couriers
   min_minutes: MinuteCount = 60,   // count a courier in a group after N minutes of work there
@@ -26,8 +27,8 @@ Options is cli.Cli { folders as "FOLDER", by as "--by" }
 
 type TooFewCouriers {}
 
-fn read_pool(folders: [cli.File]) -> Pool {
-  var records = Pool.new()
+fn read_pool(folders: [cli.File], with_costs: Bool) -> Pool {
+  var records = Pool.new(with_costs)
   for index, folder in folders {
     for sheet in Sheet.all {
       records.add_file(sheet, index, io.read("{folder.path()}/{sheet.file_name}"))
@@ -70,12 +71,13 @@ fn make_report(options: Options) -> Report {
       }
   }
 
-  records = read_pool(options.folders)
+  records = read_pool(options.folders, options.costs)
   ledgers = records.ledgers()
   policy = Policy { min_couriers: options.min_couriers, min_minutes: options.min_minutes }
   totals = figures.totals(ledgers, policy) else fail TooFewCouriers {}
   Report {
     policy,
+    with_costs: options.costs,
     totals,
     tables: groupings(options.by).map(by => Table { by, rows: figures.rows(ledgers, by, policy) }),
     platforms: records.platforms.spellings,

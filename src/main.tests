@@ -294,7 +294,13 @@ test "in a spreadsheet, a name can't run as a formula and a loss is still a numb
 }
 
 // The rows of one folder, which has no bonuses.
-data Diary { trips: Text = "", online: Text = "", odometer: Text = "", fuel: Text = "" }
+data Diary {
+  trips: Text = "",
+  online: Text = "",
+  odometer: Text = "",
+  fuel: Text = "",
+  has_expenses: Bool = false,
+}
 
 // Two hours from 08:00 on a day such as "01-04", with an order of 20 km and 9,000 rupiah of fuel.
 fn Diary.add_morning(
@@ -313,7 +319,11 @@ fn Diary.add_morning(
 }
 
 fn Diary.report(self, options: Str = "--by district --csv") -> CommandResult {
-  write_file("p/trips.csv", "courier,platform,district,accepted,picked_up,ended,pay,km\n{@trips}")
+  last = if @has_expenses { "km,expenses" } else { "km" }
+  write_file(
+    "p/trips.csv",
+    "courier,platform,district,accepted,picked_up,ended,pay,{last}\n{@trips}",
+  )
   write_file("p/online.csv", "courier,platform,district,start,end\n{@online}")
   write_file("p/bonuses.csv", "courier,platform,start,end,target,amount\n")
   write_file("p/odometer.csv", "courier,time,km\n{@odometer}")
@@ -465,6 +475,42 @@ test "24 hours online, 1,000 km in them and a trip 2 km over the odometer count 
       ",Menteng,,1,20000,20000,20000,30000,0,10000,50,25,25",
       ",Tebet,,1,15500,15500,15500,20000,0,4500,50,25,25",
     ])
+  })
+}
+
+fn published_with_costs(rows: [Str]) -> CommandResult {
+  CommandResult { stdout: published(rows).stdout.replace(",fuel,", ",fuel,other,") }
+}
+
+fn morning_with_expenses(cell: Str) -> Diary {
+  var diary = Diary { has_expenses: true }
+  diary.add_morning("01-04", 1000, 1030)
+  diary.trips = diary.trips.replace("\n", ",{cell}\n")
+  diary
+}
+
+test "a trip's expenses are taken off with --costs, and an empty cell is 0" with scenarios {
+  (cell, row) = each(
+    ("2000", "1,14500,14500,14500,20000,0,4500,1000,50,25,25"),
+    ("", "1,15500,15500,15500,20000,0,4500,0,50,25,25"),
+  )
+  diary = morning_with_expenses(cell)
+  scenarios.run(main, autostart: false, () => {
+    expect diary.report("--costs --by platform --csv")
+      == published_with_costs([",,,{row}", "Kilat,,,{row}"])
+  })
+}
+
+test "without --costs, the records of other costs aren't read" with scenarios {
+  diary = morning_with_expenses("parking")
+  scenarios.run(main, autostart: false, () => {
+    expect diary.report("--by platform --csv") == published([
+      ",,,1,15500,15500,15500,20000,0,4500,50,25,25",
+      "Kilat,,,1,15500,15500,15500,20000,0,4500,50,25,25",
+    ])
+    expect diary.report("--costs") == refused(
+      "p/trips.csv:2: expenses must be whole rupiah in digits alone, such as 12500, up to a billion"
+    )
   })
 }
 

@@ -14,15 +14,16 @@ import ./work
 pub type Pool {
   pub readonly platforms: Names,
   pub readonly districts: Names,
-  members: Names,  // Private, so that no report can name one.
+  with_costs: Bool,  // Whether costs other than fuel are read and taken off.
+  members: Names,    // Private, so that no report can name one.
   couriers: List<Courier> = [],
   problems: List<Problem> = [],
 }
   // Each member has one set of records, however many folders and spellings they came in.
   claim @couriers.size == @members.keys.size
 
-pub fn Pool.new() -> Pool {
-  Pool { platforms: Names.new(), districts: Names.new(), members: Names.new() }
+pub fn Pool.new(with_costs: Bool = false) -> Pool {
+  Pool { platforms: Names.new(), districts: Names.new(), with_costs, members: Names.new() }
 }
 
 table required_columns(sheet: Sheet) -> Str {
@@ -80,7 +81,8 @@ fn Pool.add_row(edit self, sheet: Sheet, row: csv.Reader, origin: Origin) {
   if member == @couriers.size { @couriers.push(Courier {}) }
   match sheet {
     :trips => {
-      trip = read_trip(row, @platform(row), @district(row), origin)
+      var trip = read_trip(row, @platform(row), @district(row), origin)
+      if @with_costs { trip.expenses = cells.rupiah_or_zero(row, "expenses") }
       @couriers[member].trips.push(trip)
     }
     :online => {
@@ -199,7 +201,7 @@ pub fn Pool.ledgers(self) -> List<Ledger> {
     }
 
     problems.append(repeats.find(courier))
-    ledger = Ledger.of(courier) catch refused {
+    ledger = Ledger.of(courier, @with_costs) catch refused {
       problems.extend(refused.problems)
       continue
     }

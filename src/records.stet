@@ -24,6 +24,7 @@ pub data Trip {
   ended: Minute,
   pay: Rupiah,
   carried: Meters,
+  expenses: Rupiah = 0,  // Parking and tolls that weren't paid back.
   order: Text = "",
   origin: Origin = Origin {},
 } where accepted <= (picked_up else accepted) <= ended < latest and ended - accepted <= longest_work

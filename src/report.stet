@@ -8,50 +8,56 @@ pub data Table { by: List<Dimension>, rows: List<Row> }
 
 pub data Report {
   policy: Policy,
+  with_costs: Bool,
   totals: Totals,
   tables: List<Table>,
   platforms: List<Text>,
   districts: List<Text>,
 }
 
-const headings: List<Text> = [
-  "Couriers", "Low", "Median", "High", "Pay", "Bonus", "Fuel", "Carry", "Fetch", "Wait",
-]
+fn Report.headings(self) -> List<Text> {
+  costs = if @with_costs { "Fuel Other" } else { "Fuel" }
+  "Couriers Low Median High Pay Bonus {costs} Carry Fetch Wait".words().map(name => "{name}")
+}
 
-const csv_header =
+fn Report.csv_header(self) -> Text {
+  costs = if @with_costs { "fuel other" } else { "fuel" }
   "platform district time_of_day couriers take_home_low take_home_median take_home_high "
-    + "pay bonus fuel carrying_percent fetching_percent waiting_percent"
+    + "pay bonus {costs} carrying_percent fetching_percent waiting_percent"
+}
 
 pub fn Report.text(self) -> Text {
+  headings = @headings()
   var lines = List<List<Text>>()
   for each in @tables {
     title = each.by.map(dimension => dimension.heading).join(" / ")
     if not lines.is_empty() { lines.push([]) }
     lines.push([title] + headings)
     if each.rows.is_empty() { lines.push(["(none has enough couriers)"]) }
-    for row in @in_order(each.rows) { lines.push([@label(row.group)] + figures_of(row)) }
+    for row in @in_order(each.rows) { lines.push([@label(row.group)] + @figures_of(row)) }
   }
 
   alignments = [Align.left] + List.filled(headings.size, Align.right)
+  costs = if @with_costs { "fuel and other costs" } else { "fuel" }
   [
-    "Take-home pay per working hour, in rupiah, after fuel\n",
+    "Take-home pay per working hour, in rupiah, after {costs}\n",
     unicode.format_table(lines, alignments),
-    legend(@policy),
-    totals_text(@totals),
+    legend(@policy, @with_costs),
+    totals_text(@totals, @with_costs),
   ].join("\n")
 }
 
 // All of the tables as one. A group's column is empty where it takes in every value.
 pub fn Report.csv(self) -> Text {
   var writer = csv.Writer.for_people(',', line_ending: :lf)
-  writer.write_row(csv_header.words().map(name => "{name}"))
+  writer.write_row(@csv_header().words().map(name => "{name}"))
   for each in @tables {
     for row in @in_order(each.rows) {
       for name in @names(row.group) {
         writer.write_cell(printf.replace_control_chars(name else ""))
       }
 
-      for figure in amounts(row) + percentages(row) { writer.write_cell("{figure}") }
+      for figure in @amounts(row) + percentages(row) { writer.write_cell("{figure}") }
       writer.end_row()
     }
   }
@@ -59,15 +65,16 @@ pub fn Report.csv(self) -> Text {
   writer.take_text()
 }
 
-fn amounts(row: Row) -> List<Int> {
+fn Report.amounts(self, row: Row) -> List<Int> {
   range = row.take_home
-  [row.couriers, range.low, range.median, range.high, row.pay, row.bonus, row.fuel]
+  costs: List<Int> = if @with_costs { [row.fuel, row.other] } else { [row.fuel] }
+  [row.couriers, range.low, range.median, range.high, row.pay, row.bonus] + costs
 }
 
 fn percentages(row: Row) -> List<Int> { [row.carrying, row.fetching, row.waiting] }
 
-fn figures_of(row: Row) -> List<Text> {
-  amounts(row).map(amount => amount.with_commas()) + percentages(row).map(share => "{share}%")
+fn Report.figures_of(self, row: Row) -> List<Text> {
+  @amounts(row).map(amount => amount.with_commas()) + percentages(row).map(share => "{share}%")
 }
 
 fn Report.platform(self, group: Group) -> Str? { @platforms[Int(try group.platform)] }
@@ -92,20 +99,26 @@ fn Report.in_order(self, rows: [Row]) -> List<Row> {
   )
 }
 
-fn legend(policy: Policy) -> Text {
+fn legend(policy: Policy, with_costs: Bool) -> Text {
+  (hourly, count) = if with_costs {
+    ("Pay, Bonus, Fuel and Other", "seven")
+  } else {
+    ("Pay, Bonus and Fuel", "six")
+  }
+
   couriers = policy.min_couriers.with_noun("courier", "couriers")
   """
     Low and High are quartiles: the middle half of a group's couriers take home between them.
-    Pay, Bonus and Fuel are per hour. Carry, Fetch and Wait are shares of working time.
-    Each of those six is its own median, so they need not add up.
+    {hourly} are per hour. Carry, Fetch and Wait are shares of working time.
+    Each of those {count} is its own median, so they need not add up.
     A group is left out unless at least {couriers} each worked {policy.min_minutes.with_noun("minute", "minutes")} or more in it.
 
     """
 }
 
-fn totals_text(totals: Totals) -> Text {
+fn totals_text(totals: Totals, with_costs: Bool) -> Text {
   tally = totals.tally
-  lines: List<List<Text>> = [
+  var lines: List<List<Text>> = [
     ["Working hours", hours(tally.seconds())],
     ["  carrying", hours(tally.carrying)],
     ["  fetching", hours(tally.fetching)],
@@ -115,9 +128,17 @@ fn totals_text(totals: Totals) -> Text {
     ["Kilometers off duty", kilometers(totals.distance.private)],
     ["Pay and bonuses", (tally.pay + tally.bonus).with_commas()],
     ["Fuel for work", tally.fuel.with_commas()],
-    ["Take-home pay", tally.take_home().with_commas()],
-    ["Fuel off duty, not taken off", totals.private_fuel.with_commas()],
   ]
+
+  if with_costs {
+    lines.push(["Other costs for work", tally.other.with_commas()])
+  }
+
+  lines.push(["Take-home pay", tally.take_home().with_commas()])
+  lines.push(["Fuel off duty, not taken off", totals.private_fuel.with_commas()])
+  if with_costs {
+    lines.push(["Other costs, not taken off", totals.other_not_taken.with_commas()])
+  }
 
   "Totals for {totals.couriers.with_noun("courier", "couriers")}\n"
     + unicode.format_table(lines, [:left, :right])
