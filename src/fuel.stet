@@ -1,4 +1,5 @@
 // Works out how far a courier rode, and divides their fuel by distance.
+import ./days { Days }
 import ./income
 import ./minutes { Minute }
 import ./money
@@ -403,6 +404,23 @@ fn is_day_off(minute: Minute, readings: [Reading], outings: [Outing]) -> Bool {
   to = readings.get(next) else return false
   minutes.day(from.time) < minutes.day(minute) < minutes.day(to.time)
     and is_break(from, to, outings)
+}
+
+// The days from that of the first reading to that of the last, without the breaks' whole days.
+pub fn recorded_days(courier: Courier) -> Days {
+  readings = in_order(courier.readings)
+  outings = outings_of(courier)
+  var recorded = Days.new()
+  for index, from in readings {
+    day = minutes.day(from.time)
+    if readings.get(index + 1) is some(to) and not is_break(from, to, outings) {
+      recorded.add(day, minutes.day(to.time))
+    } else {
+      recorded.add(day, day + 1)
+    }
+  }
+
+  recorded
 }
 
 // Some work began at `start`. All that had begun by then was over at `until`.
