@@ -267,6 +267,18 @@ pub fn divide(courier: Courier, pieces: [Piece]) -> Costs {
   Costs { distance, by_piece, private: private + breaks.fuel }
 }
 
+// Shares another cost of riding as the fuel outside breaks is shared. `distance` is what `divide`
+// found.
+pub fn share_as_fuel(
+  cost: Int,
+  courier: Courier,
+  pieces: [Piece],
+  distance: Distance,
+) -> (List<Int>, Int) {
+  outside_breaks = Distance { ..distance, private: distance.private - breaks_of(courier).meters }
+  share_by_distance(cost, outside_breaks, pieces, meters_carried(courier.trips, pieces))
+}
+
 fn meters_carried(trips: [Trip], pieces: [Piece]) -> List<Int> {
   claim result.size == pieces.size
 
@@ -302,7 +314,7 @@ fn share_by_distance(
   parts = money.split(cost, weights)
   loaded = money.split(parts[0], carried)
   empty = money.split(parts[1], empty_weights(pieces))
-  (add_pairs(loaded, empty), parts[2])
+  (money.add_pairs(loaded, empty), parts[2])
 }
 
 // Riding off duty is never a cost of work, nor the other way around. The fuel of breaks is all off
@@ -498,14 +510,6 @@ fn empty_weights(pieces: [Piece]) -> List<Int> {
   } else {
     0
   })
-}
-
-fn add_pairs(left: [Int], right: [Int]) -> List<Int> {
-  require left.size == right.size
-
-  claim result.size == left.size and result.sum() == left.sum() + right.sum()
-
-  List.filled_by(left.size, index => left[index] + right[index])
 }
 
 // While a break stays a break, what was ridden and spent in it never changes the cost of work.

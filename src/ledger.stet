@@ -92,7 +92,10 @@ pub fn Ledger.of(courier: Courier, with_costs: Bool = false) -> Ledger {
     private_fuel: costs.private,
   }
 
-  if with_costs { ledger.take_off(other_costs.divide(courier, pieces), pieces) }
+  if with_costs {
+    ledger.take_off(other_costs.divide(courier, pieces, costs.distance), pieces)
+  }
+
   ledger
 }
 

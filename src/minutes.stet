@@ -7,6 +7,9 @@ pub type Minute = Int where earliest <= it <= latest
 pub const earliest = -2_000_000_000
 pub const latest = 5_000_000_000
 
+// Days since the start of 1970.
+pub type Day = Int where earliest / (24 * 60) <= it <= latest / (24 * 60)
+
 // Reads a time such as "2027-01-04 07:30". Seconds are allowed, and dropped.
 pub fn parse(text: Str) -> Minute? {
   (date_text, clock_text) = if text.has('T') { text.cut('T') } else { text.cut(' ') }

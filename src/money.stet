@@ -21,6 +21,14 @@ pub fn split_equally(amount: Int, count: Size) -> List<Int> {
   split(amount, List.filled(count, 1))
 }
 
+pub fn add_pairs(left: [Int], right: [Int]) -> List<Int> {
+  require left.size == right.size
+
+  claim result.size == left.size and result.sum() == left.sum() + right.sum()
+
+  List.filled_by(left.size, index => left[index] + right[index])
+}
+
 expect split(100, [1, 0, 2]) == [33, 0, 67]
 expect split(0, [0, 0]) == [0, 0]
 expect split_equally(10_000, 3) == [3334, 3333, 3333]

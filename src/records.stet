@@ -1,5 +1,5 @@
 // What members contribute, once it has been read.
-import ./minutes { Minute, latest }
+import ./minutes { Day, Minute, latest }
 import ./timeline { Period }
 
 // The limits are far above any real row. They catch a slip, and keep the totals from overflowing.
@@ -56,6 +56,18 @@ pub data Bonus {
 pub data Reading { time: Minute, odometer: Meters, origin: Origin = Origin {} }
 pub data Purchase { time: Minute, cost: Rupiah, origin: Origin = Origin {} }
 
+// A cost of work may name the one platform whose time bears it.
+pub type CostKind = motorcycle | work(Platform?)
+
+// A cost other than fuel. It pays for its first and last days, and those between.
+pub data Cost {
+  kind: CostKind,
+  first_day: Day,
+  last_day: Day,
+  amount: Rupiah,
+  origin: Origin = Origin {},
+} where first_day <= last_day
+
 // One courier's records.
 pub data Courier {
   trips: List<Trip> = [],
@@ -63,4 +75,5 @@ pub data Courier {
   bonuses: List<Bonus> = [],
   readings: List<Reading> = [],
   purchases: List<Purchase> = [],
+  costs: List<Cost> = [],
 }

@@ -1,6 +1,8 @@
 // Records for the tests of several modules. Times are minutes after a midnight.
-import ./minutes { Minute }
-import ./records { District, Meters, Online, Platform, Purchase, Reading, Rupiah, Trip }
+import ./minutes { Day, Minute }
+import ./records {
+  Cost, CostKind, District, Meters, Online, Platform, Purchase, Reading, Rupiah, Trip,
+}
 import ./timeline { Period }
 
 pub const red = Platform(0)
@@ -31,3 +33,7 @@ pub fn trip(
 
 pub fn reading(time: Minute, odometer: Meters) -> Reading { Reading { time, odometer } }
 pub fn purchase(time: Minute, cost: Rupiah) -> Purchase { Purchase { time, cost } }
+
+pub fn cost(kind: CostKind, first_day: Day, last_day: Day, amount: Rupiah) -> Cost {
+  Cost { kind, first_day, last_day, amount }
+}

@@ -1,0 +1,57 @@
+import ./records { Rupiah }
+import ./samples { cost, online, purchase, reading, red, trip }
+import ./work
+
+fn shares(courier: Courier) -> Shares {
+  pieces = work.divide(courier)
+  divide(courier, pieces, fuel.divide(courier, pieces).distance)
+}
+
+// Waits 20 minutes, fetches for 10 and carries for 20. Rides 6 km with the order, 3 km empty and
+// then 1 km off duty.
+fn short_day(costs: List<Cost>) -> Courier {
+  Courier {
+    online: [online(red, 0, 50)],
+    trips: [trip(red, 20, 30, 50, carried: 6000)],
+    readings: [reading(0, 0), reading(50, 9000), reading(500, 10_000)],
+    purchases: [purchase(0, 0)],
+    costs,
+  }
+}
+
+test "a week's diary bears 7/31 of a month's cost, to the nearest rupiah" {
+  var week = Days.new()
+  week.add(4, 11)
+  expect recorded_share(cost(:motorcycle, 1, 31, 750_000), week) == 169_355
+  expect recorded_share(cost(:motorcycle, 1, 31, 100_000), week) == 22_581
+  expect recorded_share(cost(:motorcycle, 1, 31, 150_001), week) == 33_871
+  expect recorded_share(cost(:motorcycle, 10, 11, 5), week) == 3
+  expect recorded_share(cost(:motorcycle, 4, 10, 5), week) == 5
+  expect recorded_share(each(cost(:motorcycle, 1, 3, 5), cost(:motorcycle, 11, 31, 5)), week) == 0
+}
+
+test "a motorcycle cost is divided by distance, and riding off duty bears its part" {
+  expect shares(short_day([cost(:motorcycle, -1, 1, 30_000)]))
+    == Shares { by_piece: [2000, 1000, 6000], not_taken: 21_000 }
+}
+
+test "with no kilometers outside breaks, no motorcycle cost is taken off" {
+  courier = Courier {
+    online: [online(red, 0, 50)],
+    readings: [reading(0, 0), reading(50, 0), reading(5000, each(0, 300_000))],
+    costs: [cost(:motorcycle, 0, 3, 8000)],
+  }
+
+  expect shares(courier) == Shares { by_piece: [0], not_taken: 8000 }
+}
+
+type BreakMeters = Int where 200_000 < it <= 2_000_000
+
+test "what's ridden in a break and paid for its whole days never changes the cost of work" (
+  meters: BreakMeters,
+  paid: Rupiah,
+) {
+  var courier = short_day([cost(:motorcycle, 0, 4, 25_000), cost(:motorcycle, 1, 3, paid)])
+  courier.readings.push(reading(4 * 1440, 10_000 + meters))
+  expect shares(courier) == Shares { by_piece: [2000, 1000, 6000], not_taken: 16_000 + paid }
+}
