@@ -100,7 +100,7 @@ pub fn bonus_by_trip(bonuses: [Bonus], trips: [Trip]) -> List<Int> {
       continue
     }
 
-    add_at(edit shares, earned, money.split_equally(bonus.amount, earned.size))
+    money.add_at(edit shares, earned, money.split_equally(bonus.amount, earned.size))
   }
 
   refuse_if_any(problems)
@@ -120,19 +120,8 @@ pub fn spread_over_trips(amounts: [Int], pieces: [Piece], wanted: fn(Piece) -> B
   var shares = List.filled(pieces.size, 0)
   for trip, amount in amounts {
     weights = by_trip[trip].map(index => pieces[index].period.size())
-    add_at(edit shares, by_trip[trip], money.split(amount, weights))
+    money.add_at(edit shares, by_trip[trip], money.split(amount, weights))
   }
 
   shares
-}
-
-fn add_at(edit totals: List<Int>, positions: [Size], shares: [Int]) {
-  require positions.size == shares.size
-
-  claim totals.size == (old totals).size and totals.sum() == (old totals).sum() + shares.sum()
-  claim every index in 0..totals.size {
-    positions.has(index) or totals[index] == (old totals)[index]
-  }
-
-  for at, share in shares { totals[positions[at]] += share }
 }

@@ -29,6 +29,17 @@ pub fn add_pairs(left: [Int], right: [Int]) -> List<Int> {
   List.filled_by(left.size, index => left[index] + right[index])
 }
 
+pub fn add_at(edit totals: List<Int>, positions: [Size], shares: [Int]) {
+  require positions.size == shares.size
+
+  claim totals.size == (old totals).size and totals.sum() == (old totals).sum() + shares.sum()
+  claim every index in 0..totals.size {
+    positions.has(index) or totals[index] == (old totals)[index]
+  }
+
+  for at, share in shares { totals[positions[at]] += share }
+}
+
 expect split(100, [1, 0, 2]) == [33, 0, 67]
 expect split(0, [0, 0]) == [0, 0]
 expect split_equally(10_000, 3) == [3334, 3333, 3333]

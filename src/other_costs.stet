@@ -3,7 +3,7 @@ import ./days { Days }
 import ./fuel { Distance }
 import ./income
 import ./money
-import ./records { Cost, Courier }
+import ./records { Cost, Courier, Platform }
 import ./work { Piece }
 
 pub data Shares { by_piece: List<Int>, not_taken: Int }
@@ -14,11 +14,24 @@ pub fn divide(courier: Courier, pieces: [Piece], distance: Distance) -> Shares {
   expenses = courier.trips.map(trip => Int(trip.expenses))
   by_trip = income.spread_over_trips(expenses, pieces, _ => true)
   (by_distance, off_duty) = fuel.share_as_fuel(due.motorcycle, courier, pieces, distance)
-  Shares { by_piece: money.add_pairs(by_trip, by_distance), not_taken: due.unrecorded + off_duty }
+  (by_time, unworked) = spread_over_time(due.all_work, pieces)
+  by_platform = spread_over_platforms(due.by_platform, pieces)
+  Shares {
+    by_piece: money.add_pairs(
+      money.add_pairs(by_trip, by_distance),
+      money.add_pairs(by_time, by_platform),
+    ),
+    not_taken: due.unrecorded + off_duty + unworked,
+  }
 }
 
 // The costs' shares for the recorded days, by what bears them, and what's left for other days.
-data Due { motorcycle: Int = 0, unrecorded: Int = 0 }
+data Due {
+  motorcycle: Int = 0,
+  all_work: Int = 0,
+  by_platform: Map<Platform, Int> = Map(),
+  unrecorded: Int = 0,
+}
 
 fn add_up(costs: [Cost], recorded: Days) -> Due {
   var due = Due {}
@@ -27,7 +40,8 @@ fn add_up(costs: [Cost], recorded: Days) -> Due {
     due.unrecorded += cost.amount - share
     match cost.kind {
       :motorcycle => due.motorcycle += share
-      :work(_) => due.unrecorded += share
+      :work(none) => due.all_work += share
+      :work(some(platform)) => due.by_platform.get_or_insert(platform, 0) += share
     }
   }
 
@@ -38,4 +52,26 @@ fn recorded_share(cost: Cost, recorded: Days) -> Int {
   days = cost.last_day - cost.first_day + 1
   counted = recorded.count(cost.first_day, cost.last_day)
   money.split(cost.amount, [counted, days - counted])[0]
+}
+
+// Returns each piece's share, and what's left, which is all of it if the courier never worked.
+fn spread_over_time(amount: Int, pieces: [Piece]) -> (List<Int>, Int) {
+  if pieces.is_empty() { return ([], amount) }
+  (money.split(amount, pieces.map(piece => piece.seconds)), 0)
+}
+
+// Returns each piece's share of its own platform's amount. Each platform must have working time.
+fn spread_over_platforms(amounts: Map<Platform, Int>, pieces: [Piece]) -> List<Int> {
+  var positions = Map<Platform, List<Size>>()
+  for index, piece in pieces {
+    positions.get_or_insert(piece.stage.platform, []).push(index)
+  }
+
+  var shares = List.filled(pieces.size, 0)
+  for platform, amount in amounts {
+    own = positions[platform]
+    money.add_at(edit shares, own, money.split(amount, own.map(index => pieces[index].seconds)))
+  }
+
+  shares
 }

@@ -1,5 +1,5 @@
 import ./records { Rupiah }
-import ./samples { cost, online, purchase, reading, red, trip }
+import ./samples { cost, green, online, purchase, reading, red, trip }
 import ./work
 
 fn shares(courier: Courier) -> Shares {
@@ -43,6 +43,29 @@ test "with no kilometers outside breaks, no motorcycle cost is taken off" {
   }
 
   expect shares(courier) == Shares { by_piece: [0], not_taken: 8000 }
+}
+
+test "a work cost is spread over all working time, whatever its days" {
+  var courier = short_day([cost(:work(none), 1, 2, 10_000)])
+  courier.readings.push(reading(1440, 10_000))
+  expect shares(courier) == Shares { by_piece: [2000, 1000, 2000], not_taken: 5000 }
+}
+
+test "only a platform's own time bears its costs, and a minute on two apps is half each" {
+  courier = Courier {
+    online: [online(red, 0, 30), online(green, 10, 40)],
+    readings: [reading(0, 0), reading(40, 0)],
+    costs: [cost(:work(red), 0, 0, 600), cost(:work(green), 0, 0, 30), cost(:work(red), 0, 1, 800)],
+  }
+
+  expect work.divide(courier).map(piece => piece.stage.platform) == [red, green, red, green]
+  expect shares(courier) == Shares { by_piece: [500, 15, 500, 15], not_taken: 400 }
+}
+
+test "nothing is taken off a member who never worked" {
+  costs: List<Cost> = [cost(:work(none), 0, 0, 600), cost(:motorcycle, 0, 0, 30)]
+  expect shares(Courier { ..short_day(costs), online: [], trips: [] })
+    == Shares { by_piece: [], not_taken: 630 }
 }
 
 type BreakMeters = Int where 200_000 < it <= 2_000_000
