@@ -1,8 +1,9 @@
 // Reads the values in a row of a CSV file.
 import csv
 import unicode
-import ./minutes { Minute }
+import ./minutes { Day, Minute }
 import ./names
+import ./problems { Sheet }
 import ./records { Meters, Rupiah, Target }
 
 // It never quotes a cell, which might be a member's name.
@@ -18,6 +19,10 @@ pub fn name(row: csv.Reader, column: Str) -> Str {
 
 pub fn minute(row: csv.Reader, column: Str) -> Minute {
   minutes.parse(text(row, column)) else fail misfit(column, "a time such as 2027-01-04 07:30")
+}
+
+pub fn day(row: csv.Reader, column: Str) -> Day {
+  minutes.parse_day(text(row, column)) else fail misfit(column, "a day such as 2027-01-04")
 }
 
 pub fn rupiah(row: csv.Reader, column: Str) -> Rupiah {
@@ -41,15 +46,21 @@ pub fn target(row: csv.Reader, column: Str) -> Target? {
 }
 
 // Two stray quotation marks, such as ditto marks, make one cell of the rows between them. A note
-// may have several lines too, but only a row has a time that stands alone between separators.
-pub fn check_quotes(row: [Text], separator: csv.Separator) {
-  if row.any(cell => cell.has('\n') and cell.lines().any(line => has_time(line, separator))) {
+// may have several lines too, but only a row has a time that stands alone between separators. A
+// row of costs.csv has days in place of times.
+pub fn check_quotes(row: [Text], separator: csv.Separator, sheet: Sheet) {
+  if row.any(
+    cell => cell.has('\n') and cell.lines().any(line => has_time(line, separator, sheet))
+  ) {
     fail BadRow { message: "a quotation mark joins this row to a later one" }
   }
 }
 
-fn has_time(line: Str, separator: csv.Separator) -> Bool {
-  line.split(separator).any(part => minutes.parse(unicode.trim(part)) is not none)
+fn has_time(line: Str, separator: csv.Separator, sheet: Sheet) -> Bool {
+  line.split(separator).any(part => {
+    cell = unicode.trim(part)
+    minutes.parse(cell) is not none or sheet is :costs and minutes.parse_day(cell) is not none
+  })
 }
 
 fn misfit(column: Str, wanted: Str) -> BadRow { BadRow { message: "{column} must be {wanted}" } }

@@ -15,6 +15,7 @@ table header(sheet: Sheet) -> Str {
   :bonuses  => "courier,platform,start,end,target,amount"
   :odometer => "courier,time,km"
   :fuel     => "courier,time,cost"
+  :costs    => "courier,kind,platform,first_day,last_day,cost"
 }
 
 // A member's rows begin in a folder that depends on `starts`, and run on into the later ones. Each
@@ -54,6 +55,7 @@ fn rows(courier: Courier, sheet: Sheet) -> List<Text> {
     })
     :odometer => courier.readings.map(reading => "{clock(reading.time)},{km(reading.odometer)}")
     :fuel => courier.purchases.map(purchase => "{clock(purchase.time)},{purchase.cost}")
+    :costs => []
   }
 }
 

@@ -11,7 +11,7 @@ import ./problems { Problem, Refused, Sheet }
 import ./report { Report, Table }
 
 // Pools couriers' records into take-home pay per working hour. Each FOLDER holds trips.csv,
-// online.csv, bonuses.csv, odometer.csv and fuel.csv.
+// online.csv, bonuses.csv, odometer.csv and fuel.csv, and with --costs also costs.csv.
 data Options {
   folders: Folders,
   by: List<Dimension>,             // print one table, split by this; repeat it to combine several
@@ -29,13 +29,19 @@ type TooFewCouriers {}
 
 fn read_pool(folders: [cli.File], with_costs: Bool) -> Pool {
   var records = Pool.new(with_costs)
+  read_sheets(edit records, folders, Sheet.all.filter(sheet => sheet is not :costs))
+
+  // These come last, so that --costs doesn't change which spelling of a platform is the first.
+  if with_costs { read_sheets(edit records, folders, [:costs]) }
+  records
+}
+
+fn read_sheets(edit records: Pool, folders: [cli.File], sheets: [Sheet]) {
   for index, folder in folders {
-    for sheet in Sheet.all {
+    for sheet in sheets {
       records.add_file(sheet, index, io.read("{folder.path()}/{sheet.file_name}"))
     }
   }
-
-  records
 }
 
 // Returns what each table is split by. The first has all work in one row.

@@ -299,6 +299,7 @@ data Diary {
   online: Text = "",
   odometer: Text = "",
   fuel: Text = "",
+  costs: Text = "",
   has_expenses: Bool = false,
 }
 
@@ -310,24 +311,30 @@ fn Diary.add_morning(
   closing: Int,
   name: Str = "Ani",
   district: Str = "Tebet",
+  platform: Str = "Kilat",
 ) {
   date = "2027-{day}"
-  @trips.add("{name},Kilat,{district},{date} 08:00,{date} 08:30,{date} 09:30,40000,20\n")
-  @online.add("{name},Kilat,{district},{date} 08:00,{date} 10:00\n")
+  @trips.add("{name},{platform},{district},{date} 08:00,{date} 08:30,{date} 09:30,40000,20\n")
+  @online.add("{name},{platform},{district},{date} 08:00,{date} 10:00\n")
   @odometer.add("{name},{date} 08:00,{opening}\n{name},{date} 10:00,{closing}\n")
   @fuel.add("{name},{date} 07:50,9000\n")
 }
 
-fn Diary.report(self, options: Str = "--by district --csv") -> CommandResult {
+fn Diary.write(self, folder: Str) {
   last = if @has_expenses { "km,expenses" } else { "km" }
   write_file(
-    "p/trips.csv",
+    "{folder}/trips.csv",
     "courier,platform,district,accepted,picked_up,ended,pay,{last}\n{@trips}",
   )
-  write_file("p/online.csv", "courier,platform,district,start,end\n{@online}")
-  write_file("p/bonuses.csv", "courier,platform,start,end,target,amount\n")
-  write_file("p/odometer.csv", "courier,time,km\n{@odometer}")
-  write_file("p/fuel.csv", "courier,time,cost\n{@fuel}")
+  write_file("{folder}/online.csv", "courier,platform,district,start,end\n{@online}")
+  write_file("{folder}/bonuses.csv", "courier,platform,start,end,target,amount\n")
+  write_file("{folder}/odometer.csv", "courier,time,km\n{@odometer}")
+  write_file("{folder}/fuel.csv", "courier,time,cost\n{@fuel}")
+  write_file("{folder}/costs.csv", "courier,kind,platform,first_day,last_day,cost\n{@costs}")
+}
+
+fn Diary.report(self, options: Str = "--by district --csv") -> CommandResult {
+  @write("p")
   run_command("p --min-couriers 1 {options}")
 }
 
@@ -483,7 +490,7 @@ fn published_with_costs(rows: [Str]) -> CommandResult {
 }
 
 fn morning_with_expenses(cell: Str) -> Diary {
-  var diary = Diary { has_expenses: true }
+  var diary = Diary { costs: "Ani,work,,2027-01-01,2027-01-31,0\n", has_expenses: true }
   diary.add_morning("01-04", 1000, 1030)
   diary.trips = diary.trips.replace("\n", ",{cell}\n")
   diary
@@ -502,15 +509,60 @@ test "a trip's expenses are taken off with --costs, and an empty cell is 0" with
 }
 
 test "without --costs, the records of other costs aren't read" with scenarios {
-  diary = morning_with_expenses("parking")
+  var diary = morning_with_expenses("parking")
+  diary.costs = "Ani,motorcycle,,2027-01-01,2027-01-31,310000\nAni,tires,,soon,,a lot\n"
   scenarios.run(main, autostart: false, () => {
     expect diary.report("--by platform --csv") == published([
       ",,,1,15500,15500,15500,20000,0,4500,50,25,25",
       "Kilat,,,1,15500,15500,15500,20000,0,4500,50,25,25",
     ])
-    expect diary.report("--costs") == refused(
-      "p/trips.csv:2: expenses must be whole rupiah in digits alone, such as 12500, up to a billion"
+    expect diary.report("--costs") == CommandResult {
+      exit_code: 1,
+      stderr: """
+        p/trips.csv:2: expenses must be whole rupiah in digits alone, such as 12500, up to a billion
+        p/costs.csv:3: kind must be motorcycle or work
+        earnings: no report, because of 2 problems in the records
+
+        """,
+    }
+  })
+}
+
+test "with --costs, every folder needs costs.csv" with scenarios {
+  with_members(() => {
+    write_file("ani/costs.csv", "courier,kind,platform,first_day,last_day,cost\n")
+    expect run_command("{everyone} --costs") == CommandResult {
+      exit_code: 2,
+      stderr: "earnings: budi/costs.csv: no such file or folder\n",
+    }
+  })
+}
+
+test "a cost for a platform that only someone else worked on is refused" with scenarios {
+  var diary = Diary {
+    costs: "Budi,work,Antar,2027-01-01,2027-01-31,62000\nAni,work,Antar,2027-01-01,2027-01-31,62000\n",
+  }
+
+  diary.add_morning("01-04", 1000, 1030)
+  diary.add_morning("01-04", 1000, 1030, "Budi", platform: "Antar")
+  scenarios.run(main, autostart: false, () => {
+    expect diary.report("--costs")
+      == refused("p/costs.csv:3: this courier has no working time on this platform")
+  })
+}
+
+test "a cost in an earlier folder doesn't change how its platform is printed" with scenarios {
+  var diary = Diary {}
+  diary.add_morning("01-04", 1000, 1030)
+  scenarios.run(main, autostart: false, () => {
+    diary.write("q")
+    expect Diary { costs: "ani,work,KI LAT,2027-01-04,2027-01-04,2000\n" }.report(
+      "q --costs --by platform --csv"
     )
+      == published_with_costs([
+        ",,,1,14500,14500,14500,20000,0,4500,1000,50,25,25",
+        "Kilat,,,1,14500,14500,14500,20000,0,4500,1000,50,25,25",
+      ])
   })
 }
 

@@ -18,6 +18,9 @@ pub fn parse(text: Str) -> Minute? {
   Minute.of(Int(date.day_number()) * 24 * 60 + Int(clock.hour) * 60 + Int(clock.minute))
 }
 
+// Reads a day such as "2027-01-04".
+pub fn parse_day(text: Str) -> Day? { Day.of(Int((try time.Date.parse(text)).day_number())) }
+
 pub fn day(minute: Minute) -> Int { minute.floor_div(24 * 60) }
 pub fn next_hour(minute: Minute) -> Int { minute - minute.floor_mod(60) + 60 }
 
@@ -47,6 +50,9 @@ expect parse(each("", "2027-01-04", "2027-02-30 07:00", "2027-01-04 24:00", "4/1
   is none
 
 expect parse("2027-01-04T07:30:00Z") is none
+expect parse_day("1970-01-02") == 1 and parse_day("1969-12-31") == -1
+expect parse_day(each("0000-01-01", "9999-12-31")) is not none
+expect parse_day(each("", "2027-02-29", "2027-1-4", "2027-01-04 07:30")) is none
 
 test "each part of the day begins on its hour" {
   midnight = each(-1, 0, 20_000) * 24 * 60

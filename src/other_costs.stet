@@ -3,6 +3,7 @@ import ./days { Days }
 import ./fuel { Distance }
 import ./income
 import ./money
+import ./problems { Problem, refuse_if_any }
 import ./records { Cost, Courier, Platform }
 import ./work { Piece }
 
@@ -10,6 +11,7 @@ pub data Shares { by_piece: List<Int>, not_taken: Int }
 
 // `distance` is what `fuel.divide` found.
 pub fn divide(courier: Courier, pieces: [Piece], distance: Distance) -> Shares {
+  refuse_if_any(on_unworked_platforms(courier.costs, pieces))
   due = add_up(courier.costs, fuel.recorded_days(courier))
   expenses = courier.trips.map(trip => Int(trip.expenses))
   by_trip = income.spread_over_trips(expenses, pieces, _ => true)
@@ -23,6 +25,22 @@ pub fn divide(courier: Courier, pieces: [Piece], distance: Distance) -> Shares {
     ),
     not_taken: due.unrecorded + off_duty + unworked,
   }
+}
+
+// An app that was on only during other platforms' trips has no working time.
+fn on_unworked_platforms(costs: [Cost], pieces: [Piece]) -> List<Problem> {
+  var worked = Set<Platform>()
+  for piece in pieces {
+    if piece.seconds > 0 { worked.add(piece.stage.platform) }
+  }
+
+  costs
+    .filter(cost => cost.kind is :work(some(platform)) and not worked.has(platform))
+    .map(cost => Problem {
+      sheet: :costs,
+      origin: cost.origin,
+      message: "this courier has no working time on this platform",
+    })
 }
 
 // The costs' shares for the recorded days, by what bears them, and what's left for other days.

@@ -1,3 +1,4 @@
+import ./problems { Refused }
 import ./records { Rupiah }
 import ./samples { cost, green, online, purchase, reading, red, trip }
 import ./work
@@ -60,6 +61,25 @@ test "only a platform's own time bears its costs, and a minute on two apps is ha
 
   expect work.divide(courier).map(piece => piece.stage.platform) == [red, green, red, green]
   expect shares(courier) == Shares { by_piece: [500, 15, 500, 15], not_taken: 400 }
+}
+
+test "a cost is refused if its platform's app was on only during another's trip" {
+  var courier = short_day([cost(:work(green), 5, 5, 0)])
+  courier.online.push(online(green, 20, 50))
+  expect shares(courier) fails Refused { problems: [_] }
+
+  courier.online.push(online(green, 19, 20))
+  expect shares(courier).not_taken == 0
+}
+
+test "a cost is refused if its platform's share of a minute is less than a second" {
+  courier = Courier {
+    online: List.filled_by(61, index => online(Platform(index), 0, 1)),
+    readings: [reading(0, 0), reading(1, 0)],
+    costs: List.filled_by(61, index => cost(:work(Platform(index)), 0, 0, 1000)),
+  }
+
+  expect shares(courier) fails Refused { problems: [_] }
 }
 
 test "nothing is taken off a member who never worked" {

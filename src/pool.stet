@@ -5,7 +5,8 @@ import ./ledger { Ledger, accounts_for, is_consistent }
 import ./names { Names }
 import ./problems { Problem, Refused, Sheet, refuse_if_any }
 import ./records {
-  Bonus, Courier, District, Online, Origin, Platform, Purchase, Reading, Trip, longest_work,
+  Bonus, Cost, CostKind, Courier, District, Online, Origin, Platform, Purchase, Reading, Trip,
+  longest_work,
 }
 import ./repeats
 import ./timeline { Period }
@@ -32,6 +33,7 @@ table required_columns(sheet: Sheet) -> Str {
   :bonuses  => "courier platform start end target amount"
   :odometer => "courier time km"
   :fuel     => "courier time cost"
+  :costs    => "courier kind platform first_day last_day cost"
 }
 
 // Whatever is wrong with the file is kept for `ledgers` to report.
@@ -50,7 +52,7 @@ fn Pool.add_rows(edit self, sheet: Sheet, folder: Size, contents: [u8]) {
   text = contents.utf8() else fail BadRow { message: "the file isn't UTF-8; save it as CSV UTF-8" }
   separator = csv.guess_separator(text)
   var row = csv.named_reader(text, separator)
-  cells.check_quotes(row.names, separator)
+  cells.check_quotes(row.names, separator, sheet)
   row.rename_columns(name => names.key(name))
   missing = required_columns(sheet).words().filter(column => not row.names.has(column))
   if not missing.is_empty() {
@@ -61,7 +63,7 @@ fn Pool.add_rows(edit self, sheet: Sheet, folder: Size, contents: [u8]) {
     if row.row.all(cell => cell.is_blank()) { continue }
     origin = Origin { folder, line: row.line }
     {
-      cells.check_quotes(row.row, separator)
+      cells.check_quotes(row.row, separator, sheet)
       @add_row(sheet, row, origin)
     } catch bad {
       @problems.push(Problem { sheet, origin, message: bad.message })
@@ -113,6 +115,11 @@ fn Pool.add_row(edit self, sheet: Sheet, row: csv.Reader, origin: Origin) {
       cost: cells.rupiah(row, "cost"),
       origin,
     })
+    :costs => {
+      is_named = not names.is_missing(cells.text(row, "platform"))
+      cost = read_cost(row, if is_named { @platform(row) } else { none }, origin)
+      @couriers[member].costs.push(cost)
+    }
   }
 }
 
@@ -170,6 +177,20 @@ fn read_bonus(row: csv.Reader, platform: Platform, origin: Origin) -> Bonus {
     amount: cells.rupiah(row, "amount"),
     origin,
   }
+}
+
+fn read_cost(row: csv.Reader, platform: Platform?, origin: Origin) -> Cost {
+  kind: CostKind = match cells.text(row, "kind").lower_ascii() {
+    "work" => :work(platform)
+    "motorcycle" if platform is none => :motorcycle
+    "motorcycle" => fail BadRow { message: "a motorcycle cost's platform must be empty" }
+    else => fail BadRow { message: "kind must be motorcycle or work" }
+  }
+
+  first_day = cells.day(row, "first_day")
+  last_day = cells.day(row, "last_day")
+  if last_day < first_day { fail BadRow { message: "last_day is before first_day" } }
+  Cost { kind, first_day, last_day, amount: cells.rupiah(row, "cost"), origin }
 }
 
 // Returns none if it has no minutes.

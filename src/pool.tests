@@ -7,10 +7,12 @@ table valid_file(sheet: Sheet) -> Str {
   :bonuses  => "courier,platform,start,end,target,amount\nAni,Red,2027-01-04 00:00,2027-01-05 00:00,1,4000\n"
   :odometer => "courier,time,km\nAni,2027-01-04 07:00,100\nAni,2027-01-04 08:00,110\n"
   :fuel     => "courier,time,cost\nAni,2027-01-04 06:50,3000\n"
+  :costs    => "courier,kind,platform,first_day,last_day,cost\nAni,work,Red,2027-01-01,2027-01-31,62000\n"
 }
 
+// Other costs are taken off only if theirs is the file that's changed.
 fn pool_with(changed: Sheet, contents: [u8]) -> Pool {
-  var pool = Pool.new()
+  var pool = Pool.new(with_costs: changed is :costs)
   for sheet in Sheet.all {
     pool.add_file(sheet, 0, if sheet == changed { contents } else { valid_file(sheet).bytes })
   }
@@ -140,6 +142,31 @@ test "a trip or a time online may last 24 hours and no longer, and a bonus has n
   expect totals(:bonuses, valid_file(:bonuses).replace("01-05", "01-11")) == [one_hour]
 }
 
+test "a cost's kind may have any capitals, and a platform of only blanks is none" {
+  start = each("Work,RED", " WORK ,", "MotorCycle,", "motorcycle,\u{200e}")
+  expect totals(:costs, valid_file(:costs).replace("work,Red", start))
+    == [Tally { ..one_hour, other: 2000 }]
+}
+
+test "a bad cost is refused, with its line" {
+  (from, to, message) = each(
+    ("Ani", "", "courier is empty"),
+    ("work", "tires", "kind must be motorcycle or work"),
+    ("work", "", "kind must be motorcycle or work"),
+    ("work", "motorcycle", "a motorcycle cost's platform must be empty"),
+    ("2027-01-01", "2027-01-01 00:00", "first_day must be a day such as 2027-01-04"),
+    ("2027-01-31", "2027-02-31", "last_day must be a day such as 2027-01-04"),
+    ("2027-01-31", "2026-12-31", "last_day is before first_day"),
+  )
+  expect complaints_after(:costs, from, to) == ["costs:2: {message}"]
+}
+
+test "a cost is written and limited as other amounts are" {
+  expect complaints_after(:costs, "62000", each("", "-1", "62.000", "1000000001"))
+    == ["costs:2: cost must be whole rupiah in digits alone, such as 12500, up to a billion"]
+  expect complaints_after(:costs, "62000", each("0", "1000000000")) == []
+}
+
 test "a bad file is refused" {
   expect complaints(:fuel, "") == ["fuel:1: the header lacks courier, time, cost"]
   expect complaints(:fuel, [0xff]) == ["fuel:1: the file isn't UTF-8; save it as CSV UTF-8"]
@@ -156,6 +183,17 @@ test "two ditto marks don't hide the row between them" {
     == ["trips:1: a quotation mark joins this row to a later one"]
 }
 
+test "nor do they hide a cost, though its row has no time" {
+  [header, row] = valid_file(:costs).lines() else panic("the file has one row")
+  expect complaints(:costs, "{header},note\n{row},\"\n{row}0,\"\n")
+    == ["costs:2: a quotation mark joins this row to a later one"]
+}
+
+test "in the other files, a note may have a day on a line of its own" {
+  [header, row] = valid_file(:fuel).lines() else panic("the file has one row")
+  expect totals(:fuel, "{header},note\n{row},\"paid on\n2027-01-04\"\n") == [one_hour]
+}
+
 test "a note of several lines is ignored" {
   [header, row] = valid_file(:fuel).lines() else panic("the file has one row")
   note = "Jl. Tebet Raya 5, RT 1, RW 2,\nTebet, Jakarta, paid at 2027-01-04 06:55"
@@ -164,6 +202,7 @@ test "a note of several lines is ignored" {
 
 test "money that's listed twice is refused, and time is merged" {
   sheet = each(Sheet.all)
+  if sheet is :costs { return }
   file = valid_file(sheet) + valid_file(sheet).lines()[1]
   if sheet is :online | :odometer {
     expect totals(sheet, file) == [one_hour]
@@ -241,6 +280,7 @@ fn record_count(courier: Courier) -> Int {
     + courier.bonuses.size
     + courier.readings.size
     + courier.purchases.size
+    + courier.costs.size
 }
 
 test "wherever quotation marks fall, every row is read or the file is refused" (

@@ -7,6 +7,7 @@ pub table Sheet | file_name: Str {
   bonuses       | "bonuses.csv"
   odometer      | "odometer.csv"
   fuel          | "fuel.csv"
+  costs         | "costs.csv"
 }
 
 pub data Problem { sheet: Sheet, origin: Origin, message: Text }
