@@ -551,6 +551,22 @@ test "a cost for a platform that only someone else worked on is refused" with sc
   })
 }
 
+test "a cost that's sent in again from another folder is refused" with scenarios {
+  var ani = Diary { costs: "Ani,work,Kilat,2027-01-01,2027-01-31,62000\n" }
+  var budi = Diary {
+    costs: "Budi,work,Kilat,2027-01-01,2027-01-31,62000\nANI,Work,kilat,2027-01-01,2027-01-31,62000\n",
+  }
+
+  ani.add_morning("01-04", 1000, 1030)
+  budi.add_morning("01-04", 1000, 1030, "Budi")
+  scenarios.run(main, autostart: false, () => {
+    ani.write("p")
+    budi.write("q")
+    expect run_command("p q --costs --min-couriers 1")
+      == refused("q/costs.csv:3: this cost is listed twice")
+  })
+}
+
 test "a cost in an earlier folder doesn't change how its platform is printed" with scenarios {
   var diary = Diary {}
   diary.add_morning("01-04", 1000, 1030)

@@ -97,6 +97,18 @@ test "two bonuses or purchases that differ only in amount both count" {
     == [Tally { ..one_hour, fuel: 33_000 }]
 }
 
+test "two costs that differ in any one column both count" {
+  (from, to, other) = each(
+    ("work", "motorcycle", 4000),
+    (",,", ",Red,", 4000),
+    ("01-01", "01-02", 4067),
+    ("01-31", "01-30", 4067),
+    ("62000", "31000", 3000),
+  )
+  file = valid_file(:costs).replace("Red", "")
+  expect totals(:costs, file + file.lines()[1].replace(from, to)) == [Tally { ..one_hour, other }]
+}
+
 test "someone whose app was never on for a minute has no working time" {
   file = valid_file(:online) + "Budi,Red,Tebet,2027-01-04 07:00,2027-01-04 07:00\n"
   expect totals(:online, file) == [one_hour, Tally {}]
@@ -202,7 +214,6 @@ test "a note of several lines is ignored" {
 
 test "money that's listed twice is refused, and time is merged" {
   sheet = each(Sheet.all)
-  if sheet is :costs { return }
   file = valid_file(sheet) + valid_file(sheet).lines()[1]
   if sheet is :online | :odometer {
     expect totals(sheet, file) == [one_hour]

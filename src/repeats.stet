@@ -2,7 +2,7 @@
 // do no harm.
 import ./minutes { Minute }
 import ./problems { Problem }
-import ./records { Bonus, Courier, Platform, Purchase, Trip }
+import ./records { Bonus, Cost, Courier, Platform, Purchase, Trip }
 
 type Times = (Platform, Minute, Minute)
 
@@ -16,6 +16,9 @@ pub spec fn has_none(courier: Courier) -> Bool {
       every earlier in courier.purchases[..j] {
         Purchase { ..earlier, origin: later.origin } != later
       }
+    })
+    and (every j, later in courier.costs {
+      every earlier in courier.costs[..j] { Cost { ..earlier, origin: later.origin } != later }
     })
 }
 
@@ -50,6 +53,7 @@ pub fn find(courier: Courier) -> List<Problem> {
   bonuses =
     repeated(courier.bonuses, bonus => (bonus.platform, bonus.period, bonus.target, bonus.amount))
   purchases = repeated(courier.purchases, purchase => (purchase.time, purchase.cost))
+  costs = repeated(courier.costs, cost => (cost.kind, cost.first_day, cost.last_day, cost.amount))
   repeated_trips(courier.trips).map(trip => Problem {
     sheet: :trips,
     origin: trip.origin,
@@ -69,6 +73,11 @@ pub fn find(courier: Courier) -> List<Problem> {
       sheet: :fuel,
       origin: purchase.origin,
       message: "this purchase is listed twice",
+    })
+    + costs.map(cost => Problem {
+      sheet: :costs,
+      origin: cost.origin,
+      message: "this cost is listed twice",
     })
 }
 
