@@ -567,6 +567,20 @@ test "a cost that's sent in again from another folder is refused" with scenarios
   })
 }
 
+test "a member whose only cost is for last year is refused" with scenarios {
+  var diary = Diary {
+    costs: "Ani,work,,2027-01-01,2027-01-31,62000\nBudi,work,,2026-01-01,2026-01-31,62000\n",
+  }
+
+  diary.add_morning("01-04", 1000, 1030)
+  diary.add_morning("01-04", 1000, 1030, "Budi")
+  scenarios.run(main, autostart: false, () => {
+    expect diary.report("--costs") == refused(
+      "p/odometer.csv:4: this courier has no row in costs.csv for any of their recorded days; if there were no costs, add a cost of 0"
+    )
+  })
+}
+
 test "a cost in an earlier folder doesn't change how its platform is printed" with scenarios {
   var diary = Diary {}
   diary.add_morning("01-04", 1000, 1030)

@@ -9,6 +9,23 @@ import ./work { Piece }
 
 pub data Shares { by_piece: List<Int>, not_taken: Int }
 
+// Finds costs with no recorded days to go by, and a courier whose costs are missing, who would look
+// better off than the rest.
+pub fn find_gaps(courier: Courier) -> List<Problem> {
+  first = courier.readings.min_by(reading => reading.time)
+    else return courier.costs.map(cost => Problem {
+      sheet: :costs,
+      origin: cost.origin,
+      message: "this courier has no odometer reading",
+    })
+
+  if courier.trips.is_empty() and courier.online.is_empty() { return [] }
+  recorded = fuel.recorded_days(courier)
+  if courier.costs.any(cost => recorded.count(cost.first_day, cost.last_day) > 0) { return [] }
+  message = "this courier has no row in costs.csv for any of their recorded days; if there were no costs, add a cost of 0"
+  [Problem { sheet: :odometer, origin: first.origin, message }]
+}
+
 // `distance` is what `fuel.divide` found.
 pub fn divide(courier: Courier, pieces: [Piece], distance: Distance) -> Shares {
   refuse_if_any(on_unworked_platforms(courier.costs, pieces))

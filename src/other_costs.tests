@@ -1,5 +1,5 @@
 import ./problems { Refused }
-import ./records { Rupiah }
+import ./records { Origin, Reading, Rupiah }
 import ./samples { cost, green, online, purchase, reading, red, trip }
 import ./work
 
@@ -86,6 +86,25 @@ test "nothing is taken off a member who never worked" {
   costs: List<Cost> = [cost(:work(none), 0, 0, 600), cost(:motorcycle, 0, 0, 30)]
   expect shares(Courier { ..short_day(costs), online: [], trips: [] })
     == Shares { by_piece: [], not_taken: 630 }
+}
+
+test "a member who worked needs a cost for a recorded day, or their earliest reading is named" {
+  var courier =
+    short_day([cost(:work(none), -9, -1, 5), cost(:motorcycle, 1, 3, 5), cost(:work(red), 5, 9, 5)])
+  courier.trips[0].expenses = 2000
+  courier.readings.insert(0, Reading {
+    time: 4 * 1440,
+    odometer: 300_000,
+    origin: Origin { line: 2 },
+  })
+
+  courier.readings[1].origin.line = 3
+  expect find_gaps(courier) is [only] and only.sheet == :odometer and only.origin.line == 3
+  expect find_gaps(Courier { ..courier, trips: [] }) == find_gaps(Courier { ..courier, online: [] })
+  expect find_gaps(Courier { ..courier, trips: [], online: [] }) == []
+
+  courier.costs.push(each(cost(:work(none), -9, 0, 0), cost(:motorcycle, 4, 4, 0)))
+  expect find_gaps(courier) == []
 }
 
 type BreakMeters = Int where 200_000 < it <= 2_000_000

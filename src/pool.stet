@@ -3,6 +3,7 @@ import csv
 import ./cells { BadRow }
 import ./ledger { Ledger, accounts_for, is_consistent }
 import ./names { Names }
+import ./other_costs
 import ./problems { Problem, Refused, Sheet, refuse_if_any }
 import ./records {
   Bonus, Cost, CostKind, Courier, District, Online, Origin, Platform, Purchase, Reading, Trip,
@@ -222,6 +223,7 @@ pub fn Pool.ledgers(self) -> List<Ledger> {
     }
 
     problems.append(repeats.find(courier))
+    if @with_costs { problems.append(other_costs.find_gaps(courier)) }
     ledger = Ledger.of(courier, @with_costs) catch refused {
       problems.extend(refused.problems)
       continue

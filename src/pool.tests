@@ -173,6 +173,12 @@ test "a bad cost is refused, with its line" {
   expect complaints_after(:costs, from, to) == ["costs:2: {message}"]
 }
 
+test "each cost of someone with no reading is refused" {
+  rows = "Anni,work,,2027-01-01,2027-01-31,0\nAnni,motorcycle,,2027-01-01,2027-01-31,5\n"
+  expect complaints(:costs, valid_file(:costs) + rows)
+    == [3, 4].map(line => "costs:{line}: this courier has no odometer reading")
+}
+
 test "a cost is written and limited as other amounts are" {
   expect complaints_after(:costs, "62000", each("", "-1", "62.000", "1000000001"))
     == ["costs:2: cost must be whole rupiah in digits alone, such as 12500, up to a billion"]
