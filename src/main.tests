@@ -508,6 +508,183 @@ test "a trip's expenses are taken off with --costs, and an empty cell is 0" with
   })
 }
 
+test "a day bears 1/31 of a month's costs, and the totals show the rest" with scenarios {
+  diary = Diary {
+    trips: "Ani,Kilat,Tebet,2027-01-04 08:00,2027-01-04 08:30,2027-01-04 09:30,40000,20,2000\n",
+    online: "Ani,Kilat,Tebet,2027-01-04 08:00,2027-01-04 10:00\n",
+    odometer: """
+      Ani,2027-01-04 08:00,1000
+      Ani,2027-01-04 10:00,1030
+      Ani,2027-01-04 20:00,1040
+      """,
+    fuel: "Ani,2027-01-04 07:50,12000\n",
+    costs: """
+      Ani,motorcycle,,2027-01-01,2027-01-31,310000
+      Ani,work,,2027-01-01,2027-01-31,62000
+      """,
+    has_expenses: true,
+  }
+
+  scenarios.run(main, autostart: false, () => {
+    expect diary.report("--costs --by platform") == CommandResult {
+      stdout: """
+        Take-home pay per working hour, in rupiah, after fuel and other costs
+
+                  Couriers    Low  Median   High     Pay  Bonus   Fuel  Other  Carry  Fetch  Wait
+        All work         1  9,750   9,750  9,750  20,000      0  4,500  5,750    50%    25%   25%
+
+        Platform  Couriers    Low  Median   High     Pay  Bonus   Fuel  Other  Carry  Fetch  Wait
+        Kilat            1  9,750   9,750  9,750  20,000      0  4,500  5,750    50%    25%   25%
+
+        Low and High are quartiles: the middle half of a group's couriers take home between them.
+        Pay, Bonus, Fuel and Other are per hour. Carry, Fetch and Wait are shares of working time.
+        Each of those seven is its own median, so they need not add up.
+        A group is left out unless at least 1 courier each worked 60 minutes or more in it.
+
+        Totals for 1 courier
+        Working hours                     2.0
+          carrying                        1.0
+          fetching                        0.5
+          waiting                         0.5
+        Kilometers carrying              20.0
+        Kilometers empty                 10.0
+        Kilometers off duty              10.0
+        Pay and bonuses                40,000
+        Fuel for work                   9,000
+        Other costs for work           11,500
+        Take-home pay                  19,500
+        Fuel off duty, not taken off    3,000
+        Other costs, not taken off    362,500
+
+        """,
+    }
+  })
+}
+
+test "a platform's subscription is borne by its own time, and phone data by all" with scenarios {
+  diary = Diary {
+    trips: """
+      Ani,Kilat,Tebet,2027-01-04 08:00,2027-01-04 08:30,2027-01-04 09:30,40000,20
+      Ani,Antar,Tebet,2027-01-04 11:00,2027-01-04 11:00,2027-01-04 12:00,30000,10
+      """,
+    online: """
+      Ani,Kilat,Tebet,2027-01-04 08:00,2027-01-04 12:00
+      Ani,Antar,Tebet,2027-01-04 10:00,2027-01-04 12:00
+      """,
+    odometer: """
+      Ani,2027-01-04 08:00,1000
+      Ani,2027-01-04 12:00,1042
+      """,
+    fuel: "Ani,2027-01-04 07:50,12600\n",
+    costs: """
+      Ani,work,Kilat,2027-01-04,2027-01-10,35000
+      Ani,work,,2027-01-01,2027-01-31,124000
+      """,
+  }
+
+  scenarios.run(main, autostart: false, () => {
+    expect diary.report("--costs --by platform --csv") == published_with_costs([
+      ",,,1,12100,12100,12100,17500,0,3150,2250,50,12,38",
+      "Antar,,,1,16400,16400,16400,20000,0,2600,1000,67,0,33",
+      "Kilat,,,1,9520,9520,9520,16000,0,3480,3000,40,20,40",
+    ])
+  })
+}
+
+test "costs count for days off but not for a break, and a cost of 0 will do" with scenarios {
+  var diary = Diary {
+    costs: """
+      Ani,motorcycle,,2027-01-01,2027-01-31,310000
+      Ani,work,,2027-01-01,2027-01-31,31000
+      Ani,motorcycle,,2027-01-05,2027-01-09,90000
+      Budi,motorcycle,,2027-01-01,2027-01-31,310000
+      Budi,work,,2027-01-01,2027-01-31,31000
+      Citra,work,,2027-01-01,2027-01-31,0
+      Dewi,work,,2026-12-29,2027-01-04,14000
+      Dewi,work,,2027-01-05,2027-01-11,14000
+      Eko,motorcycle,,2027-01-04,2027-01-04,30000
+      """,
+  }
+
+  diary.add_morning("01-04", 1000, 1030, "Ani", "Cilandak")
+  diary.add_morning("01-10", 1630, 1660, "Ani", "Cilandak")
+  diary.add_morning("01-04", 1000, 1030, "Budi", "Gambir")
+  diary.add_morning("01-10", 1170, 1200, "Budi", "Gambir")
+  diary.add_morning("01-04", 1000, 1030, "Citra", "Menteng")
+  diary.add_morning("01-04", 1000, 1030, "Dewi", "Senen")
+  diary.add_morning("01-04", 1000, 1030, "Eko", "Tebet")
+  diary.fuel = diary.fuel
+    .replace("Budi,2027-01-04 07:50,9000", "Budi,2027-01-04 07:50,30000")
+    .replace("Budi,2027-01-10 07:50,9000", "Budi,2027-01-10 07:50,30000")
+  scenarios.run(main, autostart: false, () => {
+    expect diary.report("--costs --by district --csv") == published_with_costs([
+      ",,,5,8500,10000,14500,20000,0,4500,5500,50,25,25",
+      ",Cilandak,,1,10000,10000,10000,20000,0,4500,5500,50,25,25",
+      ",Gambir,,1,8500,8500,8500,20000,0,4500,7000,50,25,25",
+      ",Menteng,,1,15500,15500,15500,20000,0,4500,0,50,25,25",
+      ",Senen,,1,14500,14500,14500,20000,0,4500,1000,50,25,25",
+      ",Tebet,,1,500,500,500,20000,0,4500,15000,50,25,25",
+    ])
+  })
+}
+
+test "a canceled trip's expenses go with its minutes, and take-home pay may be negative"
+    with scenarios {
+  diary = Diary {
+    trips: """
+      Ani,Kilat,Tebet,2027-01-04 09:00,2027-01-04 09:30,2027-01-04 10:30,40000,20,
+      Ani,Kilat,Tebet,2027-01-04 10:50,,2027-01-04 11:10,2000,,2000
+      """,
+    online: "Ani,Kilat,Tebet,2027-01-04 09:00,2027-01-04 13:00\n",
+    odometer: """
+      Ani,2027-01-04 09:00,1000
+      Ani,2027-01-04 13:00,1038
+      """,
+    fuel: "Ani,2027-01-04 07:50,11400\n",
+    costs: """
+      Ani,motorcycle,,2027-01-04,2027-01-04,19000
+      Ani,work,,2027-01-04,2027-01-04,4000
+      """,
+    has_expenses: true,
+  }
+
+  scenarios.run(main, autostart: false, () => {
+    expect diary.report("--costs --by time") == CommandResult {
+      stdout: """
+        Take-home pay per working hour, in rupiah, after fuel and other costs
+
+                       Couriers     Low  Median    High     Pay  Bonus   Fuel  Other  Carry  Fetch  Wait
+        All work              1   1,400   1,400   1,400  10,500      0  2,850  6,250    25%    21%   54%
+
+        Time of day    Couriers     Low  Median    High     Pay  Bonus   Fuel  Other  Carry  Fetch  Wait
+        Morning 06-11         1   8,600   8,600   8,600  20,500      0  3,900  8,000    50%    33%   17%
+        Midday 11-15          1  -5,800  -5,800  -5,800     500      0  1,800  4,500     0%     8%   92%
+
+        Low and High are quartiles: the middle half of a group's couriers take home between them.
+        Pay, Bonus, Fuel and Other are per hour. Carry, Fetch and Wait are shares of working time.
+        Each of those seven is its own median, so they need not add up.
+        A group is left out unless at least 1 courier each worked 60 minutes or more in it.
+
+        Totals for 1 courier
+        Working hours                    4.0
+          carrying                       1.0
+          fetching                       0.8
+          waiting                        2.2
+        Kilometers carrying             20.0
+        Kilometers empty                18.0
+        Kilometers off duty              0.0
+        Pay and bonuses               42,000
+        Fuel for work                 11,400
+        Other costs for work          25,000
+        Take-home pay                  5,600
+        Fuel off duty, not taken off       0
+        Other costs, not taken off         0
+
+        """,
+    }
+  })
+}
+
 test "without --costs, the records of other costs aren't read" with scenarios {
   var diary = morning_with_expenses("parking")
   diary.costs = "Ani,motorcycle,,2027-01-01,2027-01-31,310000\nAni,tires,,soon,,a lot\n"
