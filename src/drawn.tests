@@ -1,7 +1,8 @@
 // Makes a courier's valid records from generated values.
-import ./records { Bonus, Courier, Online, Platform, Trip }
-import ./samples { north, online, purchase, reading, south, trip }
+import ./records { Bonus, Cost, CostKind, Courier, Online, Platform, Trip }
+import ./samples { cost, north, online, purchase, reading, south, trip }
 import ./timeline { Period }
+import ./work
 
 pub type App = Int where 0 <= it <= 2
 pub type Start = Int where 0 <= it <= 60
@@ -20,6 +21,7 @@ pub data Ride {
   fetch: Length,
   carry: Length?,  // This is none if it's canceled.
   pay: u8,
+  expenses: u8,
   pace: Pace,
   habit: Habit,
 }
@@ -38,6 +40,11 @@ pub type NearLimit = Int where 198 <= it <= 204
 // A time after the day's work, which ends with a reading. It may be a break or fall just short.
 pub data Absence { hours: Hours, km: NearLimit }
 
+// Days from that of the work. With `Length`, a bill may cover absences, or no recorded day at all.
+pub type FirstDay = Int where -3 <= it <= 7
+
+pub data Bill { is_motorcycle: Bool, app: App?, first_day: FirstDay, more_days: Length, amount: u8 }
+
 pub const opening = 330  // Half an hour before night turns to morning.
 pub const closing = 500
 pub const first_reading = 320
@@ -46,7 +53,7 @@ pub const meters_a_minute = 2500  // The odometer turns steadily, and outruns an
 pub const fuel_cost = 999_999_937
 
 pub fn courier(day: Day) -> Courier {
-  trips = day.rides.map(drawn_trip)
+  trips = day.rides.map(ride => Trip { ..drawn_trip(ride), expenses: Int(ride.expenses) * 100_003 })
   shifts = day.shifts.map(drawn_online)
   var times = [last_reading, first_reading, closing] + day.stops.map(stop => opening + 2 * stop)
   for index, ride in day.rides {
@@ -88,6 +95,26 @@ pub fn courier_with_absences(day: Day, absences: [Absence]) -> Courier {
   }
 
   records
+}
+
+// Adds the bills, apart from any for a platform with no working time, and a cost of 0 for the day
+// of the work. No two have the same amount.
+pub fn with_bills(records: Courier, bills: [Bill]) -> Courier {
+  worked = work.divide(records).map(piece => piece.stage.platform)
+  var costs: List<Cost> = [cost(:work(none), 0, 0, 0)]
+  for index, bill in bills {
+    kind: CostKind = if bill.is_motorcycle {
+      :motorcycle
+    } else {
+      :work(bill.app.map(app => Platform(app)))
+    }
+
+    if kind is :work(some(platform)) and not worked.has(platform) { continue }
+    amount = Int(bill.amount) * 3_000_017 + index + 1
+    costs.push(cost(kind, bill.first_day, bill.first_day + bill.more_days, amount))
+  }
+
+  Courier { ..records, costs }
 }
 
 fn drawn_trip(ride: Ride) -> Trip {

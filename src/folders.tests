@@ -10,7 +10,7 @@ pub const platforms: List<Text> = ["Antar", "Kilat", "Laju"]
 pub const districts: List<Text> = ["Tanah Abang", "Tebet"]
 
 table header(sheet: Sheet) -> Str {
-  :trips    => "courier,platform,district,accepted,picked_up,ended,pay,km,order"
+  :trips    => "courier,platform,district,accepted,picked_up,ended,pay,km,order,expenses"
   :online   => "courier,platform,district,start,end"
   :bonuses  => "courier,platform,start,end,target,amount"
   :odometer => "courier,time,km"
@@ -42,7 +42,7 @@ fn rows(courier: Courier, sheet: Sheet) -> List<Text> {
       place = "{platforms[Int(trip.platform)]},{districts[Int(trip.district)]}"
       times =
         "{clock(trip.accepted)},{trip.picked_up.map(at => clock(at)) else ""},{clock(trip.ended)}"
-      "{place},{times},{trip.pay},{km(trip.carried)},{order}"
+      "{place},{times},{trip.pay},{km(trip.carried)},{order},{trip.expenses}"
     })
     :online => courier.online.map(online => {
       place = "{platforms[Int(online.platform)]},{districts[Int(online.district)]}"
@@ -55,12 +55,22 @@ fn rows(courier: Courier, sheet: Sheet) -> List<Text> {
     })
     :odometer => courier.readings.map(reading => "{clock(reading.time)},{km(reading.odometer)}")
     :fuel => courier.purchases.map(purchase => "{clock(purchase.time)},{purchase.cost}")
-    :costs => []
+    :costs => courier.costs.map(cost => {
+      kind = match cost.kind {
+        :motorcycle => "motorcycle,"
+        :work(none) => "work,"
+        :work(some(platform)) => "work,{platforms[Int(platform)]}"
+      }
+
+      "{kind},{date(cost.first_day)},{date(cost.last_day)},{cost.amount}"
+    })
   }
 }
 
 fn km(meters: Int) -> Text { "{meters / 1000}.{(meters % 1000 / 10).zero_pad(2)}" }
 
+fn date(day: Int) -> Text { "2027-01-{(4 + day).zero_pad(2)}" }
+
 fn clock(minute: Int) -> Text {
-  "2027-01-04 {(minute / 60).zero_pad(2)}:{(minute % 60).zero_pad(2)}"
+  "{date(0)} {(minute / 60).zero_pad(2)}:{(minute % 60).zero_pad(2)}"
 }

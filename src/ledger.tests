@@ -1,6 +1,6 @@
 // Compares the ledger with a model that looks at one minute at a time, and never rounds.
-import ./drawn { Absence, Day, closing, first_reading, meters_a_minute, opening }
-import ./records { Bonus, Online, Trip }
+import ./drawn { Absence, Bill, Day, closing, first_reading, meters_a_minute, opening }
+import ./records { Bonus, CostKind, Online, Trip }
 
 fn is_on(ride: Trip, minute: Int) -> Bool {
   ride.accepted <= minute < ride.ended or minute == (ride.picked_up else ride.accepted)
@@ -71,8 +71,8 @@ fn is_riding_for_work(courier: Courier, minute: Int) -> Bool {
   false
 }
 
-// What's left of a courier's riding and fuel once their breaks are taken out.
-data Rest { meters: Int, fuel: Int }
+// What's left of a courier's riding, fuel and days once their breaks are taken out.
+data Rest { meters: Int, fuel: Int, days: List<Int> }
 
 fn Rest.fuel_for(self, meters: F64) -> F64 { meters * F64(@fuel) / F64(@meters) }
 
@@ -90,11 +90,23 @@ fn outside_breaks(courier: Courier) -> Rest {
   }
 
   kept = courier.purchases.filter(purchase => not days_off.has(purchase.time / 1440))
-  Rest { meters, fuel: kept.sum(purchase => Int(purchase.cost)) }
+  days = List.filled_by(readings[readings.size - 1].time / 1440 + 1, date => date)
+  Rest {
+    meters,
+    fuel: kept.sum(purchase => Int(purchase.cost)),
+    days: days.filter(date => not days_off.has(date)),
+  }
 }
 
 // One trip's or one app's part of one minute.
-data Share { cell: Cell, time: Tally, pay: F64 = 0.0, bonus: F64 = 0.0, meters: F64 = 0.0 }
+data Share {
+  cell: Cell,
+  time: Tally,
+  pay: F64 = 0.0,
+  bonus: F64 = 0.0,
+  expenses: F64 = 0.0,
+  meters: F64 = 0.0,
+}
 
 fn shares_at(courier: Courier, minute: Int) -> List<Share> {
   day_part: DayPart = if minute < 360 { :night } else { :morning }
@@ -113,6 +125,7 @@ fn shares_at(courier: Courier, minute: Int) -> List<Share> {
       },
       pay: F64(ride.pay) / size,
       bonus: courier.bonuses.sum(bonus => model_bonus(bonus, courier.trips, index)) / size,
+      expenses: F64(ride.expenses) / size,
       meters: if is_loaded(ride, minute) {
         F64(ride.carried) / count_minutes(at => is_loaded(ride, at))
       } else {
@@ -185,6 +198,56 @@ test "the ledger agrees with a model that goes minute by minute" (
     )
     fuel_used = rest.fuel_for(model_meters(parts, shares, carrying, at_work))
     expect is_near(tally.fuel, fuel_used, 4 * (shares.size + 1))
+  }
+}
+
+// What the costs of one kind come to, a recorded day at a time.
+fn model_due(courier: Courier, kind: CostKind, rest: Rest) -> F64 {
+  var due = 0.0
+  for cost in courier.costs.filter(each => each.kind == kind) {
+    for date in cost.first_day..=cost.last_day {
+      if rest.days.has(date) {
+        due += F64(cost.amount) / F64(cost.last_day - cost.first_day + 1)
+      }
+    }
+  }
+
+  due
+}
+
+fn all_seconds(shares: [Share]) -> F64 { F64(shares.sum(share => share.time.seconds())) }
+
+test "other costs agree with the model, and change nothing else" (
+  day: Day,
+  absences: List<Absence>,
+  bills: List<Bill>,
+) {
+  courier = drawn.with_bills(drawn.courier_with_absences(day, absences), bills)
+  rest = outside_breaks(courier)
+  (ledger, without) = (Ledger.of(courier, with_costs: true), Ledger.of(courier))
+  expect ledger.other_not_taken + ledger.cells.values().sum(tally => tally.other)
+    == courier.costs.sum(cost => Int(cost.amount)) + courier.trips.sum(ride => Int(ride.expenses))
+  expect without == Ledger {
+    ..ledger,
+    cells: Map.of_pairs(ledger.cells.map((cell, tally) => (cell, Tally { ..tally, other: 0 }))),
+    other_not_taken: 0,
+  }
+
+  // The test above checks the ledger's distances.
+  carrying = F64(ledger.distance.carrying)
+  at_work = ledger.distance.carrying + ledger.distance.empty
+  shares =
+    List.filled_by(closing - opening, at => shares_at(courier, opening + at)).flat_map(now => now)
+  for cell, parts in shares.group_by(share => share.cell) {
+    on_platform = shares.filter(share => share.cell.platform == cell.platform)
+    exact = parts.sum(share => share.expenses)
+      + model_due(courier, :motorcycle, rest) * model_meters(parts, shares, carrying, at_work)
+        / F64(rest.meters)
+      + model_due(courier, :work(none), rest) * all_seconds(parts) / all_seconds(shares)
+      + model_due(courier, :work(cell.platform), rest) * all_seconds(parts)
+        / all_seconds(on_platform)
+    expect ledger.cells[cell].other >= 0
+    expect is_near(ledger.cells[cell].other, exact, 4 * (parts.size + 1) + courier.costs.size)
   }
 }
 

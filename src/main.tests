@@ -1,7 +1,7 @@
 // These tests run the real main on a simulated machine.
 import csv
 import server/scenarios { CommandResult, run_command, write_file }
-import ./drawn { Day }
+import ./drawn { Bill, Day }
 import ./folders { Folder }
 import ./ledger { Ledger }
 import ./plain_report { Split }
@@ -786,15 +786,18 @@ fn total(report: Str, title: Str) -> Int? {
 // from those to what's printed.
 test "the report agrees with a plain version, for members whose rows are in several folders" (
   days: [Day; 9],
+  bills: [List<Bill>; 9],
+  with_costs: Bool,
   starts: [Folder; 9],
   split: Split,
   minimum: Minimum,
   minutes: Minutes,
 ) with scenarios {
-  couriers = days.map(day => drawn.courier(day))
+  couriers = List.filled_by(9, at => drawn.with_bills(drawn.courier(days[at]), bills[at]))
   workers = couriers.filter(courier => courier.trips.size + courier.online.size > 0)
-  ledgers = couriers.map(courier => Ledger.of(courier))
+  ledgers = couriers.map(courier => Ledger.of(courier, with_costs))
   var command = "{folders.all} --min-couriers {minimum} --min-minutes {minutes}"
+  if with_costs { command.add(" --costs") }
   if split.platform { command.add(" --by platform") }
   if split.district { command.add(" --by district") }
   if split.time { command.add(" --by time") }
@@ -804,7 +807,7 @@ test "the report agrees with a plain version, for members whose rows are in seve
     [Split {}, split]
   }
 
-  expected = splits.flat_map(each => plain_report.rows(ledgers, each, minimum, minutes))
+  expected = splits.flat_map(each => plain_report.rows(ledgers, each, minimum, minutes, with_costs))
   scenarios.run(main, autostart: false, () => {
     folders.write(couriers, starts)
     (as_csv, as_text) = (run_command("{command} --csv"), run_command(command))
@@ -826,6 +829,16 @@ test "the report agrees with a plain version, for members whose rows are in seve
     off_duty = ledgers.sum(ledger => ledger.private_fuel)
     expect total(report, "Fuel off duty") == off_duty
     expect total(report, "Fuel for work") == couriers.size * drawn.fuel_cost - off_duty
+    if with_costs {
+      not_taken = ledgers.sum(ledger => ledger.other_not_taken)
+      expect total(report, "Other costs, not taken off") == not_taken
+      expect total(report, "Other costs for work")
+        == couriers.sum(
+          courier => courier.costs.sum(cost => Int(cost.amount))
+            + courier.trips.sum(trip => Int(trip.expenses))
+        ) - not_taken
+    }
+
     expect not report.lower_ascii().contains("member")
   })
 }

@@ -5,7 +5,13 @@ import ./ledger { Cell, Ledger, Tally }
 pub data Split { platform: Bool = false, district: Bool = false, time: Bool = false }
 
 // Returns the cells of each row that --csv prints for this split, in order.
-pub fn rows(ledgers: [Ledger], split: Split, couriers: Int, minutes: Int) -> List<List<Text>> {
+pub fn rows(
+  ledgers: [Ledger],
+  split: Split,
+  couriers: Int,
+  minutes: Int,
+  with_costs: Bool,
+) -> List<List<Text>> {
   labels = Set.of(ledgers.flat_map(ledger => ledger.cells.keys().map(cell => label(cell, split))))
   var table_rows = List<List<Text>>()
   for wanted in labels.keys().sorted_by(names => (names[0], names[1], names[2].last_bytes(5))) {
@@ -17,7 +23,7 @@ pub fn rows(ledgers: [Ledger], split: Split, couriers: Int, minutes: Int) -> Lis
       }))
       .filter(tallies => seconds(tallies) >= 60 * minutes)
     if sample.size >= couriers {
-      table_rows.push(wanted + figures(sample).map(each => "{each}"))
+      table_rows.push(wanted + figures(sample, with_costs).map(each => "{each}"))
     }
   }
 
@@ -36,12 +42,12 @@ fn seconds(tallies: [Tally]) -> Int {
   tallies.sum(tally => tally.carrying + tally.fetching + tally.waiting)
 }
 
-fn figures(sample: [List<Tally>]) -> List<Int> {
-  [
+fn figures(sample: [List<Tally>], with_costs: Bool) -> List<Int> {
+  var all: List<Int> = [
     sample.size,
-    quantile(sample, 0.25, tally => 3600 * (tally.pay + tally.bonus - tally.fuel)),
-    quantile(sample, 0.5, tally => 3600 * (tally.pay + tally.bonus - tally.fuel)),
-    quantile(sample, 0.75, tally => 3600 * (tally.pay + tally.bonus - tally.fuel)),
+    quantile(sample, 0.25, tally => 3600 * (tally.pay + tally.bonus - tally.fuel - tally.other)),
+    quantile(sample, 0.5, tally => 3600 * (tally.pay + tally.bonus - tally.fuel - tally.other)),
+    quantile(sample, 0.75, tally => 3600 * (tally.pay + tally.bonus - tally.fuel - tally.other)),
     quantile(sample, 0.5, tally => 3600 * tally.pay),
     quantile(sample, 0.5, tally => 3600 * tally.bonus),
     quantile(sample, 0.5, tally => 3600 * tally.fuel),
@@ -49,6 +55,12 @@ fn figures(sample: [List<Tally>]) -> List<Int> {
     quantile(sample, 0.5, tally => 100 * tally.fetching),
     quantile(sample, 0.5, tally => 100 * tally.waiting),
   ]
+
+  if with_costs {
+    all.insert(7, quantile(sample, 0.5, tally => 3600 * tally.other))
+  }
+
+  all
 }
 
 fn quantile(sample: [List<Tally>], fraction: F64, amount: fn(Tally) -> Int) -> Int {
