@@ -1,6 +1,6 @@
 #!/bin/sh
 # A quarter's records from 300 couriers. The hours, every rupiah and the range for all work have to
-# match the generator's.
+# match the generator's, with and without --costs.
 set -eu
 
 expected=$(python3 "$(dirname "$0")/make_records.py" pool 300 90)
@@ -11,4 +11,9 @@ actual=$(tr -d , < out | awk '
   /^Pay and bonuses/ { income = $NF }
   /^Fuel (for work|off duty)/ { fuel += $NF }
   END { printf "%s %s %.0f\n%s", hours, income, fuel, range }')
+"$PROGRAM" pool --costs > out
+actual=$(echo "$actual"; tr -d , < out | awk '
+  /^All work/ { range = $3 " " $4 " " $5 " " $6 }
+  /^Other costs/ { other += $NF }
+  END { printf "%.0f\n%s", other, range }')
 test "$actual" = "$expected" || { echo "expected $expected, but got $actual"; exit 1; }

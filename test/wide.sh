@@ -14,12 +14,14 @@ sheets = {
     "bonuses": ["courier,platform,start,end,target,amount"],
     "odometer": ["courier,time,km"],
     "fuel": ["courier,time,cost"],
+    "costs": ["courier,kind,platform,first_day,last_day,cost"],
 }
 for number in range(40_000):
     name, five = f"M{number}", number // 5
     sheets["online"].append(f"{name},P{five},D{five},{day} 05:00,{day} 19:00")
     sheets["odometer"] += [f"{name},{day} 05:00,0", f"{name},{day} 19:00,10"]
     sheets["fuel"].append(f"{name},{day} 05:00,0")
+    sheets["costs"].append(f"{name},work,P{five},{day},{day},1000")
 
 for sheet, lines in sheets.items():
     with open(f"pool/{sheet}.csv", "w") as file:
@@ -35,6 +37,7 @@ expect_groups() {
 }
 
 expect_groups 16005
+expect_groups 16005 --costs
 expect_groups 8000 --by platform --by district
 expect_groups 40000 --by platform --by time
 expect_groups 40000 --by platform --by district --by time
