@@ -275,6 +275,8 @@ pub fn share_as_fuel(
   pieces: [Piece],
   distance: Distance,
 ) -> (List<Int>, Int) {
+  claim result.0.size == pieces.size and result.0.sum() + result.1 == cost
+
   outside_breaks = Distance { ..distance, private: distance.private - breaks_of(courier).meters }
   share_by_distance(cost, outside_breaks, pieces, meters_carried(courier.trips, pieces))
 }

@@ -69,6 +69,16 @@ pub spec fn accounts_for(ledger: Ledger, courier: Courier) -> Bool {
   has_time and has_money and fuel.is_divided_by_duty(courier, ledger.distance, ledger.private_fuel)
 }
 
+// Every rupiah of the other costs is either taken off once or counted as not taken off.
+pub spec fn accounts_for_costs(ledger: Ledger, courier: Courier, with_costs: Bool) -> Bool {
+  taken_off = ledger.cells.values().sum(tally => tally.other)
+  if with_costs {
+    taken_off + ledger.other_not_taken == other_costs.paid(courier)
+  } else {
+    taken_off == 0 and ledger.other_not_taken == 0
+  }
+}
+
 pub spec fn is_consistent(courier: Courier) -> Bool {
   fuel.is_steady(courier.readings.sorted_by(reading => reading.time))
     and (every trip in courier.trips { fuel.is_on_odometer(trip, courier.readings) })
@@ -78,6 +88,7 @@ pub spec fn is_consistent(courier: Courier) -> Bool {
 pub fn Ledger.of(courier: Courier, with_costs: Bool = false) -> Ledger {
   claim if succeeds { is_consistent(courier) }
   claim if succeeds { accounts_for(result, courier) }
+  claim if succeeds { accounts_for_costs(result, courier, with_costs) }
   claim if succeeds { (result.cells.size > 0) == work.has_worked(courier) }
 
   fuel.check_records(courier)
@@ -102,6 +113,10 @@ pub fn Ledger.of(courier: Courier, with_costs: Bool = false) -> Ledger {
 fn Ledger.take_off(edit self, shares: Shares, pieces: [Piece]) {
   require shares.by_piece.size == pieces.size
 
+  claim @cells.values().sum(tally => tally.other)
+    == (old @cells).values().sum(tally => tally.other) + shares.by_piece.sum()
+  claim @other_not_taken == old @other_not_taken + shares.not_taken
+
   for index, piece in pieces { @cells[cell_of(piece)].other += shares.by_piece[index] }
   @other_not_taken += shares.not_taken
 }
@@ -115,6 +130,7 @@ fn add_up(pieces: [Piece], pay: [Int], bonus: [Int], cost: [Int]) -> Map<Cell, T
   claim result.values().sum(tally => tally.pay) == pay.sum()
   claim result.values().sum(tally => tally.bonus) == bonus.sum()
   claim result.values().sum(tally => tally.fuel) == cost.sum()
+  claim result.values().sum(tally => tally.other) == 0
   claim (result.size > 0) == (pieces.size > 0)
 
   var cells = Map<Cell, Tally>()

@@ -9,6 +9,10 @@ import ./work { Piece }
 
 pub data Shares { by_piece: List<Int>, not_taken: Int }
 
+pub spec fn paid(courier: Courier) -> Int {
+  courier.costs.sum(cost => cost.amount) + courier.trips.sum(trip => trip.expenses)
+}
+
 // Finds costs with no recorded days to go by, and a courier whose costs are missing, who would look
 // better off than the rest.
 pub fn find_gaps(courier: Courier) -> List<Problem> {
@@ -28,6 +32,11 @@ pub fn find_gaps(courier: Courier) -> List<Problem> {
 
 // `distance` is what `fuel.divide` found.
 pub fn divide(courier: Courier, pieces: [Piece], distance: Distance) -> Shares {
+  claim if succeeds {
+    result.by_piece.size == pieces.size
+      and result.by_piece.sum() + result.not_taken == paid(courier)
+  }
+
   refuse_if_any(on_unworked_platforms(courier.costs, pieces))
   due = add_up(courier.costs, fuel.recorded_days(courier))
   expenses = courier.trips.map(trip => Int(trip.expenses))
@@ -69,8 +78,14 @@ data Due {
 }
 
 fn add_up(costs: [Cost], recorded: Days) -> Due {
+  claim result.motorcycle + result.all_work + result.by_platform.values().sum() + result.unrecorded
+    == costs.sum(cost => cost.amount)
+
   var due = Due {}
-  for cost in costs {
+  for at, cost in costs {
+    invariant due.motorcycle + due.all_work + due.by_platform.values().sum() + due.unrecorded
+      == costs[..at].sum(each => each.amount)
+
     share = recorded_share(cost, recorded)
     due.unrecorded += cost.amount - share
     match cost.kind {
@@ -91,12 +106,16 @@ fn recorded_share(cost: Cost, recorded: Days) -> Int {
 
 // Returns each piece's share, and what's left, which is all of it if the courier never worked.
 fn spread_over_time(amount: Int, pieces: [Piece]) -> (List<Int>, Int) {
+  claim result.0.size == pieces.size and result.0.sum() + result.1 == amount
+
   if pieces.is_empty() { return ([], amount) }
   (money.split(amount, pieces.map(piece => piece.seconds)), 0)
 }
 
 // Returns each piece's share of its own platform's amount. Each platform must have working time.
 fn spread_over_platforms(amounts: Map<Platform, Int>, pieces: [Piece]) -> List<Int> {
+  claim result.size == pieces.size and result.sum() == amounts.values().sum()
+
   var positions = Map<Platform, List<Size>>()
   for index, piece in pieces {
     positions.get_or_insert(piece.stage.platform, []).push(index)

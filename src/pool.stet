@@ -1,7 +1,7 @@
 // Reads members' CSV files into one pool of records.
 import csv
 import ./cells { BadRow }
-import ./ledger { Ledger, accounts_for, is_consistent }
+import ./ledger { Ledger, accounts_for, accounts_for_costs, is_consistent }
 import ./names { Names }
 import ./other_costs
 import ./problems { Problem, Refused, Sheet, refuse_if_any }
@@ -205,7 +205,7 @@ fn read_period(row: csv.Reader) -> Period? {
 // Returns a ledger for each member, unless anything is wrong with anyone's records.
 pub fn Pool.ledgers(self) -> List<Ledger> {
   // Every member has one ledger, with all of their time and money.
-  claim if succeeds { are_ledgers_of(result, @couriers) }
+  claim if succeeds { are_ledgers_of(result, @couriers, @with_costs) }
 
   // Nothing is reported if a row couldn't be read, or if anyone's records repeat or disagree.
   claim if succeeds {
@@ -217,7 +217,7 @@ pub fn Pool.ledgers(self) -> List<Ledger> {
   refuse_if_any(@problems)
   var ledgers = List<Ledger>(), problems = List<Problem>()
   for at, courier in @couriers {
-    invariant if problems.is_empty() { are_ledgers_of(ledgers, @couriers[..at]) }
+    invariant if problems.is_empty() { are_ledgers_of(ledgers, @couriers[..at], @with_costs) }
     invariant if problems.is_empty() {
       every done in @couriers[..at] { repeats.has_none(done) and is_consistent(done) }
     }
@@ -236,9 +236,10 @@ pub fn Pool.ledgers(self) -> List<Ledger> {
   ledgers
 }
 
-spec fn are_ledgers_of(ledgers: [Ledger], couriers: [Courier]) -> Bool {
+spec fn are_ledgers_of(ledgers: [Ledger], couriers: [Courier], with_costs: Bool) -> Bool {
   ledgers.size == couriers.size and every index, each in ledgers {
     accounts_for(each, couriers[index])
+      and accounts_for_costs(each, couriers[index], with_costs)
       and (each.cells.size > 0) == work.has_worked(couriers[index])
   }
 }
