@@ -73,6 +73,19 @@ spec fn is_on_break(minute: Int, readings: [Reading], courier: Courier) -> Bool 
   }
 }
 
+// The day is from that of the first reading to that of the last, and isn't a break's whole day.
+pub spec fn is_recorded(day: Int, courier: Courier) -> Bool {
+  is_recorded_in(day, courier.readings.sorted_by(reading => reading.time), courier)
+}
+
+spec fn is_recorded_in(day: Int, readings: [Reading], courier: Courier) -> Bool {
+  opaque
+
+  readings.size > 0
+    and readings[0].time.floor_div(1440) <= day <= readings[readings.size - 1].time.floor_div(1440)
+    and not is_on_break(1440 * day, readings, courier)
+}
+
 spec fn spent_in_breaks(readings: [Reading], courier: Courier) -> Int {
   courier.purchases.sum(purchase => if is_on_break(purchase.time, readings, courier) {
     purchase.cost
@@ -422,18 +435,39 @@ fn is_day_off(minute: Minute, readings: [Reading], outings: [Outing]) -> Bool {
 
 // The days from that of the first reading to that of the last, without the breaks' whole days.
 pub fn recorded_days(courier: Courier) -> Days {
+  claim every day: Int { result.has(day) == is_recorded(day, courier) }
+
   readings = in_order(courier.readings)
   outings = outings_of(courier)
   var recorded = Days.new()
-  for index, from in readings {
-    day = minutes.day(from.time)
-    if readings.get(index + 1) is some(to) and not is_break(from, to, outings) {
-      recorded.add(day, minutes.day(to.time))
-    } else {
-      recorded.add(day, day + 1)
+  var from = readings.first() else return recorded
+  for index in 1..readings.size {
+    invariant from == readings[index - 1]
+    invariant recorded.ends_by(from.time.floor_div(1440))
+    invariant every day: Int {
+      recorded.has(day)
+        == (readings[0].time.floor_div(1440) <= day < from.time.floor_div(1440)
+          and not is_on_break(1440 * day, readings[..index], courier))
     }
+
+    to = readings[index]
+    start = minutes.day(from.time)
+    recorded.add(start, if is_break(from, to, outings) { start + 1 } else { minutes.day(to.time) })
+    from = to
   }
 
+  last = minutes.day(from.time)
+  prove every each in readings { each.time.floor_div(1440) <= last }
+  prove not is_on_break(1440 * last, readings, courier)
+  prove every day: Int {
+    recorded.has(day)
+      == (readings[0].time.floor_div(1440) <= day < last
+        and not is_on_break(1440 * day, readings, courier))
+  }
+
+  recorded.add(last, last + 1)
+  prove every day: Int { recorded.has(day) == is_recorded_in(day, readings, courier) }
+  prove identical(readings, courier.readings.sorted_by(reading => reading.time))
   recorded
 }
 

@@ -13,9 +13,21 @@ pub spec fn paid(courier: Courier) -> Int {
   courier.costs.sum(cost => cost.amount) + courier.trips.sum(trip => trip.expenses)
 }
 
+spec fn recorded_days_of(cost: Cost, courier: Courier) -> Int {
+  range_list(cost.first_day, cost.last_day + 1).count(day => fuel.is_recorded(day, courier))
+}
+
+// Each cost has readings to go by, and a courier who worked has a cost for some recorded day.
+pub spec fn has_no_gaps(courier: Courier) -> Bool {
+  if courier.readings.size == 0 { return courier.costs.size == 0 }
+  not work.has_worked(courier) or any cost in courier.costs { recorded_days_of(cost, courier) > 0 }
+}
+
 // Finds costs with no recorded days to go by, and a courier whose costs are missing, who would look
 // better off than the rest.
 pub fn find_gaps(courier: Courier) -> List<Problem> {
+  claim result.is_empty() == has_no_gaps(courier)
+
   first = courier.readings.min_by(reading => reading.time)
     else return courier.costs.map(cost => Problem {
       sheet: :costs,
@@ -25,6 +37,11 @@ pub fn find_gaps(courier: Courier) -> List<Problem> {
 
   if courier.trips.is_empty() and courier.online.is_empty() { return [] }
   recorded = fuel.recorded_days(courier)
+  prove every cost in courier.costs {
+    range_list(cost.first_day, cost.last_day + 1).count(day => recorded.has(day))
+      == recorded_days_of(cost, courier)
+  }
+
   if courier.costs.any(cost => recorded.count(cost.first_day, cost.last_day) > 0) { return [] }
   message = "this courier has no row in costs.csv for any of their recorded days; if there were no costs, add a cost of 0"
   [Problem { sheet: :odometer, origin: first.origin, message }]

@@ -213,6 +213,11 @@ pub fn Pool.ledgers(self) -> List<Ledger> {
       and every courier in @couriers { repeats.has_none(courier) and is_consistent(courier) }
   }
 
+  // Nor is it if a cost has no readings to go by, or if someone who worked has no costs.
+  claim if succeeds and @with_costs {
+    every courier in @couriers { other_costs.has_no_gaps(courier) }
+  }
+
   // A row that couldn't be read would make the others look wrong, so those are reported alone.
   refuse_if_any(@problems)
   var ledgers = List<Ledger>(), problems = List<Problem>()
@@ -220,6 +225,10 @@ pub fn Pool.ledgers(self) -> List<Ledger> {
     invariant if problems.is_empty() { are_ledgers_of(ledgers, @couriers[..at], @with_costs) }
     invariant if problems.is_empty() {
       every done in @couriers[..at] { repeats.has_none(done) and is_consistent(done) }
+    }
+
+    invariant if problems.is_empty() and @with_costs {
+      every done in @couriers[..at] { other_costs.has_no_gaps(done) }
     }
 
     problems.append(repeats.find(courier))
