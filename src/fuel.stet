@@ -289,6 +289,7 @@ pub fn share_as_fuel(
   distance: Distance,
 ) -> (List<Int>, Int) {
   claim result.0.size == pieces.size and result.0.sum() + result.1 == cost
+  claim if cost >= 0 { money.has_none_negative(result.0) and result.1 >= 0 }
 
   outside_breaks = Distance { ..distance, private: distance.private - breaks_of(courier).meters }
   share_by_distance(cost, outside_breaks, pieces, meters_carried(courier.trips, pieces))
@@ -315,6 +316,7 @@ fn share_by_distance(
   require carried.size == pieces.size
 
   claim result.0.size == pieces.size and result.0.sum() + result.1 == cost
+  claim if cost >= 0 { money.has_none_negative(result.0) and result.1 >= 0 }
   claim {
     meters = distance.carrying + distance.empty + distance.private
     if meters == 0 {

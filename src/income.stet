@@ -111,6 +111,7 @@ pub fn bonus_by_trip(bonuses: [Bonus], trips: [Trip]) -> List<Int> {
 // trip's pieces that are `wanted`.
 pub fn spread_over_trips(amounts: [Int], pieces: [Piece], wanted: fn(Piece) -> Bool) -> List<Int> {
   claim result.size == pieces.size and result.sum() == amounts.sum()
+  claim if money.has_none_negative(amounts) { money.has_none_negative(result) }
 
   var by_trip = List.filled(amounts.size, List<Size>())
   for index, piece in pieces {

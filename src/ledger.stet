@@ -2,6 +2,7 @@
 import ./fuel { Distance }
 import ./income
 import ./minutes { DayPart }
+import ./money
 import ./other_costs { Shares }
 import ./records { Courier, District, Platform }
 import ./work { Piece }
@@ -116,6 +117,7 @@ fn Ledger.take_off(edit self, shares: Shares, pieces: [Piece]) {
   claim @cells.values().sum(tally => tally.other)
     == (old @cells).values().sum(tally => tally.other) + shares.by_piece.sum()
   claim @other_not_taken == old @other_not_taken + shares.not_taken
+  claim if money.has_none_negative(shares.by_piece) { only_adds_costs(self, old self) }
 
   for index, piece in pieces { @cells[cell_of(piece)].other += shares.by_piece[index] }
   @other_not_taken += shares.not_taken
@@ -162,4 +164,24 @@ fn time_of(piece: Piece) -> Tally {
     :fetching => Tally { fetching: piece.seconds }
     :waiting => Tally { waiting: piece.seconds }
   }
+}
+
+// Taking off the other costs changes no time, distance, pay, bonus or fuel, and raises take-home
+// pay in no cell, so in no group of cells either.
+pub proof fn costs_change_nothing_else(courier: Courier) {
+  claim if Ledger.of(courier, true) succeeds {
+    Ledger.of(courier, false) succeeds
+      and only_adds_costs(Ledger.of(courier, true), Ledger.of(courier, false))
+  }
+}
+
+spec fn only_adds_costs(after: Ledger, before: Ledger) -> Bool {
+  after.distance == before.distance
+    and after.private_fuel == before.private_fuel
+    and (every cell: Cell { after.cells.has(cell) == before.cells.has(cell) })
+    and every cell, tally in before.cells {
+      after.cells.get(cell) is some(now)
+        and Tally { ..now, other: tally.other } == tally
+        and now.other >= tally.other
+    }
 }

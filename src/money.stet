@@ -5,6 +5,7 @@ import decimal
 pub fn split(amount: Int, weights: [Int]) -> List<Int> {
   claim result.size == weights.size and result.sum() == amount
   claim every index, share in result { is_share(share, amount, weights[index], weights.sum()) }
+  claim if amount >= 0 { has_none_negative(result) }
 
   if amount == 0 { return List.filled(weights.size, 0) }
   decimal.split_by_weights(amount, weights) else panic("something has to bear the amount")
@@ -13,6 +14,10 @@ pub fn split(amount: Int, weights: [Int]) -> List<Int> {
 // It's less than one unit from `amount * part / whole`.
 pub spec fn is_share(share: Int, amount: Int, part: Int, whole: Int) -> Bool {
   if amount == 0 { share == 0 } else { -whole < share * whole - amount * part < whole }
+}
+
+pub spec fn has_none_negative(amounts: [Int]) -> Bool {
+  every amount in amounts { amount >= 0 }
 }
 
 pub fn split_equally(amount: Int, count: Size) -> List<Int> {
@@ -25,6 +30,7 @@ pub fn add_pairs(left: [Int], right: [Int]) -> List<Int> {
   require left.size == right.size
 
   claim result.size == left.size and result.sum() == left.sum() + right.sum()
+  claim if has_none_negative(left) and has_none_negative(right) { has_none_negative(result) }
 
   List.filled_by(left.size, index => left[index] + right[index])
 }
@@ -36,6 +42,8 @@ pub fn add_at(edit totals: List<Int>, positions: [Size], shares: [Int]) {
   claim every index in 0..totals.size {
     positions.has(index) or totals[index] == (old totals)[index]
   }
+
+  claim if has_none_negative(old totals) and has_none_negative(shares) { has_none_negative(totals) }
 
   for at, share in shares { totals[positions[at]] += share }
 }

@@ -54,6 +54,10 @@ pub fn divide(courier: Courier, pieces: [Piece], distance: Distance) -> Shares {
       and result.by_piece.sum() + result.not_taken == paid(courier)
   }
 
+  claim if succeeds {
+    money.has_none_negative(result.by_piece) and result.not_taken >= 0
+  }
+
   refuse_if_any(on_unworked_platforms(courier.costs, pieces))
   due = add_up(courier.costs, fuel.recorded_days(courier))
   expenses = courier.trips.map(trip => Int(trip.expenses))
@@ -86,12 +90,14 @@ fn on_unworked_platforms(costs: [Cost], pieces: [Piece]) -> List<Problem> {
     })
 }
 
+type Amount = Int where it >= 0
+
 // The costs' shares for the recorded days, by what bears them, and what's left for other days.
 data Due {
-  motorcycle: Int = 0,
-  all_work: Int = 0,
-  by_platform: Map<Platform, Int> = Map(),
-  unrecorded: Int = 0,
+  motorcycle: Amount = 0,
+  all_work: Amount = 0,
+  by_platform: Map<Platform, Amount> = Map(),
+  unrecorded: Amount = 0,
 }
 
 fn add_up(costs: [Cost], recorded: Days) -> Due {
@@ -116,22 +122,26 @@ fn add_up(costs: [Cost], recorded: Days) -> Due {
 }
 
 fn recorded_share(cost: Cost, recorded: Days) -> Int {
+  claim 0 <= result <= cost.amount
+
   days = cost.last_day - cost.first_day + 1
   counted = recorded.count(cost.first_day, cost.last_day)
-  money.split(cost.amount, [counted, days - counted])[0]
+  Int(cost.amount).mul_div(counted, days, :half_up) else panic("a share is no more than the cost")
 }
 
 // Returns each piece's share, and what's left, which is all of it if the courier never worked.
-fn spread_over_time(amount: Int, pieces: [Piece]) -> (List<Int>, Int) {
+fn spread_over_time(amount: Amount, pieces: [Piece]) -> (List<Int>, Int) {
   claim result.0.size == pieces.size and result.0.sum() + result.1 == amount
+  claim money.has_none_negative(result.0) and result.1 >= 0
 
   if pieces.is_empty() { return ([], amount) }
   (money.split(amount, pieces.map(piece => piece.seconds)), 0)
 }
 
 // Returns each piece's share of its own platform's amount. Each platform must have working time.
-fn spread_over_platforms(amounts: Map<Platform, Int>, pieces: [Piece]) -> List<Int> {
+fn spread_over_platforms(amounts: Map<Platform, Amount>, pieces: [Piece]) -> List<Int> {
   claim result.size == pieces.size and result.sum() == amounts.values().sum()
+  claim money.has_none_negative(result)
 
   var positions = Map<Platform, List<Size>>()
   for index, piece in pieces {
