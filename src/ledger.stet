@@ -70,14 +70,22 @@ pub spec fn accounts_for(ledger: Ledger, courier: Courier) -> Bool {
   has_time and has_money and fuel.is_divided_by_duty(courier, ledger.distance, ledger.private_fuel)
 }
 
-// Every rupiah of the other costs is either taken off once or counted as not taken off.
+// Every rupiah of the other costs is either taken off once or counted as not taken off, and
+// those that name a platform stay on it.
 pub spec fn accounts_for_costs(ledger: Ledger, courier: Courier, with_costs: Bool) -> Bool {
   taken_off = ledger.cells.values().sum(tally => tally.other)
   if with_costs {
-    taken_off + ledger.other_not_taken == other_costs.paid(courier)
+    taken_off + ledger.other_not_taken == other_costs.paid(courier) and every platform: Platform {
+      other_costs.is_own_burden(other_on(platform, ledger), platform, courier)
+    }
   } else {
     taken_off == 0 and ledger.other_not_taken == 0
   }
+}
+
+spec fn other_on(platform: Platform, ledger: Ledger) -> Int {
+  ledger.cells.entry_list()
+    .sum(cell => if cell.key.platform == platform { cell.value.other } else { 0 })
 }
 
 pub spec fn is_consistent(courier: Courier) -> Bool {
@@ -118,8 +126,21 @@ fn Ledger.take_off(edit self, shares: Shares, pieces: [Piece]) {
     == (old @cells).values().sum(tally => tally.other) + shares.by_piece.sum()
   claim @other_not_taken == old @other_not_taken + shares.not_taken
   claim if money.has_none_negative(shares.by_piece) { only_adds_costs(self, old self) }
+  claim every platform: Platform {
+    other_on(platform, self)
+      == other_on(platform, old self) + other_costs.borne_by(platform, pieces, shares.by_piece)
+  }
 
-  for index, piece in pieces { @cells[cell_of(piece)].other += shares.by_piece[index] }
+  for index, piece in pieces {
+    invariant every platform: Platform {
+      other_on(platform, self)
+        == other_on(platform, old self)
+          + other_costs.borne_by(platform, pieces[..index], shares.by_piece[..index])
+    }
+
+    @cells[cell_of(piece)].other += shares.by_piece[index]
+  }
+
   @other_not_taken += shares.not_taken
 }
 
@@ -133,6 +154,7 @@ fn add_up(pieces: [Piece], pay: [Int], bonus: [Int], cost: [Int]) -> Map<Cell, T
   claim result.values().sum(tally => tally.bonus) == bonus.sum()
   claim result.values().sum(tally => tally.fuel) == cost.sum()
   claim result.values().sum(tally => tally.other) == 0
+  claim every _, tally in result { tally.other == 0 }
   claim (result.size > 0) == (pieces.size > 0)
 
   var cells = Map<Cell, Tally>()

@@ -30,6 +30,7 @@ pub fn add_pairs(left: [Int], right: [Int]) -> List<Int> {
   require left.size == right.size
 
   claim result.size == left.size and result.sum() == left.sum() + right.sum()
+  claim every index, sum in result { sum == left[index] + right[index] }
   claim if has_none_negative(left) and has_none_negative(right) { has_none_negative(result) }
 
   List.filled_by(left.size, index => left[index] + right[index])

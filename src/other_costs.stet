@@ -4,24 +4,10 @@ import ./fuel { Distance }
 import ./income
 import ./money
 import ./problems { Problem, refuse_if_any }
-import ./records { Cost, Courier, Platform }
+import ./records { Cost, CostKind, Courier, Platform }
 import ./work { Piece }
 
 pub data Shares { by_piece: List<Int>, not_taken: Int }
-
-pub spec fn paid(courier: Courier) -> Int {
-  courier.costs.sum(cost => cost.amount) + courier.trips.sum(trip => trip.expenses)
-}
-
-spec fn recorded_days_of(cost: Cost, courier: Courier) -> Int {
-  range_list(cost.first_day, cost.last_day + 1).count(day => fuel.is_recorded(day, courier))
-}
-
-// Each cost has readings to go by, and a courier who worked has a cost for some recorded day.
-pub spec fn has_no_gaps(courier: Courier) -> Bool {
-  if courier.readings.size == 0 { return courier.costs.size == 0 }
-  not work.has_worked(courier) or any cost in courier.costs { recorded_days_of(cost, courier) > 0 }
-}
 
 // Finds costs with no recorded days to go by, and a courier whose costs are missing, who would look
 // better off than the rest.
@@ -58,20 +44,30 @@ pub fn divide(courier: Courier, pieces: [Piece], distance: Distance) -> Shares {
     money.has_none_negative(result.by_piece) and result.not_taken >= 0
   }
 
+  claim if succeeds {
+    every platform: Platform {
+      is_own_burden(borne_by(platform, pieces, result.by_piece), platform, courier)
+    }
+  }
+
   refuse_if_any(on_unworked_platforms(courier.costs, pieces))
-  due = add_up(courier.costs, fuel.recorded_days(courier))
+  due = add_up(courier)
   expenses = courier.trips.map(trip => Int(trip.expenses))
   by_trip = income.spread_over_trips(expenses, pieces, _ => true)
   (by_distance, off_duty) = fuel.share_as_fuel(due.motorcycle, courier, pieces, distance)
   (by_time, unworked) = spread_over_time(due.all_work, pieces)
   by_platform = spread_over_platforms(due.by_platform, pieces)
-  Shares {
-    by_piece: money.add_pairs(
-      money.add_pairs(by_trip, by_distance),
-      money.add_pairs(by_time, by_platform),
-    ),
-    not_taken: due.unrecorded + off_duty + unworked,
+  unnamed = money.add_pairs(money.add_pairs(by_trip, by_distance), by_time)
+  by_piece = money.add_pairs(unnamed, by_platform)
+  prove every platform: Platform {
+    0
+      <= borne_by(platform, pieces, by_piece) - borne_by(platform, pieces, by_platform)
+      <= unnamed.sum()
+  } by {
+    bears_part(platform, pieces, by_piece, by_platform)
   }
+
+  Shares { by_piece, not_taken: due.unrecorded + off_duty + unworked }
 }
 
 // An app that was on only during other platforms' trips has no working time.
@@ -100,16 +96,23 @@ data Due {
   unrecorded: Amount = 0,
 }
 
-fn add_up(costs: [Cost], recorded: Days) -> Due {
+fn add_up(courier: Courier) -> Due {
   claim result.motorcycle + result.all_work + result.by_platform.values().sum() + result.unrecorded
-    == costs.sum(cost => cost.amount)
+    == courier.costs.sum(cost => cost.amount)
+  claim is_due(result, courier.costs, courier)
 
+  costs = courier.costs
+  recorded = fuel.recorded_days(courier)
   var due = Due {}
   for at, cost in costs {
     invariant due.motorcycle + due.all_work + due.by_platform.values().sum() + due.unrecorded
       == costs[..at].sum(each => each.amount)
+    invariant is_due(due, costs[..at], courier)
 
     share = recorded_share(cost, recorded)
+    prove range_list(cost.first_day, cost.last_day + 1).count(day => recorded.has(day))
+      == recorded_days_of(cost, courier)
+    prove share == share_of(cost, courier)
     due.unrecorded += cost.amount - share
     match cost.kind {
       :motorcycle => due.motorcycle += share
@@ -123,10 +126,23 @@ fn add_up(costs: [Cost], recorded: Days) -> Due {
 
 fn recorded_share(cost: Cost, recorded: Days) -> Int {
   claim 0 <= result <= cost.amount
+  claim result == part_of(
+    cost.amount,
+    range_list(cost.first_day, cost.last_day + 1).count(day => recorded.has(day)),
+    cost.last_day - cost.first_day + 1,
+  )
 
   days = cost.last_day - cost.first_day + 1
   counted = recorded.count(cost.first_day, cost.last_day)
-  Int(cost.amount).mul_div(counted, days, :half_up) else panic("a share is no more than the cost")
+  prorate(cost.amount, counted, days)
+}
+
+fn prorate(amount: Amount, days: Int, all_days: Int) -> Int {
+  proved require 0 <= days <= all_days and all_days > 0
+
+  claim result == part_of(amount, days, all_days) and 0 <= result <= amount
+
+  amount.mul_div(days, all_days, :half_up) else panic("a share is no more than the cost")
 }
 
 // Returns each piece's share, and what's left, which is all of it if the courier never worked.
@@ -142,6 +158,9 @@ fn spread_over_time(amount: Amount, pieces: [Piece]) -> (List<Int>, Int) {
 fn spread_over_platforms(amounts: Map<Platform, Amount>, pieces: [Piece]) -> List<Int> {
   claim result.size == pieces.size and result.sum() == amounts.values().sum()
   claim money.has_none_negative(result)
+  claim every platform: Platform {
+    borne_by(platform, pieces, result) == (amounts.get(platform) else 0)
+  }
 
   var positions = Map<Platform, List<Size>>()
   for index, piece in pieces {
@@ -150,9 +169,106 @@ fn spread_over_platforms(amounts: Map<Platform, Amount>, pieces: [Piece]) -> Lis
 
   var shares = List.filled(pieces.size, 0)
   for platform, amount in amounts {
+    invariant every each: Platform {
+      borne_by(each, pieces, shares) == if _rest.has(each) { 0 } else { amounts.get(each) else 0 }
+    }
+
     own = positions[platform]
+    prove every index in own {
+      index < pieces.size and pieces[index].stage.platform == platform
+    }
+
+    spec before = shares
     money.add_at(edit shares, own, money.split(amount, own.map(index => pieces[index].seconds)))
+    proof adds_to_one_platform(platform, pieces, before, shares)
   }
 
   shares
+}
+
+// The terms that the claims above use.
+
+pub spec fn paid(courier: Courier) -> Int {
+  courier.costs.sum(cost => cost.amount) + courier.trips.sum(trip => trip.expenses)
+}
+
+spec fn recorded_days_of(cost: Cost, courier: Courier) -> Int {
+  range_list(cost.first_day, cost.last_day + 1).count(day => fuel.is_recorded(day, courier))
+}
+
+// Each cost has readings to go by, and a courier who worked has a cost for some recorded day.
+pub spec fn has_no_gaps(courier: Courier) -> Bool {
+  if courier.readings.size == 0 { return courier.costs.size == 0 }
+  not work.has_worked(courier) or any cost in courier.costs { recorded_days_of(cost, courier) > 0 }
+}
+
+// The cost's share for the courier's recorded days.
+spec fn share_of(cost: Cost, courier: Courier) -> Int {
+  opaque
+
+  part_of(cost.amount, recorded_days_of(cost, courier), cost.last_day - cost.first_day + 1)
+}
+
+// To the nearest rupiah. A half goes up.
+spec fn part_of(amount: Int, days: Int, all_days: Int) -> Int {
+  if all_days <= 0 { 0 } else { (2 * amount * days + all_days).floor_div(2 * all_days) }
+}
+
+spec fn due_for(kind: CostKind, costs: [Cost], courier: Courier) -> Int {
+  costs.sum(cost => if cost.kind == kind { share_of(cost, courier) } else { 0 })
+}
+
+spec fn is_due(due: Due, costs: [Cost], courier: Courier) -> Bool {
+  due.motorcycle == due_for(:motorcycle, costs, courier)
+    and due.all_work == due_for(:work(none), costs, courier)
+    and every platform: Platform {
+      (due.by_platform.get(platform) else 0) == due_for(:work(platform), costs, courier)
+    }
+}
+
+// A platform's time bears all that's due for the costs that name it, and beyond that no more than
+// is due for those that name none.
+pub spec fn is_own_burden(amount: Int, platform: Platform, courier: Courier) -> Bool {
+  own = due_for(:work(platform), courier.costs, courier)
+  unnamed = due_for(:work(none), courier.costs, courier)
+    + due_for(:motorcycle, courier.costs, courier)
+    + courier.trips.sum(trip => trip.expenses)
+  own <= amount <= own + unnamed
+}
+
+// The sum of the shares of the platform's pieces.
+pub spec fn borne_by(platform: Platform, pieces: [Piece], shares: [Int]) -> Int {
+  range_list(0, min(pieces.size, shares.size))
+    .sum(index => if pieces[index].stage.platform == platform { shares[index] } else { 0 })
+}
+
+proof fn adds_to_one_platform(platform: Platform, pieces: [Piece], before: [Int], after: [Int]) {
+  require before.size == pieces.size, after.size == pieces.size
+  require every index, piece in pieces {
+    piece.stage.platform == platform or after[index] == before[index]
+  }
+
+  claim every each: Platform {
+    borne_by(each, pieces, after) - borne_by(each, pieces, before)
+      == if each == platform { after.sum() - before.sum() } else { 0 }
+  }
+
+  if pieces.size > 0 {
+    last = pieces.size - 1
+    adds_to_one_platform(platform, pieces[..last], before[..last], after[..last])
+  }
+}
+
+proof fn bears_part(platform: Platform, pieces: [Piece], sums: [Int], own: [Int]) {
+  require sums.size == pieces.size, own.size == pieces.size
+  require every index in 0..pieces.size { own[index] <= sums[index] }
+
+  claim 0
+    <= borne_by(platform, pieces, sums) - borne_by(platform, pieces, own)
+    <= sums.sum() - own.sum()
+
+  if pieces.size > 0 {
+    last = pieces.size - 1
+    bears_part(platform, pieces[..last], sums[..last], own[..last])
+  }
 }
