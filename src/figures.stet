@@ -101,7 +101,14 @@ pub fn rows(ledgers: [Ledger], by: [Dimension], policy: Policy) -> List<Row> {
     }
   }
 
-  groups.filter_map(group => row_for(group, samples[group], policy))
+  published = groups.filter_map(group => row_for(group, samples[group], policy))
+  prove every group in groups {
+    if samples[group].size >= policy.min_couriers {
+      any row in published { row.group == group }
+    }
+  }
+
+  published
 }
 
 // Returns, for each group, the tallies of the couriers who worked long enough in it. It goes by
