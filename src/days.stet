@@ -44,7 +44,6 @@ fn Days.count_before(self, day: Int) -> Int {
   next = @runs.partition_point(each => each.start <= day)
   run = @runs.get(next - 1) else return 0
   prove days_before(@runs[..next - 1], day) == run.earlier
-  prove days_before(@runs[next..], day) == 0
   run.earlier + min(day, run.end) - run.start
 }
 

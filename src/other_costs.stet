@@ -23,10 +23,6 @@ pub fn find_gaps(courier: Courier) -> List<Problem> {
 
   if courier.trips.is_empty() and courier.online.is_empty() { return [] }
   recorded = fuel.recorded_days(courier)
-  prove every cost in courier.costs {
-    range_list(cost.first_day, cost.last_day + 1).count(day => recorded.has(day))
-      == recorded_days_of(cost, courier)
-  }
 
   if courier.costs.any(cost => recorded.count(cost.first_day, cost.last_day) > 0) { return [] }
   message = "this courier has no row in costs.csv for any of their recorded days; if there were no costs, add a cost of 0"

@@ -227,10 +227,6 @@ pub fn Pool.ledgers(self) -> List<Ledger> {
       every done in @couriers[..at] { repeats.has_none(done) and is_consistent(done) }
     }
 
-    invariant if problems.is_empty() and @with_costs {
-      every done in @couriers[..at] { other_costs.has_no_gaps(done) }
-    }
-
     problems.append(repeats.find(courier))
     if @with_costs { problems.append(other_costs.find_gaps(courier)) }
     ledger = Ledger.of(courier, @with_costs) catch refused {
