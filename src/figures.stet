@@ -2,7 +2,7 @@
 import ./fuel { Distance }
 import ./ledger { Cell, Ledger, Tally }
 import ./minutes { DayPart }
-import ./records { District, Platform }
+import ./records { District, Platform, Rupiah }
 
 pub type CourierCount = Int where it >= 1
 pub type MinuteCount = Int where 1 <= it <= 1_000_000_000
@@ -34,13 +34,17 @@ fn group_of(cell: Cell, by: [Dimension]) -> Group {
 
 pub data Quartiles { low: Int, median: Int, high: Int }
 
-// Every figure in a row is a quartile, and none is a sum or a mean. Otherwise a reader could take
+// Those of a group's couriers who take home less than the floor.
+pub data BelowFloor { couriers: Size }
+
+// Every amount in a row is a quartile, and none is a sum or a mean. Otherwise a reader could take
 // the published groups from the whole, and be left with the few couriers of a withheld one.
 pub type Row {
   pub readonly group: Group,
   pub readonly couriers: Size,
-  pub readonly take_home: Quartiles,  // Rupiah an hour.
-  pub readonly pay: Int,              // These four are medians, in rupiah an hour.
+  pub readonly take_home: Quartiles,      // Rupiah an hour.
+  pub readonly below_floor: BelowFloor?,  // This is none if no floor was given.
+  pub readonly pay: Int,                  // These four are medians, in rupiah an hour.
   pub readonly bonus: Int,
   pub readonly fuel: Int,
   pub readonly other: Int,
@@ -50,7 +54,12 @@ pub type Row {
 }
 
 // Returns a row for each group that may be published. There's one ledger for each courier.
-pub fn rows(ledgers: [Ledger], by: [Dimension], policy: Policy) -> List<Row> {
+pub fn rows(
+  ledgers: [Ledger],
+  by: [Dimension],
+  policy: Policy,
+  floor: Rupiah? = none,
+) -> List<Row> {
   // No row is drawn from too few couriers.
   claim every row in result { policy.min_couriers <= row.couriers <= ledgers.size }
   claim every row in result {
@@ -101,7 +110,7 @@ pub fn rows(ledgers: [Ledger], by: [Dimension], policy: Policy) -> List<Row> {
     }
   }
 
-  published = groups.filter_map(group => row_for(group, samples[group], policy))
+  published = groups.filter_map(group => row_for(group, samples[group], policy, floor))
   prove every group in groups {
     if samples[group].size >= policy.min_couriers {
       any row in published { row.group == group }
@@ -176,7 +185,7 @@ fn tally_groups(ledger: Ledger, by: [Dimension]) -> Map<Group, Tally> {
   tallies
 }
 
-fn row_for(group: Group, sample: [Tally], policy: Policy) -> Row? {
+fn row_for(group: Group, sample: [Tally], policy: Policy, floor: Rupiah?) -> Row? {
   proved require every tally in sample { seconds_of(tally) > 0 }
 
   // A group is published just when enough couriers have worked long enough in it.
@@ -187,20 +196,22 @@ fn row_for(group: Group, sample: [Tally], policy: Policy) -> Row? {
   }
 
   if sample.size < policy.min_couriers { return none }
-  summarize(group, sample)
+  summarize(group, sample, floor)
 }
 
-fn summarize(group: Group, sample: [Tally]) -> Row {
+fn summarize(group: Group, sample: [Tally], floor: Rupiah?) -> Row {
   proved require every tally in sample { seconds_of(tally) > 0 }
 
   claim result.group == group and result.couriers == sample.size
   claim is_range_of(result.take_home, sample.map(tally => rate_of(tally)))
 
   hour = 3600
+  take_home = sample.map(tally => rate(tally.take_home(), hour, tally.seconds()))
   Row {
     group,
     couriers: sample.size,
-    take_home: rates(sample, hour, tally => tally.take_home()),
+    take_home: quartiles(take_home),
+    below_floor: floor.map(amount => below_floor(take_home, amount)),
     pay: rates(sample, hour, tally => tally.pay).median,
     bonus: rates(sample, hour, tally => tally.bonus).median,
     fuel: rates(sample, hour, tally => tally.fuel).median,
@@ -209,6 +220,10 @@ fn summarize(group: Group, sample: [Tally]) -> Row {
     fetching: rates(sample, 100, tally => tally.fetching).median,
     waiting: rates(sample, 100, tally => tally.waiting).median,
   }
+}
+
+fn below_floor(take_home: [Int], floor: Rupiah) -> BelowFloor {
+  BelowFloor { couriers: take_home.count(hourly => hourly < floor) }
 }
 
 // The quartiles of each courier's `amount` for every `seconds` that they worked.

@@ -25,6 +25,7 @@ test "a row has the quartiles of its couriers' own hourly rates" {
       group: Group { platform: red },
       couriers: 3,
       take_home: Quartiles { low: 13_500, median: 18_500, high: 23_500 },
+      below_floor: none,
       pay: 20_000,
       bonus: 500,
       fuel: 2000,
@@ -34,6 +35,12 @@ test "a row has the quartiles of its couriers' own hourly rates" {
       waiting: 30,
     },
   ]
+}
+
+test "a courier is below a floor that's above their rate, and not one that equals it" {
+  (floor, count) = each((0, 0), (8500, 0), (8501, 1), (28_500, 2), (28_501, 3))
+  [row] = rows(three_on_red(), [], three, Rupiah(floor)) else panic("all work is one row")
+  expect row.below_floor?.couriers == count
 }
 
 test "a large group's figures are drawn from all of its couriers, in any order" {

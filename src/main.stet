@@ -8,6 +8,7 @@ import system
 import ./figures { CourierCount, Dimension, Group, MinuteCount, Policy }
 import ./pool { Pool }
 import ./problems { Problem, Refused, Sheet }
+import ./records { Rupiah }
 import ./report { Report, Table }
 
 // Pools couriers' records into take-home pay per working hour. Each FOLDER holds trips.csv,
@@ -17,13 +18,14 @@ data Options {
   by: List<Dimension>,             // print one table, split by this; repeat it to combine several
   costs: Bool,                     // also take off the costs that aren't fuel
   csv: Bool,                       // print the tables as CSV, for a spreadsheet
+  floor: Rupiah?,                  // show how many take home less than this an hour
   min_couriers: CourierCount = 5,  // publish a group only if it has N couriers
   min_minutes: MinuteCount = 60,   // count a courier in a group after N minutes of work there
 }
 
 type Folders = List<cli.File> where it.size > 0
 
-Options is cli.Cli { folders as "FOLDER", by as "--by" }
+Options is cli.Cli { folders as "FOLDER", by as "--by", floor as "--floor RUPIAH" }
 
 type TooFewCouriers {}
 
@@ -84,8 +86,10 @@ fn make_report(options: Options) -> Report {
   Report {
     policy,
     with_costs: options.costs,
+    floor: options.floor,
     totals,
-    tables: groupings(options.by).map(by => Table { by, rows: figures.rows(ledgers, by, policy) }),
+    tables: groupings(options.by)
+      .map(by => Table { by, rows: figures.rows(ledgers, by, policy, options.floor) }),
     platforms: records.platforms.spellings,
     districts: records.districts.spellings,
   }

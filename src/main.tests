@@ -773,6 +773,26 @@ test "a cost in an earlier folder doesn't change how its platform is printed" wi
   })
 }
 
+test "a floor is a whole number from 0 to a billion" with scenarios {
+  with_members(() => {
+    expect run_command("{everyone} --floor {each("0", "1000000000")}").exit_code == 0
+    for value in [
+      "16.000", "16,000", "-1", "1000000001", "99999999999999999999", "Rp1", "1e3", "",
+    ] {
+      result = run_command("{everyone} --floor {value}")
+      expect result.exit_code == 2 and result.stdout == "" and result.stderr.contains("--floor")
+    }
+  })
+}
+
+test "Below comes right after High, and goes by each courier's rate in the group" with scenarios {
+  with_members(() => {
+    rows = csv.rows(run_command("{everyone} --by district --csv --floor 16200").stdout, ',')
+    expect rows.map(row => row[6..8].join(" "))
+      == ["take_home_high below_floor", "17200 2", "21400 0", "13000 5"]
+  })
+}
+
 type Minimum = Int where 1 <= it <= 10
 type Minutes = Int where 1 <= it <= 60
 

@@ -3,12 +3,14 @@ import csv
 import printf
 import unicode { Align }
 import ./figures { Dimension, Group, Policy, Row, Totals }
+import ./records { Rupiah }
 
 pub data Table { by: List<Dimension>, rows: List<Row> }
 
 pub data Report {
   policy: Policy,
   with_costs: Bool,
+  floor: Rupiah?,
   totals: Totals,
   tables: List<Table>,
   platforms: List<Text>,
@@ -16,14 +18,17 @@ pub data Report {
 }
 
 fn Report.headings(self) -> List<Text> {
+  floor = if @floor is none { "" } else { "Below" }
   costs = if @with_costs { "Fuel Other" } else { "Fuel" }
-  "Couriers Low Median High Pay Bonus {costs} Carry Fetch Wait".words().map(name => "{name}")
+  "Couriers Low Median High {floor} Pay Bonus {costs} Carry Fetch Wait".words()
+    .map(name => "{name}")
 }
 
 fn Report.csv_header(self) -> Text {
+  floor = if @floor is none { "" } else { "below_floor" }
   costs = if @with_costs { "fuel other" } else { "fuel" }
   "platform district time_of_day couriers take_home_low take_home_median take_home_high "
-    + "pay bonus {costs} carrying_percent fetching_percent waiting_percent"
+    + "{floor} pay bonus {costs} carrying_percent fetching_percent waiting_percent"
 }
 
 pub fn Report.text(self) -> Text {
@@ -68,7 +73,8 @@ pub fn Report.csv(self) -> Text {
 fn Report.amounts(self, row: Row) -> List<Int> {
   range = row.take_home
   costs: List<Int> = if @with_costs { [row.fuel, row.other] } else { [row.fuel] }
-  [row.couriers, range.low, range.median, range.high, row.pay, row.bonus] + costs
+  floor: List<Int> = if row.below_floor is some(below) { [below.couriers] } else { [] }
+  [row.couriers, range.low, range.median, range.high] + floor + [row.pay, row.bonus] + costs
 }
 
 fn percentages(row: Row) -> List<Int> { [row.carrying, row.fetching, row.waiting] }
