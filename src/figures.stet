@@ -35,7 +35,10 @@ fn group_of(cell: Cell, by: [Dimension]) -> Group {
 pub data Quartiles { low: Int, median: Int, high: Int }
 
 // Those of a group's couriers who take home less than the floor.
-pub data BelowFloor { couriers: Size }
+pub data BelowFloor {
+  couriers: Size,
+  median_shortfall: Int?,  // Rupiah an hour. This is none if they're too few to publish.
+}
 
 // Every amount in a row is a quartile, and none is a sum or a mean. Otherwise a reader could take
 // the published groups from the whole, and be left with the few couriers of a withheld one.
@@ -196,10 +199,10 @@ fn row_for(group: Group, sample: [Tally], policy: Policy, floor: Rupiah?) -> Row
   }
 
   if sample.size < policy.min_couriers { return none }
-  summarize(group, sample, floor)
+  summarize(group, sample, policy, floor)
 }
 
-fn summarize(group: Group, sample: [Tally], floor: Rupiah?) -> Row {
+fn summarize(group: Group, sample: [Tally], policy: Policy, floor: Rupiah?) -> Row {
   proved require every tally in sample { seconds_of(tally) > 0 }
 
   claim result.group == group and result.couriers == sample.size
@@ -211,7 +214,7 @@ fn summarize(group: Group, sample: [Tally], floor: Rupiah?) -> Row {
     group,
     couriers: sample.size,
     take_home: quartiles(take_home),
-    below_floor: floor.map(amount => below_floor(take_home, amount)),
+    below_floor: floor.map(amount => below_floor(take_home, amount, policy)),
     pay: rates(sample, hour, tally => tally.pay).median,
     bonus: rates(sample, hour, tally => tally.bonus).median,
     fuel: rates(sample, hour, tally => tally.fuel).median,
@@ -222,8 +225,14 @@ fn summarize(group: Group, sample: [Tally], floor: Rupiah?) -> Row {
   }
 }
 
-fn below_floor(take_home: [Int], floor: Rupiah) -> BelowFloor {
-  BelowFloor { couriers: take_home.count(hourly => hourly < floor) }
+// The median is drawn from only those who are below, so they have to meet the minimum themselves.
+fn below_floor(take_home: [Int], floor: Rupiah, policy: Policy) -> BelowFloor {
+  shortfalls = take_home.filter(hourly => hourly < floor).map(hourly => floor - hourly)
+  is_enough = shortfalls.size >= policy.min_couriers
+  BelowFloor {
+    couriers: shortfalls.size,
+    median_shortfall: if is_enough { quartiles(shortfalls).median } else { none },
+  }
 }
 
 // The quartiles of each courier's `amount` for every `seconds` that they worked.

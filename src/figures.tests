@@ -43,6 +43,21 @@ test "a courier is below a floor that's above their rate, and not one that equal
   expect row.below_floor?.couriers == count
 }
 
+test "the median shortfall is of those who are below, and a half goes to the even rupiah" {
+  take_home: List<Int> = [900, -7, 100, 5000, 101, 0]
+  expect below_floor(take_home, 101, three) == BelowFloor { couriers: 3, median_shortfall: 101 }
+  expect below_floor(take_home, 1000, three) == BelowFloor { couriers: 5, median_shortfall: 900 }
+  expect [5001, 5002, 5003].map(
+    floor => below_floor(take_home, Rupiah(floor), three).median_shortfall
+  ) == [4900, 4902, 4902]
+}
+
+test "a shortfall is withheld if too few are below, though the group has enough couriers" {
+  (floor, count) = each((0, 0), (8501, 1), (28_500, 2))
+  [row] = rows(three_on_red(), [], three, Rupiah(floor)) else panic("all work is one row")
+  expect row.below_floor == BelowFloor { couriers: Size(count), median_shortfall: none }
+}
+
 test "a large group's figures are drawn from all of its couriers, in any order" {
   step = each(1, 7, 500)
   ledgers = List.filled_by(501, at => ledger_of([hour(red, north, at * step % 501 * 100)]))

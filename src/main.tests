@@ -793,6 +793,24 @@ test "Below comes right after High, and goes by each courier's rate in the group
   })
 }
 
+// The five take home 14,200 to 18,200 in all, 21,400 in Menteng and 7,000 to 15,000 in Tebet.
+test "Short is given only where the minimum number of couriers are below" with scenarios {
+  with_members(() => {
+    (options, expected) = each(
+      ("--floor 14201", "1 - / 0 - / 4 -"),
+      ("--floor 18200", "4 - / 0 - / 5 7,200"),
+      ("--floor 18200 --min-couriers 4", "4 2,500 / 0 - / 5 7,200"),
+    )
+    command = "{everyone} --by district {options}"
+    lines = run_command(command).stdout.lines().filter(line => line.ends_with("%"))
+    expect lines.map(line => line.words().list().last_items(8)[..2].join(" ")).join(" / ")
+      == expected
+    rows = csv.rows(run_command("{command} --csv").stdout, ',')
+    expect rows[1..].map(row => row[7..9].join(" ")).join(" / ")
+      == expected.replace("-", "").replace(",", "")
+  })
+}
+
 type Minimum = Int where 1 <= it <= 10
 type Minutes = Int where 1 <= it <= 60
 

@@ -18,14 +18,14 @@ pub data Report {
 }
 
 fn Report.headings(self) -> List<Text> {
-  floor = if @floor is none { "" } else { "Below" }
+  floor = if @floor is none { "" } else { "Below Short" }
   costs = if @with_costs { "Fuel Other" } else { "Fuel" }
   "Couriers Low Median High {floor} Pay Bonus {costs} Carry Fetch Wait".words()
     .map(name => "{name}")
 }
 
 fn Report.csv_header(self) -> Text {
-  floor = if @floor is none { "" } else { "below_floor" }
+  floor = if @floor is none { "" } else { "below_floor median_shortfall" }
   costs = if @with_costs { "fuel other" } else { "fuel" }
   "platform district time_of_day couriers take_home_low take_home_median take_home_high "
     + "{floor} pay bonus {costs} carrying_percent fetching_percent waiting_percent"
@@ -47,7 +47,7 @@ pub fn Report.text(self) -> Text {
   [
     "Take-home pay per working hour, in rupiah, after {costs}\n",
     unicode.format_table(lines, alignments),
-    legend(@policy, @with_costs),
+    legend(@policy, @with_costs, @floor),
     totals_text(@totals, @with_costs),
   ].join("\n")
 }
@@ -62,7 +62,8 @@ pub fn Report.csv(self) -> Text {
         writer.write_cell(printf.replace_control_chars(name else ""))
       }
 
-      for figure in @amounts(row) + percentages(row) { writer.write_cell("{figure}") }
+      for amount in @amounts(row) { writer.write_cell(amount.map(figure => "{figure}") else "") }
+      for share in percentages(row) { writer.write_cell("{share}") }
       writer.end_row()
     }
   }
@@ -70,17 +71,24 @@ pub fn Report.csv(self) -> Text {
   writer.take_text()
 }
 
-fn Report.amounts(self, row: Row) -> List<Int> {
+// An amount is none where there's no figure to give.
+fn Report.amounts(self, row: Row) -> List<Int?> {
   range = row.take_home
-  costs: List<Int> = if @with_costs { [row.fuel, row.other] } else { [row.fuel] }
-  floor: List<Int> = if row.below_floor is some(below) { [below.couriers] } else { [] }
+  costs: List<Int?> = if @with_costs { [row.fuel, row.other] } else { [row.fuel] }
+  floor: List<Int?> = if row.below_floor is some(below) {
+    [below.couriers, below.median_shortfall]
+  } else {
+    []
+  }
+
   [row.couriers, range.low, range.median, range.high] + floor + [row.pay, row.bonus] + costs
 }
 
 fn percentages(row: Row) -> List<Int> { [row.carrying, row.fetching, row.waiting] }
 
 fn Report.figures_of(self, row: Row) -> List<Text> {
-  @amounts(row).map(amount => amount.with_commas()) + percentages(row).map(share => "{share}%")
+  @amounts(row).map(amount => amount?.with_commas() else "-")
+    + percentages(row).map(share => "{share}%")
 }
 
 fn Report.platform(self, group: Group) -> Str? { @platforms[Int(try group.platform)] }
@@ -105,17 +113,20 @@ fn Report.in_order(self, rows: [Row]) -> List<Row> {
   )
 }
 
-fn legend(policy: Policy, with_costs: Bool) -> Text {
+fn legend(policy: Policy, with_costs: Bool, floor: Rupiah?) -> Text {
   (hourly, count) = if with_costs {
     ("Pay, Bonus, Fuel and Other", "seven")
   } else {
     ("Pay, Bonus and Fuel", "six")
   }
 
+  floor_line = floor.map(
+    amount => "Below is how many take home less than {amount.with_commas()} an hour. Short is their median shortfall.\n"
+  )
   couriers = policy.min_couriers.with_noun("courier", "couriers")
   """
     Low and High are quartiles: the middle half of a group's couriers take home between them.
-    {hourly} are per hour. Carry, Fetch and Wait are shares of working time.
+    {floor_line else ""}{hourly} are per hour. Carry, Fetch and Wait are shares of working time.
     Each of those {count} is its own median, so they need not add up.
     A group is left out unless at least {couriers} each worked {policy.min_minutes.with_noun("minute", "minutes")} or more in it.
 
