@@ -312,9 +312,10 @@ fn Diary.add_morning(
   name: Str = "Ani",
   district: Str = "Tebet",
   platform: Str = "Kilat",
+  pay: Int = 40_000,
 ) {
   date = "2027-{day}"
-  @trips.add("{name},{platform},{district},{date} 08:00,{date} 08:30,{date} 09:30,40000,20\n")
+  @trips.add("{name},{platform},{district},{date} 08:00,{date} 08:30,{date} 09:30,{pay},20\n")
   @online.add("{name},{platform},{district},{date} 08:00,{date} 10:00\n")
   @odometer.add("{name},{date} 08:00,{opening}\n{name},{date} 10:00,{closing}\n")
   @fuel.add("{name},{date} 07:50,9000\n")
@@ -808,6 +809,195 @@ test "Short is given only where the minimum number of couriers are below" with s
     rows = csv.rows(run_command("{command} --csv").stdout, ',')
     expect rows[1..].map(row => row[7..9].join(" ")).join(" / ")
       == expected.replace("-", "").replace(",", "")
+  })
+}
+
+const courier_names: List<Text> = ["Ani", "Budi", "Citra", "Dewi", "Eko", "Fajar"]
+
+// One morning each, so that each takes home (pay - 9,000) / 2 an hour.
+fn mornings_paying(pays: [Int], platform: Str = "Kilat") -> Diary {
+  var diary = Diary {}
+  for at, pay in pays {
+    diary.add_morning("01-04", 1000, 1030, courier_names[at], platform: platform, pay: pay)
+  }
+
+  diary
+}
+
+fn with_floor_columns(result: CommandResult) -> CommandResult {
+  CommandResult { stdout: result.stdout.replace("_high,", "_high,below_floor,median_shortfall,") }
+}
+
+test "every table shows who is below the floor, and a rate that equals it isn't below"
+    with scenarios {
+  scenarios.run(main, autostart: false, () => {
+    mornings_paying([33_000, 35_000, 37_000, 39_000, 40_000, 45_000]).write("p")
+    expect run_command("p --floor 16000") == CommandResult {
+      stdout: """
+        Take-home pay per working hour, in rupiah, after fuel
+
+                       Couriers     Low  Median    High  Below  Short     Pay  Bonus   Fuel  Carry  Fetch  Wait
+        All work              6  13,250  14,500  15,375      5  2,000  19,000      0  4,500    50%    25%   25%
+
+        Platform       Couriers     Low  Median    High  Below  Short     Pay  Bonus   Fuel  Carry  Fetch  Wait
+        Kilat                 6  13,250  14,500  15,375      5  2,000  19,000      0  4,500    50%    25%   25%
+
+        District       Couriers     Low  Median    High  Below  Short     Pay  Bonus   Fuel  Carry  Fetch  Wait
+        Tebet                 6  13,250  14,500  15,375      5  2,000  19,000      0  4,500    50%    25%   25%
+
+        Time of day    Couriers     Low  Median    High  Below  Short     Pay  Bonus   Fuel  Carry  Fetch  Wait
+        Morning 06-11         6  13,250  14,500  15,375      5  2,000  19,000      0  4,500    50%    25%   25%
+
+        Low and High are quartiles: the middle half of a group's couriers take home between them.
+        Below is how many take home less than 16,000 an hour. Short is their median shortfall.
+        Pay, Bonus and Fuel are per hour. Carry, Fetch and Wait are shares of working time.
+        Each of those six is its own median, so they need not add up.
+        A group is left out unless at least 5 couriers each worked 60 minutes or more in it.
+
+        Totals for 6 couriers
+        Working hours                    12.0
+          carrying                        6.0
+          fetching                        3.0
+          waiting                         3.0
+        Kilometers carrying             120.0
+        Kilometers empty                 60.0
+        Kilometers off duty               0.0
+        Pay and bonuses               229,000
+        Fuel for work                  54,000
+        Take-home pay                 175,000
+        Fuel off duty, not taken off        0
+
+        """,
+    }
+
+    expect run_command("p --by platform --csv --floor 12000") == with_floor_columns(published([
+      ",,,6,13250,14500,15375,0,,19000,0,4500,50,25,25",
+      "Kilat,,,6,13250,14500,15375,0,,19000,0,4500,50,25,25",
+    ]))
+  })
+}
+
+test "a courier may be below the floor on one platform and not on another" with scenarios {
+  var diary = mornings_paying([43_000, 41_000, 53_000], "Antar")
+  for at, pay in [33_000, 39_000, 37_000] {
+    diary.add_morning("01-05", 1030, 1060, courier_names[at], pay: pay)
+  }
+
+  scenarios.run(main, autostart: false, () => {
+    diary.write("p")
+    expect run_command("p --by platform --min-couriers 2 --floor 16000") == CommandResult {
+      stdout: """
+        Take-home pay per working hour, in rupiah, after fuel
+
+                  Couriers     Low  Median    High  Below  Short     Pay  Bonus   Fuel  Carry  Fetch  Wait
+        All work         3  15,000  15,500  16,750      2  1,000  20,000      0  4,500    50%    25%   25%
+
+        Platform  Couriers     Low  Median    High  Below  Short     Pay  Bonus   Fuel  Carry  Fetch  Wait
+        Antar            3  16,500  17,000  19,500      0      -  21,500      0  4,500    50%    25%   25%
+        Kilat            3  13,000  14,000  14,500      3  2,000  18,500      0  4,500    50%    25%   25%
+
+        Low and High are quartiles: the middle half of a group's couriers take home between them.
+        Below is how many take home less than 16,000 an hour. Short is their median shortfall.
+        Pay, Bonus and Fuel are per hour. Carry, Fetch and Wait are shares of working time.
+        Each of those six is its own median, so they need not add up.
+        A group is left out unless at least 2 couriers each worked 60 minutes or more in it.
+
+        Totals for 3 couriers
+        Working hours                    12.0
+          carrying                        6.0
+          fetching                        3.0
+          waiting                         3.0
+        Kilometers carrying             120.0
+        Kilometers empty                 60.0
+        Kilometers off duty               0.0
+        Pay and bonuses               246,000
+        Fuel for work                  54,000
+        Take-home pay                 192,000
+        Fuel off duty, not taken off        0
+
+        """,
+    }
+  })
+}
+
+test "a median shortfall of 1,500.5 goes to the even rupiah" with scenarios {
+  scenarios.run(main, autostart: false, () => {
+    mornings_paying([37_000, 39_002, 41_002]).write("p")
+    expect run_command("p --by district --csv --min-couriers 2 --floor 16001")
+      == with_floor_columns(published([
+        ",,,3,14500,15001,15501,2,1500,19501,0,4500,50,25,25",
+        ",Tebet,,3,14500,15001,15501,2,1500,19501,0,4500,50,25,25",
+      ]))
+  })
+}
+
+test "Below leaves out a rate that rounds up to the floor, and someone who worked too little"
+    with scenarios {
+  var diary = mornings_paying([37_000, 39_000, 40_999])
+  diary.online.add("Dewi,Kilat,Tebet,2027-01-04 08:00,2027-01-04 08:30\n")
+  diary.odometer.add("Dewi,2027-01-04 08:00,500\nDewi,2027-01-04 08:30,505\n")
+  diary.fuel.add("Dewi,2027-01-04 07:50,1500\n")
+  scenarios.run(main, autostart: false, () => {
+    diary.write("p")
+    expect run_command("p --by time --csv --min-couriers 2 --floor 16000")
+      == with_floor_columns(published([
+        ",,,3,14500,15000,15500,2,1500,19500,0,4500,50,25,25",
+        ",,Morning 06-11,3,14500,15000,15500,2,1500,19500,0,4500,50,25,25",
+      ]))
+  })
+}
+
+test "with --costs, the floor is compared with what's left after them" with scenarios {
+  var diary = mornings_paying([40_000, 44_000])
+  diary.costs =
+    "Ani,motorcycle,,2027-01-01,2027-01-31,310000\nBudi,work,,2027-01-01,2027-01-31,186000\n"
+  scenarios.run(main, autostart: false, () => {
+    diary.write("p")
+    expect run_command("p --costs --by platform --csv --min-couriers 2 --floor 15000")
+      == with_floor_columns(published_with_costs([
+        ",,,2,11500,12500,13500,2,2500,21000,0,4500,4000,50,25,25",
+        "Kilat,,,2,11500,12500,13500,2,2500,21000,0,4500,4000,50,25,25",
+      ]))
+  })
+}
+
+test "a loss is below a floor of 0" with scenarios {
+  var diary = mornings_paying([40_000])
+  diary.costs = "Ani,motorcycle,,2027-01-04,2027-01-04,35000\n"
+  scenarios.run(main, autostart: false, () => {
+    expect diary.report("--costs --by platform --floor 0") == CommandResult {
+      stdout: """
+        Take-home pay per working hour, in rupiah, after fuel and other costs
+
+                  Couriers     Low  Median    High  Below  Short     Pay  Bonus   Fuel   Other  Carry  Fetch  Wait
+        All work         1  -2,000  -2,000  -2,000      1  2,000  20,000      0  4,500  17,500    50%    25%   25%
+
+        Platform  Couriers     Low  Median    High  Below  Short     Pay  Bonus   Fuel   Other  Carry  Fetch  Wait
+        Kilat            1  -2,000  -2,000  -2,000      1  2,000  20,000      0  4,500  17,500    50%    25%   25%
+
+        Low and High are quartiles: the middle half of a group's couriers take home between them.
+        Below is how many take home less than 0 an hour. Short is their median shortfall.
+        Pay, Bonus, Fuel and Other are per hour. Carry, Fetch and Wait are shares of working time.
+        Each of those seven is its own median, so they need not add up.
+        A group is left out unless at least 1 courier each worked 60 minutes or more in it.
+
+        Totals for 1 courier
+        Working hours                    2.0
+          carrying                       1.0
+          fetching                       0.5
+          waiting                        0.5
+        Kilometers carrying             20.0
+        Kilometers empty                10.0
+        Kilometers off duty              0.0
+        Pay and bonuses               40,000
+        Fuel for work                  9,000
+        Other costs for work          35,000
+        Take-home pay                 -4,000
+        Fuel off duty, not taken off       0
+        Other costs, not taken off         0
+
+        """,
+    }
   })
 }
 
