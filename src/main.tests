@@ -5,6 +5,7 @@ import ./drawn { Bill, Day }
 import ./folders { Folder }
 import ./ledger { Ledger }
 import ./plain_report { Split }
+import ./records { Rupiah }
 
 // Two hours across 11:00, on Red throughout and on Green for the first. There's one trip on each.
 // Riding is 10 km with an order, 12 km empty and 8 km off duty, at 300 rupiah a kilometer.
@@ -1010,6 +1011,34 @@ fn total(report: Str, title: Str) -> Int? {
   line.cut_last(' ').1?.replace(",", "").to_int()
 }
 
+// A floor of any size, or one that's at a member's rate for all work or a rupiah above it.
+type FloorChoice = fixed(Rupiah) | at_rate(u8, Bool)
+
+fn floor_for(choice: FloorChoice, ledgers: [Ledger]) -> Int {
+  rates = ledgers
+    .filter(ledger => not ledger.cells.is_empty())
+    .map(ledger => plain_report.take_home_rate(ledger.cells.values()))
+  match choice {
+    :fixed(floor) => floor
+    :at_rate(at, is_above) =>
+      (rates[Int(at) % rates.size] + if is_above { 1 } else { 0 }).clamp(0, 1_000_000_000)
+  }
+}
+
+// The words of each line of a report, less the floor's two columns and its line of the legend.
+fn words_apart_from_floor(report: Str) -> List<List<Text>> {
+  has_floor = report.contains("\nBelow is ")
+  later_columns = if report.contains("Other") { 7 } else { 6 }
+  report.lines().filter(line => not line.starts_with("Below is ")).map(line => {
+    var words = line.words().map(word => "{word}")
+    if has_floor and (line.ends_with("%") or line.ends_with(" Wait")) {
+      words.remove_range(words.size - later_columns - 2, words.size - later_columns)
+    }
+
+    words
+  })
+}
+
 // ledger.tests checks each courier's ledger. This checks the way from the files to the ledgers, and
 // from those to what's printed.
 test "the report agrees with a plain version, for members whose rows are in several folders" (
@@ -1020,6 +1049,7 @@ test "the report agrees with a plain version, for members whose rows are in seve
   split: Split,
   minimum: Minimum,
   minutes: Minutes,
+  floor_choice: FloorChoice,
 ) with scenarios {
   couriers = List.filled_by(9, at => drawn.with_bills(drawn.courier(days[at]), bills[at]))
   workers = couriers.filter(courier => courier.trips.size + courier.online.size > 0)
@@ -1068,5 +1098,13 @@ test "the report agrees with a plain version, for members whose rows are in seve
     }
 
     expect not report.lower_ascii().contains("member")
+
+    floor = floor_for(floor_choice, ledgers)
+    expect csv.rows(run_command("{command} --floor {floor} --csv").stdout, ',')[1..]
+      == splits.flat_map(
+        each => plain_report.rows(ledgers, each, minimum, minutes, with_costs, floor)
+      )
+    expect words_apart_from_floor(run_command("{command} --floor {floor}").stdout)
+      == words_apart_from_floor(report)
   })
 }

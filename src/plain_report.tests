@@ -11,6 +11,7 @@ pub fn rows(
   couriers: Int,
   minutes: Int,
   with_costs: Bool,
+  floor: Int? = none,
 ) -> List<List<Text>> {
   labels = Set.of(ledgers.flat_map(ledger => ledger.cells.keys().map(cell => label(cell, split))))
   var table_rows = List<List<Text>>()
@@ -23,7 +24,9 @@ pub fn rows(
       }))
       .filter(tallies => seconds(tallies) >= 60 * minutes)
     if sample.size >= couriers {
-      table_rows.push(wanted + figures(sample, with_costs).map(each => "{each}"))
+      cells = figures(sample, with_costs).map(each => "{each}")
+      below = floor.map(amount => floor_cells(sample, amount, couriers)) else []
+      table_rows.push(wanted + cells[..4] + below + cells[4..])
     }
   }
 
@@ -61,6 +64,20 @@ fn figures(sample: [List<Tally>], with_costs: Bool) -> List<Int> {
   }
 
   all
+}
+
+pub fn take_home_rate(tallies: [Tally]) -> Int {
+  take_home = tallies.sum(tally => tally.pay + tally.bonus - tally.fuel - tally.other)
+  nearest(F64(3600 * take_home) / F64(seconds(tallies)))
+}
+
+// Below and Short.
+fn floor_cells(sample: [List<Tally>], floor: Int, minimum: Int) -> List<Text> {
+  shortfalls =
+    sample.map(tallies => floor - take_home_rate(tallies)).filter(gap => gap > 0).sorted()
+  count = shortfalls.size
+  if count < minimum { return ["{count}", ""] }
+  ["{count}", "{nearest(F64(shortfalls[(count - 1) / 2] + shortfalls[count / 2]) / 2.0)}"]
 }
 
 fn quantile(sample: [List<Tally>], fraction: F64, amount: fn(Tally) -> Int) -> Int {

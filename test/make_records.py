@@ -1,7 +1,8 @@
 """Makes up a pool of records: make_records.py FOLDER COURIERS DAYS.
 
 It prints the totals and the take-home quartiles that the report should have, worked out apart from the program.
-Its last two lines are the same for --costs: all of the other costs, and the quartiles.
+Its next two lines are the same for --costs: all of the other costs, and the quartiles.
+The last two are Below and Short for a floor of 15,000, without and with --costs.
 """
 import datetime
 import pathlib
@@ -23,6 +24,7 @@ BONUS_TARGET, BONUS = 5, 15000
 PARKING = 2000  # On a trip of 5 km.
 YEAR = 365  # The days that each cost pays for, which end with the last day of the records.
 MOTORCYCLE, PHONE, SUBSCRIPTION = 10_800_000, 1_200_000, 500_000
+FLOOR = 15_000
 
 folder, couriers, days = pathlib.Path(sys.argv[1]), int(sys.argv[2]), int(sys.argv[3])
 folder.mkdir(parents=True, exist_ok=True)
@@ -112,3 +114,6 @@ print(f"{round(total_minutes / 6) / 10:.1f} {total_income} {total_fuel}")
 print(couriers, *(round(rate) for rate in statistics.quantiles(rates, method="inclusive")))
 print(total_other)
 print(couriers, *(round(rate) for rate in statistics.quantiles(rates_after_costs, method="inclusive")))
+for hourly in rates, rates_after_costs:
+    shortfalls = [FLOOR - rate for rate in hourly if rate < FLOOR]
+    print(len(shortfalls), round(statistics.median(shortfalls)) if len(shortfalls) >= 5 else "-")

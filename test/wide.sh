@@ -38,6 +38,7 @@ expect_groups() {
 
 expect_groups 16005
 expect_groups 16005 --costs
+expect_groups 16005 --costs --floor 1000000000
 expect_groups 8000 --by platform --by district
 expect_groups 40000 --by platform --by time
 expect_groups 40000 --by platform --by district --by time
