@@ -80,6 +80,16 @@ pub fn rows(
     is_range_of(row.take_home, rates_in(ledgers, row.group, policy.min_minutes))
   }
 
+  // So are the figures for the floor, if there is one.
+  claim every row in result {
+    is_below_floor_of(
+      row.below_floor,
+      rates_in(ledgers, row.group, policy.min_minutes),
+      floor,
+      policy.min_couriers,
+    )
+  }
+
   // No group is withheld that has enough of them.
   claim has_every_group(result, ledgers, by, policy)
 
@@ -196,6 +206,12 @@ fn row_for(group: Group, sample: [Tally], policy: Policy, floor: Rupiah?) -> Row
   claim if result is some(row) { row.group == group and row.couriers == sample.size }
   claim if result is some(row) {
     is_range_of(row.take_home, sample.map(tally => rate_of(tally)))
+      and is_below_floor_of(
+        row.below_floor,
+        sample.map(tally => rate_of(tally)),
+        floor,
+        policy.min_couriers,
+      )
   }
 
   if sample.size < policy.min_couriers { return none }
@@ -207,6 +223,12 @@ fn summarize(group: Group, sample: [Tally], policy: Policy, floor: Rupiah?) -> R
 
   claim result.group == group and result.couriers == sample.size
   claim is_range_of(result.take_home, sample.map(tally => rate_of(tally)))
+  claim is_below_floor_of(
+    result.below_floor,
+    sample.map(tally => rate_of(tally)),
+    floor,
+    policy.min_couriers,
+  )
 
   hour = 3600
   take_home = sample.map(tally => rate(tally.take_home(), hour, tally.seconds()))
@@ -227,6 +249,13 @@ fn summarize(group: Group, sample: [Tally], policy: Policy, floor: Rupiah?) -> R
 
 // The median is drawn from only those who are below, so they have to meet the minimum themselves.
 fn below_floor(take_home: [Int], floor: Rupiah, policy: Policy) -> BelowFloor {
+  claim is_below_floor_of(result, take_home, floor, policy.min_couriers)
+
+  // No shortfall is drawn from too few couriers, and none is 0 or less.
+  claim if result.median_shortfall is some(short) {
+    result.couriers >= policy.min_couriers and short > 0
+  }
+
   shortfalls = take_home.filter(hourly => hourly < floor).map(hourly => floor - hourly)
   is_enough = shortfalls.size >= policy.min_couriers
   BelowFloor {
@@ -403,6 +432,27 @@ pub spec fn is_range_of(range: Quartiles, values: [Int]) -> Bool {
 spec fn is_quartile(figure: Int, quarter: Int, values: [Int]) -> Bool {
   4 * values.count(value => value <= figure) > quarter * (values.size - 1)
     and 4 * values.count(value => value >= figure) > (4 - quarter) * (values.size - 1)
+}
+
+// It counts just the rates that are less than the floor, and has their median shortfall just when
+// they're `minimum` or more.
+pub spec fn is_below_floor_of(
+  figures: BelowFloor?,
+  values: [Int],
+  floor: Rupiah?,
+  minimum: Int,
+) -> Bool {
+  amount = floor else return figures is none
+  below = figures else return false
+  below.couriers == values.count(value => value < amount) and match below.median_shortfall {
+    none => below.couriers < minimum
+    some(short) =>
+      below.couriers >= minimum and is_quartile(short, 2, shortfalls_of(values, amount))
+  }
+}
+
+spec fn shortfalls_of(values: [Int], floor: Int) -> [Int] {
+  values.filter(value => value < floor).map(value => floor - value)
 }
 
 // Adding up across couriers loses no second and no rupiah.

@@ -70,6 +70,22 @@ fn make_report(options: Options) -> Report {
       }
   }
 
+  // Below and Short go by the same couriers' rates, and by the floor that the report names.
+  claim if succeeds {
+    last Pool.ledgers returned ledgers
+      and result.floor == options.floor
+      and every each in result.tables {
+        every row in each.rows {
+          figures.is_below_floor_of(
+            row.below_floor,
+            figures.rates_in(ledgers, row.group, options.min_minutes),
+            options.floor,
+            options.min_couriers,
+          )
+        }
+      }
+  }
+
   // Nothing that may be published is left out.
   claim if succeeds {
     last Pool.ledgers returned ledgers
@@ -102,7 +118,12 @@ spec fn keeps_minimum(report: Report, options: Options) -> Bool {
     and report.policy.min_minutes == options.min_minutes
     and report.totals.couriers >= options.min_couriers
     and every each in report.tables {
-      every row in each.rows { row.couriers >= options.min_couriers }
+      every row in each.rows {
+        row.couriers >= options.min_couriers
+          and if row.below_floor is some(below) and below.median_shortfall is not none {
+            below.couriers >= options.min_couriers
+          }
+      }
     }
 }
 
