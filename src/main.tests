@@ -1011,18 +1011,12 @@ fn total(report: Str, title: Str) -> Int? {
   line.cut_last(' ').1?.replace(",", "").to_int()
 }
 
-// A floor of any size, or one that's at a member's rate for all work or a rupiah above it.
-type FloorChoice = fixed(Rupiah) | at_rate(u8, Bool)
-
-fn floor_for(choice: FloorChoice, ledgers: [Ledger]) -> Int {
-  rates = ledgers
+// The members' rates for all work, and a rupiah above each, where those may be a floor.
+fn floors_at_rates(ledgers: [Ledger]) -> List<Rupiah> {
+  ledgers
     .filter(ledger => not ledger.cells.is_empty())
     .map(ledger => plain_report.take_home_rate(ledger.cells.values()))
-  match choice {
-    :fixed(floor) => floor
-    :at_rate(at, is_above) =>
-      (rates[Int(at) % rates.size] + if is_above { 1 } else { 0 }).clamp(0, 1_000_000_000)
-  }
+    .flat_map(rate => [rate, rate + 1].filter_map(floor => Rupiah.of(floor)))
 }
 
 // The words of each line of a report, less the floor's two columns and its line of the legend.
@@ -1049,7 +1043,7 @@ test "the report agrees with a plain version, for members whose rows are in seve
   split: Split,
   minimum: Minimum,
   minutes: Minutes,
-  floor_choice: FloorChoice,
+  any_floor: Rupiah,
 ) with scenarios {
   couriers = List.filled_by(9, at => drawn.with_bills(drawn.courier(days[at]), bills[at]))
   workers = couriers.filter(courier => courier.trips.size + courier.online.size > 0)
@@ -1099,12 +1093,13 @@ test "the report agrees with a plain version, for members whose rows are in seve
 
     expect not report.lower_ascii().contains("member")
 
-    floor = floor_for(floor_choice, ledgers)
-    expect csv.rows(run_command("{command} --floor {floor} --csv").stdout, ',')[1..]
-      == splits.flat_map(
-        each => plain_report.rows(ledgers, each, minimum, minutes, with_costs, floor)
-      )
-    expect words_apart_from_floor(run_command("{command} --floor {floor}").stdout)
+    expect words_apart_from_floor(run_command("{command} --floor {any_floor}").stdout)
       == words_apart_from_floor(report)
+    for floor in [any_floor] + floors_at_rates(ledgers) {
+      expect csv.rows(run_command("{command} --floor {floor} --csv").stdout, ',')[1..]
+        == splits.flat_map(
+          each => plain_report.rows(ledgers, each, minimum, minutes, with_costs, floor)
+        )
+    }
   })
 }
