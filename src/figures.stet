@@ -90,8 +90,45 @@ pub fn rows(
     )
   }
 
+  // The floor has no say in what a row is drawn from.
+  claim if samples_by(ledgers, by, policy) returns all {
+    every row in result {
+      all.has(row.group) and row_for(row.group, all[row.group], policy, floor) == row
+    }
+  }
+
   // No group is withheld that has enough of them.
   claim has_every_group(result, ledgers, by, policy)
+
+  samples = samples_by(ledgers, by, policy)
+  groups = samples.keys()
+  published = groups.filter_map(group => row_for(group, samples[group], policy, floor))
+  prove every group in groups {
+    if samples[group].size >= policy.min_couriers {
+      any row in published { row.group == group }
+    }
+  }
+
+  published
+}
+
+// Returns, for each group of this split, the tallies of the couriers who count in it.
+fn samples_by(ledgers: [Ledger], by: [Dimension], policy: Policy) -> Map<Group, List<Tally>> {
+  claim every group in result.keys() {
+    is_split_by(group, by) and every tally in result[group] { seconds_of(tally) > 0 }
+  }
+
+  claim every group in result.keys() {
+    result[group].size == couriers_in(ledgers, group, policy.min_minutes)
+      and result[group].size <= ledgers.count(ledger => has_worked_in(ledger, group))
+      and result[group].map(tally => rate_of(tally)) == rates_in(ledgers, group, policy.min_minutes)
+  }
+
+  claim every group: Group {
+    if is_split_by(group, by) and couriers_in(ledgers, group, policy.min_minutes) > 0 {
+      result.has(group)
+    }
+  }
 
   couriers = ledgers.map(ledger => tally_groups(ledger, by))
   samples = samples_of(couriers, policy)
@@ -105,12 +142,11 @@ pub fn rows(
     rates_agree(ledgers, couriers, group, policy)
   }
 
-  groups = samples.keys()
-  prove every group in groups {
+  prove every group in samples.keys() {
     is_split_by(group, by) and samples[group] == sample_in(couriers, group, policy)
   }
 
-  prove every group in groups {
+  prove every group in samples.keys() {
     samples[group].size == couriers_in(ledgers, group, policy.min_minutes)
       and samples[group].size <= ledgers.count(ledger => has_worked_in(ledger, group))
       and samples[group].map(tally => rate_of(tally))
@@ -119,18 +155,11 @@ pub fn rows(
 
   prove every group: Group {
     if is_split_by(group, by) and couriers_in(ledgers, group, policy.min_minutes) > 0 {
-      groups.has(group)
+      samples.has(group)
     }
   }
 
-  published = groups.filter_map(group => row_for(group, samples[group], policy, floor))
-  prove every group in groups {
-    if samples[group].size >= policy.min_couriers {
-      any row in published { row.group == group }
-    }
-  }
-
-  published
+  samples
 }
 
 // Returns, for each group, the tallies of the couriers who worked long enough in it. It goes by
@@ -216,6 +245,21 @@ fn row_for(group: Group, sample: [Tally], policy: Policy, floor: Rupiah?) -> Row
 
   if sample.size < policy.min_couriers { return none }
   summarize(group, sample, policy, floor)
+}
+
+// A floor neither publishes nor withholds a group, and changes none of its other figures.
+pub proof fn floor_changes_nothing_else(
+  group: Group,
+  sample: [Tally],
+  policy: Policy,
+  floor: Rupiah,
+) {
+  require every tally in sample { seconds_of(tally) > 0 }
+
+  claim if row_for(group, sample, policy, floor) returns floored
+      and row_for(group, sample, policy, none) returns plain {
+    floored.map(row => Row { ..row, below_floor: none }) == plain
+  }
 }
 
 fn summarize(group: Group, sample: [Tally], policy: Policy, floor: Rupiah?) -> Row {
