@@ -15,12 +15,12 @@ import ./report { Report, Table }
 // online.csv, bonuses.csv, odometer.csv and fuel.csv, and with --costs also costs.csv.
 data Options {
   folders: Folders,
-  by: List<Dimension>,  // print one table, split by this; repeat it to combine several
-  costs: Bool,  // also take off the costs that aren't fuel
-  csv: Bool,  // print the tables as CSV, for a spreadsheet
-  floor: Rupiah?,  // show how many take home less than this an hour, and by how much
+  by: List<Dimension>,             // print one table, split by this; repeat it to combine several
+  costs: Bool,                     // also take off the costs that aren't fuel
+  csv: Bool,                       // print the tables as CSV, for a spreadsheet
+  floor: Rupiah?,                  // show how many fall short of this much an hour
   min_couriers: CourierCount = 5,  // publish a group only if it has N couriers
-  min_minutes: MinuteCount = 60,  // count a courier in a group after N minutes of work there
+  min_minutes: MinuteCount = 60,   // count a courier in a group after N minutes of work there
 }
 
 type Folders = List<cli.File> where it.size > 0
