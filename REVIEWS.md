@@ -42,3 +42,56 @@ README.md or NOTES.md names these, and they behave as described:
 10. **Slips.** An app left on for one night takes M001 from 11,855 to 6,787. A copied reading on a day of 2 km trips passed and halved the fuel, and 10350 for 1035 passed after 11 days.
 
 Two refusals may surprise a user. Trips of 3 km and 5 km that were carried together were refused with 6 km on the odometer, as NOTES.md says. And a CSV file that's a link to one outside its folder exits with 2, with advice about package.stet that a user can't follow. A link to a whole folder works.
+
+## 2027-01-07, a second review of the same code
+It looks where the first didn't. The first one's bug is still open.
+
+### What I tried
+- 3,000 generated pools at the limits, of which 2,490 were accepted: amounts of 0, 1 and a billion, up to 70 trips in one minute, seven apps, and trips of 0 minutes and 24 hours. None panicked, and the totals had every rupiah. The report stayed the same when I moved the dates to around New Year 1970, repeated every online row and reading, or shuffled the readings, fuel, bonuses and costs.
+- Ties between trips, in either order of rows and of folders.
+- Records that are complete but unusual: a weekend away, a round of parcels, a second motorcycle, and a bonus that outlasts the diary.
+- Files of only a header, with commas or semicolons. CR line endings, `sep=;`, blank headings, trailing NULs, notes full of the other separator, and a pipe in place of a file. Odd folder names, repeated options, and a closed standard output.
+- 5,000 folders (1 s), 1.4 million trips with a bonus for nearly every one (7 s), and 1.5 million refused rows (9 s).
+
+I found one bug, and no panic, lost money or slow run.
+
+### Bug: the order of the rows changes a district's figures, and whether it's published
+**Input.** Five couriers have the same records on 2027-01-04. Each is online on Antar in Tebet from 08:00 to 12:00, with readings of 100 at 08:00 and 130 at 12:00, and 9,000 of fuel at 08:00. bonuses.csv has only its header. Each accepts two orders at 10:00, as in a batch:
+
+    courier,platform,district,accepted,picked_up,ended,pay,km
+    C0,Antar,Tebet,2027-01-04 10:00,2027-01-04 10:10,2027-01-04 11:50,40000,20
+    C0,Antar,Menteng,2027-01-04 10:00,2027-01-04 10:20,2027-01-04 12:00,40000,20
+
+Run it with `--floor 16000`. Then swap each courier's two rows, and run it again.
+
+**What it did.** Both runs exit with 0 and no warning, and All work is 17,750 in both.
+
+| Listed first | Menteng's median | Menteng's Below | Tebet's median |
+|-|-|-|-|
+| Tebet | 33,792 | 0 | 11,792 |
+| Menteng | 11,154 | 5 | withheld |
+
+All two hours of waiting go to whichever district is listed first. With the Menteng trips on Kilat and in a second folder, swapping the two folders on the command line gives the same two sets of medians.
+
+It shows in a large pool too. I took `test/make_records.py pool 100 30`, and gave one trip in ten a second order with the same times and pay, in a random district. With trips.csv sorted by district from A to Z, Cilandak is the worst paid (16,436) and Tebet the best (17,732). From Z to A, Cilandak is the best (17,638) and Tebet the worst (16,692).
+
+**The right answer** is the same figures for the same records, so that sorting a spreadsheet can't change which district pays best. NOTES.md gives waiting to "the district of the next trip", and both trips are next. Which of them should get it, or whether they share it, is the owner's choice. The only thing that NOTES.md lets the order of rows decide in a report is a name's spelling.
+
+### More gaps for the owner to decide
+Each of these exits with 0 and no warning. The example's median is 15,584.
+
+README.md doesn't warn of these:
+
+11. **A bonus that outlasts the diary counts in full.** Give each of the example's members 310,000 from Antar for all of December, with no target. It all goes to their two recorded days, so the median is 31,532, and Below at 16,000 falls from 6 to 0. With 2/31 of it, as a cost would be shared, they're 16,596 and 2.
+12. **A round of parcels is mostly counted as empty riding.** Each of five couriers accepts six parcels at 10:00, picks them up at 11:00, and delivers one each hour from 12:00 to 17:00. Each parcel goes 5 km from the depot. Readings of 100 at 10:00, 102 at 11:00 and 150 at 17:00 show 2 km empty and 48 carrying. The report has 37.8 km empty for each courier, and puts that fuel on the one hour of fetching: of 15,000 in all, Fuel is 11,325 an hour in the morning and 163 in the afternoon. NOTES.md says only that the distance carrying is an estimate.
+13. **Missing trips become unpaid waiting.** Without the Antar trips of M001 to M004, who are still online there, the median is 11,800, and Antar's falls from 15,077 to 4,948.
+14. **A trip counts twice if a spreadsheet changed its `order`.** M001's trips, sent once as 000001 and so on and again as 1 and so on, take their rate from 15,242 to 32,868.
+15. **Pay has no check for scale.** One trip of 17100000 for 17100 takes the total of pay and bonuses from 2,903,900 to 19,986,800. Pay written in thousands gives M001 a rate of -2,366.
+
+README.md gives the rules behind these, and they behave as described:
+
+16. **A weekend away can be charged to work, though every purchase is recorded.** Five couriers work 8 hours and 100 km on Friday, January 1, and again on Monday, for 150,000 and 30,000 of fuel a day, so they take home 15,000. In between they ride off duty, and buy that fuel at the same 300 a kilometer, on Friday evening and early on Monday. After 200 km the rate is still 15,000. After 202 km it's a break, and the rate is 11,212. After 400 km it's 7,500, and "Fuel off duty" is 0. The owner asked for this rule, but README.md warns only of the cases in which fuel looks too cheap.
+17. **A second motorcycle can pass as riding off duty.** With the same two days' work back to back, and the second on an odometer that's 800 km higher, the rate is 18,000 and not 15,000.
+18. **A cost that's dated the day it was paid counts in full.** With the example's installments running from December 1 to December 1, the median with `--costs` is -23,267 and not 12,386.
+
+One refusal may surprise a user: a time with a one-digit hour, such as `2026-12-01 8:25`, which spreadsheets often write.
