@@ -487,6 +487,28 @@ test "24 hours online, 1,000 km in them and a trip 2 km over the odometer count 
   })
 }
 
+const not_online = "online.csv has no row for this courier and platform that starts or ends on the day that this trip was accepted"
+
+test "a trip is refused if its platform has another name in online.csv" with scenarios {
+  var diary = Diary {}
+  diary.add_morning("01-04", 1000, 1030)
+  diary.trips.add("Ani,Antar,Tebet,2027-01-04 09:35,2027-01-04 09:40,2027-01-04 09:55,10000,3\n")
+  diary.online.add("Ani,AntarFood,Tebet,2027-01-04 08:00,2027-01-04 10:00\n")
+  scenarios.run(main, autostart: false, () => {
+    expect diary.report() == refused("p/trips.csv:3: {not_online}")
+  })
+}
+
+test "a trip is refused if its day's times online are missing" with scenarios {
+  var diary = Diary {}
+  diary.add_morning("01-04", 1000, 1030)
+  diary.add_morning("01-05", 1030, 1060)
+  diary.online = "Ani,Kilat,Tebet,2027-01-04 08:00,2027-01-04 10:00\n"
+  scenarios.run(main, autostart: false, () => {
+    expect diary.report() == refused("p/trips.csv:3: {not_online}")
+  })
+}
+
 fn published_with_costs(rows: [Str]) -> CommandResult {
   CommandResult { stdout: published(rows).stdout.replace(",fuel,", ",fuel,other,") }
 }
