@@ -71,6 +71,6 @@ fn km(meters: Int) -> Text { "{meters / 1000}.{(meters % 1000 / 10).zero_pad(2)}
 
 fn date(day: Int) -> Text { "2027-01-{(4 + day).zero_pad(2)}" }
 
-fn clock(minute: Int) -> Text {
-  "{date(0)} {(minute / 60).zero_pad(2)}:{(minute % 60).zero_pad(2)}"
+pub fn clock(minute: Int) -> Text {
+  "{date(minute / 1440)} {(minute / 60 % 24).zero_pad(2)}:{(minute % 60).zero_pad(2)}"
 }

@@ -1,13 +1,14 @@
 // Reads members' CSV files into one pool of records.
 import csv
 import ./cells { BadRow }
+import ./coverage
 import ./ledger { Ledger, accounts_for, accounts_for_costs, is_consistent }
 import ./names { Names }
 import ./other_costs
 import ./problems { Problem, Refused, Sheet, refuse_if_any }
 import ./records {
-  Bonus, Cost, CostKind, Courier, District, Online, Origin, Platform, Purchase, Reading, Trip,
-  longest_work,
+  Bonus, BriefOnline, Cost, CostKind, Courier, District, Online, Origin, Platform, Purchase,
+  Reading, Trip, longest_work,
 }
 import ./repeats
 import ./timeline { Period }
@@ -91,9 +92,12 @@ fn Pool.add_row(edit self, sheet: Sheet, row: csv.Reader, origin: Origin) {
     :online => {
       platform = @platform(row)
       district = @district(row)
+      period = read_period(row) else {
+        time = cells.minute(row, "start")
+        @couriers[member].brief_online.push(BriefOnline { platform, time })
+        return
+      }
 
-      // An app that was on and off within one minute adds no time.
-      period = read_period(row) else return
       if period.size() > longest_work {
         fail BadRow {
           message: "this time online lasts more than 24 hours; check the dates of start and end",
@@ -211,6 +215,11 @@ pub fn Pool.ledgers(self) -> List<Ledger> {
   claim if succeeds {
     @problems.is_empty()
       and every courier in @couriers { repeats.has_none(courier) and is_consistent(courier) }
+  }
+
+  // Nor is it if someone's pay comes without the time that it took to earn.
+  claim if succeeds {
+    every courier in @couriers { coverage.is_complete(courier) }
   }
 
   // Nor is it if a cost has no readings to go by, or if someone who worked has no costs.

@@ -1,3 +1,4 @@
+import ./folders { clock }
 import ./fuel { Distance }
 import ./ledger { Tally }
 
@@ -320,4 +321,64 @@ test "wherever quotation marks fall, every row is read or the file is refused" (
   var pool = Pool.new()
   pool.add_file(sheet, 0, lines.map(line => line.join(separator)).join("\r\n"))
   expect not pool.problems.is_empty() or pool.couriers.sum(courier => record_count(courier)) == 3
+}
+
+// The lines of one sheet that are refused, when the files have these rows. Any other problem fails
+// the test.
+fn refused_lines(sheet: Sheet, files: [(Sheet, List<Text>)]) -> List<Int> {
+  var pool = Pool.new()
+  for (each, rows) in files {
+    pool.add_file(each, 0, ([valid_file(each).lines()[0]] + rows.map(row => row[..])).join("\n"))
+  }
+
+  _ = pool.ledgers() catch refused {
+    expect refused.problems.all(problem => problem.sheet == sheet)
+    return refused.problems.map(problem => problem.origin.line).sorted()
+  }
+
+  []
+}
+
+// Times are drawn in half days, and may be a minute to either side.
+type HalfDays = Int where 1 <= it <= 5
+type Nudge = Int where -1 <= it <= 1
+
+table Stay | minutes: Int {
+  brief    | 0
+  minute   | 1
+  half_day | 720
+  day      | 1440
+}
+
+data Outing { is_ani: Bool, is_red: Bool, half_days: HalfDays, nudge: Nudge, stay: Stay }
+
+fn Outing.start(self) -> Int { 720 * @half_days + @nudge }
+fn Outing.end(self) -> Int { @start() + @stay.minutes }
+
+fn Outing.names(self) -> Text {
+  "{if @is_ani { "Ani" } else { "Budi" }},{if @is_red { "Red" } else { "Green" }},Tebet"
+}
+
+test "a trip is refused just when its member and platform have no time online on its day" (
+  rides: List<Outing>,
+  shifts: List<Outing>,
+) {
+  trips = Set.of(rides).keys()
+  expected = List.filled_by(trips.size, at => at + 2).filter(line => {
+    trip = trips[line - 2]
+    not shifts.any(
+      shift => shift.names() == trip.names()
+        and [shift.start() / 1440, shift.end() / 1440].has(trip.start() / 1440)
+    )
+  })
+
+  expect expected == refused_lines(:trips, [
+    (:trips, trips.map(trip => "{trip.names()},{clock(trip.start())},,{clock(trip.end())},2000,")),
+    (:online, shifts.map(shift => "{shift.names()},{clock(shift.start())},{clock(shift.end())}")),
+    (
+      :odometer,
+      ["Ani,{clock(0)},0", "Ani,{clock(6000)},9", "Budi,{clock(0)},0", "Budi,{clock(6000)},9"],
+    ),
+    (:fuel, ["Ani,{clock(0)},0", "Budi,{clock(0)},0"]),
+  ])
 }

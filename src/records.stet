@@ -42,6 +42,9 @@ pub data Online {
   origin: Origin = Origin {},
 } where period.size() <= longest_work
 
+// A row of online.csv that ends in its first minute. It adds no time, but shows that the app was on.
+pub data BriefOnline { platform: Platform, time: Minute }
+
 pub type Target = Int where it >= 1
 
 // A bonus that was paid. With no target, every trip delivered in its period earned it.
@@ -72,6 +75,7 @@ pub data Cost {
 pub data Courier {
   trips: List<Trip> = [],
   online: List<Online> = [],
+  brief_online: List<BriefOnline> = [],
   bonuses: List<Bonus> = [],
   readings: List<Reading> = [],
   purchases: List<Purchase> = [],
