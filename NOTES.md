@@ -17,6 +17,7 @@
 10. `--costs` changes none of my hours, kilometers, pay, bonuses or fuel, and never raises my take-home pay in any group.
 11. I'm counted in Below just when I'm one of the group's couriers and my rate there is less than the floor.
 12. `--floor` changes no other figure, and adds or removes no row.
+13. My pay is never reported without a time online for its platform and day.
 
 ## Other rules
 Time

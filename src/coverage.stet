@@ -1,6 +1,31 @@
 // Finds income whose working time is missing from the records, which would make an hour's pay look
 // higher than it was.
-import ./records { Courier, Trip }
+import ./minutes
+import ./problems { Problem }
+import ./records { Courier, Platform, Trip }
+
+pub fn find_gaps(courier: Courier) -> List<Problem> {
+  claim result.is_empty() == is_complete(courier)
+
+  online = days_online(courier)
+  courier.trips
+    .filter(trip => not online.has((trip.platform, minutes.day(trip.accepted))))
+    .map(trip => Problem {
+      sheet: :trips,
+      origin: trip.origin,
+      message: "online.csv has no row for this courier and platform that starts or ends on the day that this trip was accepted",
+    })
+}
+
+fn days_online(courier: Courier) -> Set<(Platform, Int)> {
+  Set.of(
+    courier.online.map(row => (row.platform, minutes.day(row.period.start)))
+      + courier.online.map(row => (row.platform, minutes.day(row.period.end)))
+      + courier.brief_online.map(row => (row.platform, minutes.day(row.time)))
+  )
+}
+
+// The terms that the claims above use.
 
 pub spec fn is_complete(courier: Courier) -> Bool {
   every trip in courier.trips { has_time_online(trip, courier) }

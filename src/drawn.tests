@@ -1,5 +1,5 @@
 // Makes a courier's valid records from generated values.
-import ./records { Bonus, Cost, CostKind, Courier, Online, Platform, Trip }
+import ./records { Bonus, BriefOnline, Cost, CostKind, Courier, Online, Platform, Trip }
 import ./samples { cost, north, online, purchase, reading, south, trip }
 import ./timeline { Period }
 import ./work
@@ -74,6 +74,7 @@ pub fn courier(day: Day) -> Courier {
   Courier {
     trips,
     online: shifts,
+    brief_online: trips.map(each => BriefOnline { platform: each.platform, time: opening }),
     bonuses,
     readings: times.map(time => reading(time, time * meters_a_minute)),
     purchases: [purchase(opening, fuel_cost - 1000), purchase(closing, 1000)],

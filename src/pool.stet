@@ -237,6 +237,7 @@ pub fn Pool.ledgers(self) -> List<Ledger> {
     }
 
     problems.append(repeats.find(courier))
+    problems.append(coverage.find_gaps(courier))
     if @with_costs { problems.append(other_costs.find_gaps(courier)) }
     ledger = Ledger.of(courier, @with_costs) catch refused {
       problems.extend(refused.problems)

@@ -42,7 +42,8 @@ pub data Online {
   origin: Origin = Origin {},
 } where period.size() <= longest_work
 
-// A row of online.csv that ends in its first minute. It adds no time, but shows that the app was on.
+// A row of online.csv that ends in its first minute. It adds no time, but shows that the app was
+// on.
 pub data BriefOnline { platform: Platform, time: Minute }
 
 pub type Target = Int where it >= 1
