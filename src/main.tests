@@ -294,10 +294,11 @@ test "in a spreadsheet, a name can't run as a formula and a loss is still a numb
   })
 }
 
-// The rows of one folder, which has no bonuses.
+// The rows of one folder.
 data Diary {
   trips: Text = "",
   online: Text = "",
+  bonuses: Text = "",
   odometer: Text = "",
   fuel: Text = "",
   costs: Text = "",
@@ -329,7 +330,7 @@ fn Diary.write(self, folder: Str) {
     "courier,platform,district,accepted,picked_up,ended,pay,{last}\n{@trips}",
   )
   write_file("{folder}/online.csv", "courier,platform,district,start,end\n{@online}")
-  write_file("{folder}/bonuses.csv", "courier,platform,start,end,target,amount\n")
+  write_file("{folder}/bonuses.csv", "courier,platform,start,end,target,amount\n{@bonuses}")
   write_file("{folder}/odometer.csv", "courier,time,km\n{@odometer}")
   write_file("{folder}/fuel.csv", "courier,time,cost\n{@fuel}")
   write_file("{folder}/costs.csv", "courier,kind,platform,first_day,last_day,cost\n{@costs}")
@@ -506,6 +507,23 @@ test "a trip is refused if its day's times online are missing" with scenarios {
   diary.online = "Ani,Kilat,Tebet,2027-01-04 08:00,2027-01-04 10:00\n"
   scenarios.run(main, autostart: false, () => {
     expect diary.report() == refused("p/trips.csv:3: {not_online}")
+  })
+}
+
+test "a week's bonus with no target is refused on a day's diary, and the day's own isn't"
+    with scenarios {
+  var diary = Diary {
+    bonuses: """
+      Ani,Kilat,2027-01-04 00:00,2027-01-05 00:00,,5000
+      Ani,Kilat,2027-01-04 00:00,2027-01-11 00:00,,70000
+      """,
+  }
+
+  diary.add_morning("01-04", 1000, 1030)
+  scenarios.run(main, autostart: false, () => {
+    expect diary.report() == refused(
+      "p/bonuses.csv:3: this bonus has no target, and its period goes outside the courier's recorded days; enter only the part that was earned on recorded days"
+    )
   })
 }
 
