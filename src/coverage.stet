@@ -1,8 +1,9 @@
 // Finds income whose working time is missing from the records, which would make an hour's pay look
 // higher than it was.
+import ./fuel
 import ./minutes
 import ./problems { Problem }
-import ./records { Courier, Platform, Trip }
+import ./records { Bonus, Courier, Platform, Trip }
 
 pub fn find_gaps(courier: Courier) -> List<Problem> {
   claim result.is_empty() == is_complete(courier)
@@ -28,7 +29,8 @@ fn days_online(courier: Courier) -> Set<(Platform, Int)> {
 // The terms that the claims above use.
 
 pub spec fn is_complete(courier: Courier) -> Bool {
-  every trip in courier.trips { has_time_online(trip, courier) }
+  (every trip in courier.trips { has_time_online(trip, courier) })
+    and (every bonus in courier.bonuses { bonus.target is not none or is_in_diary(bonus, courier) })
 }
 
 // A row of online.csv for the trip's platform starts or ends on the day that it was accepted.
@@ -41,4 +43,11 @@ spec fn has_time_online(trip: Trip, courier: Courier) -> Bool {
     or (any row in courier.brief_online {
       row.platform == trip.platform and row.time.floor_div(1440) == day
     })
+}
+
+// Each minute of its period is on one of the courier's recorded days.
+spec fn is_in_diary(bonus: Bonus, courier: Courier) -> Bool {
+  every minute in bonus.period.start..bonus.period.end {
+    fuel.is_recorded(minute.floor_div(1440), courier)
+  }
 }

@@ -382,3 +382,44 @@ test "a trip is refused just when its member and platform have no time online on
     (:fuel, ["Ani,{clock(0)},0", "Budi,{clock(0)},0"]),
   ])
 }
+
+// A bonus's period, which begins some half days before a delivery and ends some after it.
+data Offer { before: HalfDays, after: HalfDays, nudges: [Nudge; 2], has_target: Bool }
+
+test "a bonus is refused just when it has no target, and a minute that's on no recorded day" (
+  offers: List<Offer>,
+  earlier: HalfDays,
+  later: HalfDays,
+  is_far: [Bool; 2],
+) {
+  noon = 720 * 7
+  (first, last) = (noon - 720 * earlier, noon + 720 * later)
+  km = is_far.map(far => if far { 201 } else { 200 })
+  recorded = List
+    .filled_by(8, day => day)
+    .filter(
+      day => first / 1440 <= day <= last / 1440
+        and not (is_far[0] and first / 1440 < day < noon / 1440)
+        and not (is_far[1] and noon / 1440 < day < last / 1440)
+    )
+
+  var bonuses = List<Text>(), expected = List<Int>()
+  for at, offer in offers {
+    start = noon - 720 * offer.before + offer.nudges[0]
+    end = noon + 720 * offer.after + offer.nudges[1]
+    bonuses.push(
+      "Ani,Red,{clock(start)},{clock(end)},{if offer.has_target { "1" } else { "" }},{at}"
+    )
+    days = List.filled_by(end - start, minute => (start + minute) / 1440)
+    if not offer.has_target and days.any(day => not recorded.has(day)) { expected.push(at + 2) }
+  }
+
+  readings = [(first, 0), (noon, km[0]), (noon + 60, km[0] + 9), (last, km[0] + 9 + km[1])]
+  expect expected == refused_lines(:bonuses, [
+    (:trips, ["Ani,Red,Tebet,{clock(noon)},{clock(noon)},{clock(noon + 30)},9000,5"]),
+    (:online, ["Ani,Red,Tebet,{clock(noon)},{clock(noon + 60)}"]),
+    (:bonuses, bonuses),
+    (:odometer, readings.map(((time, shown)) => "Ani,{clock(time)},{shown}")),
+    (:fuel, ["Ani,{clock(noon)},0"]),
+  ])
+}
