@@ -17,7 +17,7 @@
 10. `--costs` changes none of my hours, kilometers, pay, bonuses or fuel, and never raises my take-home pay in any group.
 11. I'm counted in Below just when I'm one of the group's couriers and my rate there is less than the floor.
 12. `--floor` changes no other figure, and adds or removes no row.
-13. My pay is never reported without a time online for its platform and day.
+13. My pay is never reported without a time online for its platform and day, nor my bonus with no target if its period goes outside my recorded days.
 
 ## Other rules
 Time
@@ -25,7 +25,7 @@ Time
 - A minute is carrying if any order is on board, or else fetching if any is accepted, or else waiting.
 - A minute on several apps is shared equally by the trips under way or, if there are none, by the apps that are online. So a platform's hours are fewer than its own app would show.
 - Seconds are dropped, and a period leaves out the minute of its `end`. So a day's bonus ends at 00:00 on the next day.
-- The limit of 24 hours on a trip or a time online goes by its recorded times, without seconds. A bonus's period has no limit.
+- The limit of 24 hours on a trip or a time online goes by its recorded times, without seconds. A bonus's period has no such limit.
 - A trip's last stage counts at least one minute, though a bonus goes by its recorded end. An online period that ends in its first minute counts none.
 - Waiting goes to the district of the next trip, or else of the last, if the courier never stopped work in between. With neither, it goes to the online period's district.
 - The parts of the day begin at 00:00, 06:00, 11:00, 15:00 and 18:00.
@@ -35,13 +35,13 @@ Money
 - A bonus goes in equal shares to the first trips delivered in its period, up to its target.
 - A canceled trip keeps its pay, and doesn't count toward a bonus.
 - Each kilometer that a courier rode outside their breaks costs the same share of the rest of their fuel, whatever was in the tank at either end. So short records give rough costs. With no such kilometers, that fuel is off duty too.
+- A member's recorded days run from the day of their earliest reading to the day of their latest, less their breaks' whole days.
 - The days of a break's two readings aren't among its whole days, even if a reading is at 00:00.
 - Riding between two readings with no work between them is off duty, and its fuel isn't taken off. A reading in the minute that a trip ended comes after it, unless the trip was also accepted in that minute and has a distance.
 - Empty riding is the working distance less the distance carrying, in which orders carried together count once. Its fuel is spread evenly over fetching and waiting time, or over the trips if there is none.
 
 Other costs, with `--costs`
-- A member's recorded days run from the day of their earliest reading to the day of their latest, less their breaks' whole days.
-- Each row's share for those days is rounded to the nearest rupiah, and a half goes up. The rest is counted as not taken off, even if the row has no recorded day at all.
+- Each row's share for the member's recorded days is rounded to the nearest rupiah, and a half goes up. The rest is counted as not taken off, even if the row has no recorded day at all.
 - The shares of a member's `motorcycle` costs are added up, and divided by distance as fuel outside breaks is. What falls to off-duty riding isn't taken off, and none is if there are no kilometers outside breaks.
 - The share of a `work` cost is spread evenly over all of the member's working time, or all of it on the platform that the row names. If they never worked, it isn't taken off.
 - A trip's `expenses` are spread over its minutes as its pay is, even if it was canceled.

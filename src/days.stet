@@ -38,6 +38,15 @@ pub fn Days.count(self, first: Int, last: Int) -> Int {
   @count_before(last + 1) - @count_before(first)
 }
 
+pub fn Days.has_all(self, first: Int, last: Int) -> Bool {
+  proved require first <= last
+
+  claim result == every day in first..last + 1 { @has(day) }
+
+  proof all_or_fewer(self, first, last + 1)
+  @count(first, last) == last - first + 1
+}
+
 fn Days.count_before(self, day: Int) -> Int {
   claim result == days_before(@runs, day)
 
@@ -80,4 +89,14 @@ proof fn counts_one_day(runs: [Run], day: Int) {
   claim days_before(runs, day + 1) - days_before(runs, day) == if is_in(runs, day) { 1 } else { 0 }
 
   if runs.size > 0 { counts_one_day(runs[..runs.size - 1], day) }
+}
+
+proof fn all_or_fewer(days: Days, from: Int, to: Int) {
+  require from <= to
+  decreases to - from
+
+  claim (range_list(from, to).count(day => days.has(day)) == to - from)
+    == every day in from..to { days.has(day) }
+
+  if from < to { all_or_fewer(days, from, to - 1) }
 }

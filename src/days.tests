@@ -12,4 +12,6 @@ test "it counts what a look at each day would" (steps: List<(Step, Step)>, first
 
   last = first + Int(size)
   expect days.count(first, last) == listed.count(day => first <= day <= last)
+  expect days.has_all(first, last)
+    == List.filled_by(Int(size) + 1, at => first + at).all(day => listed.has(day))
 }
