@@ -1042,6 +1042,79 @@ test "a loss is below a floor of 0" with scenarios {
   })
 }
 
+test "a platform is withheld if All work differs from it by one courier" with scenarios {
+  var diary = Diary {}
+  for at, pay in [11_000, 13_000, 15_000, 19_000, 21_000, 16_432] {
+    (name, platform) = (courier_names[at], if at < 5 { "Antar" } else { "Kilat" })
+    (start, end) = ("2027-01-04 08:00", "2027-01-04 09:00")
+    diary.trips.add("{name},{platform},Tebet,{start},{start},{end},{pay},10\n")
+    diary.online.add("{name},{platform},Tebet,{start},{end}\n")
+    diary.odometer.add("{name},{start},100\n{name},{end},110\n")
+    diary.fuel.add("{name},{start},1000\n")
+  }
+
+  scenarios.run(main, autostart: false, () => {
+    diary.write("p")
+    expect run_command("p") == CommandResult {
+      stdout: """
+        Take-home pay per working hour, in rupiah, after fuel
+
+                       Couriers     Low  Median    High     Pay  Bonus   Fuel  Carry  Fetch  Wait
+        All work              6  12,500  14,716  17,358  15,716      0  1,000   100%     0%    0%
+
+        Platform       Couriers     Low  Median    High     Pay  Bonus   Fuel  Carry  Fetch  Wait
+        (none can be published)
+
+        District       Couriers     Low  Median    High     Pay  Bonus   Fuel  Carry  Fetch  Wait
+        Tebet                 6  12,500  14,716  17,358  15,716      0  1,000   100%     0%    0%
+
+        Time of day    Couriers     Low  Median    High     Pay  Bonus   Fuel  Carry  Fetch  Wait
+        Morning 06-11         6  12,500  14,716  17,358  15,716      0  1,000   100%     0%    0%
+
+        Low and High are quartiles: the middle half of a group's couriers take home between them.
+        Pay, Bonus and Fuel are per hour. Carry, Fetch and Wait are shares of working time.
+        Each of those six is its own median, so they need not add up.
+        A group is left out unless at least 5 couriers each worked 60 minutes or more in it.
+        It's also left out if some couriers, but fewer than 5, worked outside it.
+
+        Totals for 6 couriers
+        Working hours                    6.0
+          carrying                       6.0
+          fetching                       0.0
+          waiting                        0.0
+        Kilometers carrying             60.0
+        Kilometers empty                 0.0
+        Kilometers off duty              0.0
+        Pay and bonuses               95,432
+        Fuel for work                  6,000
+        Take-home pay                 89,432
+        Fuel off duty, not taken off       0
+
+        """,
+    }
+  })
+}
+
+// Only Dewi worked outside Tebet. Eko worked outside the morning, but too little to be in All work.
+test "a group is published if none of All work's couriers worked outside it, or the minimum did"
+    with scenarios {
+  var diary = mornings_paying([33_000, 41_000], "Antar")
+  diary.add_morning("01-04", 1000, 1030, "Citra", pay: 49_000)
+  diary.add_morning("01-04", 1000, 1030, "Dewi", "Menteng", pay: 57_000)
+  diary.online.add("Eko,Laju,Menteng,2027-01-04 16:00,2027-01-04 16:30\n")
+  diary.odometer.add("Eko,2027-01-04 16:00,500\nEko,2027-01-04 16:30,501\n")
+  diary.fuel.add("Eko,2027-01-04 16:00,300\n")
+  scenarios.run(main, autostart: false, () => {
+    diary.write("p")
+    expect run_command("p --min-couriers 2 --csv") == published([
+      ",,,4,15000,18000,21000,22500,0,4500,50,25,25",
+      "Antar,,,2,13000,14000,15000,18500,0,4500,50,25,25",
+      "Kilat,,,2,21000,22000,23000,26500,0,4500,50,25,25",
+      ",,Morning 06-11,4,15000,18000,21000,22500,0,4500,50,25,25",
+    ])
+  })
+}
+
 type Minimum = Int where 1 <= it <= 10
 type Minutes = Int where 1 <= it <= 60
 
