@@ -69,6 +69,9 @@ pub fn rows(
     ledgers.count(ledger => has_worked_in(ledger, row.group)) >= policy.min_couriers
   }
 
+  // No row differs from all work by the work of just a few couriers.
+  claim every row in result { hides_those_outside(row.group, ledgers, policy) }
+
   // A row's couriers are just those who worked long enough in its group.
   claim every row in result {
     is_split_by(row.group, by)
@@ -408,6 +411,19 @@ pub spec fn has_every_group(
       any row in listed { row.group == group }
     }
   }
+}
+
+// Of the couriers who count in all work, either none or the minimum have work outside the group.
+pub spec fn hides_those_outside(group: Group, ledgers: [Ledger], policy: Policy) -> Bool {
+  outside = ledgers.count(
+    ledger => seconds_in(ledger.cells.entry_list(), Group {}) >= 60 * policy.min_minutes
+      and has_work_outside(ledger, group)
+  )
+  outside == 0 or outside >= policy.min_couriers
+}
+
+spec fn has_work_outside(ledger: Ledger, group: Group) -> Bool {
+  any cell in ledger.cells.entry_list() { cell.value != Tally {} and not is_in(cell.key, group) }
 }
 
 spec fn has_worked_in(ledger: Ledger, group: Group) -> Bool {

@@ -106,3 +106,33 @@ test "the totals take in every courier" {
   expect totals(three_on_red(), three)?.tally
     == Tally { carrying: 5400, fetching: 2160, waiting: 3240, pay: 60_000, bonus: 1500, fuel: 6000 }
 }
+
+// A courier's time on one of two platforms, in one of two districts.
+data Stint { is_red: Bool, is_north: Bool, is_an_hour: Bool }
+
+type Stints = List<Stint> where it.size <= 2
+
+fn ledger_for(stints: [Stint]) -> Ledger {
+  ledger_of(stints.map(stint => {
+    (cell, tally) =
+      hour(if stint.is_red { red } else { green }, if stint.is_north { north } else { south }, 9000)
+    (cell, if stint.is_an_hour { tally } else { Tally { waiting: 1 } })
+  }))
+}
+
+test "leaving out the work outside a published group changes none of All work's couriers, or three or more" (
+  couriers: List<Stints>,
+) {
+  ledgers = three_on_red() + couriers.map(stints => ledger_for(stints))
+  in_all_work = ledgers.filter(ledger => Tally.total(ledger.cells.values()).seconds() >= 3600)
+  by: List<Dimension> = each([:platform], [:district], [:platform, :district])
+  for row in rows(ledgers, by, three) {
+    changed = in_all_work.count(ledger => {
+      var inside = copy ledger.cells
+      inside.retain((cell, _) => group_of(cell, by) == row.group)
+      inside != ledger.cells
+    })
+
+    expect changed == 0 or changed >= 3
+  }
+}
