@@ -1,8 +1,7 @@
 # Notes
 
 ## Open questions about the spec
-- **Should Short be given when only a few couriers are below the floor?** The ticket for `--floor` makes no exception, but Short is drawn from just those couriers, and with one it gives that member's exact rate. So rule 5 wins: Short is withheld unless the minimum number are below.
-- **Should a small Below be withheld too?** It's always given, as the ticket asks, since it's drawn from all of the group's couriers. But it's a count, so subtracting rows may show how many in a withheld group are below, and reports with many floors would show each unnamed courier's rate. README.md warns of both.
+None.
 
 ## Rules that must always hold
 1. A minute that I worked counts once, however many apps were on, and a minute that I didn't work never counts.
@@ -18,6 +17,7 @@
 11. I'm counted in Below just when I'm one of the group's couriers and my rate there is less than the floor.
 12. `--floor` changes no other figure, and adds or removes no row.
 13. My pay is never reported without a time online for its platform and day, nor my bonus with no target if its period goes outside my recorded days.
+14. No published group differs from All work by the work of just a few couriers: it's none, or at least the minimum.
 
 ## Other rules
 Time
@@ -65,6 +65,7 @@ The report
 - The report prints the minimum that it used, except with `--csv`.
 - The range is the quartiles, even where one equals an unnamed member's rate. With 5 couriers, all three do.
 - Each courier counts equally in a group, however many hours they worked. Someone with no working time isn't counted as a courier, but their riding and fuel are in the off-duty totals.
-- Rows have no sums or means of time or money, so a withheld group's can't be worked out by subtraction. The only totals are over everyone, including work in withheld groups, and `--csv` leaves them out.
-- A withheld group isn't named or counted.
+- Rows have no sums or means of time or money. The only totals are over everyone, including work in withheld groups, and `--csv` leaves them out.
+- A withheld group isn't named or counted, and the report doesn't say which rule withheld it.
+- A second of work outside a group is enough to have worked outside it. So is a share of a minute that rounds to no seconds, if it has any money.
 - Short is the median of the shortfalls, each from a rate that's already rounded, and a half goes to the even rupiah. So it may be a rupiah away from the floor less the median of those rates.

@@ -8,7 +8,8 @@ pub type CourierCount = Int where it >= 1
 pub type MinuteCount = Int where 1 <= it <= 1_000_000_000
 
 // A courier counts in a group after `min_minutes` of work there, since a few minutes give a wild
-// hourly rate. A group is published if `min_couriers` count in it.
+// hourly rate. A group is published if `min_couriers` count in it, unless some couriers but fewer
+// than that worked outside it.
 pub data Policy { min_couriers: CourierCount, min_minutes: MinuteCount }
 
 pub table Dimension | heading: Str {
@@ -100,11 +101,11 @@ pub fn rows(
     }
   }
 
-  // No group is withheld that has enough of them.
+  // No group is withheld that has enough of them, and hides those outside it.
   claim has_every_group(result, ledgers, by, policy)
 
   samples = samples_by(ledgers, by, policy)
-  groups = samples.keys()
+  groups = safe_to_compare(samples.keys(), ledgers, by, policy)
   published = groups.filter_map(group => row_for(group, samples[group], policy, floor))
   prove every group in groups {
     if samples[group].size >= policy.min_couriers {
@@ -113,6 +114,62 @@ pub fn rows(
   }
 
   published
+}
+
+// Leaves out each group that differs from all work by the work of just a few couriers, since the
+// two rows together could give away what those few earned.
+fn safe_to_compare(
+  groups: [Group],
+  ledgers: [Ledger],
+  by: [Dimension],
+  policy: Policy,
+) -> List<Group> {
+  proved require every group in groups { is_split_by(group, by) }
+
+  claim every group in result {
+    groups.has(group) and hides_those_outside(group, ledgers, policy)
+  }
+
+  claim every group in groups {
+    if hides_those_outside(group, ledgers, policy) { result.has(group) }
+  }
+
+  var everyone = 0, wholly_inside = Map<Group, Int>()
+  for at, ledger in ledgers {
+    invariant every group in groups {
+      everyone - (wholly_inside.get(group) else 0)
+        == couriers_outside(ledgers[..at], group, policy.min_minutes)
+    }
+
+    if not counts_in_all_work(ledger, policy) { continue }
+    everyone += 1
+    if only_group(ledger, by) is some(group) { wholly_inside.get_or_insert(group, 0) += 1 }
+  }
+
+  groups.filter(group => {
+    outside = everyone - (wholly_inside.get(group) else 0)
+    outside == 0 or outside >= policy.min_couriers
+  })
+}
+
+fn counts_in_all_work(ledger: Ledger, policy: Policy) -> Bool {
+  claim result == (seconds_in(ledger.cells.entry_list(), Group {}) >= 60 * policy.min_minutes)
+
+  ledger.cells.entry_list().sum(cell => cell.value.seconds()) >= 60 * policy.min_minutes
+}
+
+// Returns the group of this split that has all of the courier's work, if there is one. A share of a
+// minute can round to no seconds, and is then work only if it has some money.
+fn only_group(ledger: Ledger, by: [Dimension]) -> Group? {
+  proved require seconds_in(ledger.cells.entry_list(), Group {}) > 0
+
+  claim every group: Group {
+    if is_split_by(group, by) { (result == group) == not has_work_outside(ledger, group) }
+  }
+
+  worked = ledger.cells.entry_list().filter(cell => cell.value != Tally {})
+  first = group_of(worked[0].key, by)
+  if worked.all(cell => group_of(cell.key, by) == first) { first } else { none }
 }
 
 // Returns, for each group of this split, the tallies of the couriers who count in it.
@@ -371,6 +428,8 @@ pub fn totals(ledgers: [Ledger], policy: Policy) -> Totals? {
 
   claim if result is some(all) { are_totals_of(all, ledgers) }
 
+  prove ledgers.count(ledger => has_worked_in(ledger, Group {}))
+    == ledgers.count(ledger => not ledger.cells.is_empty())
   if rows(ledgers, [], policy).is_empty() { return none }
   Totals {
     couriers: ledgers.count(ledger => not ledger.cells.is_empty()),
@@ -407,7 +466,8 @@ pub spec fn has_every_group(
 ) -> Bool {
   every group: Group {
     if is_split_by(group, by)
-        and couriers_in(ledgers, group, policy.min_minutes) >= policy.min_couriers {
+        and couriers_in(ledgers, group, policy.min_minutes) >= policy.min_couriers
+        and hides_those_outside(group, ledgers, policy) {
       any row in listed { row.group == group }
     }
   }
@@ -415,11 +475,15 @@ pub spec fn has_every_group(
 
 // Of the couriers who count in all work, either none or the minimum have work outside the group.
 pub spec fn hides_those_outside(group: Group, ledgers: [Ledger], policy: Policy) -> Bool {
-  outside = ledgers.count(
-    ledger => seconds_in(ledger.cells.entry_list(), Group {}) >= 60 * policy.min_minutes
+  outside = couriers_outside(ledgers, group, policy.min_minutes)
+  outside == 0 or outside >= policy.min_couriers
+}
+
+spec fn couriers_outside(ledgers: [Ledger], group: Group, minutes: Int) -> Int {
+  ledgers.count(
+    ledger => seconds_in(ledger.cells.entry_list(), Group {}) >= 60 * minutes
       and has_work_outside(ledger, group)
   )
-  outside == 0 or outside >= policy.min_couriers
 }
 
 spec fn has_work_outside(ledger: Ledger, group: Group) -> Bool {

@@ -85,10 +85,23 @@ test "a courier with too little time in a group doesn't make up its numbers" {
   expect totals(ledgers, three) is none
 }
 
-test "a withheld group leaves no trace among the rows" (pay: u32) {
-  ledgers = three_on_red() + [ledger_of([hour(green, south, Int(pay))])]
+test "withheld groups leave no trace among the rows" (pays: [u32; 3]) {
+  ledgers = three_on_red()
+    + List.filled_by(3, at => ledger_of([hour(Platform(at + 1), District(at + 1), Int(pays[at]))]))
   by = [each(Dimension.platform, Dimension.district)]
   expect rows(ledgers, by, three) == rows(three_on_red(), by, three)
+}
+
+test "a group is withheld if one or two of its own couriers did any work outside it" {
+  (count, is_published) = each((0, true), (1, false), (2, false), (3, true))
+  elsewhere = hour(green, north, 0).0
+  var ledgers = three_on_red()
+
+  // With over 60 orders or apps in a minute, a share of it may have no seconds.
+  for edit ledger in ledgers { ledger.cells[elsewhere] = Tally {} }
+  work = each(Tally { waiting: 1 }, Tally { pay: 9000 })
+  for at in 0..count { ledgers[at].cells[elsewhere] = work }
+  expect rows(ledgers, [:platform], three).size == if is_published { 1 } else { 0 }
 }
 
 test "a combination needs enough couriers of its own" {

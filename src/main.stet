@@ -72,10 +72,11 @@ fn make_report(options: Options) -> Report {
 
   // No row can be compared with all work to find what just a few couriers earned.
   claim if succeeds {
-    last Pool.ledgers returned ledgers
-      and every each in result.tables {
-        every row in each.rows { figures.hides_those_outside(row.group, ledgers, result.policy) }
+    last Pool.ledgers returned ledgers and every each in result.tables {
+      every row in each.rows {
+        figures.hides_those_outside(row.group, ledgers, result.policy)
       }
+    }
   }
 
   // Below and Short go by the same couriers' rates, and by the floor that the report names.

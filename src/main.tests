@@ -79,6 +79,7 @@ test "the report for five couriers, as worked out by hand" with scenarios {
         Pay, Bonus and Fuel are per hour. Carry, Fetch and Wait are shares of working time.
         Each of those six is its own median, so they need not add up.
         A group is left out unless at least 5 couriers each worked 60 minutes or more in it.
+        It's also left out if some couriers, but fewer than 5, worked outside it.
 
         Totals for 5 couriers
         Working hours                    10.0
@@ -177,7 +178,7 @@ test "a table with no group to publish says only that" with scenarios {
     lines = run_command("{everyone} --by platform --min-minutes 120").stdout
       .lines()
       .map(line => line.words().list().join(" "))
-    expect lines[5].starts_with("Platform ") and lines[6..8] == ["(none has enough couriers)", ""]
+    expect lines[5].starts_with("Platform ") and lines[6..8] == ["(none can be published)", ""]
   })
 }
 
@@ -894,6 +895,7 @@ test "every table shows who is below the floor, and a rate that equals it isn't 
         Pay, Bonus and Fuel are per hour. Carry, Fetch and Wait are shares of working time.
         Each of those six is its own median, so they need not add up.
         A group is left out unless at least 5 couriers each worked 60 minutes or more in it.
+        It's also left out if some couriers, but fewer than 5, worked outside it.
 
         Totals for 6 couriers
         Working hours                    12.0
@@ -942,6 +944,7 @@ test "a courier may be below the floor on one platform and not on another" with 
         Pay, Bonus and Fuel are per hour. Carry, Fetch and Wait are shares of working time.
         Each of those six is its own median, so they need not add up.
         A group is left out unless at least 2 couriers each worked 60 minutes or more in it.
+        It's also left out if some couriers, but fewer than 2, worked outside it.
 
         Totals for 3 couriers
         Working hours                    12.0

@@ -23,7 +23,11 @@ pub fn rows(
         none
       }))
       .filter(tallies => seconds(tallies) >= 60 * minutes)
-    if sample.size >= couriers {
+    outside = ledgers.count(
+      ledger => seconds(ledger.cells.values()) >= 60 * minutes
+        and ledger.cells.any((cell, tally) => label(cell, split) != wanted and seconds([tally]) > 0)
+    )
+    if sample.size >= couriers and not (0 < outside < couriers) {
       cells = figures(sample, with_costs).map(each => "{each}")
       below = floor.map(amount => floor_cells(sample, amount, couriers)) else []
       table_rows.push(wanted + cells[..4] + below + cells[4..])

@@ -32,24 +32,36 @@ fn Report.csv_header(self) -> Text {
 }
 
 pub fn Report.text(self) -> Text {
+  costs = if @with_costs { "fuel and other costs" } else { "fuel" }
+  [
+    "Take-home pay per working hour, in rupiah, after {costs}\n",
+    @tables_text(),
+    legend(@policy, @with_costs, @floor),
+    totals_text(@totals, @with_costs),
+  ].join("\n")
+}
+
+fn Report.tables_text(self) -> Text {
   headings = @headings()
-  var lines = List<List<Text>>()
+  var lines = List<List<Text>>(), notes = List<Size>()
   for each in @tables {
     title = each.by.map(dimension => dimension.heading).join(" / ")
     if not lines.is_empty() { lines.push([]) }
     lines.push([title] + headings)
-    if each.rows.is_empty() { lines.push(["(none has enough couriers)"]) }
+    if each.rows.is_empty() {
+      notes.push(lines.size)
+      lines.push([])
+    }
+
     for row in @in_order(each.rows) { lines.push([@label(row.group)] + @figures_of(row)) }
   }
 
   alignments = [Align.left] + List.filled(headings.size, Align.right)
-  costs = if @with_costs { "fuel and other costs" } else { "fuel" }
-  [
-    "Take-home pay per working hour, in rupiah, after {costs}\n",
-    unicode.format_table(lines, alignments),
-    legend(@policy, @with_costs, @floor),
-    totals_text(@totals, @with_costs),
-  ].join("\n")
+  var aligned = unicode.format_table(lines, alignments).split('\n').map(line => "{line}")
+
+  // The notes go in last, so that they don't widen the first column.
+  for at in notes { aligned[at] = "(none can be published)" }
+  aligned.join("\n")
 }
 
 // All of the tables as one. A group's column is empty where it takes in every value.
@@ -123,13 +135,19 @@ fn legend(policy: Policy, with_costs: Bool, floor: Rupiah?) -> Text {
   floor_line = floor.map(
     amount => "Below is how many take home less than {amount.with_commas()} an hour. Short is their median shortfall.\n"
   )
+  outside_line = if policy.min_couriers > 1 {
+    "It's also left out if some couriers, but fewer than {policy.min_couriers.with_commas()}, worked outside it.\n"
+  } else {
+    ""
+  }
+
   couriers = policy.min_couriers.with_noun("courier", "couriers")
   """
     Low and High are quartiles: the middle half of a group's couriers take home between them.
     {floor_line else ""}{hourly} are per hour. Carry, Fetch and Wait are shares of working time.
     Each of those {count} is its own median, so they need not add up.
     A group is left out unless at least {couriers} each worked {policy.min_minutes.with_noun("minute", "minutes")} or more in it.
-
+    {outside_line}
     """
 }
 
