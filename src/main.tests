@@ -1118,6 +1118,57 @@ test "a group is published if none of All work's couriers worked outside it, or 
   })
 }
 
+test "two orders that are accepted together share the wait, whichever row or folder comes first"
+    with scenarios {
+  tebet = "Ani,Antar,Tebet,2027-01-04 10:00,2027-01-04 10:10,2027-01-04 11:50,40000,20\n"
+  menteng = "Ani,Antar,Menteng,2027-01-04 10:00,2027-01-04 10:20,2027-01-04 12:00,40000,20\n"
+  diary = Diary {
+    trips: tebet,
+    online: "Ani,Antar,Tebet,2027-01-04 08:00,2027-01-04 12:00\n",
+    odometer: "Ani,2027-01-04 08:00,100\nAni,2027-01-04 12:00,130\n",
+    fuel: "Ani,2027-01-04 08:00,9000\n",
+  }
+
+  shared = published([
+    ",,,1,17750,17750,17750,20000,0,2250,46,4,50",
+    ",Menteng,,1,17040,17040,17040,19200,0,2160,48,4,48",
+    ",Tebet,,1,18522,18522,18522,20870,0,2348,43,4,52",
+  ])
+  scenarios.run(main, autostart: false, () => {
+    expect Diary { ..diary, trips: each(tebet + menteng, menteng + tebet) }.report() == shared
+
+    diary.write("p")
+    Diary { trips: menteng }.write("q")
+    expect run_command("{each("p q", "q p")} --min-couriers 1 --by district --csv") == shared
+  })
+}
+
+test "each of three orders has an equal share of the waits before and after them" with scenarios {
+  times = "2027-01-04 08:00,2027-01-04 08:00,2027-01-04 09:00"
+  scenarios.run(main, autostart: false, () => {
+    Diary {
+      online: "Ani,Antar,Cilandak,2027-01-04 06:00,2027-01-04 10:00\n",
+      odometer: "Ani,2027-01-04 06:00,1000\nAni,2027-01-04 10:00,1027\n",
+      fuel: "Ani,2027-01-04 06:00,8100\n",
+    }.write("p")
+
+    write_file(
+      "p/trips.csv",
+      """
+        courier,platform,district,accepted,picked_up,ended,pay,km,order
+        Ani,Antar,Menteng,{times},24000,9,A1
+        Ani,Antar,Tebet,{times},16000,9,A2
+        Ani,Antar,Tebet,{times},16000,9,A3
+        """,
+    )
+    expect run_command("p --min-couriers 1 --by district --csv") == published([
+      ",,,1,11975,11975,11975,14000,0,2025,25,0,75",
+      ",Menteng,,1,15975,15975,15975,18000,0,2025,25,0,75",
+      ",Tebet,,1,9975,9975,9975,12000,0,2025,25,0,75",
+    ])
+  })
+}
+
 type Minimum = Int where 1 <= it <= 10
 type Minutes = Int where 1 <= it <= 60
 
