@@ -81,6 +81,24 @@ pub fn courier(day: Day) -> Courier {
   }
 }
 
+// Moves the day's work onto a few times, so that much of it starts or ends together.
+pub fn with_ties(day: Day) -> Day {
+  Day {
+    ..day,
+    rides: day.rides.map(ride => Ride {
+      ..ride,
+      start: 7 + ride.start % 2 * 21,
+      fetch: ride.fetch % 2 * 7,
+      carry: ride.carry.map(carry => carry % 3 * 7),
+    }),
+    shifts: day.shifts.map(shift => Shift {
+      ..shift,
+      start: shift.start % 2,
+      size: 20 - shift.size % 3 * 9,
+    }),
+  }
+}
+
 // The courier buys fuel in the first and the last minute of each later day.
 pub fn courier_with_absences(day: Day, absences: [Absence]) -> Courier {
   var records = courier(day), time = last_reading, odometer = last_reading * meters_a_minute

@@ -1,4 +1,5 @@
 // Writes couriers' records to a simulated machine, spread over folders as members might send them.
+import random
 import server/scenarios { write_file }
 import ./problems { Sheet }
 import ./records { Courier }
@@ -31,6 +32,21 @@ pub fn write(couriers: [Courier], starts: [Folder]) {
       }
     }
 
+    for folder, contents in files { write_file("f{folder}/{sheet.file_name}", contents) }
+  }
+}
+
+// Writes the same rows as `write`, in any order and in any folder.
+pub fn write_shuffled(couriers: [Courier], seed: u64) {
+  var rng = random.new(seed)
+  for sheet in Sheet.all {
+    var lines = List<Text>(), files = List.filled(3, "{header(sheet)}\n")
+    for member, courier in couriers {
+      for row in rows(courier, sheet) { lines.push("Member {member},{row}\n") }
+    }
+
+    rng.shuffle(edit lines)
+    for line in lines { files[rng.below(3)].add(line) }
     for folder, contents in files { write_file("f{folder}/{sheet.file_name}", contents) }
   }
 }

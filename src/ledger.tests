@@ -22,25 +22,19 @@ fn is_working(courier: Courier, minute: Int) -> Bool {
   courier.trips.any(ride => is_on(ride, minute)) or shifts_at(courier, minute).size > 0
 }
 
-// The district of the next trip, or else of the last, with no stop in work between.
-fn wait_district(courier: Courier, minute: Int) -> District? {
-  in_order = courier.trips.sorted_by(ride => ride.accepted)
+// The district of each of the next trips, or else of the last, with no stop in work between.
+fn wait_districts(courier: Courier, minute: Int) -> List<District> {
   var at = minute
   while is_working(courier, at) {
-    if in_order.first_where(ride => is_on(ride, at)) is some(ride) { return ride.district }
+    next = courier.trips.filter(ride => ride.accepted == at)
+    if not next.is_empty() { return next.map(ride => ride.district) }
     at += 1
   }
 
   at = minute
-  while is_working(courier, at) {
-    on = courier.trips
-      .filter(ride => is_on(ride, at))
-      .sorted_by(ride => ride.picked_up else ride.accepted)
-    if on.last() is some(ride) { return ride.district }
-    at -= 1
-  }
-
-  none
+  while is_working(courier, at - 1) { at -= 1 }
+  earlier = courier.trips.filter(ride => at <= ride.accepted < minute)
+  earlier.filter(ride => earlier.all(other => other.ended <= ride.ended)).map(ride => ride.district)
 }
 
 fn model_bonus(bonus: Bonus, trips: [Trip], index: Int) -> F64 {
@@ -98,7 +92,7 @@ fn outside_breaks(courier: Courier) -> Rest {
   }
 }
 
-// One trip's or one app's part of one minute.
+// One trip's or one app's part of one minute. Its time is in sixtieths of a second.
 data Share {
   cell: Cell,
   time: Tally,
@@ -119,9 +113,9 @@ fn shares_at(courier: Courier, minute: Int) -> List<Share> {
     shares.push(Share {
       cell: Cell { platform: ride.platform, district: ride.district, day_part },
       time: if is_carrying {
-        Tally { carrying: 60 / trip_count }
+        Tally { carrying: 3600 / trip_count }
       } else {
-        Tally { fetching: 60 / trip_count }
+        Tally { fetching: 3600 / trip_count }
       },
       pay: F64(ride.pay) / size,
       bonus: courier.bonuses.sum(bonus => model_bonus(bonus, courier.trips, index)) / size,
@@ -138,14 +132,26 @@ fn shares_at(courier: Courier, minute: Int) -> List<Share> {
   apps = shifts_at(courier, minute)
     .sorted_by(shift => shift.period.start)
     .group_by(shift => shift.platform)
-  apps.map((platform, shifts) => Share {
-    cell: Cell {
-      platform,
-      district: wait_district(courier, minute) else shifts[shifts.size - 1].district,
-      day_part,
-    },
-    time: Tally { waiting: 60 / apps.size },
-  })
+  for platform, shifts in apps {
+    var districts = wait_districts(courier, minute)
+    if districts.is_empty() { districts.push(shifts[shifts.size - 1].district) }
+    for district in districts {
+      shares.push(Share {
+        cell: Cell { platform, district, day_part },
+        time: Tally { waiting: 3600 / apps.size / districts.size },
+      })
+    }
+  }
+
+  shares
+}
+
+// Several apps and trips can share a wait in parts that aren't whole seconds, and rounding then
+// moves less than a second for each. This adds what it moved, since money follows the seconds.
+fn with_odd_seconds(parts: [Share], tally: Tally) -> List<Share> {
+  moved = 60 * tally.waiting - parts.sum(share => share.time.waiting)
+  expect moved.abs() <= 59 * parts.count(share => share.time.waiting % 60 != 0)
+  parts + [Share { cell: parts[0].cell, time: Tally { waiting: moved } }]
 }
 
 // Rounding moves less than a rupiah for each share.
@@ -157,7 +163,7 @@ test "the ledger agrees with a model that goes minute by minute" (
   day: Day,
   absences: List<Absence>,
 ) {
-  courier = drawn.courier_with_absences(day, absences)
+  courier = drawn.courier_with_absences(each(day, drawn.with_ties(day)), absences)
   odometers = courier.readings.map(reading => Int(reading.odometer)).sorted()
   ridden = odometers[odometers.size - 1] - odometers[0]
   spent = courier.purchases.sum(purchase => Int(purchase.cost))
@@ -187,16 +193,16 @@ test "the ledger agrees with a model that goes minute by minute" (
   expect Set.of(ledger.cells.keys()) == Set.of(by_cell.keys())
   for cell, parts in by_cell {
     tally = ledger.cells[cell]
-    expect tally.carrying == parts.sum(share => share.time.carrying)
-    expect tally.fetching == parts.sum(share => share.time.fetching)
-    expect tally.waiting == parts.sum(share => share.time.waiting)
+    expect 60 * tally.carrying == parts.sum(share => share.time.carrying)
+    expect 60 * tally.fetching == parts.sum(share => share.time.fetching)
+    rounded = with_odd_seconds(parts, tally)
     expect is_near(tally.pay, parts.sum(share => share.pay), parts.size)
     expect is_near(
       tally.bonus,
       parts.sum(share => share.bonus),
       (1 + courier.bonuses.size) * parts.size,
     )
-    fuel_used = rest.fuel_for(model_meters(parts, shares, carrying, at_work))
+    fuel_used = rest.fuel_for(model_meters(rounded, shares, carrying, at_work))
     expect is_near(tally.fuel, fuel_used, 4 * (shares.size + 1))
   }
 }
@@ -215,7 +221,7 @@ fn model_due(courier: Courier, kind: CostKind, rest: Rest) -> F64 {
   due
 }
 
-fn all_seconds(shares: [Share]) -> F64 { F64(shares.sum(share => share.time.seconds())) }
+fn all_time(shares: [Share]) -> F64 { F64(shares.sum(share => share.time.seconds())) }
 
 test "other costs agree with the model, and change nothing else" (
   day: Day,
@@ -240,20 +246,20 @@ test "other costs agree with the model, and change nothing else" (
     List.filled_by(closing - opening, at => shares_at(courier, opening + at)).flat_map(now => now)
   for cell, parts in shares.group_by(share => share.cell) {
     on_platform = shares.filter(share => share.cell.platform == cell.platform)
+    rounded = with_odd_seconds(parts, ledger.cells[cell])
     exact = parts.sum(share => share.expenses)
-      + model_due(courier, :motorcycle, rest) * model_meters(parts, shares, carrying, at_work)
+      + model_due(courier, :motorcycle, rest) * model_meters(rounded, shares, carrying, at_work)
         / F64(rest.meters)
-      + model_due(courier, :work(none), rest) * all_seconds(parts) / all_seconds(shares)
-      + model_due(courier, :work(cell.platform), rest) * all_seconds(parts)
-        / all_seconds(on_platform)
+      + model_due(courier, :work(none), rest) * all_time(rounded) / all_time(shares)
+      + model_due(courier, :work(cell.platform), rest) * all_time(rounded) / all_time(on_platform)
     expect ledger.cells[cell].other >= 0
     expect is_near(ledger.cells[cell].other, exact, 4 * (parts.size + 1) + courier.costs.size)
   }
 }
 
 fn model_meters(parts: [Share], all: [Share], carrying: F64, at_work: Int) -> F64 {
-  var empty = empty_seconds(parts) / empty_seconds(all)
-  if empty_seconds(all) == 0.0 {
+  var empty = empty_time(parts) / empty_time(all)
+  if empty_time(all) == 0.0 {
     empty =
       F64(parts.sum(share => share.time.carrying)) / F64(all.sum(share => share.time.carrying))
   }
@@ -267,6 +273,6 @@ fn model_meters(parts: [Share], all: [Share], carrying: F64, at_work: Int) -> F6
   loaded * carrying + empty * (F64(at_work) - carrying)
 }
 
-fn empty_seconds(shares: [Share]) -> F64 {
+fn empty_time(shares: [Share]) -> F64 {
   F64(shares.sum(share => share.time.fetching + share.time.waiting))
 }

@@ -1270,3 +1270,26 @@ test "the report agrees with a plain version, for members whose rows are in seve
     }
   })
 }
+
+// In a group of one courier and a few minutes, even an odd rupiah or second shows in the rates.
+test "the order of rows and folders changes nothing in the report" (
+  days: [Day; 3],
+  bills: [List<Bill>; 3],
+  seed: u64,
+) with scenarios {
+  couriers =
+    List.filled_by(3, at => drawn.with_bills(drawn.courier(drawn.with_ties(days[at])), bills[at]))
+  options = [
+    "--min-couriers 1 --min-minutes 1 --by platform --by district --by time",
+    "--min-couriers 1 --min-minutes 1 --by platform --by district --by time --costs",
+    "--min-couriers 2 --min-minutes 7 --floor 1000000000",
+  ]
+  scenarios.run(main, autostart: false, () => {
+    folders.write(couriers, [0, 0, 0])
+    reports = options.map(each => run_command("{folders.all} {each}"))
+    expect reports[0].exit_code == 0 or reports[0] == too_few(1)
+
+    folders.write_shuffled(couriers, seed)
+    expect options.map(each => run_command("f2 f0 f1 {each}")) == reports
+  })
+}
