@@ -28,6 +28,7 @@ Time
 - The limit of 24 hours on a trip or a time online goes by its recorded times, without seconds. A bonus's period has no such limit.
 - A trip's last stage counts at least one minute, though a bonus goes by its recorded end. An online period that ends in its first minute counts none.
 - Waiting goes to the district of the next trip, or else of the last, if the courier never stopped work in between. With neither, it goes to the online period's district.
+- The last trips are those with the latest recorded `ended`, even if one counts a minute beyond it. A canceled trip has its share of a wait like any other.
 - The parts of the day begin at 00:00, 06:00, 11:00, 15:00 and 18:00.
 
 Money

@@ -2,7 +2,7 @@
 // platform and a district.
 import ./minutes { earliest, latest }
 import ./money
-import ./records { Courier, District, Platform }
+import ./records { Courier, District, Platform, Trip }
 import ./timeline { Period, Slot }
 
 // A minute that's several of these counts as the last.
@@ -25,6 +25,9 @@ pub data Piece {
   stage: Stage,
   district: District,
 }
+
+// The district of each trip that shares a wait.
+type Districts = List<District>
 
 // The claims about time count against this, which reads only the courier's records.
 spec fn is_working(courier: Courier, minute: Int) -> Bool {
@@ -73,8 +76,7 @@ pub fn divide(courier: Courier) -> List<Piece> {
     timeline.is_counted(minute, slots) == is_staged(minute, stages)
   }
 
-  var pieces = share_slots(slots, stages)
-  place_waits(edit pieces)
+  pieces = share_slots(slots, stages, place_waits(slots, stages, courier.trips))
   prove if pieces.size > 0 { is_covered(pieces[0].period.start, pieces) }
   prove if courier.trips.size > 0 { is_working(courier, courier.trips[0].accepted) }
   prove if courier.online.size > 0 { is_working(courier, courier.online[0].period.start) }
@@ -121,7 +123,7 @@ fn stages_of(courier: Courier) -> List<Stage> {
   stages
 }
 
-fn share_slots(slots: [Slot], stages: [Stage]) -> List<Piece> {
+fn share_slots(slots: [Slot], stages: [Stage], places: [Districts]) -> List<Piece> {
   proved require every i in 0..slots.size {
     every j in 0..i { slots[j].period.end <= slots[i].period.start }
   }
@@ -140,7 +142,8 @@ fn share_slots(slots: [Slot], stages: [Stage]) -> List<Piece> {
       any done in slots[..at] { piece.period == done.period }
     }
 
-    pieces.append(share_slot(slot.period, slot.active.map(index => stages[index])))
+    owned = share_slot(slot.period, slot.active.map(index => stages[index]))
+    pieces.append(share_among(places[at], owned))
   }
 
   pieces
@@ -181,37 +184,84 @@ fn owners_of(active: [Stage]) -> List<Stage> {
   apps
 }
 
-// A courier waits where the next order is, and not where they went online hours ago. Without this,
-// every other district would have trips with no waiting, and look better paid than it is. The wait
-// that ends a spell of work goes with its last trip, and a spell with no trip stays where it is.
-fn place_waits(edit pieces: List<Piece>) {
-  claim pieces.sum(piece => piece.seconds) == (old pieces).sum(piece => piece.seconds)
-  claim has_same_periods(pieces, old pieces)
+// Moves each piece to the districts, with an equal share for each of their trips. With none, the
+// pieces stay where they are.
+fn share_among(districts: [District], take pieces: List<Piece>) -> List<Piece> {
+  claim result.sum(piece => piece.seconds) == (old pieces).sum(piece => piece.seconds)
+  claim (result.size > 0) == ((old pieces).size > 0)
+  claim every piece in result {
+    any whole in old pieces { piece.period == whole.period }
+  }
 
-  var spell_start: Size = 0
-  for index in 1..=pieces.size {
-    if index == pieces.size or pieces[index].period.start > pieces[index - 1].period.end {
-      place_waits_in_spell(edit pieces[spell_start..index])
+  if districts.is_empty() { return pieces }
+
+  // Most waits have just one trip, and dividing them anyway is slow.
+  if districts is [only] {
+    return pieces.map(piece => Piece { ..piece, district: only })
+  }
+
+  groups = districts.group_by(district => district).entry_list()
+  var shared = List<Piece>()
+  for piece in pieces {
+    seconds = money.split(piece.seconds, groups.map(group => Int(group.value.size)))
+    shared.append(List.filled_by(groups.size, at => Piece {
+      ..piece,
+      seconds: seconds[at],
+      district: groups[at].key,
+    }))
+  }
+
+  shared
+}
+
+// Returns the districts that each slot is moved to, which are none unless it's a wait.
+//
+// A courier waits where the next orders are, and not where they went online hours ago. Without
+// this, every other district would have trips with no waiting, and look better paid than it is. The
+// wait that ends a spell of work goes with its last trips, and a spell with no trip stays where it
+// is.
+fn place_waits(slots: [Slot], stages: [Stage], trips: [Trip]) -> List<Districts> {
+  var places = List.filled(slots.size, Districts()), spell_start: Size = 0
+  for index in 1..=slots.size {
+    if index == slots.size or slots[index].period.start > slots[index - 1].period.end {
+      place_waits_in_spell(
+        edit places[spell_start..index],
+        slots[spell_start..index],
+        stages,
+        trips,
+      )
       spell_start = index
     }
   }
+
+  places
 }
 
-fn place_waits_in_spell(edit spell: [Piece]) {
-  claim spell.sum(piece => piece.seconds) == (old spell).sum(piece => piece.seconds)
-  claim has_same_periods(spell, old spell)
+fn place_waits_in_spell(edit places: [Districts], spell: [Slot], stages: [Stage], trips: [Trip]) {
+  last = spell.find_last_where(slot => not is_wait(slot, stages)) else return
+  ending = last_districts(spell[..last + 1], stages, trips)
+  for index in last + 1..spell.size { places[index] = ending }
 
-  var district = (spell.last_where(piece => piece.activity is not :waiting) else return).district
-  for index in reverse 0..spell.size {
-    if spell[index].activity is :waiting {
-      spell[index].district = district
+  // The trips that are under way just after a wait were all accepted in the same minute.
+  var next = last
+  for index in reverse 0..last {
+    if is_wait(spell[index], stages) {
+      places[index] =
+        spell[next].active.filter_map(at => stages[at].trip.map(trip => trips[trip].district))
     } else {
-      district = spell[index].district
+      next = index
     }
   }
 }
 
-spec fn has_same_periods(pieces: [Piece], others: [Piece]) -> Bool {
-  pieces.size == others.size
-    and every index, piece in pieces { piece.period == others[index].period }
+fn is_wait(slot: Slot, stages: [Stage]) -> Bool { slot.active.all(at => stages[at].trip is none) }
+
+// The last trips go by their recorded end. A last stage that's over at once counts a minute beyond
+// that, so the trips that ended with it are in the slot before.
+fn last_districts(slots: [Slot], stages: [Stage], trips: [Trip]) -> Districts {
+  var late = slots.last_items(2).flat_map(slot => slot.active).filter_map(at => stages[at].trip)
+  late.sort()
+  late.dedup()
+  end = late.map(at => trips[at].ended).max()
+  late.filter(at => trips[at].ended == end).map(at => trips[at].district)
 }

@@ -45,3 +45,43 @@ test "a wait is in the district of its spell's next trip, or else its last" {
   expect divide(courier).map(piece => piece.district)
     == [south, south, north, north, north, elsewhere]
 }
+
+fn waits(courier: Courier) -> List<(Platform, District, Int)> {
+  divide(courier)
+    .filter(piece => piece.activity is :waiting)
+    .map(piece => (piece.stage.platform, piece.district, piece.seconds))
+}
+
+test "each app's part of a wait is shared by the trips that are accepted together, on any app" {
+  courier = Courier {
+    online: [online(red, 0, 12), online(green, 6, 12)],
+    trips: [
+      trip(red, 12, 12, 20),
+      trip(green, 12, none, 12, district: south),
+      trip(red, 12, 15, 30),
+      trip(red, 13, 13, 40, district: south),
+    ],
+  }
+
+  expect waits(courier) == [
+    (red, north, 240),
+    (red, south, 120),
+    (green, north, 120),
+    (green, south, 60),
+    (red, north, 120),
+    (red, south, 60),
+  ]
+}
+
+test "the last trips go by their recorded end, though one that's over at once counts a minute" {
+  var courier = Courier {
+    online: [online(red, 20, 30)],
+    trips: [trip(red, 0, 5, 19), trip(red, 10, 20, 20, district: south)],
+  }
+
+  expect waits(courier) == [(red, south, 540)]
+  courier.trips[0].ended = 20
+  expect waits(courier) == [(red, north, 270), (red, south, 270)]
+  courier.trips[0].ended = 21
+  expect waits(courier) == [(red, north, 540)]
+}
