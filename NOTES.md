@@ -18,6 +18,7 @@ None.
 12. `--floor` changes no other figure, and adds or removes no row.
 13. My pay is never reported without a time online for its platform and day, nor my bonus with no target if its period goes outside my recorded days.
 14. No published group differs from All work by the work of just a few couriers: it's none, or at least the minimum.
+15. The order of rows and folders changes no figure, and publishes or withholds no group.
 
 ## Other rules
 Time

@@ -81,6 +81,18 @@ pub fn courier(day: Day) -> Courier {
   }
 }
 
+// Puts the work in the order that settles ties. Drawn names and order numbers are written so that
+// they sort as their numbers do.
+pub fn sorted(records: Courier) -> Courier {
+  Courier {
+    ..records,
+    trips: records.trips.sorted_by(each => (each.accepted, each.ended, Int(each.platform))),
+    online: records.online.sorted_by(
+      each => (each.period.start, each.period.end, Int(each.platform), Int(each.district))
+    ),
+  }
+}
+
 // Moves the day's work onto a few times, so that much of it starts or ends together.
 pub fn with_ties(day: Day) -> Day {
   Day {

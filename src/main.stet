@@ -35,6 +35,7 @@ fn read_pool(folders: [cli.File], with_costs: Bool) -> Pool {
 
   // These come last, so that --costs doesn't change which spelling of a platform is the first.
   if with_costs { read_sheets(edit records, folders, [:costs]) }
+  records.sort_rows()
   records
 }
 

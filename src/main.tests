@@ -1214,7 +1214,7 @@ test "the report agrees with a plain version, for members whose rows are in seve
 ) with scenarios {
   couriers = List.filled_by(9, at => drawn.with_bills(drawn.courier(days[at]), bills[at]))
   workers = couriers.filter(courier => courier.trips.size + courier.online.size > 0)
-  ledgers = couriers.map(courier => Ledger.of(courier, with_costs))
+  ledgers = couriers.map(courier => Ledger.of(drawn.sorted(courier), with_costs))
   var command = "{folders.all} --min-couriers {minimum} --min-minutes {minutes}"
   if with_costs { command.add(" --costs") }
   if split.platform { command.add(" --by platform") }

@@ -206,6 +206,37 @@ fn read_period(row: csv.Reader) -> Period? {
   if start < end { Period { start, end } } else { none }
 }
 
+// Puts the trips and the times online in an order that goes only by what their rows say. Every tie,
+// such as for an odd rupiah, is later settled by that order. No other file's order affects a
+// figure.
+pub fn Pool.sort_rows(edit self) {
+  // No row is lost, changed or given to another member.
+  claim @problems == old @problems and @couriers.size == (old @couriers).size
+  claim every index, before in old @couriers {
+    is_permutation(@couriers[index].trips, before.trips)
+      and is_permutation(@couriers[index].online, before.online)
+      and Courier { ..@couriers[index], trips: before.trips, online: before.online } == before
+  }
+
+  // A name's number and its spelling depend on which row came first, and its key doesn't.
+  platforms = @platforms.keys
+  districts = @districts.keys
+  for edit courier in @couriers {
+    // Two of a member's trips that agree in all of these are refused as a repeat.
+    courier.trips.sort_by(
+      trip => (trip.accepted, trip.ended, platforms[Int(trip.platform)][..], trip.order[..])
+    )
+    courier.online.sort_by(
+      row => (
+        row.period.start,
+        row.period.end,
+        platforms[Int(row.platform)][..],
+        districts[Int(row.district)][..],
+      )
+    )
+  }
+}
+
 // Returns a ledger for each member, unless anything is wrong with anyone's records.
 pub fn Pool.ledgers(self) -> List<Ledger> {
   // Every member has one ledger, with all of their time and money.

@@ -18,6 +18,7 @@ fn pool_with(changed: Sheet, contents: [u8]) -> Pool {
     pool.add_file(sheet, 0, if sheet == changed { contents } else { valid_file(sheet).bytes })
   }
 
+  pool.sort_rows()
   pool
 }
 
@@ -246,7 +247,13 @@ test "a trip that's sent in with and without its number is refused" {
 test "an order that's sent in again is refused, though a time or its capitals were corrected" {
   [header, row] = valid_file(:trips).lines() else panic("the file has one row")
   first = "{row},GF-7"
-  (from, to) = each(("07:50", "07:51"), ("07:10", "07:11"), ("GF", "gf"), ("GF", "\u{200e}GF"))
+  (from, to) = each(
+    ("07:50", "07:51"),
+    ("07:50", "07:49"),
+    ("07:10", "07:11"),
+    ("GF", "gf"),
+    ("GF", "\u{200e}GF"),
+  )
   expect complaints(:trips, "{header},order\n{first}\n{first.replace(from, to)}\n")
     == ["trips:3: this order is listed twice; if there were two, give each its own `order`"]
 }

@@ -16,6 +16,8 @@ pub type District = distinct Int
 // Where a record was read from. `folder` is a position on the command line.
 pub data Origin { folder: Size = 0, line: Int = 0 }
 
+Origin is Ordered
+
 pub data Trip {
   platform: Platform,
   district: District,

@@ -8,7 +8,7 @@ type Times = (Platform, Minute, Minute)
 
 pub spec fn has_none(courier: Courier) -> Bool {
   are_told_apart(courier.trips)
-    and are_done_once(courier.trips.sorted_by(trip => trip.accepted))
+    and are_done_once(courier.trips.sorted_by(trip => (trip.accepted, trip.origin)))
     and (every j, later in courier.bonuses {
       every earlier in courier.bonuses[..j] { Bonus { ..earlier, origin: later.origin } != later }
     })
@@ -49,7 +49,7 @@ spec fn are_done_once(trips: [Trip]) -> Bool {
 pub fn find(courier: Courier) -> List<Problem> {
   claim result.is_empty() == has_none(courier)
 
-  orders = repeated_orders(courier.trips.sorted_by(trip => trip.accepted))
+  orders = repeated_orders(courier.trips.sorted_by(trip => (trip.accepted, trip.origin)))
   bonuses =
     repeated(courier.bonuses, bonus => (bonus.platform, bonus.period, bonus.target, bonus.amount))
   purchases = repeated(courier.purchases, purchase => (purchase.time, purchase.cost))
