@@ -303,7 +303,7 @@ data Diary {
   odometer: Text = "",
   fuel: Text = "",
   costs: Text = "",
-  has_expenses: Bool = false,
+  extra_column: Text? = none,  // Of trips.csv.
 }
 
 // Two hours from 08:00 on a day such as "01-04", with an order of 20 km and 9,000 rupiah of fuel.
@@ -325,7 +325,7 @@ fn Diary.add_morning(
 }
 
 fn Diary.write(self, folder: Str) {
-  last = if @has_expenses { "km,expenses" } else { "km" }
+  last = @extra_column.map(name => "km,{name}") else "km"
   write_file(
     "{folder}/trips.csv",
     "courier,platform,district,accepted,picked_up,ended,pay,{last}\n{@trips}",
@@ -533,7 +533,7 @@ fn published_with_costs(rows: [Str]) -> CommandResult {
 }
 
 fn morning_with_expenses(cell: Str) -> Diary {
-  var diary = Diary { costs: "Ani,work,,2027-01-01,2027-01-31,0\n", has_expenses: true }
+  var diary = Diary { costs: "Ani,work,,2027-01-01,2027-01-31,0\n", extra_column: "expenses" }
   diary.add_morning("01-04", 1000, 1030)
   diary.trips = diary.trips.replace("\n", ",{cell}\n")
   diary
@@ -565,7 +565,7 @@ test "a day bears 1/31 of a month's costs, and the totals show the rest" with sc
       Ani,motorcycle,,2027-01-01,2027-01-31,310000
       Ani,work,,2027-01-01,2027-01-31,62000
       """,
-    has_expenses: true,
+    extra_column: "expenses",
   }
 
   scenarios.run(main, autostart: false, () => {
@@ -688,7 +688,7 @@ test "a canceled trip's expenses go with its minutes, and take-home pay may be n
       Ani,motorcycle,,2027-01-04,2027-01-04,19000
       Ani,work,,2027-01-04,2027-01-04,4000
       """,
-    has_expenses: true,
+    extra_column: "expenses",
   }
 
   scenarios.run(main, autostart: false, () => {
@@ -1145,27 +1145,44 @@ test "two orders that are accepted together share the wait, whichever row or fol
 
 test "each of three orders has an equal share of the waits before and after them" with scenarios {
   times = "2027-01-04 08:00,2027-01-04 08:00,2027-01-04 09:00"
-  scenarios.run(main, autostart: false, () => {
-    Diary {
-      online: "Ani,Antar,Cilandak,2027-01-04 06:00,2027-01-04 10:00\n",
-      odometer: "Ani,2027-01-04 06:00,1000\nAni,2027-01-04 10:00,1027\n",
-      fuel: "Ani,2027-01-04 06:00,8100\n",
-    }.write("p")
+  diary = Diary {
+    trips: """
+      Ani,Antar,Menteng,{times},24000,9,A1
+      Ani,Antar,Tebet,{times},16000,9,A2
+      Ani,Antar,Tebet,{times},16000,9,A3
+      """,
+    online: "Ani,Antar,Cilandak,2027-01-04 06:00,2027-01-04 10:00\n",
+    odometer: "Ani,2027-01-04 06:00,1000\nAni,2027-01-04 10:00,1027\n",
+    fuel: "Ani,2027-01-04 06:00,8100\n",
+    extra_column: "order",
+  }
 
-    write_file(
-      "p/trips.csv",
-      """
-        courier,platform,district,accepted,picked_up,ended,pay,km,order
-        Ani,Antar,Menteng,{times},24000,9,A1
-        Ani,Antar,Tebet,{times},16000,9,A2
-        Ani,Antar,Tebet,{times},16000,9,A3
-        """,
-    )
-    expect run_command("p --min-couriers 1 --by district --csv") == published([
+  scenarios.run(main, autostart: false, () => {
+    expect diary.report() == published([
       ",,,1,11975,11975,11975,14000,0,2025,25,0,75",
       ",Menteng,,1,15975,15975,15975,18000,0,2025,25,0,75",
       ",Tebet,,1,9975,9975,9975,12000,0,2025,25,0,75",
     ])
+  })
+}
+
+fn with_order(diary: Diary, order: Str) -> Diary {
+  Diary { ..diary, trips: diary.trips.replace("\n", ",{order}\n"), extra_column: "order" }
+}
+
+test "an order that two members list with the same times is refused in the later folder"
+    with scenarios {
+  scenarios.run(main, autostart: false, () => {
+    for (folder, name) in [("p", "Ani"), ("q", "Budi")] {
+      var diary = Diary {}
+      diary.add_morning("01-04", 1000, 1030, name)
+      with_order(diary, "K77").write(folder)
+    }
+
+    (first, later) = each(("p", "q"), ("q", "p"))
+    expect run_command("{first} {later} --min-couriers 1") == refused(
+      "{later}/trips.csv:2: this order is listed under two names, with the same times; check whose it was, and whether they're one member"
+    )
   })
 }
 
