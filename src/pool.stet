@@ -248,6 +248,9 @@ pub fn Pool.ledgers(self) -> List<Ledger> {
       and every courier in @couriers { repeats.has_none(courier) and is_consistent(courier) }
   }
 
+  // Nor is it if one order would be paid to two members.
+  claim if succeeds { repeats.share_no_order(@couriers) }
+
   // Nor is it if someone's pay comes without the time that it took to earn.
   claim if succeeds {
     every courier in @couriers { coverage.is_complete(courier) }

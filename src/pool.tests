@@ -335,9 +335,11 @@ test "wherever quotation marks fall, every row is read or the file is refused" (
 fn refused_lines(sheet: Sheet, files: [(Sheet, List<Text>)]) -> List<Int> {
   var pool = Pool.new()
   for (each, rows) in files {
-    pool.add_file(each, 0, ([valid_file(each).lines()[0]] + rows.map(row => row[..])).join("\n"))
+    header = valid_file(each).lines()[0].replace("pay,km", "pay,km,order")
+    pool.add_file(each, 0, "{header}\n{rows.join("\n")}")
   }
 
+  pool.sort_rows()
   _ = pool.ledgers() catch refused {
     expect refused.problems.all(problem => problem.sheet == sheet)
     return refused.problems.map(problem => problem.origin.line).sorted()
@@ -380,7 +382,7 @@ test "a trip is refused just when its member and platform have no time online on
   })
 
   expect expected == refused_lines(:trips, [
-    (:trips, trips.map(trip => "{trip.names()},{clock(trip.start())},,{clock(trip.end())},2000,")),
+    (:trips, trips.map(trip => "{trip.names()},{clock(trip.start())},,{clock(trip.end())},2000,,")),
     (:online, shifts.map(shift => "{shift.names()},{clock(shift.start())},{clock(shift.end())}")),
     (
       :odometer,
@@ -423,10 +425,49 @@ test "a bonus is refused just when it has no target, and a minute that's on no r
 
   readings = [(first, 0), (noon, km[0]), (noon + 60, km[0] + 9), (last, km[0] + 9 + km[1])]
   expect expected == refused_lines(:bonuses, [
-    (:trips, ["Ani,Red,Tebet,{clock(noon)},{clock(noon)},{clock(noon + 30)},9000,5"]),
+    (:trips, ["Ani,Red,Tebet,{clock(noon)},{clock(noon)},{clock(noon + 30)},9000,5,"]),
     (:online, ["Ani,Red,Tebet,{clock(noon)},{clock(noon + 60)}"]),
     (:bonuses, bonuses),
     (:odometer, readings.map(((time, shown)) => "Ani,{clock(time)},{shown}")),
     (:fuel, ["Ani,{clock(noon)},0"]),
+  ])
+}
+
+type Third = Int where 0 <= it <= 2
+
+// A trip, whose `order` may be empty. It's accepted in one of two minutes, and ends in one of two.
+data Listing { member: Third, order: Third, is_red: Bool, starts_late: Bool, ends_late: Bool }
+
+test "a trip is refused just when an earlier row has its platform, order and times" (
+  drawn: List<Listing>,
+) {
+  // A member's own trips that overlap are tested above, so here each has an order just once.
+  trips = drawn.group_by(trip => (trip.member, trip.is_red, trip.order)).map((_, same) => same[0])
+  var rows = List<Text>(), expected = List<Int>()
+  for at, trip in trips {
+    order = [["", "K7", "K8"], ["", "k7", "k8"], ["", "K 7", "K 8"]][trip.member][trip.order]
+    accepted = clock(if trip.starts_late { 11 } else { 10 })
+    ended = clock(if trip.ends_late { 21 } else { 20 })
+
+    // The unnumbered trips are on other platforms, since a member's might be copies of their own.
+    platform =
+      "{if trip.is_red { "Red" } else { "Green" }}{if trip.order == 0 { "Food" } else { "" }}"
+    rows.push("M{trip.member},{platform},D{at},{accepted},,{ended},{at},,{order}")
+    if trip.order > 0
+        and trips[..at].any(earlier => Listing { ..earlier, member: trip.member } == trip) {
+      expected.push(at + 2)
+    }
+  }
+
+  members: List<Text> = ["M2", "M1", "M0"]
+  platforms: List<Text> = ["Red", "Green", "RedFood", "GreenFood"]
+  expect expected == refused_lines(:trips, [
+    (:fuel, members.map(name => "{name},{clock(0)},0")),
+    (:odometer, members.flat_map(name => ["{name},{clock(0)},0", "{name},{clock(60)},9"])),
+    (
+      :online,
+      members.flat_map(name => platforms.map(app => "{name},{app},Tebet,{clock(0)},{clock(60)}")),
+    ),
+    (:trips, rows),
   ])
 }

@@ -22,6 +22,23 @@ pub spec fn has_none(courier: Courier) -> Bool {
     })
 }
 
+// No two members list one order with the same times.
+pub spec fn share_no_order(couriers: [Courier]) -> Bool {
+  every j, later in couriers {
+    every earlier in couriers[..j] {
+      every one in earlier.trips { every other in later.trips { not is_same_order(one, other) } }
+    }
+  }
+}
+
+spec fn is_same_order(one: Trip, other: Trip) -> Bool {
+  one.order != ""
+    and one.order == other.order
+    and one.platform == other.platform
+    and one.accepted == other.accepted
+    and one.ended == other.ended
+}
+
 // Two trips on one platform with the same times each have an order number.
 spec fn are_told_apart(trips: [Trip]) -> Bool {
   every j, later in trips {
