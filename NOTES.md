@@ -19,6 +19,7 @@ None.
 13. My pay is never reported without a time online for its platform and day, nor my bonus with no target if its period goes outside my recorded days.
 14. No published group differs from All work by the work of just a few couriers: it's none, or at least the minimum.
 15. The order of rows and folders changes no figure, and publishes or withholds no group.
+16. An order with the same platform, number and times is never paid to two members.
 
 ## Other rules
 Time

@@ -25,7 +25,7 @@ pub fn write(couriers: [Courier], starts: [Folder]) {
   for sheet in Sheet.all {
     var files = List.filled(3, "{header(sheet)}\n")
     for member, courier in couriers {
-      for index, row in rows(courier, sheet) {
+      for index, row in rows(member, courier, sheet) {
         folder = min((starts[member] + Int(sheet)) % 3 + index, 2)
         name = ["Member {member}", "\u{200e}MEMBER  {member}", " mem ber\u{a0}{member}"][folder]
         files[folder].add("{name},{row}\n")
@@ -42,7 +42,7 @@ pub fn write_shuffled(couriers: [Courier], seed: u64) {
   for sheet in Sheet.all {
     var lines = List<Text>(), files = List.filled(3, "{header(sheet)}\n")
     for member, courier in couriers {
-      for row in rows(courier, sheet) { lines.push("Member {member},{row}\n") }
+      for row in rows(member, courier, sheet) { lines.push("Member {member},{row}\n") }
     }
 
     rng.shuffle(edit lines)
@@ -51,14 +51,14 @@ pub fn write_shuffled(couriers: [Courier], seed: u64) {
   }
 }
 
-fn rows(courier: Courier, sheet: Sheet) -> List<Text> {
+fn rows(member: Size, courier: Courier, sheet: Sheet) -> List<Text> {
   match sheet {
     :trips => List.filled_by(courier.trips.size, order => {
       trip = courier.trips[order]
       place = "{platforms[Int(trip.platform)]},{districts[Int(trip.district)]}"
       times =
         "{clock(trip.accepted)},{trip.picked_up.map(at => clock(at)) else ""},{clock(trip.ended)}"
-      "{place},{times},{trip.pay},{km(trip.carried)},{order},{trip.expenses}"
+      "{place},{times},{trip.pay},{km(trip.carried)},{member}-{order},{trip.expenses}"
     })
     :online => courier.online.map(online => {
       place = "{platforms[Int(online.platform)]},{districts[Int(online.district)]}"

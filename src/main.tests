@@ -1186,6 +1186,30 @@ test "an order that two members list with the same times is refused in the later
   })
 }
 
+// Ani's time online ends on her trip's day, and her bonus with a target outlasts her diary.
+test "members may use one order number on other platforms or at other times" with scenarios {
+  var diary = Diary {
+    trips: "Ani,Kilat,Tebet,2027-01-04 07:00,2027-01-04 07:30,2027-01-04 08:00,30000,20\n",
+    online: "Ani,Kilat,Tebet,2027-01-03 23:30,2027-01-04 00:30\n",
+    bonuses: """
+      Ani,Kilat,2027-01-03 00:00,2027-01-05 00:00,,6000
+      Ani,Kilat,2027-01-01 00:00,2027-02-01 00:00,1,4000
+      """,
+    odometer: "Ani,2027-01-03 23:30,1000\nAni,2027-01-04 08:00,1030\n",
+    fuel: "Ani,2027-01-04 06:50,9000\n",
+  }
+
+  diary.add_morning("01-04", 1000, 1030, "Budi", platform: "Antar")
+  diary.add_morning("01-04", 1000, 1030, "Citra")
+  scenarios.run(main, autostart: false, () => {
+    expect with_order(diary, "7").report("--by platform --csv") == published([
+      ",,,3,15500,15500,15500,20000,0,4500,50,25,25",
+      "Antar,,,1,15500,15500,15500,20000,0,4500,50,25,25",
+      "Kilat,,,2,15500,15500,15500,17500,2500,4500,38,25,38",
+    ])
+  })
+}
+
 type Minimum = Int where 1 <= it <= 10
 type Minutes = Int where 1 <= it <= 60
 

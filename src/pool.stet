@@ -263,6 +263,7 @@ pub fn Pool.ledgers(self) -> List<Ledger> {
 
   // A row that couldn't be read would make the others look wrong, so those are reported alone.
   refuse_if_any(@problems)
+  shared_orders = repeats.find_shared_orders(@couriers)
   var ledgers = List<Ledger>(), problems = List<Problem>()
   for at, courier in @couriers {
     invariant if problems.is_empty() { are_ledgers_of(ledgers, @couriers[..at], @with_costs) }
@@ -281,7 +282,7 @@ pub fn Pool.ledgers(self) -> List<Ledger> {
     ledgers.push(ledger)
   }
 
-  refuse_if_any(problems)
+  refuse_if_any(problems + shared_orders)
   ledgers
 }
 

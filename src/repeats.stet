@@ -2,7 +2,7 @@
 // do no harm.
 import ./minutes { Minute }
 import ./problems { Problem }
-import ./records { Bonus, Cost, Courier, Platform, Purchase, Trip }
+import ./records { Bonus, Cost, Courier, Origin, Platform, Purchase, Trip }
 
 type Times = (Platform, Minute, Minute)
 
@@ -26,7 +26,9 @@ pub spec fn has_none(courier: Courier) -> Bool {
 pub spec fn share_no_order(couriers: [Courier]) -> Bool {
   every j, later in couriers {
     every earlier in couriers[..j] {
-      every one in earlier.trips { every other in later.trips { not is_same_order(one, other) } }
+      every one in earlier.trips {
+        every other in later.trips { not is_same_order(one, other) }
+      }
     }
   }
 }
@@ -96,6 +98,49 @@ pub fn find(courier: Courier) -> List<Problem> {
       origin: cost.origin,
       message: "this cost is listed twice",
     })
+}
+
+// The earliest row so far that lists an order.
+data Listing { member: Size, origin: Origin }
+
+// Finds the later rows of an order that several members list. `find` has a member's own repeats.
+pub fn find_shared_orders(couriers: [Courier]) -> List<Problem> {
+  claim if result.is_empty() { share_no_order(couriers) }
+
+  var earliest = Map<(Times, Str), Listing>(), found = List<Origin>()
+  for member, courier in couriers {
+    invariant if found.is_empty() { are_listed(couriers[..member], earliest) }
+
+    for at, trip in courier.trips {
+      invariant if found.is_empty() {
+        are_listed(couriers[..member], earliest)
+          and are_listed_by(member, courier.trips[..at], earliest)
+      }
+
+      if trip.order.is_empty() { continue }
+      listing = Listing { member, origin: trip.origin }
+      edit first = earliest.get_or_insert((times(trip), trip.order[..]), listing)
+      later = if listing.origin < first.origin { replace(edit first, listing) } else { listing }
+      if later.member != first.member { found.push(later.origin) }
+    }
+  }
+
+  found.map(origin => Problem {
+    sheet: :trips,
+    origin,
+    message: "this order is listed under two names, with the same times; check whose it was, and whether they're one member",
+  })
+}
+
+spec fn are_listed(couriers: [Courier], listings: Map<(Times, Str), Listing>) -> Bool {
+  every member, courier in couriers { are_listed_by(member, courier.trips, listings) }
+}
+
+spec fn are_listed_by(member: Int, trips: [Trip], listings: Map<(Times, Str), Listing>) -> Bool {
+  every trip in trips {
+    trip.order == ""
+      or listings.get((times(trip), trip.order[..])) is some(listing) and listing.member == member
+  }
 }
 
 // A trip with no `order` could be a copy of any trip that has its times.
