@@ -11,7 +11,7 @@ import statistics
 import sys
 
 HEADERS = {
-    "trips": "courier,platform,district,accepted,picked_up,ended,pay,km,expenses",
+    "trips": "courier,platform,district,accepted,picked_up,ended,pay,km,expenses,order",
     "online": "courier,platform,district,start,end",
     "bonuses": "courier,platform,start,end,target,amount",
     "odometer": "courier,time,km",
@@ -58,7 +58,7 @@ def work_day(courier, apps, midnight, odometer):
         ended = picked_up + 3 * km
         pay = max(9000, km * RUPIAH_PER_KM[app])
         expenses = PARKING if km == 5 else 0
-        write("trips", courier, app, rng.choice(DISTRICTS), clock(accepted), clock(picked_up), clock(ended), pay, km, expenses or "")
+        write("trips", courier, app, rng.choice(DISTRICTS), clock(accepted), clock(picked_up), clock(ended), pay, km, expenses or "", f"{courier}-{accepted}")
         worked.update(range(accepted, ended))
         income += pay
         parking += expenses
