@@ -58,7 +58,7 @@ Records
 - A name is the only identity. Siti N. and Siti Nur count as two toward the minimum, and two members who are both Budi count as one, unless their odometers disagree.
 - These are refused: work with no odometer reading on each side, an odometer that runs backward or shows less in all than the trips, fuel outside the readings' days or with no distance, a courier with no fuel row, and a bonus with fewer deliveries than its target.
 - So are two identical bonuses, two identical purchases, and two trips with the same platform, accepted and ended, unless each has its own `order`. So is an order that's accepted while it's already under way on that platform. Its number is compared as a name is, and may be used again afterward. Repeated online periods and readings are merged.
-- Nothing else is a repeat. Without an `order`, a trip with another `accepted` or `ended` is a second trip, and is paid again. A bonus with another amount or target counts again too, and so does a purchase with another time or cost.
+- Apart from one order under two names (rule 16), nothing else is a repeat. Without an `order`, a trip with another `accepted` or `ended` is a second trip, and is paid again. A bonus with another amount or target counts again too, and so does a purchase with another time or cost.
 - The readings on each side of a trip are the last at or before `accepted`, and the first that comes after the trip.
 - The odometer must cover the trips over a member's whole record too, with no allowance. The distance carrying is an estimate, so a courier whose only trips were 3 km and 5 km, carried together, can be refused with 6 km on the odometer.
 - A cell of several lines is refused if a time stands alone in it, or in costs.csv a day, since stray quotation marks have then joined rows.
