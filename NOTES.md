@@ -4,22 +4,17 @@
 None.
 
 ## Rules that must always hold
-1. A minute that I worked counts once, however many apps were on, and a minute that I didn't work never counts.
-2. Each working minute is one of carrying, fetching or waiting.
-3. Every rupiah of my pay, bonuses and fuel ends up in exactly one place. None is lost or made up. Each rupiah of fuel is either a cost of work or off duty, and never both.
-4. A bonus goes only to the trips that earned it.
-5. No figure drawn from fewer than the minimum number of couriers is published, and no report names me.
-6. Records that are unreadable, repeated or contradictory stop the report. They're never skipped or guessed at.
+1. A minute that I worked counts once, however many apps were on, and is one of carrying, fetching or waiting. A minute that I didn't work never counts.
+2. Every rupiah of my pay, bonuses, fuel and other costs ends up in exactly one place, and none is lost or made up. Each rupiah of fuel is either a cost of work or off duty, and never both. Each rupiah of my other costs is either taken off once or counted as not taken off.
+3. A bonus goes only to the trips that earned it.
+4. No report names me, and no figure drawn from fewer than the minimum number of couriers is published. Nor is a group that differs from All work by the work of just a few couriers: it's none, or at least the minimum.
+5. Records that are unreadable, repeated or contradictory stop the report, and are never skipped or guessed at. So an order with the same platform, number and times is never paid to two members.
+6. My pay is never reported without a time online for its platform and day, nor my bonus with no target if its period goes outside my recorded days.
 7. While a break stays a break, how far I rode in it and what I spent on its whole days never change my cost of work.
-8. Every rupiah of my other costs is either taken off once or counted as not taken off. None is lost or made up.
-9. A cost that names a platform is never borne by my time on another platform.
-10. `--costs` changes none of my hours, kilometers, pay, bonuses or fuel, and never raises my take-home pay in any group.
-11. I'm counted in Below just when I'm one of the group's couriers and my rate there is less than the floor.
-12. `--floor` changes no other figure, and adds or removes no row.
-13. My pay is never reported without a time online for its platform and day, nor my bonus with no target if its period goes outside my recorded days.
-14. No published group differs from All work by the work of just a few couriers: it's none, or at least the minimum.
-15. The order of rows and folders changes no figure, and publishes or withholds no group.
-16. An order with the same platform, number and times is never paid to two members.
+8. A cost that names a platform is never borne by my time on another platform.
+9. `--costs` changes none of my hours, kilometers, pay, bonuses or fuel, and never raises my take-home pay in any group.
+10. I'm counted in Below just when I'm one of the group's couriers and my rate there is less than the floor. `--floor` changes no other figure, and adds or removes no row.
+11. The order of rows and folders changes no figure, and publishes or withholds no group.
 
 ## Other rules
 Time
@@ -58,7 +53,7 @@ Records
 - A name is the only identity. Siti N. and Siti Nur count as two toward the minimum, and two members who are both Budi count as one, unless their odometers disagree.
 - These are refused: work with no odometer reading on each side, an odometer that runs backward or shows less in all than the trips, fuel outside the readings' days or with no distance, a courier with no fuel row, and a bonus with fewer deliveries than its target.
 - So are two identical bonuses, two identical purchases, and two trips with the same platform, accepted and ended, unless each has its own `order`. So is an order that's accepted while it's already under way on that platform. Its number is compared as a name is, and may be used again afterward. Repeated online periods and readings are merged.
-- Apart from one order under two names (rule 16), nothing else is a repeat. Without an `order`, a trip with another `accepted` or `ended` is a second trip, and is paid again. A bonus with another amount or target counts again too, and so does a purchase with another time or cost.
+- Apart from one order under two names (rule 5), nothing else is a repeat. Without an `order`, a trip with another `accepted` or `ended` is a second trip, and is paid again. A bonus with another amount or target counts again too, and so does a purchase with another time or cost.
 - The readings on each side of a trip are the last at or before `accepted`, and the first that comes after the trip.
 - The odometer must cover the trips over a member's whole record too, with no allowance. The distance carrying is an estimate, so a courier whose only trips were 3 km and 5 km, carried together, can be refused with 6 km on the odometer.
 - A cell of several lines is refused if a time stands alone in it, or in costs.csv a day, since stray quotation marks have then joined rows.
