@@ -414,7 +414,7 @@ pub type Totals {
   pub readonly couriers: Size,  // Those who worked.
   pub readonly tally: Tally,
   pub readonly distance: Distance,
-  pub readonly private_fuel: Int,
+  pub readonly off_duty_fuel: Int,
   pub readonly other_not_taken: Int,
 }
 
@@ -437,9 +437,9 @@ pub fn totals(ledgers: [Ledger], policy: Policy) -> Totals? {
     distance: Distance {
       carrying: ledgers.sum(ledger => ledger.distance.carrying),
       empty: ledgers.sum(ledger => ledger.distance.empty),
-      private: ledgers.sum(ledger => ledger.distance.private),
+      off_duty: ledgers.sum(ledger => ledger.distance.off_duty),
     },
-    private_fuel: ledgers.sum(ledger => ledger.private_fuel),
+    off_duty_fuel: ledgers.sum(ledger => ledger.off_duty_fuel),
     other_not_taken: ledgers.sum(ledger => ledger.other_not_taken),
   }
 }
@@ -590,7 +590,7 @@ pub spec fn are_totals_of(all: Totals, ledgers: [Ledger]) -> Bool {
     and all.tally.bonus == ledgers.sum(ledger => ledger.cells.values().sum(tally => tally.bonus))
     and all.tally.fuel == ledgers.sum(ledger => ledger.cells.values().sum(tally => tally.fuel))
     and all.tally.other == ledgers.sum(ledger => ledger.cells.values().sum(tally => tally.other))
-    and all.private_fuel == ledgers.sum(ledger => ledger.private_fuel)
+    and all.off_duty_fuel == ledgers.sum(ledger => ledger.off_duty_fuel)
     and all.other_not_taken == ledgers.sum(ledger => ledger.other_not_taken)
 }
 

@@ -16,10 +16,10 @@ const spare_meters = 2000
 // The most that an odometer may rise in each 24 hours, or part of 24 hours.
 const meters_a_day = 1_000_000
 
-// In meters. `private` is what was ridden between two readings with no work between them.
-pub data Distance { carrying: Int = 0, empty: Int = 0, private: Int = 0 }
+// In meters. `off_duty` is what was ridden between two readings with no work between them.
+pub data Distance { carrying: Int = 0, empty: Int = 0, off_duty: Int = 0 }
 
-pub data Costs { distance: Distance, by_piece: List<Int>, private: Int }
+pub data Costs { distance: Distance, by_piece: List<Int>, off_duty: Int }
 
 // The meters between each two readings that have work between them, or that have none.
 pub spec fn ridden(courier: Courier, is_for_work: Bool) -> Int {
@@ -263,10 +263,14 @@ fn is_in_days_of(readings: [Reading], day: Int) -> Bool {
 pub fn divide(courier: Courier, pieces: [Piece]) -> Costs {
   proved require is_steady(courier.readings.sorted_by(reading => reading.time))
 
-  claim if succeeds { is_divided_by_duty(courier, result.distance, result.private) }
+  claim if succeeds {
+    is_divided_by_duty(courier, result.distance, result.off_duty)
+  }
+
   claim if succeeds {
     result.by_piece.size == pieces.size
-      and result.by_piece.sum() + result.private == courier.purchases.sum(purchase => purchase.cost)
+      and result.by_piece.sum() + result.off_duty
+        == courier.purchases.sum(purchase => purchase.cost)
   }
 
   carried = meters_carried(courier.trips, pieces)
@@ -275,9 +279,9 @@ pub fn divide(courier: Courier, pieces: [Piece]) -> Costs {
   refuse_if_any(contradictions(courier, distance, spent))
 
   breaks = breaks_of(courier)
-  outside_breaks = Distance { ..distance, private: distance.private - breaks.meters }
-  (by_piece, private) = share_by_distance(spent - breaks.fuel, outside_breaks, pieces, carried)
-  Costs { distance, by_piece, private: private + breaks.fuel }
+  outside_breaks = Distance { ..distance, off_duty: distance.off_duty - breaks.meters }
+  (by_piece, off_duty) = share_by_distance(spent - breaks.fuel, outside_breaks, pieces, carried)
+  Costs { distance, by_piece, off_duty: off_duty + breaks.fuel }
 }
 
 // Shares another cost of riding as the fuel outside breaks is shared. `distance` is what `divide`
@@ -291,7 +295,7 @@ pub fn share_as_fuel(
   claim result.0.size == pieces.size and result.0.sum() + result.1 == cost
   claim if cost >= 0 { money.has_none_negative(result.0) and result.1 >= 0 }
 
-  outside_breaks = Distance { ..distance, private: distance.private - breaks_of(courier).meters }
+  outside_breaks = Distance { ..distance, off_duty: distance.off_duty - breaks_of(courier).meters }
   share_by_distance(cost, outside_breaks, pieces, meters_carried(courier.trips, pieces))
 }
 
@@ -318,15 +322,15 @@ fn share_by_distance(
   claim result.0.size == pieces.size and result.0.sum() + result.1 == cost
   claim if cost >= 0 { money.has_none_negative(result.0) and result.1 >= 0 }
   claim {
-    meters = distance.carrying + distance.empty + distance.private
+    meters = distance.carrying + distance.empty + distance.off_duty
     if meters == 0 {
       result.1 == cost
     } else {
-      money.is_share(result.1, cost, distance.private, meters)
+      money.is_share(result.1, cost, distance.off_duty, meters)
     }
   }
 
-  weights = [distance.carrying, distance.empty, distance.private]
+  weights = [distance.carrying, distance.empty, distance.off_duty]
   if weights.sum() == 0 { return (List.filled(pieces.size, 0), cost) }
   parts = money.split(cost, weights)
   loaded = money.split(parts[0], carried)
@@ -336,19 +340,19 @@ fn share_by_distance(
 
 // Riding off duty is never a cost of work, nor the other way around. The fuel of breaks is all off
 // duty, and the rest is shared by the meters outside them.
-pub spec fn is_divided_by_duty(courier: Courier, distance: Distance, private_fuel: Int) -> Bool {
+pub spec fn is_divided_by_duty(courier: Courier, distance: Distance, off_duty_fuel: Int) -> Bool {
   readings = courier.readings.sorted_by(reading => reading.time)
   spent = courier.purchases.sum(purchase => purchase.cost)
   set_aside = spent_in_breaks(readings, courier)
   at_work = ridden(courier, true)
   off_duty = ridden(courier, false) - ridden_in_breaks(readings, courier)
   is_fuel_divided = if at_work + off_duty == 0 {
-    private_fuel == spent
+    off_duty_fuel == spent
   } else {
-    money.is_share(private_fuel - set_aside, spent - set_aside, off_duty, at_work + off_duty)
+    money.is_share(off_duty_fuel - set_aside, spent - set_aside, off_duty, at_work + off_duty)
   }
 
-  distance.private == ridden(courier, false)
+  distance.off_duty == ridden(courier, false)
     and distance.carrying + distance.empty == at_work
     and is_fuel_divided
 }
@@ -356,24 +360,24 @@ pub spec fn is_divided_by_duty(courier: Courier, distance: Distance, private_fue
 fn measure(courier: Courier, pieces: [Piece], carried: [Int]) -> Distance {
   proved require is_steady(courier.readings.sorted_by(reading => reading.time))
 
-  claim result.private == ridden(courier, false)
+  claim result.off_duty == ridden(courier, false)
   claim result.carrying + result.empty == ridden(courier, true)
   claim result.carrying == distance_carrying(pieces, carried)
 
   readings = in_order(courier.readings)
   outings = outings_of(courier)
-  var at_work = 0, private = 0
+  var at_work = 0, off_duty = 0
   for index, to in readings {
     invariant at_work == ridden_between(readings[..index], courier, true)
-    invariant private == ridden_between(readings[..index], courier, false)
+    invariant off_duty == ridden_between(readings[..index], courier, false)
 
     from = readings.get(index - 1) else continue
     meters = to.odometer - from.odometer
-    if is_out_between(outings, from.time, to.time) { at_work += meters } else { private += meters }
+    if is_out_between(outings, from.time, to.time) { at_work += meters } else { off_duty += meters }
   }
 
   carrying = distance_carrying(pieces, carried)
-  Distance { carrying, empty: at_work - carrying, private }
+  Distance { carrying, empty: at_work - carrying, off_duty }
 }
 
 // What was ridden in a courier's breaks, and what was spent on their whole days. A member may not
@@ -395,14 +399,13 @@ fn breaks_of(courier: Courier) -> Breaks {
   }
 
   prove every purchase in courier.purchases {
-    is_day_off(purchase.time, readings, outings) == is_on_break(purchase.time, readings, courier)
+    is_on_break_day(purchase.time, readings, outings)
+      == is_on_break(purchase.time, readings, courier)
   }
 
-  fuel: Int = courier.purchases.sum(purchase => if is_day_off(purchase.time, readings, outings) {
-    purchase.cost
-  } else {
-    0
-  })
+  fuel: Int = courier.purchases.sum(
+    purchase => if is_on_break_day(purchase.time, readings, outings) { purchase.cost } else { 0 }
+  )
 
   Breaks { meters, fuel }
 }
@@ -416,7 +419,7 @@ fn is_break(from: Reading, to: Reading, outings: [Outing]) -> Bool {
 }
 
 // Whether the minute is on one of a break's whole days.
-fn is_day_off(minute: Minute, readings: [Reading], outings: [Outing]) -> Bool {
+fn is_on_break_day(minute: Minute, readings: [Reading], outings: [Outing]) -> Bool {
   proved require is_rising(outings)
   proved require every j in 0..readings.size {
     every i in 0..j { readings[i].time <= readings[j].time }

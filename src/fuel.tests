@@ -27,16 +27,16 @@ fn short_day() -> Courier {
   }
 }
 
-test "fuel is divided by distance, and private riding isn't a cost of work" {
+test "fuel is divided by distance, and riding off duty isn't a cost of work" {
   expect costs(short_day()) == Costs {
-    distance: Distance { carrying: 6000, empty: 3000, private: 1000 },
+    distance: Distance { carrying: 6000, empty: 3000, off_duty: 1000 },
     by_piece: [2000, 1000, 6000],
-    private: 1000,
+    off_duty: 1000,
   }
 }
 
 test "the night's riding is off duty when the readings are taken on the very minutes of work" {
-  (goes_offline, goes_online, private) = each((50, 1440, 20_000), (51, 1440, 0), (50, 1439, 0))
+  (goes_offline, goes_online, off_duty) = each((50, 1440, 20_000), (51, 1440, 0), (50, 1439, 0))
   courier = Courier {
     online: [online(red, 0, goes_offline), online(red, goes_online, 1500)],
     readings: [reading(0, 0), reading(50, 5000), reading(1440, 25_000), reading(1500, 30_000)],
@@ -44,14 +44,14 @@ test "the night's riding is off duty when the readings are taken on the very min
   }
 
   result = costs(courier)
-  expect result.distance == Distance { empty: 30_000 - private, private }
-  expect result.private == private
+  expect result.distance == Distance { empty: 30_000 - off_duty, off_duty }
+  expect result.off_duty == off_duty
 }
 
 test "a reading in the minute that the last order ended is taken after finishing" {
   var courier = short_day()
   courier.trips.push(each(trip(green, 50, none, 50), trip(green, 45, 50, 50)))
-  expect costs(courier).distance == Distance { carrying: 6000, empty: 3000, private: 1000 }
+  expect costs(courier).distance == Distance { carrying: 6000, empty: 3000, off_duty: 1000 }
 
   courier.readings.retain(each => each.time <= 50)
   courier.purchases = [purchase(0, 9000)]
@@ -70,20 +70,20 @@ test "whatever a day's work, one reading at its end is enough, and the rest is o
 
   by_day = costs(courier).distance
   courier.readings.push(reading(finished + 600, 1_007_000))
-  expect costs(courier).distance == Distance { ..by_day, private: by_day.private + 7000 }
+  expect costs(courier).distance == Distance { ..by_day, off_duty: by_day.off_duty + 7000 }
 }
 
 test "orders that are carried together are ridden once" {
   trips = [trip(red, 0, 0, 20, carried: 6000), trip(green, 10, 10, 30, carried: 6000)]
   result = costs(Courier { ..short_day(), online: [], trips })
-  expect result.distance == Distance { carrying: 9000, empty: 0, private: 1000 }
+  expect result.distance == Distance { carrying: 9000, empty: 0, off_duty: 1000 }
   expect result.by_piece == [2250, 2250, 2250, 2250]
 }
 
 test "a distance that doesn't divide evenly over its minutes loses no meter" {
   trips = [trip(red, 0, 0, 3, carried: 1000), trip(green, 1, 1, 2, carried: 100)]
   result = costs(Courier { ..short_day(), online: [], trips })
-  expect result.distance == Distance { carrying: 1000, empty: 8000, private: 1000 }
+  expect result.distance == Distance { carrying: 1000, empty: 8000, off_duty: 1000 }
 }
 
 test "with no time spent empty, the trips bear the empty riding" {
@@ -91,8 +91,8 @@ test "with no time spent empty, the trips bear the empty riding" {
   expect costs(Courier { ..short_day(), online: [], trips }).by_piece == [9000]
 }
 
-test "a courier who did no work has only private costs" {
-  expect costs(Courier { ..short_day(), online: [], trips: [] }).private == 10_000
+test "a courier who did no work has only fuel off duty" {
+  expect costs(Courier { ..short_day(), online: [], trips: [] }).off_duty == 10_000
 }
 
 type BreakMeters = Int where 200_000 < it <= 2_000_000
@@ -123,10 +123,10 @@ test "whatever is ridden and spent in breaks, each day between them costs what i
     distance: Distance {
       carrying: 6000 * days,
       empty: 3000 * days,
-      private: 1000 * days + gaps.sum(gap => Int(gap.meters)),
+      off_duty: 1000 * days + gaps.sum(gap => Int(gap.meters)),
     },
     by_piece: List.filled_by(3 * days, index => [2000, 1000, 6000][index % 3]),
-    private: 1000 * days + gaps.sum(gap => Int(gap.cost)),
+    off_duty: 1000 * days + gaps.sum(gap => Int(gap.cost)),
   }
 }
 
@@ -136,13 +136,13 @@ test "days with any work in them aren't a break" {
     purchases: [purchase(2000, 7000)],
   }
 
-  expect costs(courier).private == 7000
+  expect costs(courier).off_duty == 7000
   expect costs(Courier {
     ..courier,
     online: [each(online(red, 0, 1), online(red, 4999, 5000))],
-  }).private == 0
+  }).off_duty == 0
 
-  expect costs(Courier { ..courier, trips: [trip(red, 1, none, 1)] }).private == 0
+  expect costs(Courier { ..courier, trips: [trip(red, 1, none, 1)] }).off_duty == 0
 }
 
 test "a courier who only rode in a break has no cost of work" {
@@ -153,7 +153,7 @@ test "a courier who only rode in a break has no cost of work" {
   }
 
   expect costs(courier)
-    == Costs { distance: Distance { private: 300_000 }, by_piece: [0], private: 7500 }
+    == Costs { distance: Distance { off_duty: 300_000 }, by_piece: [0], off_duty: 7500 }
 }
 
 test "the recorded days take in days off, but not a break's whole days" {

@@ -50,7 +50,7 @@ pub fn Tally.total(tallies: [Tally]) -> Tally {
 pub data Ledger {
   cells: Map<Cell, Tally>,
   distance: Distance = Distance {},
-  private_fuel: Int = 0,
+  off_duty_fuel: Int = 0,
   other_not_taken: Int = 0,  // The other costs that no working time bears.
 }
 
@@ -64,10 +64,10 @@ pub spec fn accounts_for(ledger: Ledger, courier: Courier) -> Bool {
   // Every rupiah that was recorded is in the ledger.
   has_money = tallies.sum(tally => tally.pay) == courier.trips.sum(trip => trip.pay)
     and tallies.sum(tally => tally.bonus) == courier.bonuses.sum(bonus => bonus.amount)
-    and tallies.sum(tally => tally.fuel) + ledger.private_fuel
+    and tallies.sum(tally => tally.fuel) + ledger.off_duty_fuel
       == courier.purchases.sum(purchase => purchase.cost)
 
-  has_time and has_money and fuel.is_divided_by_duty(courier, ledger.distance, ledger.private_fuel)
+  has_time and has_money and fuel.is_divided_by_duty(courier, ledger.distance, ledger.off_duty_fuel)
 }
 
 // Every rupiah of the other costs is either taken off once or counted as not taken off, and
@@ -109,7 +109,7 @@ pub fn Ledger.of(courier: Courier, with_costs: Bool = false) -> Ledger {
   var ledger = Ledger {
     cells: add_up(pieces, pay, bonus, costs.by_piece),
     distance: costs.distance,
-    private_fuel: costs.private,
+    off_duty_fuel: costs.off_duty,
   }
 
   if with_costs {
@@ -199,7 +199,7 @@ pub proof fn costs_change_nothing_else(courier: Courier) {
 
 spec fn only_adds_costs(after: Ledger, before: Ledger) -> Bool {
   after.distance == before.distance
-    and after.private_fuel == before.private_fuel
+    and after.off_duty_fuel == before.off_duty_fuel
     and (every cell: Cell { after.cells.has(cell) == before.cells.has(cell) })
     and every cell, tally in before.cells {
       after.cells.get(cell) is some(now)

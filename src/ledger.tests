@@ -72,7 +72,7 @@ fn Rest.fuel_for(self, meters: F64) -> F64 { meters * F64(@fuel) / F64(@meters) 
 
 fn outside_breaks(courier: Courier) -> Rest {
   readings = courier.readings.sorted_by(reading => reading.time)
-  var meters = 0, days_off = Set<Int>()
+  var meters = 0, break_days = Set<Int>()
   for index in 1..readings.size {
     (from, to) = (readings[index - 1], readings[index])
     var whole_days = List<Int>()
@@ -80,15 +80,15 @@ fn outside_breaks(courier: Courier) -> Rest {
     is_break = to.odometer - from.odometer > 200_000
       and whole_days.size > 0
       and not is_riding_for_work(courier, from.time)
-    if is_break { days_off.extend(whole_days) } else { meters += to.odometer - from.odometer }
+    if is_break { break_days.extend(whole_days) } else { meters += to.odometer - from.odometer }
   }
 
-  kept = courier.purchases.filter(purchase => not days_off.has(purchase.time / 1440))
+  kept = courier.purchases.filter(purchase => not break_days.has(purchase.time / 1440))
   days = List.filled_by(readings[readings.size - 1].time / 1440 + 1, date => date)
   Rest {
     meters,
     fuel: kept.sum(purchase => Int(purchase.cost)),
-    days: days.filter(date => not days_off.has(date)),
+    days: days.filter(date => not break_days.has(date)),
   }
 }
 
@@ -178,7 +178,7 @@ test "the ledger agrees with a model that goes minute by minute" (
   }
 
   expect ledger.cells.values().sum(tally => tally.seconds()) == 60 * worked
-  expect ledger.private_fuel + ledger.cells.values().sum(tally => tally.fuel) == spent
+  expect ledger.off_duty_fuel + ledger.cells.values().sum(tally => tally.fuel) == spent
   expect is_near(ledger.distance.carrying, carrying, shares.size)
 
   at_work = meters_a_minute
@@ -186,8 +186,8 @@ test "the ledger agrees with a model that goes minute by minute" (
       .filled_by(closing - first_reading, at => first_reading + at)
       .count(minute => is_riding_for_work(courier, minute))
   expect ledger.distance.carrying + ledger.distance.empty == at_work
-  expect ledger.distance.private == ridden - at_work
-  expect is_near(ledger.private_fuel, F64(spent) - rest.fuel_for(F64(at_work)), 1)
+  expect ledger.distance.off_duty == ridden - at_work
+  expect is_near(ledger.off_duty_fuel, F64(spent) - rest.fuel_for(F64(at_work)), 1)
 
   by_cell = shares.group_by(share => share.cell)
   expect Set.of(ledger.cells.keys()) == Set.of(by_cell.keys())

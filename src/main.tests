@@ -1286,7 +1286,7 @@ test "the report agrees with a plain version, for members whose rows are in seve
         + courier.bonuses.sum(bonus => Int(bonus.amount))
     )
 
-    off_duty = ledgers.sum(ledger => ledger.private_fuel)
+    off_duty = ledgers.sum(ledger => ledger.off_duty_fuel)
     expect total(report, "Fuel off duty") == off_duty
     expect total(report, "Fuel for work") == couriers.size * drawn.fuel_cost - off_duty
     if with_costs {

@@ -122,7 +122,7 @@ test "the fuel of someone who never worked is all off duty" {
     pool.add_file(sheet, 1, valid_file(sheet).replace("Ani", "Budi"))
   }
 
-  idle = Ledger { cells: Map(), distance: Distance { private: 10_000 }, private_fuel: 3000 }
+  idle = Ledger { cells: Map(), distance: Distance { off_duty: 10_000 }, off_duty_fuel: 3000 }
   expect pool.ledgers() == pool_with(:fuel, valid_file(:fuel)).ledgers() + [idle]
 }
 

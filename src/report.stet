@@ -160,7 +160,7 @@ fn totals_text(totals: Totals, with_costs: Bool) -> Text {
     ["  waiting", hours(tally.waiting)],
     ["Kilometers carrying", kilometers(totals.distance.carrying)],
     ["Kilometers empty", kilometers(totals.distance.empty)],
-    ["Kilometers off duty", kilometers(totals.distance.private)],
+    ["Kilometers off duty", kilometers(totals.distance.off_duty)],
     ["Pay and bonuses", (tally.pay + tally.bonus).with_commas()],
     ["Fuel for work", tally.fuel.with_commas()],
   ]
@@ -170,7 +170,7 @@ fn totals_text(totals: Totals, with_costs: Bool) -> Text {
   }
 
   lines.push(["Take-home pay", tally.take_home().with_commas()])
-  lines.push(["Fuel off duty, not taken off", totals.private_fuel.with_commas()])
+  lines.push(["Fuel off duty, not taken off", totals.off_duty_fuel.with_commas()])
   if with_costs {
     lines.push(["Other costs, not taken off", totals.other_not_taken.with_commas()])
   }
