@@ -1,7 +1,7 @@
 import ./drawn { Day }
 import ./problems { Refused, Sheet }
 import ./records { Origin, Rupiah }
-import ./samples { green, online, purchase, reading, red, trip }
+import ./samples { BreakMeters, green, online, purchase, reading, red, short_day, trip }
 import ./work
 
 fn costs(courier: Courier) -> Costs {
@@ -15,16 +15,6 @@ fn refused_sheets(courier: Courier) -> List<Sheet> {
   }
 
   []
-}
-
-// Rides 6 km with an order, 3 km empty and then 1 km off duty.
-fn short_day() -> Courier {
-  Courier {
-    online: [online(red, 0, 50)],
-    trips: [trip(red, 20, 30, 50, carried: 6000)],
-    readings: [reading(50, 109_000), reading(0, 100_000), reading(500, 110_000)],
-    purchases: [purchase(600, 10_000)],
-  }
 }
 
 test "fuel is divided by distance, and riding off duty isn't a cost of work" {
@@ -94,8 +84,6 @@ test "with no time spent empty, the trips bear the empty riding" {
 test "a courier who did no work has only fuel off duty" {
   expect costs(Courier { ..short_day(), online: [], trips: [] }).off_duty == 10_000
 }
-
-type BreakMeters = Int where 200_000 < it <= 2_000_000
 
 // A break, whose fuel is bought `early` minutes before the last minute of its whole days.
 data Gap { extra_days: u8, meters: BreakMeters, cost: Rupiah, early: u8 }

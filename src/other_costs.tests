@@ -1,23 +1,11 @@
 import ./problems { Refused }
 import ./records { Origin, Reading, Rupiah }
-import ./samples { cost, green, online, purchase, reading, red, trip }
+import ./samples { BreakMeters, cost, green, online, reading, red, short_day }
 import ./work
 
 fn shares(courier: Courier) -> Shares {
   pieces = work.divide(courier)
   divide(courier, pieces, fuel.divide(courier, pieces).distance)
-}
-
-// Waits 20 minutes, fetches for 10 and carries for 20. Rides 6 km with the order, 3 km empty and
-// then 1 km off duty.
-fn short_day(costs: List<Cost>) -> Courier {
-  Courier {
-    online: [online(red, 0, 50)],
-    trips: [trip(red, 20, 30, 50, carried: 6000)],
-    readings: [reading(0, 0), reading(50, 9000), reading(500, 10_000)],
-    purchases: [purchase(0, 0)],
-    costs,
-  }
 }
 
 test "a week's diary bears 7/31 of a month's cost, to the nearest rupiah" {
@@ -48,7 +36,7 @@ test "with no kilometers outside breaks, no motorcycle cost is taken off" {
 
 test "a work cost is spread over all working time, whatever its days" {
   var courier = short_day([cost(:work(none), 1, 2, 10_000)])
-  courier.readings.push(reading(1440, 10_000))
+  courier.readings.push(reading(1440, 110_000))
   expect shares(courier) == Shares { by_piece: [2000, 1000, 2000], not_taken: 5000 }
 }
 
@@ -94,11 +82,11 @@ test "a member who worked needs a cost for a recorded day, or their earliest rea
   courier.trips[0].expenses = 2000
   courier.readings.insert(0, Reading {
     time: 4 * 1440,
-    odometer: 300_000,
+    odometer: 400_000,
     origin: Origin { line: 2 },
   })
 
-  courier.readings[1].origin.line = 3
+  courier.readings[2].origin.line = 3
   expect find_gaps(courier) is [only] and only.sheet == :odometer and only.origin.line == 3
   expect find_gaps(Courier { ..courier, trips: [] }) == find_gaps(Courier { ..courier, online: [] })
   expect find_gaps(Courier { ..courier, trips: [], online: [] }) == []
@@ -107,13 +95,11 @@ test "a member who worked needs a cost for a recorded day, or their earliest rea
   expect find_gaps(courier) == []
 }
 
-type BreakMeters = Int where 200_000 < it <= 2_000_000
-
 test "what's ridden in a break and paid for its whole days never changes the cost of work" (
   meters: BreakMeters,
   paid: Rupiah,
 ) {
   var courier = short_day([cost(:motorcycle, 0, 4, 25_000), cost(:motorcycle, 1, 3, paid)])
-  courier.readings.push(reading(4 * 1440, 10_000 + meters))
+  courier.readings.push(reading(4 * 1440, 110_000 + meters))
   expect shares(courier) == Shares { by_piece: [2000, 1000, 6000], not_taken: 16_000 + paid }
 }

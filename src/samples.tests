@@ -1,7 +1,7 @@
 // Records for the tests of several modules. Times are minutes after a midnight.
 import ./minutes { Day, Minute }
 import ./records {
-  Cost, CostKind, District, Meters, Online, Platform, Purchase, Reading, Rupiah, Trip,
+  Cost, CostKind, Courier, District, Meters, Online, Platform, Purchase, Reading, Rupiah, Trip,
 }
 import ./timeline { Period }
 
@@ -37,3 +37,18 @@ pub fn purchase(time: Minute, cost: Rupiah) -> Purchase { Purchase { time, cost 
 pub fn cost(kind: CostKind, first_day: Day, last_day: Day, amount: Rupiah) -> Cost {
   Cost { kind, first_day, last_day, amount }
 }
+
+// Waits 20 minutes, fetches for 10 and carries for 20. Rides 6 km with the order, 3 km empty and
+// then 1 km off duty, at a rupiah a meter. The readings are out of order, as a file's may be.
+pub fn short_day(costs: List<Cost> = []) -> Courier {
+  Courier {
+    online: [online(red, 0, 50)],
+    trips: [trip(red, 20, 30, 50, carried: 6000)],
+    readings: [reading(50, 109_000), reading(0, 100_000), reading(500, 110_000)],
+    purchases: [purchase(600, 10_000)],
+    costs,
+  }
+}
+
+// Far enough for a break, and not too far for two days.
+pub type BreakMeters = Int where 200_000 < it <= 2_000_000
