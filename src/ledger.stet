@@ -3,6 +3,7 @@ import ./fuel { Distance }
 import ./income
 import ./minutes { DayPart }
 import ./money
+import ./odometer
 import ./other_costs { Shares }
 import ./records { Courier, District, Platform }
 import ./work { Piece }
@@ -89,8 +90,8 @@ spec fn other_on(platform: Platform, ledger: Ledger) -> Int {
 }
 
 pub spec fn is_consistent(courier: Courier) -> Bool {
-  fuel.is_steady(courier.readings.sorted_by(reading => reading.time))
-    and (every trip in courier.trips { fuel.is_on_odometer(trip, courier.readings) })
+  odometer.is_steady(courier.readings.sorted_by(reading => reading.time))
+    and (every trip in courier.trips { odometer.is_on_odometer(trip, courier.readings) })
     and income.are_earned(courier.bonuses, courier.trips)
 }
 
@@ -100,7 +101,7 @@ pub fn Ledger.of(courier: Courier, with_costs: Bool = false) -> Ledger {
   claim if succeeds { accounts_for_costs(result, courier, with_costs) }
   claim if succeeds { (result.cells.size > 0) == work.has_worked(courier) }
 
-  fuel.check_records(courier)
+  odometer.check_readings(courier)
   bonus_by_trip = income.bonus_by_trip(courier.bonuses, courier.trips)
   pieces = work.divide(courier)
   pay = income.spread_over_trips(courier.trips.map(trip => Int(trip.pay)), pieces, _ => true)

@@ -37,6 +37,12 @@ pub fn Trip.period(self) -> Period {
   Period { start: @accepted, end: max(@ended, (@picked_up else @accepted) + 1) }
 }
 
+// The first minute whose reading comes after the trip. That's the one that it ended in, even if the
+// minute counts as work, unless the trip had no earlier minute in which to cover its distance.
+pub fn Trip.parked(self) -> Int {
+  if @carried > 0 { max(@ended, @accepted + 1) } else { @ended }
+}
+
 pub data Online {
   platform: Platform,
   district: District,
