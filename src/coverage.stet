@@ -1,13 +1,15 @@
 // Finds income whose working time is missing from the records, which would make an hour's pay look
 // higher than it was.
 import ./days { Days }
-import ./fuel
+import ./logbook { Logbook, is_recorded }
 import ./minutes
 import ./problems { Problem }
 import ./records { Bonus, Courier, Platform, Trip }
 import ./timeline { Period }
 
-pub fn find_gaps(courier: Courier) -> List<Problem> {
+pub fn find_gaps(courier: Courier, logbook: Logbook) -> List<Problem> {
+  proved require logbook.is_of(courier)
+
   claim result.is_empty() == is_complete(courier)
 
   trips_not_online(courier).map(trip => Problem {
@@ -15,7 +17,7 @@ pub fn find_gaps(courier: Courier) -> List<Problem> {
     origin: trip.origin,
     message: "online.csv has no row for this courier and platform that starts or ends on the day that this trip was accepted",
   })
-    + bonuses_past_diary(courier).map(bonus => Problem {
+    + bonuses_past_diary(courier, logbook).map(bonus => Problem {
       sheet: :bonuses,
       origin: bonus.origin,
       message: "this bonus has no target, and its period goes outside the courier's recorded days; enter only the part that was earned on recorded days",
@@ -39,12 +41,13 @@ fn days_online(courier: Courier) -> Set<(Platform, Int)> {
 
 // A target says how many trips earned a bonus, so missing ones are noticed. With none, only its
 // period does.
-fn bonuses_past_diary(courier: Courier) -> List<Bonus> {
+fn bonuses_past_diary(courier: Courier, logbook: Logbook) -> List<Bonus> {
+  proved require logbook.is_of(courier)
+
   claim result.is_empty()
     == every bonus in courier.bonuses { bonus.target is not none or is_in_diary(bonus, courier) }
 
-  if courier.bonuses.all(bonus => bonus.target is not none) { return [] }
-  recorded = fuel.recorded_days(courier)
+  recorded = logbook.recorded_days
   courier.bonuses.filter(bonus => bonus.target is none and not is_within(bonus.period, recorded))
 }
 
@@ -84,6 +87,6 @@ spec fn has_time_online(trip: Trip, courier: Courier) -> Bool {
 // Each minute of its period is on one of the courier's recorded days.
 spec fn is_in_diary(bonus: Bonus, courier: Courier) -> Bool {
   every minute in bonus.period.start..bonus.period.end {
-    fuel.is_recorded(minute.floor_div(1440), courier)
+    is_recorded(minute.floor_div(1440), courier)
   }
 }

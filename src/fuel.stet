@@ -1,85 +1,18 @@
 // Works out how far a courier rode, and divides their fuel by distance.
-import ./days { Days }
 import ./income
-import ./minutes { Minute }
+import ./logbook { Logbook, has_break, is_on_break, ridden, ridden_between, ridden_in_breaks }
+import ./minutes
 import ./money
 import ./odometer { is_steady }
+import ./outings { works_between }
 import ./problems { Problem, refuse_if_any }
 import ./records { Courier, Reading, Trip }
 import ./work { Piece }
-
-// Riding off duty is a break if it's further than this, and takes in a whole day.
-const break_meters = 200_000
 
 // In meters. `off_duty` is what was ridden between two readings with no work between them.
 pub data Distance { carrying: Int = 0, empty: Int = 0, off_duty: Int = 0 }
 
 pub data Costs { distance: Distance, by_piece: List<Int>, off_duty: Int }
-
-// The meters between each two readings that have work between them, or that have none.
-pub spec fn ridden(courier: Courier, is_for_work: Bool) -> Int {
-  ridden_between(courier.readings.sorted_by(reading => reading.time), courier, is_for_work)
-}
-
-spec fn ridden_between(readings: [Reading], courier: Courier, is_for_work: Bool) -> Int {
-  range_list(1, readings.size)
-    .sum(
-      index => if works_between(courier, readings[index - 1].time, readings[index].time)
-          == is_for_work {
-        readings[index].odometer - readings[index - 1].odometer
-      } else {
-        0
-      }
-    )
-}
-
-// Work that's recorded as over by `from`, or as not begun before `to`, isn't between them. A trip
-// that covered some distance did so after it was accepted.
-spec fn works_between(courier: Courier, from: Int, to: Int) -> Bool {
-  (any online in courier.online { online.period.start < to and from < online.period.end })
-    or (any trip in courier.trips {
-      trip.accepted < to and (from < trip.ended or from == trip.accepted and trip.carried > 0)
-    })
-}
-
-// The two readings are more than 200 km apart, with no work and at least one whole day between
-// them.
-spec fn has_break(courier: Courier, from: Reading, to: Reading) -> Bool {
-  to.odometer - from.odometer > 200_000
-    and not works_between(courier, from.time, to.time)
-    and to.time.floor_div(1440) - from.time.floor_div(1440) >= 2
-}
-
-spec fn ridden_in_breaks(readings: [Reading], courier: Courier) -> Int {
-  range_list(1, readings.size)
-    .sum(index => if has_break(courier, readings[index - 1], readings[index]) {
-      readings[index].odometer - readings[index - 1].odometer
-    } else {
-      0
-    })
-}
-
-// The minute is on one of a break's whole days, which the days of its two readings are not.
-spec fn is_on_break(minute: Int, readings: [Reading], courier: Courier) -> Bool {
-  any index in 1..readings.size {
-    has_break(courier, readings[index - 1], readings[index])
-      and readings[index - 1].time.floor_div(1440) < minute.floor_div(1440)
-      and minute.floor_div(1440) < readings[index].time.floor_div(1440)
-  }
-}
-
-// The day is from that of the first reading to that of the last, and isn't a break's whole day.
-pub spec fn is_recorded(day: Int, courier: Courier) -> Bool {
-  is_recorded_in(day, courier.readings.sorted_by(reading => reading.time), courier)
-}
-
-spec fn is_recorded_in(day: Int, readings: [Reading], courier: Courier) -> Bool {
-  opaque
-
-  readings.size > 0
-    and readings[0].time.floor_div(1440) <= day <= readings[readings.size - 1].time.floor_div(1440)
-    and not is_on_break(1440 * day, readings, courier)
-}
 
 spec fn spent_in_breaks(readings: [Reading], courier: Courier) -> Int {
   courier.purchases.sum(purchase => if is_on_break(purchase.time, readings, courier) {
@@ -89,11 +22,10 @@ spec fn spent_in_breaks(readings: [Reading], courier: Courier) -> Int {
   })
 }
 
-fn in_order(readings: [Reading]) -> List<Reading> { readings.sorted_by(reading => reading.time) }
-
 // A tank is burned over several days, so each kilometer that a courier rode outside their breaks
 // costs the same. The records must have passed `odometer.check_readings`.
-pub fn divide(courier: Courier, pieces: [Piece]) -> Costs {
+pub fn divide(courier: Courier, logbook: Logbook, pieces: [Piece]) -> Costs {
+  proved require logbook.is_of(courier)
   proved require is_steady(courier.readings.sorted_by(reading => reading.time))
 
   claim if succeeds {
@@ -107,14 +39,14 @@ pub fn divide(courier: Courier, pieces: [Piece]) -> Costs {
   }
 
   carried = meters_carried(courier.trips, pieces)
-  distance = measure(courier, pieces, carried)
+  distance = measure(logbook, pieces, carried)
   spent: Int = courier.purchases.sum(purchase => purchase.cost)
   refuse_if_any(contradictions(courier, distance, spent))
 
-  breaks = breaks_of(courier)
-  outside_breaks = Distance { ..distance, off_duty: distance.off_duty - breaks.meters }
-  (by_piece, off_duty) = share_by_distance(spent - breaks.fuel, outside_breaks, pieces, carried)
-  Costs { distance, by_piece, off_duty: off_duty + breaks.fuel }
+  set_aside = bought_in_breaks(courier, logbook)
+  outside_breaks = Distance { ..distance, off_duty: distance.off_duty - logbook.meters.in_breaks }
+  (by_piece, off_duty) = share_by_distance(spent - set_aside, outside_breaks, pieces, carried)
+  Costs { distance, by_piece, off_duty: off_duty + set_aside }
 }
 
 // Shares another cost of riding as the fuel outside breaks is shared. `distance` is what `divide`
@@ -122,13 +54,14 @@ pub fn divide(courier: Courier, pieces: [Piece]) -> Costs {
 pub fn share_as_fuel(
   cost: Int,
   courier: Courier,
+  logbook: Logbook,
   pieces: [Piece],
   distance: Distance,
 ) -> (List<Int>, Int) {
   claim result.0.size == pieces.size and result.0.sum() + result.1 == cost
   claim if cost >= 0 { money.has_none_negative(result.0) and result.1 >= 0 }
 
-  outside_breaks = Distance { ..distance, off_duty: distance.off_duty - breaks_of(courier).meters }
+  outside_breaks = Distance { ..distance, off_duty: distance.off_duty - logbook.meters.in_breaks }
   share_by_distance(cost, outside_breaks, pieces, meters_carried(courier.trips, pieces))
 }
 
@@ -190,166 +123,23 @@ pub spec fn is_divided_by_duty(courier: Courier, distance: Distance, off_duty_fu
     and is_fuel_divided
 }
 
-fn measure(courier: Courier, pieces: [Piece], carried: [Int]) -> Distance {
-  proved require is_steady(courier.readings.sorted_by(reading => reading.time))
-
-  claim result.off_duty == ridden(courier, false)
-  claim result.carrying + result.empty == ridden(courier, true)
-  claim result.carrying == distance_carrying(pieces, carried)
-
-  readings = in_order(courier.readings)
-  outings = outings_of(courier)
-  var at_work = 0, off_duty = 0
-  for index, to in readings {
-    invariant at_work == ridden_between(readings[..index], courier, true)
-    invariant off_duty == ridden_between(readings[..index], courier, false)
-
-    from = readings.get(index - 1) else continue
-    meters = to.odometer - from.odometer
-    if is_out_between(outings, from.time, to.time) { at_work += meters } else { off_duty += meters }
-  }
-
+fn measure(logbook: Logbook, pieces: [Piece], carried: [Int]) -> Distance {
   carrying = distance_carrying(pieces, carried)
-  Distance { carrying, empty: at_work - carrying, off_duty }
+  Distance { carrying, empty: logbook.meters.at_work - carrying, off_duty: logbook.meters.off_duty }
 }
 
-// What was ridden in a courier's breaks, and what was spent on their whole days. A member may not
-// have recorded all of the fuel that a break burned, so neither says what a kilometer costs.
-data Breaks { meters: Int, fuel: Int }
+// A member may not have recorded all of the fuel that a break burned, so what they spent on its
+// whole days doesn't say what a kilometer costs.
+fn bought_in_breaks(courier: Courier, logbook: Logbook) -> Int {
+  proved require logbook.is_of(courier)
 
-fn breaks_of(courier: Courier) -> Breaks {
-  claim result.meters == ridden_in_breaks(courier.readings.sorted_by(each => each.time), courier)
-  claim result.fuel == spent_in_breaks(courier.readings.sorted_by(each => each.time), courier)
+  claim result == spent_in_breaks(logbook.readings, courier)
 
-  readings = in_order(courier.readings)
-  outings = outings_of(courier)
-  var meters = 0
-  for index, to in readings {
-    invariant meters == ridden_in_breaks(readings[..index], courier)
-
-    from = readings.get(index - 1) else continue
-    if is_break(from, to, outings) { meters += to.odometer - from.odometer }
-  }
-
-  prove every purchase in courier.purchases {
-    is_on_break_day(purchase.time, readings, outings)
-      == is_on_break(purchase.time, readings, courier)
-  }
-
-  fuel: Int = courier.purchases.sum(
-    purchase => if is_on_break_day(purchase.time, readings, outings) { purchase.cost } else { 0 }
-  )
-
-  Breaks { meters, fuel }
-}
-
-fn is_break(from: Reading, to: Reading, outings: [Outing]) -> Bool {
-  proved require is_rising(outings)
-
-  to.odometer - from.odometer > break_meters
-    and minutes.day(from.time) + 1 < minutes.day(to.time)
-    and not is_out_between(outings, from.time, to.time)
-}
-
-// Whether the minute is on one of a break's whole days.
-fn is_on_break_day(minute: Minute, readings: [Reading], outings: [Outing]) -> Bool {
-  proved require is_rising(outings)
-  proved require every j in 0..readings.size {
-    every i in 0..j { readings[i].time <= readings[j].time }
-  }
-
-  claim result == any index in 1..readings.size {
-    is_break(readings[index - 1], readings[index], outings)
-      and readings[index - 1].time.floor_div(1440) < minute.floor_div(1440)
-      and minute.floor_div(1440) < readings[index].time.floor_div(1440)
-  }
-
-  next = readings.partition_point(reading => reading.time <= minute)
-  from = readings.get(next - 1) else return false
-  to = readings.get(next) else return false
-  minutes.day(from.time) < minutes.day(minute) < minutes.day(to.time)
-    and is_break(from, to, outings)
-}
-
-// The days from that of the first reading to that of the last, without the breaks' whole days.
-pub fn recorded_days(courier: Courier) -> Days {
-  claim every day: Int { result.has(day) == is_recorded(day, courier) }
-
-  readings = in_order(courier.readings)
-  outings = outings_of(courier)
-  var recorded = Days.new()
-  var from = readings.first() else return recorded
-  for index in 1..readings.size {
-    invariant from == readings[index - 1]
-    invariant recorded.ends_by(from.time.floor_div(1440))
-    invariant every day: Int {
-      recorded.has(day)
-        == (readings[0].time.floor_div(1440) <= day < from.time.floor_div(1440)
-          and not is_on_break(1440 * day, readings[..index], courier))
-    }
-
-    to = readings[index]
-    start = minutes.day(from.time)
-    recorded.add(start, if is_break(from, to, outings) { start + 1 } else { minutes.day(to.time) })
-    from = to
-  }
-
-  last = minutes.day(from.time)
-  prove every each in readings { each.time.floor_div(1440) <= last }
-  prove not is_on_break(1440 * last, readings, courier)
-  prove every day: Int {
-    recorded.has(day)
-      == (readings[0].time.floor_div(1440) <= day < last
-        and not is_on_break(1440 * day, readings, courier))
-  }
-
-  recorded.add(last, last + 1)
-  prove every day: Int { recorded.has(day) == is_recorded_in(day, readings, courier) }
-  prove identical(readings, courier.readings.sorted_by(reading => reading.time))
-  recorded
-}
-
-// Some work began at `start`. All that had begun by then was over at `until`.
-data Outing { start: Int, until: Int }
-
-spec fn overlaps(outings: [Outing], from: Int, to: Int) -> Bool {
-  any outing in outings { outing.start < to and from < outing.until }
-}
-
-spec fn is_rising(outings: [Outing]) -> Bool {
-  every j in 0..outings.size {
-    every i in 0..j {
-      outings[i].start <= outings[j].start and outings[i].until <= outings[j].until
-    }
-  }
-}
-
-fn outings_of(courier: Courier) -> List<Outing> {
-  claim is_rising(result)
-  claim every from: Int, to: Int {
-    overlaps(result, from, to) == works_between(courier, from, to)
-  }
-
-  var outings = courier.online.map(online => Outing {
-    start: online.period.start,
-    until: online.period.end,
-  }) + courier.trips.map(trip => Outing { start: trip.accepted, until: trip.parked() })
-
-  outings.sort_by(outing => outing.start)
-  for index in 1..outings.size {
-    outings[index].until = max(outings[index].until, outings[index - 1].until)
-  }
-
-  outings
-}
-
-fn is_out_between(outings: [Outing], from: Int, to: Int) -> Bool {
-  proved require is_rising(outings)
-
-  claim result == overlaps(outings, from, to)
-
-  next = outings.get(outings.partition_point(outing => outing.until <= from)) else return false
-  next.start < to
+  courier.purchases.sum(purchase => if logbook.is_break_day(minutes.day(purchase.time)) {
+    purchase.cost
+  } else {
+    0
+  })
 }
 
 // Orders that are carried together share the road, so each slot counts only its longest distance.
@@ -392,8 +182,10 @@ pub proof fn breaks_cost_work_nothing(courier: Courier, changed: Courier, pieces
   require is_steady(changed.readings.sorted_by(reading => reading.time))
   require differ_only_in_breaks(courier, changed)
 
-  claim if divide(courier, pieces) succeeds and divide(changed, pieces) succeeds {
-    divide(courier, pieces).by_piece == divide(changed, pieces).by_piece
+  claim if divide(courier, Logbook.of(courier), pieces) succeeds
+      and divide(changed, Logbook.of(changed), pieces) succeeds {
+    divide(courier, Logbook.of(courier), pieces).by_piece
+      == divide(changed, Logbook.of(changed), pieces).by_piece
   }
 
   spec readings = courier.readings.sorted_by(reading => reading.time)

@@ -3,8 +3,9 @@ import ./samples { BreakMeters, green, online, purchase, reading, red, short_day
 import ./work
 
 fn costs(courier: Courier) -> Costs {
-  odometer.check_readings(courier)
-  divide(courier, work.divide(courier))
+  logbook = Logbook.of(courier)
+  odometer.check_readings(courier, logbook)
+  divide(courier, logbook, work.divide(courier))
 }
 
 test "fuel is divided by distance, and riding off duty isn't a cost of work" {
@@ -107,24 +108,4 @@ test "a courier who only rode in a break has no cost of work" {
 
   expect costs(courier)
     == Costs { distance: Distance { off_duty: 300_000 }, by_piece: [0], off_duty: 7500 }
-}
-
-test "the recorded days take in days off, but not a break's whole days" {
-  courier = Courier {
-    online: [online(red, 9 * 1440, 9 * 1440 + 1)],
-    readings: [
-      reading(11 * 1440 + 1439, 701_000),  // Far, but with work in between.
-      reading(-1, 0),
-      reading(3 * 1440 + 1439, 200_000),  // Not far enough for a break.
-      reading(7 * 1440, 401_000),
-      reading(7 * 1440, 401_000),
-    ],
-  }
-
-  recorded = recorded_days(courier)
-  expect List.filled_by(20, at => at - 5).filter(day => recorded.count(day, day) == 1)
-    == [-1, 0, 1, 2, 3, 7, 8, 9, 10, 11]
-  expect recorded.count(-5, 20) == 10 and recorded.count(3, 7) == 2
-  expect recorded_days(Courier { readings: [reading(5, 0)] }).count(-5, 20) == 1
-  expect recorded_days(Courier {}).count(-5, 20) == 0
 }

@@ -1,6 +1,7 @@
 // One courier's time and money, for each platform, district and part of the day.
 import ./fuel { Distance }
 import ./income
+import ./logbook { Logbook }
 import ./minutes { DayPart }
 import ./money
 import ./odometer
@@ -95,18 +96,20 @@ pub spec fn is_consistent(courier: Courier) -> Bool {
     and income.are_earned(courier.bonuses, courier.trips)
 }
 
-pub fn Ledger.of(courier: Courier, with_costs: Bool = false) -> Ledger {
+pub fn Ledger.of(courier: Courier, logbook: Logbook, with_costs: Bool) -> Ledger {
+  proved require logbook.is_of(courier)
+
   claim if succeeds { is_consistent(courier) }
   claim if succeeds { accounts_for(result, courier) }
   claim if succeeds { accounts_for_costs(result, courier, with_costs) }
   claim if succeeds { (result.cells.size > 0) == work.has_worked(courier) }
 
-  odometer.check_readings(courier)
+  odometer.check_readings(courier, logbook)
   bonus_by_trip = income.bonus_by_trip(courier.bonuses, courier.trips)
   pieces = work.divide(courier)
   pay = income.spread_over_trips(courier.trips.map(trip => Int(trip.pay)), pieces, _ => true)
   bonus = income.spread_over_trips(bonus_by_trip, pieces, _ => true)
-  costs = fuel.divide(courier, pieces)
+  costs = fuel.divide(courier, logbook, pieces)
   var ledger = Ledger {
     cells: add_up(pieces, pay, bonus, costs.by_piece),
     distance: costs.distance,
@@ -114,7 +117,7 @@ pub fn Ledger.of(courier: Courier, with_costs: Bool = false) -> Ledger {
   }
 
   if with_costs {
-    ledger.take_off(other_costs.divide(courier, pieces, costs.distance), pieces)
+    ledger.take_off(other_costs.divide(courier, logbook, pieces, costs.distance), pieces)
   }
 
   ledger
@@ -191,10 +194,12 @@ fn time_of(piece: Piece) -> Tally {
 
 // Taking off the other costs changes no time, distance, pay, bonus or fuel, and raises take-home
 // pay in no cell, so in no group of cells either.
-pub proof fn costs_change_nothing_else(courier: Courier) {
-  claim if Ledger.of(courier, true) succeeds {
-    Ledger.of(courier, false) succeeds
-      and only_adds_costs(Ledger.of(courier, true), Ledger.of(courier, false))
+pub proof fn costs_change_nothing_else(courier: Courier, logbook: Logbook) {
+  require logbook.is_of(courier)
+
+  claim if Ledger.of(courier, logbook, true) succeeds {
+    Ledger.of(courier, logbook, false) succeeds
+      and only_adds_costs(Ledger.of(courier, logbook, true), Ledger.of(courier, logbook, false))
   }
 }
 

@@ -1,6 +1,7 @@
 // Compares the ledger with a model that looks at one minute at a time, and never rounds.
 import ./drawn { Absence, Bill, Day, closing, first_reading, meters_a_minute, opening }
 import ./records { Bonus, CostKind, Online, Trip }
+import ./samples { ledger_of }
 
 fn is_on(ride: Trip, minute: Int) -> Bool {
   ride.accepted <= minute < ride.ended or minute == (ride.picked_up else ride.accepted)
@@ -168,7 +169,7 @@ test "the ledger agrees with a model that goes minute by minute" (
   ridden = odometers[odometers.size - 1] - odometers[0]
   spent = courier.purchases.sum(purchase => Int(purchase.cost))
   rest = outside_breaks(courier)
-  ledger = Ledger.of(courier)
+  ledger = ledger_of(courier)
   var shares = List<Share>(), carrying = 0.0, worked = 0
   for minute in opening..closing {
     now = shares_at(courier, minute)
@@ -230,7 +231,7 @@ test "other costs agree with the model, and change nothing else" (
 ) {
   courier = drawn.with_bills(drawn.courier_with_absences(day, absences), bills)
   rest = outside_breaks(courier)
-  (ledger, without) = (Ledger.of(courier, with_costs: true), Ledger.of(courier))
+  (ledger, without) = (ledger_of(courier, with_costs: true), ledger_of(courier))
   expect ledger.other_not_taken + ledger.cells.values().sum(tally => tally.other)
     == courier.costs.sum(cost => Int(cost.amount)) + courier.trips.sum(ride => Int(ride.expenses))
   expect without == Ledger {

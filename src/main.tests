@@ -6,6 +6,7 @@ import ./folders { Folder }
 import ./ledger { Ledger }
 import ./plain_report { Split }
 import ./records { Rupiah }
+import ./samples
 
 // Two hours across 11:00, on Red throughout and on Green for the first. There's one trip on each.
 // Riding is 10 km with an order, 12 km empty and 8 km off duty, at 300 rupiah a kilometer.
@@ -1255,7 +1256,7 @@ test "the report agrees with a plain version, for members whose rows are in seve
 ) with scenarios {
   couriers = List.filled_by(9, at => drawn.with_bills(drawn.courier(days[at]), bills[at]))
   workers = couriers.filter(courier => courier.trips.size + courier.online.size > 0)
-  ledgers = couriers.map(courier => Ledger.of(drawn.sorted(courier), with_costs))
+  ledgers = couriers.map(courier => samples.ledger_of(drawn.sorted(courier), with_costs))
   var command = "{folders.all} --min-couriers {minimum} --min-minutes {minutes}"
   if with_costs { command.add(" --costs") }
   if split.platform { command.add(" --by platform") }

@@ -1,4 +1,5 @@
 // Checks that a courier's odometer readings agree with each other, and cover their work and fuel.
+import ./logbook { Logbook }
 import ./minutes
 import ./problems { Problem, refuse_if_any }
 import ./records { Courier, Reading, Trip }
@@ -35,7 +36,9 @@ pub spec fn is_on_odometer(trip: Trip, readings: [Reading]) -> Bool {
 }
 
 // Refuses records that would make riding look cheaper or dearer than it was.
-pub fn check_readings(courier: Courier) {
+pub fn check_readings(courier: Courier, logbook: Logbook) {
+  proved require logbook.is_of(courier)
+
   claim if succeeds {
     is_steady(courier.readings.sorted_by(reading => reading.time))
   }
@@ -44,7 +47,7 @@ pub fn check_readings(courier: Courier) {
     every trip in courier.trips { is_on_odometer(trip, courier.readings) }
   }
 
-  readings = courier.readings.sorted_by(reading => reading.time)
+  readings = logbook.readings
   var problems = disagreements(readings)
   unmeasured = "this needs an odometer reading at or before its start, and one at or after its end"
   for trip in courier.trips {
@@ -60,7 +63,7 @@ pub fn check_readings(courier: Courier) {
   }
 
   for purchase in courier.purchases {
-    if is_in_days_of(readings, minutes.day(purchase.time)) { continue }
+    if logbook.spans(minutes.day(purchase.time)) { continue }
     message = "this fuel was bought outside the days that the courier's odometer readings cover"
     problems.push(Problem { sheet: :fuel, origin: purchase.origin, message })
   }
@@ -159,9 +162,4 @@ proof fn later_is_no_lower(readings: [Reading]) {
 
 fn is_between(readings: [Reading], start: Int, end: Int) -> Bool {
   readings.size > 0 and readings[0].time <= start and end <= readings[readings.size - 1].time
-}
-
-fn is_in_days_of(readings: [Reading], day: Int) -> Bool {
-  readings.size > 0
-    and minutes.day(readings[0].time) <= day <= minutes.day(readings[readings.size - 1].time)
 }

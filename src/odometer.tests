@@ -1,12 +1,11 @@
 import ./drawn { Day }
-import ./ledger { Ledger }
 import ./problems { Refused, Sheet }
 import ./records { Origin }
-import ./samples { green, online, purchase, reading, red, short_day, trip }
+import ./samples { green, ledger_of, online, purchase, reading, red, short_day, trip }
 import ./fuel { Distance }
 
 fn refused_sheets(courier: Courier) -> List<Sheet> {
-  _ = Ledger.of(courier) catch Refused(refused) {
+  _ = ledger_of(courier) catch Refused(refused) {
     return refused.problems.map(problem => problem.sheet)
   }
 
@@ -16,7 +15,7 @@ fn refused_sheets(courier: Courier) -> List<Sheet> {
 test "a reading in the minute that the last order ended is taken after finishing" {
   var courier = short_day()
   courier.trips.push(each(trip(green, 50, none, 50), trip(green, 45, 50, 50)))
-  expect Ledger.of(courier).distance == Distance { carrying: 6000, empty: 3000, off_duty: 1000 }
+  expect ledger_of(courier).distance == Distance { carrying: 6000, empty: 3000, off_duty: 1000 }
 
   courier.readings.retain(each => each.time <= 50)
   courier.purchases = [purchase(0, 9000)]
@@ -33,9 +32,9 @@ test "whatever a day's work, one reading at its end is enough, and the rest is o
   courier.readings = [reading(0, 0), reading(finished, 1_000_000)]
   expect refused_sheets(courier) == []
 
-  by_day = Ledger.of(courier).distance
+  by_day = ledger_of(courier).distance
   courier.readings.push(reading(finished + 600, 1_007_000))
-  expect Ledger.of(courier).distance == Distance { ..by_day, off_duty: by_day.off_duty + 7000 }
+  expect ledger_of(courier).distance == Distance { ..by_day, off_duty: by_day.off_duty + 7000 }
 }
 
 test "work has to lie between two readings" {
@@ -110,7 +109,7 @@ test "a reading is refused just when it's over 1,000 km higher for each 24 hours
   if excess == 0 {
     expect refused_sheets(courier) == []
   } else {
-    expect Ledger.of(courier) fails Refused { problems: [problem] }
+    expect ledger_of(courier) fails Refused { problems: [problem] }
       and problem.sheet == :odometer
       and problem.origin.line == 2
   }

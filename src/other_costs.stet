@@ -2,6 +2,7 @@
 import ./days { Days }
 import ./fuel { Distance }
 import ./income
+import ./logbook { Logbook, is_recorded }
 import ./money
 import ./problems { Problem, refuse_if_any }
 import ./records { Cost, CostKind, Courier, Platform }
@@ -11,18 +12,19 @@ pub data Shares { by_piece: List<Int>, not_taken: Int }
 
 // Finds costs with no recorded days to go by, and a courier whose costs are missing, who would look
 // better off than the rest.
-pub fn find_gaps(courier: Courier) -> List<Problem> {
+pub fn find_gaps(courier: Courier, logbook: Logbook) -> List<Problem> {
+  proved require logbook.is_of(courier)
+
   claim result.is_empty() == has_no_gaps(courier)
 
-  first = courier.readings.min_by(reading => reading.time)
-    else return courier.costs.map(cost => Problem {
-      sheet: :costs,
-      origin: cost.origin,
-      message: "this courier has no odometer reading",
-    })
+  first = logbook.readings.first() else return courier.costs.map(cost => Problem {
+    sheet: :costs,
+    origin: cost.origin,
+    message: "this courier has no odometer reading",
+  })
 
   if courier.trips.is_empty() and courier.online.is_empty() { return [] }
-  recorded = fuel.recorded_days(courier)
+  recorded = logbook.recorded_days
 
   if courier.costs.any(cost => recorded.count(cost.first_day, cost.last_day) > 0) { return [] }
   message = "this courier has no row in costs.csv for any of their recorded days; if there were no costs, add a cost of 0"
@@ -30,7 +32,9 @@ pub fn find_gaps(courier: Courier) -> List<Problem> {
 }
 
 // `distance` is what `fuel.divide` found.
-pub fn divide(courier: Courier, pieces: [Piece], distance: Distance) -> Shares {
+pub fn divide(courier: Courier, logbook: Logbook, pieces: [Piece], distance: Distance) -> Shares {
+  proved require logbook.is_of(courier)
+
   claim if succeeds {
     result.by_piece.size == pieces.size
       and result.by_piece.sum() + result.not_taken == paid(courier)
@@ -47,10 +51,10 @@ pub fn divide(courier: Courier, pieces: [Piece], distance: Distance) -> Shares {
   }
 
   refuse_if_any(on_unworked_platforms(courier.costs, pieces))
-  due = add_up(courier)
+  due = add_up(courier, logbook)
   expenses = courier.trips.map(trip => Int(trip.expenses))
   by_trip = income.spread_over_trips(expenses, pieces, _ => true)
-  (by_distance, off_duty) = fuel.share_as_fuel(due.motorcycle, courier, pieces, distance)
+  (by_distance, off_duty) = fuel.share_as_fuel(due.motorcycle, courier, logbook, pieces, distance)
   (by_time, unworked) = spread_over_time(due.all_work, pieces)
   by_platform = spread_over_platforms(due.by_platform, pieces)
   unnamed = money.add_pairs(money.add_pairs(by_trip, by_distance), by_time)
@@ -92,13 +96,15 @@ data Due {
   unrecorded: Amount = 0,
 }
 
-fn add_up(courier: Courier) -> Due {
+fn add_up(courier: Courier, logbook: Logbook) -> Due {
+  proved require logbook.is_of(courier)
+
   claim result.motorcycle + result.all_work + result.by_platform.values().sum() + result.unrecorded
     == courier.costs.sum(cost => cost.amount)
   claim is_due(result, courier.costs, courier)
 
   costs = courier.costs
-  recorded = fuel.recorded_days(courier)
+  recorded = logbook.recorded_days
   var due = Due {}
   for at, cost in costs {
     invariant due.motorcycle + due.all_work + due.by_platform.values().sum() + due.unrecorded
@@ -189,7 +195,7 @@ pub spec fn paid(courier: Courier) -> Int {
 }
 
 spec fn recorded_days_of(cost: Cost, courier: Courier) -> Int {
-  range_list(cost.first_day, cost.last_day + 1).count(day => fuel.is_recorded(day, courier))
+  range_list(cost.first_day, cost.last_day + 1).count(day => is_recorded(day, courier))
 }
 
 // Each cost has readings to go by, and a courier who worked has a cost for some recorded day.

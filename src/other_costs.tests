@@ -5,8 +5,11 @@ import ./work
 
 fn shares(courier: Courier) -> Shares {
   pieces = work.divide(courier)
-  divide(courier, pieces, fuel.divide(courier, pieces).distance)
+  logbook = Logbook.of(courier)
+  divide(courier, logbook, pieces, fuel.divide(courier, logbook, pieces).distance)
 }
+
+fn missing(courier: Courier) -> List<Problem> { find_gaps(courier, Logbook.of(courier)) }
 
 test "a week's diary bears 7/31 of a month's cost, to the nearest rupiah" {
   var week = Days.new()
@@ -87,12 +90,12 @@ test "a member who worked needs a cost for a recorded day, or their earliest rea
   })
 
   courier.readings[2].origin.line = 3
-  expect find_gaps(courier) is [only] and only.sheet == :odometer and only.origin.line == 3
-  expect find_gaps(Courier { ..courier, trips: [] }) == find_gaps(Courier { ..courier, online: [] })
-  expect find_gaps(Courier { ..courier, trips: [], online: [] }) == []
+  expect missing(courier) is [only] and only.sheet == :odometer and only.origin.line == 3
+  expect missing(Courier { ..courier, trips: [] }) == missing(Courier { ..courier, online: [] })
+  expect missing(Courier { ..courier, trips: [], online: [] }) == []
 
   courier.costs.push(each(cost(:work(none), -9, 0, 0), cost(:motorcycle, 4, 4, 0)))
-  expect find_gaps(courier) == []
+  expect missing(courier) == []
 }
 
 test "what's ridden in a break and paid for its whole days never changes the cost of work" (

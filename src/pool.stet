@@ -3,6 +3,7 @@ import csv
 import ./cells { BadRow }
 import ./coverage
 import ./ledger { Ledger, accounts_for, accounts_for_costs, is_consistent }
+import ./logbook { Logbook }
 import ./names { Names }
 import ./other_costs
 import ./problems { Problem, Refused, Sheet, refuse_if_any }
@@ -271,10 +272,11 @@ pub fn Pool.ledgers(self) -> List<Ledger> {
       every done in @couriers[..at] { repeats.has_none(done) and is_consistent(done) }
     }
 
+    logbook = Logbook.of(courier)
     problems.append(repeats.find(courier))
-    problems.append(coverage.find_gaps(courier))
-    if @with_costs { problems.append(other_costs.find_gaps(courier)) }
-    ledger = Ledger.of(courier, @with_costs) catch refused {
+    problems.append(coverage.find_gaps(courier, logbook))
+    if @with_costs { problems.append(other_costs.find_gaps(courier, logbook)) }
+    ledger = Ledger.of(courier, logbook, @with_costs) catch refused {
       problems.extend(refused.problems)
       continue
     }

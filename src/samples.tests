@@ -1,4 +1,6 @@
 // Records for the tests of several modules. Times are minutes after a midnight.
+import ./ledger { Ledger }
+import ./logbook { Logbook }
 import ./minutes { Day, Minute }
 import ./records {
   Cost, CostKind, Courier, District, Meters, Online, Platform, Purchase, Reading, Rupiah, Trip,
@@ -52,3 +54,7 @@ pub fn short_day(costs: List<Cost> = []) -> Courier {
 
 // Far enough for a break, and not too far for two days.
 pub type BreakMeters = Int where 200_000 < it <= 2_000_000
+
+pub fn ledger_of(courier: Courier, with_costs: Bool = false) -> Ledger {
+  Ledger.of(courier, Logbook.of(courier), with_costs)
+}
