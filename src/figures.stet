@@ -1,5 +1,5 @@
 // Pools the couriers' ledgers into the figures that may be published.
-import ./fuel { Distance }
+import ./riding { Distance }
 import ./ledger { Cell, Ledger, Tally }
 import ./minutes { DayPart }
 import ./records { District, Platform, Rupiah }

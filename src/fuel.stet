@@ -1,131 +1,29 @@
-// Works out how far a courier rode, and divides their fuel by distance.
-import ./income
-import ./logbook { Logbook, has_break, is_on_break, ridden, ridden_between, ridden_in_breaks }
+// Divides a courier's fuel between their working time and their riding off duty.
+import ./logbook {
+  Logbook, in_order, has_break, is_on_break, ridden, ridden_between, ridden_in_breaks,
+}
 import ./minutes
 import ./money
 import ./odometer { is_steady }
 import ./outings { works_between }
-import ./problems { Problem, refuse_if_any }
-import ./records { Courier, Reading, Trip }
+import ./records { Courier, Reading }
+import ./riding { Distance, Riding, RidingCost }
 import ./work { Piece }
 
-// In meters. `off_duty` is what was ridden between two readings with no work between them.
-pub data Distance { carrying: Int = 0, empty: Int = 0, off_duty: Int = 0 }
-
-pub data Costs { distance: Distance, by_piece: List<Int>, off_duty: Int }
-
-spec fn spent_in_breaks(readings: [Reading], courier: Courier) -> Int {
-  courier.purchases.sum(purchase => if is_on_break(purchase.time, readings, courier) {
-    purchase.cost
-  } else {
-    0
-  })
-}
-
 // A tank is burned over several days, so each kilometer that a courier rode outside their breaks
-// costs the same. The records must have passed `odometer.check_readings`.
-pub fn divide(courier: Courier, logbook: Logbook, pieces: [Piece]) -> Costs {
-  proved require logbook.is_of(courier)
-  proved require is_steady(courier.readings.sorted_by(reading => reading.time))
+// costs the same.
+pub fn divide(courier: Courier, logbook: Logbook, riding: Riding, pieces: [Piece]) -> RidingCost {
+  proved require logbook.is_of(courier) and riding.is_of(courier)
 
-  claim if succeeds {
-    is_divided_by_duty(courier, result.distance, result.off_duty)
-  }
+  claim is_divided_by_duty(courier, riding.distance, result.off_duty)
+  claim result.by_piece.size == pieces.size
+    and result.by_piece.sum() + result.off_duty == courier.purchases.sum(purchase => purchase.cost)
 
-  claim if succeeds {
-    result.by_piece.size == pieces.size
-      and result.by_piece.sum() + result.off_duty
-        == courier.purchases.sum(purchase => purchase.cost)
-  }
-
-  carried = meters_carried(courier.trips, pieces)
-  distance = measure(logbook, pieces, carried)
   spent: Int = courier.purchases.sum(purchase => purchase.cost)
-  refuse_if_any(contradictions(courier, distance, spent))
-
   set_aside = bought_in_breaks(courier, logbook)
-  outside_breaks = Distance { ..distance, off_duty: distance.off_duty - logbook.meters.in_breaks }
-  (by_piece, off_duty) = share_by_distance(spent - set_aside, outside_breaks, pieces, carried)
-  Costs { distance, by_piece, off_duty: off_duty + set_aside }
-}
-
-// Shares another cost of riding as the fuel outside breaks is shared. `distance` is what `divide`
-// found.
-pub fn share_as_fuel(
-  cost: Int,
-  courier: Courier,
-  logbook: Logbook,
-  pieces: [Piece],
-  distance: Distance,
-) -> (List<Int>, Int) {
-  claim result.0.size == pieces.size and result.0.sum() + result.1 == cost
-  claim if cost >= 0 { money.has_none_negative(result.0) and result.1 >= 0 }
-
-  outside_breaks = Distance { ..distance, off_duty: distance.off_duty - logbook.meters.in_breaks }
-  share_by_distance(cost, outside_breaks, pieces, meters_carried(courier.trips, pieces))
-}
-
-fn meters_carried(trips: [Trip], pieces: [Piece]) -> List<Int> {
-  claim result.size == pieces.size
-
-  income.spread_over_trips(
-    trips.map(trip => Int(trip.carried)),
-    pieces,
-    piece => piece.stage.activity is :carrying,
-  )
-}
-
-// Returns each piece's share of the cost, and the share that's off duty, which is all of it if
-// there's no distance to bear it.
-fn share_by_distance(
-  cost: Int,
-  distance: Distance,
-  pieces: [Piece],
-  carried: [Int],
-) -> (List<Int>, Int) {
-  require carried.size == pieces.size
-
-  claim result.0.size == pieces.size and result.0.sum() + result.1 == cost
-  claim if cost >= 0 { money.has_none_negative(result.0) and result.1 >= 0 }
-  claim {
-    meters = distance.carrying + distance.empty + distance.off_duty
-    if meters == 0 {
-      result.1 == cost
-    } else {
-      money.is_share(result.1, cost, distance.off_duty, meters)
-    }
-  }
-
-  weights = [distance.carrying, distance.empty, distance.off_duty]
-  if weights.sum() == 0 { return (List.filled(pieces.size, 0), cost) }
-  parts = money.split(cost, weights)
-  loaded = money.split(parts[0], carried)
-  empty = money.split(parts[1], empty_weights(pieces))
-  (money.add_pairs(loaded, empty), parts[2])
-}
-
-// Riding off duty is never a cost of work, nor the other way around. The fuel of breaks is all off
-// duty, and the rest is shared by the meters outside them.
-pub spec fn is_divided_by_duty(courier: Courier, distance: Distance, off_duty_fuel: Int) -> Bool {
-  readings = courier.readings.sorted_by(reading => reading.time)
-  spent = courier.purchases.sum(purchase => purchase.cost)
-  set_aside = spent_in_breaks(readings, courier)
-  at_work = ridden(courier, true)
-  off_duty = ridden(courier, false) - ridden_in_breaks(readings, courier)
-  is_fuel_divided = if at_work + off_duty == 0 {
-    off_duty_fuel == spent
-  } else {
-    money.is_share(off_duty_fuel - set_aside, spent - set_aside, off_duty, at_work + off_duty)
-  }
-
-  distance.off_duty == ridden(courier, false)
-    and distance.carrying + distance.empty == at_work
-    and is_fuel_divided
-}
-
-fn measure(logbook: Logbook, pieces: [Piece], carried: [Int]) -> Distance {
-  carrying = distance_carrying(pieces, carried)
-  Distance { carrying, empty: logbook.meters.at_work - carrying, off_duty: logbook.meters.off_duty }
+  var shared = riding.share(spent - set_aside, pieces)
+  shared.off_duty += set_aside
+  shared
 }
 
 // A member may not have recorded all of the fuel that a break burned, so what they spent on its
@@ -142,35 +40,30 @@ fn bought_in_breaks(courier: Courier, logbook: Logbook) -> Int {
   })
 }
 
-// Orders that are carried together share the road, so each slot counts only its longest distance.
-fn distance_carrying(pieces: [Piece], carried: [Int]) -> Int {
-  var total = 0, longest = 0
-  for index, piece in pieces {
-    if index > 0 and piece.period != pieces[index - 1].period { total += replace(edit longest, 0) }
-    longest = max(longest, carried[index])
-  }
+// The terms that the claims above use.
 
-  total + longest
-}
-
-fn contradictions(courier: Courier, distance: Distance, spent: Int) -> List<Problem> {
-  first = courier.readings.first() else return []
-  message = if distance.empty < 0 {
-    "this courier's trips are {(-distance.empty).with_commas()} m longer than the odometer shows"
-  } else if spent > 0 and distance == Distance {} {
-    "this courier bought fuel, but the odometer never moved"
+// Riding off duty is never a cost of work, nor the other way around. The fuel of breaks is all off
+// duty, and the rest is shared by the meters outside them.
+pub spec fn is_divided_by_duty(courier: Courier, distance: Distance, off_duty_fuel: Int) -> Bool {
+  readings = in_order(courier)
+  spent = courier.purchases.sum(purchase => purchase.cost)
+  set_aside = spent_in_breaks(readings, courier)
+  at_work = ridden(courier, true)
+  off_duty = ridden(courier, false) - ridden_in_breaks(readings, courier)
+  is_fuel_divided = if at_work + off_duty == 0 {
+    off_duty_fuel == spent
   } else {
-    return []
+    money.is_share(off_duty_fuel - set_aside, spent - set_aside, off_duty, at_work + off_duty)
   }
 
-  [Problem { sheet: :odometer, origin: first.origin, message }]
+  distance.off_duty == ridden(courier, false)
+    and distance.carrying + distance.empty == at_work
+    and is_fuel_divided
 }
 
-// Empty riding is done while fetching and waiting. If no such time is recorded, the trips bear it.
-fn empty_weights(pieces: [Piece]) -> List<Int> {
-  is_always_carrying = pieces.all(piece => piece.activity is :carrying)
-  pieces.map(piece => if piece.activity is not :carrying or is_always_carrying {
-    piece.seconds
+spec fn spent_in_breaks(readings: [Reading], courier: Courier) -> Int {
+  courier.purchases.sum(purchase => if is_on_break(purchase.time, readings, courier) {
+    purchase.cost
   } else {
     0
   })
@@ -178,18 +71,21 @@ fn empty_weights(pieces: [Piece]) -> List<Int> {
 
 // While a break stays a break, what was ridden and spent in it never changes the cost of work.
 pub proof fn breaks_cost_work_nothing(courier: Courier, changed: Courier, pieces: [Piece]) {
-  require is_steady(courier.readings.sorted_by(reading => reading.time))
-  require is_steady(changed.readings.sorted_by(reading => reading.time))
+  require is_steady(in_order(courier))
+  require is_steady(in_order(changed))
   require differ_only_in_breaks(courier, changed)
 
-  claim if divide(courier, Logbook.of(courier), pieces) succeeds
-      and divide(changed, Logbook.of(changed), pieces) succeeds {
-    divide(courier, Logbook.of(courier), pieces).by_piece
-      == divide(changed, Logbook.of(changed), pieces).by_piece
+  claim if Logbook.of(courier) returns logbook
+      and Logbook.of(changed) returns other_logbook
+      and Riding.measure(courier, logbook, pieces) returns riding
+      and Riding.measure(changed, other_logbook, pieces) returns other_riding
+      and divide(courier, logbook, riding, pieces) returns cost
+      and divide(changed, other_logbook, other_riding, pieces) returns other_cost {
+    cost.by_piece == other_cost.by_piece
   }
 
-  spec readings = courier.readings.sorted_by(reading => reading.time)
-  spec others = changed.readings.sorted_by(reading => reading.time)
+  spec readings = in_order(courier)
+  spec others = in_order(changed)
   same_outside_breaks(courier, changed, readings, others)
 }
 
@@ -233,8 +129,8 @@ proof fn same_outside_breaks(
 }
 
 spec fn differ_only_in_breaks(courier: Courier, changed: Courier) -> Bool {
-  readings = courier.readings.sorted_by(reading => reading.time)
-  others = changed.readings.sorted_by(reading => reading.time)
+  readings = in_order(courier)
+  others = in_order(changed)
   identical(courier.trips, changed.trips)
     and courier.online == changed.online
     and readings.size == others.size

@@ -1,12 +1,13 @@
 // One courier's time and money, for each platform, district and part of the day.
-import ./fuel { Distance }
+import ./fuel
 import ./income
-import ./logbook { Logbook }
+import ./logbook { Logbook, in_order }
 import ./minutes { DayPart }
 import ./money
 import ./odometer
 import ./other_costs { Shares }
 import ./records { Courier, District, Platform }
+import ./riding { Distance, Riding }
 import ./work { Piece }
 
 pub data Cell { platform: Platform, district: District, day_part: DayPart }
@@ -91,7 +92,7 @@ spec fn other_on(platform: Platform, ledger: Ledger) -> Int {
 }
 
 pub spec fn is_consistent(courier: Courier) -> Bool {
-  odometer.is_steady(courier.readings.sorted_by(reading => reading.time))
+  odometer.is_steady(in_order(courier))
     and (every trip in courier.trips { odometer.is_on_odometer(trip, courier.readings) })
     and income.are_earned(courier.bonuses, courier.trips)
 }
@@ -109,15 +110,16 @@ pub fn Ledger.of(courier: Courier, logbook: Logbook, with_costs: Bool) -> Ledger
   pieces = work.divide(courier)
   pay = income.spread_over_trips(courier.trips.map(trip => Int(trip.pay)), pieces, _ => true)
   bonus = income.spread_over_trips(bonus_by_trip, pieces, _ => true)
-  costs = fuel.divide(courier, logbook, pieces)
+  riding = Riding.measure(courier, logbook, pieces)
+  burned = fuel.divide(courier, logbook, riding, pieces)
   var ledger = Ledger {
-    cells: add_up(pieces, pay, bonus, costs.by_piece),
-    distance: costs.distance,
-    off_duty_fuel: costs.off_duty,
+    cells: add_up(pieces, pay, bonus, burned.by_piece),
+    distance: riding.distance,
+    off_duty_fuel: burned.off_duty,
   }
 
   if with_costs {
-    ledger.take_off(other_costs.divide(courier, logbook, pieces, costs.distance), pieces)
+    ledger.take_off(other_costs.divide(courier, logbook, riding, pieces), pieces)
   }
 
   ledger

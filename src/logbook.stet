@@ -23,6 +23,7 @@ pub fn Logbook.of(courier: Courier) -> Logbook {
   claim result.is_of(courier)
 
   readings = courier.readings.sorted_by(reading => reading.time)
+  prove identical(readings, in_order(courier))
   outings = outings_of(courier)
   meters = add_up(readings, outings, proof_only(courier))
   recorded = recorded_days(readings, outings, proof_only(courier))
@@ -115,9 +116,13 @@ fn recorded_days(readings: [Reading], outings: [Outing], courier: ProofOnly<Cour
 // The terms that the claims use. They read only the courier's records.
 
 pub spec fn Logbook.is_of(self, courier: Courier) -> Bool {
-  identical(@readings, courier.readings.sorted_by(reading => reading.time))
+  identical(@readings, in_order(courier))
     and is_ridden_in(@meters, @readings, courier)
     and every day: Int { @recorded_days.has(day) == is_recorded(day, courier) }
+}
+
+pub spec fn in_order(courier: Courier) -> [Reading] {
+  courier.readings.sorted_by(reading => reading.time)
 }
 
 spec fn is_in_order(readings: [Reading]) -> Bool {
@@ -134,7 +139,7 @@ spec fn is_ridden_in(total: Ridden, readings: [Reading], courier: Courier) -> Bo
 
 // The meters between each two readings that have work between them, or that have none.
 pub spec fn ridden(courier: Courier, is_for_work: Bool) -> Int {
-  ridden_between(courier.readings.sorted_by(reading => reading.time), courier, is_for_work)
+  ridden_between(in_order(courier), courier, is_for_work)
 }
 
 pub spec fn ridden_between(readings: [Reading], courier: Courier, is_for_work: Bool) -> Int {
@@ -177,7 +182,7 @@ pub spec fn is_on_break(minute: Int, readings: [Reading], courier: Courier) -> B
 
 // The day is from that of the first reading to that of the last, and isn't a break's whole day.
 pub spec fn is_recorded(day: Int, courier: Courier) -> Bool {
-  is_recorded_in(day, courier.readings.sorted_by(reading => reading.time), courier)
+  is_recorded_in(day, in_order(courier), courier)
 }
 
 spec fn is_recorded_in(day: Int, readings: [Reading], courier: Courier) -> Bool {

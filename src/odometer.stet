@@ -1,7 +1,7 @@
 // Checks that a courier's odometer readings agree with each other, and cover their work and fuel.
-import ./logbook { Logbook }
+import ./logbook { Logbook, in_order, Ridden }
 import ./minutes
-import ./problems { Problem, refuse_if_any }
+import ./problems { Problem, Refused, refuse_if_any }
 import ./records { Courier, Reading, Trip }
 
 // A trip's distance is an estimate, so it may be this much more than the odometer shows.
@@ -39,9 +39,7 @@ pub spec fn is_on_odometer(trip: Trip, readings: [Reading]) -> Bool {
 pub fn check_readings(courier: Courier, logbook: Logbook) {
   proved require logbook.is_of(courier)
 
-  claim if succeeds {
-    is_steady(courier.readings.sorted_by(reading => reading.time))
-  }
+  claim if succeeds { is_steady(in_order(courier)) }
 
   claim if succeeds {
     every trip in courier.trips { is_on_odometer(trip, courier.readings) }
@@ -74,6 +72,22 @@ pub fn check_readings(courier: Courier, logbook: Logbook) {
   }
 
   refuse_if_any(problems)
+}
+
+// Refuses an odometer that rose too little, over the whole record, for the trips or the fuel.
+// `carrying` is the meters that were ridden with an order.
+pub fn check_distance(courier: Courier, logbook: Logbook, carrying: Int) {
+  first = courier.readings.first() else return
+  meters = logbook.meters
+  message = if carrying > meters.at_work {
+    "this courier's trips are {(carrying - meters.at_work).with_commas()} m longer than the odometer shows"
+  } else if meters == Ridden {} and courier.purchases.any(purchase => purchase.cost > 0) {
+    "this courier bought fuel, but the odometer never moved"
+  } else {
+    return
+  }
+
+  fail Refused { problems: [Problem { sheet: :odometer, origin: first.origin, message }] }
 }
 
 fn disagreements(readings: [Reading]) -> List<Problem> {

@@ -2,7 +2,7 @@ import ./drawn { Day }
 import ./problems { Refused, Sheet }
 import ./records { Origin }
 import ./samples { green, ledger_of, online, purchase, reading, red, short_day, trip }
-import ./fuel { Distance }
+import ./riding { Distance }
 
 fn refused_sheets(courier: Courier) -> List<Sheet> {
   _ = ledger_of(courier) catch Refused(refused) {

@@ -1,11 +1,11 @@
 // Divides the costs that aren't fuel over a courier's working time.
 import ./days { Days }
-import ./fuel { Distance }
 import ./income
 import ./logbook { Logbook, is_recorded }
 import ./money
 import ./problems { Problem, refuse_if_any }
 import ./records { Cost, CostKind, Courier, Platform }
+import ./riding { Riding }
 import ./work { Piece }
 
 pub data Shares { by_piece: List<Int>, not_taken: Int }
@@ -31,8 +31,7 @@ pub fn find_gaps(courier: Courier, logbook: Logbook) -> List<Problem> {
   [Problem { sheet: :odometer, origin: first.origin, message }]
 }
 
-// `distance` is what `fuel.divide` found.
-pub fn divide(courier: Courier, logbook: Logbook, pieces: [Piece], distance: Distance) -> Shares {
+pub fn divide(courier: Courier, logbook: Logbook, riding: Riding, pieces: [Piece]) -> Shares {
   proved require logbook.is_of(courier)
 
   claim if succeeds {
@@ -54,10 +53,10 @@ pub fn divide(courier: Courier, logbook: Logbook, pieces: [Piece], distance: Dis
   due = add_up(courier, logbook)
   expenses = courier.trips.map(trip => Int(trip.expenses))
   by_trip = income.spread_over_trips(expenses, pieces, _ => true)
-  (by_distance, off_duty) = fuel.share_as_fuel(due.motorcycle, courier, logbook, pieces, distance)
+  by_distance = riding.share(due.motorcycle, pieces)
   (by_time, unworked) = spread_over_time(due.all_work, pieces)
   by_platform = spread_over_platforms(due.by_platform, pieces)
-  unnamed = money.add_pairs(money.add_pairs(by_trip, by_distance), by_time)
+  unnamed = money.add_pairs(money.add_pairs(by_trip, by_distance.by_piece), by_time)
   by_piece = money.add_pairs(unnamed, by_platform)
   prove every platform: Platform {
     0
@@ -67,7 +66,7 @@ pub fn divide(courier: Courier, logbook: Logbook, pieces: [Piece], distance: Dis
     bears_part(platform, pieces, by_piece, by_platform)
   }
 
-  Shares { by_piece, not_taken: due.unrecorded + off_duty + unworked }
+  Shares { by_piece, not_taken: due.unrecorded + by_distance.off_duty + unworked }
 }
 
 // An app that was on only during other platforms' trips has no working time.

@@ -6,7 +6,7 @@ import ./work
 fn shares(courier: Courier) -> Shares {
   pieces = work.divide(courier)
   logbook = Logbook.of(courier)
-  divide(courier, logbook, pieces, fuel.divide(courier, logbook, pieces).distance)
+  divide(courier, logbook, Riding.measure(courier, logbook, pieces), pieces)
 }
 
 fn missing(courier: Courier) -> List<Problem> { find_gaps(courier, Logbook.of(courier)) }

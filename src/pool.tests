@@ -1,5 +1,5 @@
 import ./folders { clock }
-import ./fuel { Distance }
+import ./riding { Distance }
 import ./ledger { Tally }
 
 table valid_file(sheet: Sheet) -> Str {

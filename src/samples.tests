@@ -1,11 +1,15 @@
-// Records for the tests of several modules. Times are minutes after a midnight.
+// Records and helpers for the tests of several modules. Times are minutes after a midnight.
+import ./fuel
 import ./ledger { Ledger }
 import ./logbook { Logbook }
 import ./minutes { Day, Minute }
+import ./odometer
 import ./records {
   Cost, CostKind, Courier, District, Meters, Online, Platform, Purchase, Reading, Rupiah, Trip,
 }
+import ./riding { Distance, Riding }
 import ./timeline { Period }
+import ./work
 
 pub const red = Platform(0)
 pub const green = Platform(1)
@@ -57,4 +61,15 @@ pub type BreakMeters = Int where 200_000 < it <= 2_000_000
 
 pub fn ledger_of(courier: Courier, with_costs: Bool = false) -> Ledger {
   Ledger.of(courier, Logbook.of(courier), with_costs)
+}
+
+// How far the courier rode, and how their fuel is divided.
+pub data Outcome { distance: Distance, by_piece: List<Int>, off_duty: Int }
+
+pub fn outcome(courier: Courier) -> Outcome {
+  (logbook, pieces) = (Logbook.of(courier), work.divide(courier))
+  odometer.check_readings(courier, logbook)
+  riding = Riding.measure(courier, logbook, pieces)
+  shared = fuel.divide(courier, logbook, riding, pieces)
+  Outcome { distance: riding.distance, by_piece: shared.by_piece, off_duty: shared.off_duty }
 }
