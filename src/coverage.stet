@@ -33,9 +33,8 @@ fn trips_not_online(courier: Courier) -> List<Trip> {
 
 fn days_online(courier: Courier) -> Set<(Platform, Int)> {
   Set.of(
-    courier.online.map(row => (row.platform, minutes.day(row.period.start)))
-      + courier.online.map(row => (row.platform, minutes.day(row.period.end)))
-      + courier.brief_online.map(row => (row.platform, minutes.day(row.time)))
+    courier.online.map(row => (row.platform, minutes.day(row.start)))
+      + courier.online.map(row => (row.platform, minutes.day(row.end)))
   )
 }
 
@@ -75,13 +74,10 @@ pub spec fn is_complete(courier: Courier) -> Bool {
 // A row of online.csv for the trip's platform starts or ends on the day that it was accepted.
 spec fn has_time_online(trip: Trip, courier: Courier) -> Bool {
   day = trip.accepted.floor_div(1440)
-  (any row in courier.online {
+  any row in courier.online {
     row.platform == trip.platform
-      and (row.period.start.floor_div(1440) == day or row.period.end.floor_div(1440) == day)
-  })
-    or (any row in courier.brief_online {
-      row.platform == trip.platform and row.time.floor_div(1440) == day
-    })
+      and (row.start.floor_div(1440) == day or row.end.floor_div(1440) == day)
+  }
 }
 
 // Each minute of its period is on one of the courier's recorded days.

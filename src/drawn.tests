@@ -1,5 +1,5 @@
 // Makes a courier's valid records from generated values.
-import ./records { Bonus, BriefOnline, Cost, CostKind, Courier, Online, Platform, Trip }
+import ./records { Bonus, Cost, CostKind, Courier, Online, Platform, Trip }
 import ./samples { cost, north, online, purchase, reading, south, trip }
 import ./timeline { Period }
 import ./work
@@ -62,8 +62,8 @@ pub fn courier(day: Day) -> Courier {
   }
 
   for index, shift in day.shifts {
-    if shift.habit.reads_before { times.push(shifts[index].period.start) }
-    if shift.habit.reads_after { times.push(shifts[index].period.end) }
+    if shift.habit.reads_before { times.push(shifts[index].start) }
+    if shift.habit.reads_after { times.push(shifts[index].end) }
   }
 
   var bonuses = List<Bonus>()
@@ -73,8 +73,8 @@ pub fn courier(day: Day) -> Courier {
 
   Courier {
     trips,
-    online: shifts,
-    brief_online: trips.map(each => BriefOnline { platform: each.platform, time: opening }),
+    // Each trip needs a time online on its day, and these add no minutes.
+    online: shifts + trips.map(each => online(each.platform, opening, opening)),
     bonuses,
     readings: times.map(time => reading(time, time * meters_a_minute)),
     purchases: [purchase(opening, fuel_cost - 1000), purchase(closing, 1000)],
@@ -88,7 +88,7 @@ pub fn sorted(records: Courier) -> Courier {
     ..records,
     trips: records.trips.sorted_by(each => (each.accepted, each.ended, Int(each.platform))),
     online: records.online.sorted_by(
-      each => (each.period.start, each.period.end, Int(each.platform), Int(each.district))
+      each => (each.start, each.end, Int(each.platform), Int(each.district))
     ),
   }
 }

@@ -62,11 +62,8 @@ fn rows(member: Size, courier: Courier, sheet: Sheet) -> List<Text> {
     })
     :online => courier.online.map(online => {
       place = "{platforms[Int(online.platform)]},{districts[Int(online.district)]}"
-      "{place},{clock(online.period.start)},{clock(online.period.end)}"
+      "{place},{clock(online.start)},{clock(online.end)}"
     })
-      + courier.brief_online.map(
-        brief => "{platforms[Int(brief.platform)]},{districts[0]},{clock(brief.time)},{clock(brief.time)}"
-      )
     :bonuses => courier.bonuses.map(bonus => {
       times = "{clock(bonus.period.start)},{clock(bonus.period.end)}"
       target = bonus.target.map(count => "{count}") else ""

@@ -16,7 +16,7 @@ fn count_minutes(is_counted: fn(Int) -> Bool) -> F64 {
 }
 
 fn shifts_at(courier: Courier, minute: Int) -> List<Online> {
-  courier.online.filter(shift => shift.period.start <= minute < shift.period.end)
+  courier.online.filter(shift => shift.start <= minute < shift.end)
 }
 
 fn is_working(courier: Courier, minute: Int) -> Bool {
@@ -130,9 +130,8 @@ fn shares_at(courier: Courier, minute: Int) -> List<Share> {
   }
 
   if trip_count > 0 { return shares }
-  apps = shifts_at(courier, minute)
-    .sorted_by(shift => shift.period.start)
-    .group_by(shift => shift.platform)
+  apps =
+    shifts_at(courier, minute).sorted_by(shift => shift.start).group_by(shift => shift.platform)
   for platform, shifts in apps {
     var districts = wait_districts(courier, minute)
     if districts.is_empty() { districts.push(shifts[shifts.size - 1].district) }

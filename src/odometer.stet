@@ -56,7 +56,7 @@ pub fn check_readings(courier: Courier, logbook: Logbook) {
   problems.append(overlong_trips(courier.trips, readings))
 
   for online in courier.online {
-    if is_between(readings, online.period.start, online.period.end) { continue }
+    if not online.has_minutes() or is_between(readings, online.start, online.end) { continue }
     problems.push(Problem { sheet: :online, origin: online.origin, message: unmeasured })
   }
 

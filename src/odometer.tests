@@ -26,7 +26,7 @@ test "whatever a day's work, one reading at its end is enough, and the rest is o
   day: Day,
 ) {
   var courier = drawn.courier(day)
-  ends = courier.online.map(each => Int(each.period.end))
+  ends = courier.online.map(each => Int(each.end))
     + courier.trips.map(each => max(each.ended, each.accepted + min(each.carried, 1)))
   finished = ends.max() else drawn.opening
   courier.readings = [reading(0, 0), reading(finished, 1_000_000)]
@@ -129,4 +129,11 @@ test "an odometer can't run backward, jump or show less than the trips" {
     == [:odometer]
   expect refused_sheets(Courier { readings: [reading(0, 5)], purchases: [purchase(0, 1)] })
     == [:odometer]
+}
+
+test "a time online with no minutes isn't work, and needs no readings around it" {
+  var courier = short_day()
+  minute = each(-1, 200, 501)
+  courier.online.push(online(green, minute, minute))
+  expect ledger_of(courier) == ledger_of(short_day())
 }

@@ -23,7 +23,10 @@ pub fn find_gaps(courier: Courier, logbook: Logbook) -> List<Problem> {
     message: "this courier has no odometer reading",
   })
 
-  if courier.trips.is_empty() and courier.online.is_empty() { return [] }
+  if courier.trips.is_empty() and not courier.online.any(online => online.has_minutes()) {
+    return []
+  }
+
   recorded = logbook.recorded_days
 
   if courier.costs.any(cost => recorded.count(cost.first_day, cost.last_day) > 0) { return [] }

@@ -93,6 +93,7 @@ test "a member who worked needs a cost for a recorded day, or their earliest rea
   expect missing(courier) is [only] and only.sheet == :odometer and only.origin.line == 3
   expect missing(Courier { ..courier, trips: [] }) == missing(Courier { ..courier, online: [] })
   expect missing(Courier { ..courier, trips: [], online: [] }) == []
+  expect missing(Courier { ..courier, trips: [], online: [online(red, 5, 5)] }) == []
 
   courier.costs.push(each(cost(:work(none), -9, 0, 0), cost(:motorcycle, 4, 4, 0)))
   expect missing(courier) == []

@@ -7,10 +7,10 @@ pub data Outing { start: Int, until: Int }
 pub fn outings_of(courier: Courier) -> List<Outing> {
   claim are_outings_of(result, courier)
 
-  var outings = courier.online.map(online => Outing {
-    start: online.period.start,
-    until: online.period.end,
-  }) + courier.trips.map(trip => Outing { start: trip.accepted, until: trip.parked() })
+  var outings = courier.online
+      .filter(online => online.has_minutes())
+      .map(online => Outing { start: online.start, until: online.end })
+    + courier.trips.map(trip => Outing { start: trip.accepted, until: trip.parked() })
 
   outings.sort_by(outing => outing.start)
   for index in 1..outings.size {
@@ -40,7 +40,9 @@ pub spec fn are_outings_of(outings: [Outing], courier: Courier) -> Bool {
 // Work that's recorded as over by `from`, or as not begun before `to`, isn't between them. A trip
 // that covered some distance did so after it was accepted.
 pub spec fn works_between(courier: Courier, from: Int, to: Int) -> Bool {
-  (any online in courier.online { online.period.start < to and from < online.period.end })
+  (any online in courier.online {
+    online.start < online.end and online.start < to and from < online.end
+  })
     or (any trip in courier.trips {
       trip.accepted < to and (from < trip.ended or from == trip.accepted and trip.carried > 0)
     })

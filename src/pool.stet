@@ -4,12 +4,13 @@ import ./cells { BadRow }
 import ./coverage
 import ./ledger { Ledger, accounts_for, accounts_for_costs, is_consistent }
 import ./logbook { Logbook }
+import ./minutes { Minute }
 import ./names { Names }
 import ./other_costs
 import ./problems { Problem, Refused, Sheet, refuse_if_any }
 import ./records {
-  Bonus, BriefOnline, Cost, CostKind, Courier, District, Online, Origin, Platform, Purchase,
-  Reading, Trip, longest_work,
+  Bonus, Cost, CostKind, Courier, District, Online, Origin, Platform, Purchase, Reading, Trip,
+  longest_work,
 }
 import ./repeats
 import ./timeline { Period }
@@ -91,36 +92,15 @@ fn Pool.add_row(edit self, sheet: Sheet, row: csv.Reader, origin: Origin) {
       @couriers[member].trips.push(trip)
     }
     :online => {
-      platform = @platform(row)
-      district = @district(row)
-      period = read_period(row) else {
-        time = cells.minute(row, "start")
-        @couriers[member].brief_online.push(BriefOnline { platform, time })
-        return
-      }
-
-      if period.size() > longest_work {
-        fail BadRow {
-          message: "this time online lasts more than 24 hours; check the dates of start and end",
-        }
-      }
-
-      @couriers[member].online.push(Online { platform, district, period, origin })
+      online = read_online(row, @platform(row), @district(row), origin)
+      @couriers[member].online.push(online)
     }
     :bonuses => {
       bonus = read_bonus(row, @platform(row), origin)
       @couriers[member].bonuses.push(bonus)
     }
-    :odometer => @couriers[member].readings.push(Reading {
-      time: cells.minute(row, "time"),
-      odometer: cells.kilometers(row, "km"),
-      origin,
-    })
-    :fuel => @couriers[member].purchases.push(Purchase {
-      time: cells.minute(row, "time"),
-      cost: cells.rupiah(row, "cost"),
-      origin,
-    })
+    :odometer => @couriers[member].readings.push(read_reading(row, origin))
+    :fuel => @couriers[member].purchases.push(read_purchase(row, origin))
     :costs => {
       is_named = not names.is_missing(cells.text(row, "platform"))
       cost = read_cost(row, if is_named { @platform(row) } else { none }, origin)
@@ -175,14 +155,35 @@ fn read_trip(row: csv.Reader, platform: Platform, district: District, origin: Or
   }
 }
 
+fn read_online(row: csv.Reader, platform: Platform, district: District, origin: Origin) -> Online {
+  (start, end) = read_start_and_end(row)
+  if end - start > longest_work {
+    fail BadRow {
+      message: "this time online lasts more than 24 hours; check the dates of start and end",
+    }
+  }
+
+  Online { platform, district, start, end, origin }
+}
+
 fn read_bonus(row: csv.Reader, platform: Platform, origin: Origin) -> Bonus {
+  (start, end) = read_start_and_end(row)
+  if start == end { fail BadRow { message: "end must be after start" } }
   Bonus {
     platform,
-    period: read_period(row) else fail BadRow { message: "end must be after start" },
+    period: Period { start, end },
     target: cells.target(row, "target"),
     amount: cells.rupiah(row, "amount"),
     origin,
   }
+}
+
+fn read_reading(row: csv.Reader, origin: Origin) -> Reading {
+  Reading { time: cells.minute(row, "time"), odometer: cells.kilometers(row, "km"), origin }
+}
+
+fn read_purchase(row: csv.Reader, origin: Origin) -> Purchase {
+  Purchase { time: cells.minute(row, "time"), cost: cells.rupiah(row, "cost"), origin }
 }
 
 fn read_cost(row: csv.Reader, platform: Platform?, origin: Origin) -> Cost {
@@ -199,12 +200,11 @@ fn read_cost(row: csv.Reader, platform: Platform?, origin: Origin) -> Cost {
   Cost { kind, first_day, last_day, amount: cells.rupiah(row, "cost"), origin }
 }
 
-// Returns none if it has no minutes.
-fn read_period(row: csv.Reader) -> Period? {
+fn read_start_and_end(row: csv.Reader) -> (Minute, Minute) {
   start = cells.minute(row, "start")
   end = cells.minute(row, "end")
   if end < start { fail BadRow { message: "end is before start" } }
-  if start < end { Period { start, end } } else { none }
+  (start, end)
 }
 
 // Puts the trips and the times online in an order that goes only by what their rows say. Every tie,
@@ -229,8 +229,8 @@ pub fn Pool.sort_rows(edit self) {
     )
     courier.online.sort_by(
       row => (
-        row.period.start,
-        row.period.end,
+        row.start,
+        row.end,
         platforms[Int(row.platform)][..],
         districts[Int(row.district)][..],
       )

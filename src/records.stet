@@ -43,16 +43,17 @@ pub fn Trip.parked(self) -> Int {
   if @carried > 0 { max(@ended, @accepted + 1) } else { @ended }
 }
 
+// A row of online.csv. One that ends in its first minute adds no time, but shows that the app was
+// on.
 pub data Online {
   platform: Platform,
   district: District,
-  period: Period,
+  start: Minute,
+  end: Minute,
   origin: Origin = Origin {},
-} where period.size() <= longest_work
+} where start <= end and end - start <= longest_work
 
-// A row of online.csv that ends in its first minute. It adds no time, but shows that the app was
-// on.
-pub data BriefOnline { platform: Platform, time: Minute }
+pub fn Online.has_minutes(self) -> Bool { @start < @end }
 
 pub type Target = Int where it >= 1
 
@@ -84,7 +85,6 @@ pub data Cost {
 pub data Courier {
   trips: List<Trip> = [],
   online: List<Online> = [],
-  brief_online: List<BriefOnline> = [],
   bonuses: List<Bonus> = [],
   readings: List<Reading> = [],
   purchases: List<Purchase> = [],

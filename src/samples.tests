@@ -8,7 +8,6 @@ import ./records {
   Cost, CostKind, Courier, District, Meters, Online, Platform, Purchase, Reading, Rupiah, Trip,
 }
 import ./riding { Distance, Riding }
-import ./timeline { Period }
 import ./work
 
 pub const red = Platform(0)
@@ -22,7 +21,7 @@ pub fn online(
   end: Minute,
   district: District = north,
 ) -> Online {
-  Online { platform, district, period: Period { start, end } }
+  Online { platform, district, start, end }
 }
 
 pub fn trip(

@@ -31,7 +31,7 @@ type Districts = List<District>
 
 // The claims about time count against this, which reads only the courier's records.
 spec fn is_working(courier: Courier, minute: Int) -> Bool {
-  (any online in courier.online { online.period.start <= minute < online.period.end })
+  (any online in courier.online { online.start <= minute < online.end })
     or (any trip in courier.trips {
       trip.accepted <= minute < trip.ended or minute == (trip.picked_up else trip.accepted)
     })
@@ -42,7 +42,7 @@ pub spec fn minutes_worked(courier: Courier) -> Int {
 }
 
 pub spec fn has_worked(courier: Courier) -> Bool {
-  courier.trips.size > 0 or courier.online.size > 0
+  courier.trips.size > 0 or any online in courier.online { online.start < online.end }
 }
 
 // The pieces are in order of time, and cover just the minutes that were worked.
@@ -79,7 +79,10 @@ pub fn divide(courier: Courier) -> List<Piece> {
   pieces = share_slots(slots, stages, place_waits(slots, stages, courier.trips))
   prove if pieces.size > 0 { is_covered(pieces[0].period.start, pieces) }
   prove if courier.trips.size > 0 { is_working(courier, courier.trips[0].accepted) }
-  prove if courier.online.size > 0 { is_working(courier, courier.online[0].period.start) }
+  prove every online in courier.online {
+    if online.start < online.end { is_working(courier, online.start) }
+  }
+
   pieces
 }
 
@@ -91,8 +94,8 @@ spec fn is_staged(minute: Int, stages: [Stage]) -> Bool {
 fn stages_of(courier: Courier) -> List<Stage> {
   claim every minute: Int { is_staged(minute, result) == is_working(courier, minute) }
 
-  var stages = courier.online.map(online => Stage {
-    period: online.period,
+  var stages = courier.online.filter(online => online.has_minutes()).map(online => Stage {
+    period: Period { start: online.start, end: online.end },
     activity: :waiting,
     platform: online.platform,
     district: online.district,
