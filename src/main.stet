@@ -35,7 +35,6 @@ fn read_pool(folders: [cli.File], with_costs: Bool) -> Pool {
 
   // These come last, so that --costs doesn't change which spelling of a platform is the first.
   if with_costs { read_sheets(edit records, folders, [:costs]) }
-  records.sort_rows()
   records
 }
 
@@ -105,7 +104,7 @@ fn make_report(options: Options) -> Report {
       }
   }
 
-  records = read_pool(options.folders, options.costs)
+  var records = read_pool(options.folders, options.costs)
   ledgers = records.ledgers()
   policy = Policy { min_couriers: options.min_couriers, min_minutes: options.min_minutes }
   totals = figures.totals(ledgers, policy) else fail TooFewCouriers {}

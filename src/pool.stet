@@ -207,39 +207,13 @@ fn read_start_and_end(row: csv.Reader) -> (Minute, Minute) {
   (start, end)
 }
 
-// Puts the trips and the times online in an order that goes only by what their rows say. Every tie,
-// such as for an odd rupiah, is later settled by that order. No other file's order affects a
-// figure.
-pub fn Pool.sort_rows(edit self) {
-  // No row is lost, changed or given to another member.
-  claim @problems == old @problems and @couriers.size == (old @couriers).size
-  claim every index, before in old @couriers {
-    is_permutation(@couriers[index].trips, before.trips)
-      and is_permutation(@couriers[index].online, before.online)
-      and Courier { ..@couriers[index], trips: before.trips, online: before.online } == before
-  }
+// Returns a ledger for each member, unless anything is wrong with anyone's records. It sorts the
+// rows first, so that the order in which they were added settles no tie.
+pub fn Pool.ledgers(edit self) -> List<Ledger> {
+  // Only the order of the rows changes.
+  claim @problems == old @problems and @with_costs == old @with_costs
+  claim if succeeds { have_same_rows(@couriers, old @couriers) }
 
-  // A name's number and its spelling depend on which row came first, and its key doesn't.
-  platforms = @platforms.keys
-  districts = @districts.keys
-  for edit courier in @couriers {
-    // Two of a member's trips that agree in all of these are refused as a repeat.
-    courier.trips.sort_by(
-      trip => (trip.accepted, trip.ended, platforms[Int(trip.platform)][..], trip.order[..])
-    )
-    courier.online.sort_by(
-      row => (
-        row.start,
-        row.end,
-        platforms[Int(row.platform)][..],
-        districts[Int(row.district)][..],
-      )
-    )
-  }
-}
-
-// Returns a ledger for each member, unless anything is wrong with anyone's records.
-pub fn Pool.ledgers(self) -> List<Ledger> {
   // Every member has one ledger, with all of their time and money.
   claim if succeeds { are_ledgers_of(result, @couriers, @with_costs) }
 
@@ -264,6 +238,7 @@ pub fn Pool.ledgers(self) -> List<Ledger> {
 
   // A row that couldn't be read would make the others look wrong, so those are reported alone.
   refuse_if_any(@problems)
+  @sort_rows()
   shared_orders = repeats.find_shared_orders(@couriers)
   var ledgers = List<Ledger>(), problems = List<Problem>()
   for at, courier in @couriers {
@@ -286,6 +261,40 @@ pub fn Pool.ledgers(self) -> List<Ledger> {
 
   refuse_if_any(problems + shared_orders)
   ledgers
+}
+
+// Puts the trips and the times online in an order that goes only by what their rows say. Every tie,
+// such as for an odd rupiah, is later settled by that order. No other file's order affects a
+// figure.
+fn Pool.sort_rows(edit self) {
+  claim @problems == old @problems and have_same_rows(@couriers, old @couriers)
+
+  // A name's number and its spelling depend on which row came first, and its key doesn't.
+  platforms = @platforms.keys
+  districts = @districts.keys
+  for edit courier in @couriers {
+    // Two of a member's trips that agree in all of these are refused as a repeat.
+    courier.trips.sort_by(
+      trip => (trip.accepted, trip.ended, platforms[Int(trip.platform)][..], trip.order[..])
+    )
+    courier.online.sort_by(
+      row => (
+        row.start,
+        row.end,
+        platforms[Int(row.platform)][..],
+        districts[Int(row.district)][..],
+      )
+    )
+  }
+}
+
+// No row is lost, changed or given to another member.
+spec fn have_same_rows(after: [Courier], before: [Courier]) -> Bool {
+  after.size == before.size and every index, earlier in before {
+    is_permutation(after[index].trips, earlier.trips)
+      and is_permutation(after[index].online, earlier.online)
+      and Courier { ..after[index], trips: earlier.trips, online: earlier.online } == earlier
+  }
 }
 
 spec fn are_ledgers_of(ledgers: [Ledger], couriers: [Courier], with_costs: Bool) -> Bool {

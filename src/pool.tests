@@ -18,7 +18,6 @@ fn pool_with(changed: Sheet, contents: [u8]) -> Pool {
     pool.add_file(sheet, 0, if sheet == changed { contents } else { valid_file(sheet).bytes })
   }
 
-  pool.sort_rows()
   pool
 }
 
@@ -339,7 +338,6 @@ fn refused_lines(sheet: Sheet, files: [(Sheet, List<Text>)]) -> List<Int> {
     pool.add_file(each, 0, "{header}\n{rows.join("\n")}")
   }
 
-  pool.sort_rows()
   _ = pool.ledgers() catch refused {
     expect refused.problems.all(problem => problem.sheet == sheet)
     return refused.problems.map(problem => problem.origin.line).sorted()

@@ -68,6 +68,8 @@ spec fn are_done_once(trips: [Trip]) -> Bool {
 pub fn find(courier: Courier) -> List<Problem> {
   claim result.is_empty() == has_none(courier)
 
+  // The pool has sorted the trips by what they say. Of two copies that were accepted in the same
+  // minute, the one to refuse is the later in the files, so `origin` restores that order.
   orders = repeated_orders(courier.trips.sorted_by(trip => (trip.accepted, trip.origin)))
   bonuses =
     repeated(courier.bonuses, bonus => (bonus.platform, bonus.period, bonus.target, bonus.amount))
