@@ -7,7 +7,7 @@ import ./problems { Problem }
 import ./records { Bonus, Courier, Platform, Trip }
 import ./timeline { Period }
 
-pub fn find_gaps(courier: Courier, logbook: Logbook) -> List<Problem> {
+pub fn find_missing_time(courier: Courier, logbook: Logbook) -> List<Problem> {
   proved require logbook.is_of(courier)
 
   claim result.is_empty() == is_complete(courier)

@@ -12,10 +12,10 @@ pub data Shares { by_piece: List<Int>, not_taken: Int }
 
 // Finds costs with no recorded days to go by, and a courier whose costs are missing, who would look
 // better off than the rest.
-pub fn find_gaps(courier: Courier, logbook: Logbook) -> List<Problem> {
+pub fn find_missing_records(courier: Courier, logbook: Logbook) -> List<Problem> {
   proved require logbook.is_of(courier)
 
-  claim result.is_empty() == has_no_gaps(courier)
+  claim result.is_empty() == is_complete(courier)
 
   first = logbook.readings.first() else return courier.costs.map(cost => Problem {
     sheet: :costs,
@@ -201,7 +201,7 @@ spec fn recorded_days_of(cost: Cost, courier: Courier) -> Int {
 }
 
 // Each cost has readings to go by, and a courier who worked has a cost for some recorded day.
-pub spec fn has_no_gaps(courier: Courier) -> Bool {
+pub spec fn is_complete(courier: Courier) -> Bool {
   if courier.readings.size == 0 { return courier.costs.size == 0 }
   not work.has_worked(courier) or any cost in courier.costs { recorded_days_of(cost, courier) > 0 }
 }

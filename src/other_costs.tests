@@ -9,7 +9,7 @@ fn shares(courier: Courier) -> Shares {
   divide(courier, logbook, Riding.measure(courier, logbook, pieces), pieces)
 }
 
-fn missing(courier: Courier) -> List<Problem> { find_gaps(courier, Logbook.of(courier)) }
+fn missing(courier: Courier) -> List<Problem> { find_missing_records(courier, Logbook.of(courier)) }
 
 test "a week's diary bears 7/31 of a month's cost, to the nearest rupiah" {
   var week = Days.new()

@@ -78,7 +78,7 @@ pub fn take_home_rate(tallies: [Tally]) -> Int {
 // Below and Short.
 fn floor_cells(sample: [List<Tally>], floor: Int, minimum: Int) -> List<Text> {
   shortfalls =
-    sample.map(tallies => floor - take_home_rate(tallies)).filter(gap => gap > 0).sorted()
+    sample.map(tallies => floor - take_home_rate(tallies)).filter(short => short > 0).sorted()
   count = shortfalls.size
   if count < minimum { return ["{count}", ""] }
   ["{count}", "{nearest(F64(shortfalls[(count - 1) / 2] + shortfalls[count / 2]) / 2.0)}"]

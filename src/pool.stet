@@ -233,7 +233,7 @@ pub fn Pool.ledgers(edit self) -> List<Ledger> {
 
   // Nor is it if a cost has no readings to go by, or if someone who worked has no costs.
   claim if succeeds and @with_costs {
-    every courier in @couriers { other_costs.has_no_gaps(courier) }
+    every courier in @couriers { other_costs.is_complete(courier) }
   }
 
   // A row that couldn't be read would make the others look wrong, so those are reported alone.
@@ -249,8 +249,11 @@ pub fn Pool.ledgers(edit self) -> List<Ledger> {
 
     logbook = Logbook.of(courier)
     problems.append(repeats.find(courier))
-    problems.append(coverage.find_gaps(courier, logbook))
-    if @with_costs { problems.append(other_costs.find_gaps(courier, logbook)) }
+    problems.append(coverage.find_missing_time(courier, logbook))
+    if @with_costs {
+      problems.append(other_costs.find_missing_records(courier, logbook))
+    }
+
     ledger = Ledger.of(courier, logbook, @with_costs) catch refused {
       problems.extend(refused.problems)
       continue
