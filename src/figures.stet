@@ -8,9 +8,15 @@ pub type CourierCount = Int where it >= 1
 pub type MinuteCount = Int where 1 <= it <= 1_000_000_000
 
 // A courier counts in a group after `min_minutes` of work there, since a few minutes give a wild
-// hourly rate. A group is published if `min_couriers` count in it, unless some couriers but fewer
-// than that worked outside it.
+// hourly rate.
 pub data Policy { min_couriers: CourierCount, min_minutes: MinuteCount }
+
+// The rule for publishing a group. `inside` is how many couriers count in it, and `outside` is how
+// many of those who count in all work have worked outside it. If those are just a few, the two rows
+// together could give away what they earned.
+fn Policy.may_publish(self, inside: Int, outside: Int) -> Bool {
+  inside >= @min_couriers and (outside == 0 or outside >= @min_couriers)
+}
 
 pub table Dimension | heading: Str {
   platform          | "Platform"
@@ -66,9 +72,6 @@ pub fn rows(
 ) -> List<Row> {
   // No row is drawn from too few couriers.
   claim every row in result { policy.min_couriers <= row.couriers <= ledgers.size }
-  claim every row in result {
-    ledgers.count(ledger => has_worked_in(ledger, row.group)) >= policy.min_couriers
-  }
 
   // No row differs from all work by the work of just a few couriers.
   claim every row in result { hides_those_outside(row.group, ledgers, policy) }
@@ -97,7 +100,7 @@ pub fn rows(
   // The floor has no say in what a row is drawn from.
   claim if samples_by(ledgers, by, policy) returns all {
     every row in result {
-      all.has(row.group) and row_for(row.group, all[row.group], policy, floor) == row
+      all.has(row.group) and summarize(row.group, all[row.group], policy, floor) == row
     }
   }
 
@@ -105,52 +108,48 @@ pub fn rows(
   claim has_every_group(result, ledgers, by, policy)
 
   samples = samples_by(ledgers, by, policy)
-  groups = safe_to_compare(samples.keys(), ledgers, by, policy)
-  published = groups.filter_map(group => row_for(group, samples[group], policy, floor))
+  headcount = Headcount.of(ledgers, by, policy)
+  groups = samples.keys()
+    .filter(group => policy.may_publish(samples[group].size, headcount.outside(group)))
+  published = groups.map(group => summarize(group, samples[group], policy, floor))
   prove every group in groups {
-    if samples[group].size >= policy.min_couriers {
-      any row in published { row.group == group }
-    }
+    any row in published { row.group == group }
   }
 
   published
 }
 
-// Leaves out each group that differs from all work by the work of just a few couriers, since the
-// two rows together could give away what those few earned.
-fn safe_to_compare(
-  groups: [Group],
-  ledgers: [Ledger],
-  by: [Dimension],
-  policy: Policy,
-) -> List<Group> {
-  proved require every group in groups { is_split_by(group, by) }
+// How many couriers count in all work, and how many of them did all of it in each group of a split.
+data Headcount { everyone: Int = 0, wholly_inside: Map<Group, Int> = Map() }
 
-  claim every group in result {
-    groups.has(group) and hides_those_outside(group, ledgers, policy)
+fn Headcount.of(ledgers: [Ledger], by: [Dimension], policy: Policy) -> Headcount {
+  claim every group: Group {
+    if is_split_by(group, by) {
+      result.everyone - (result.wholly_inside.get(group) else 0)
+        == couriers_outside(ledgers, group, policy.min_minutes)
+    }
   }
 
-  claim every group in groups {
-    if hides_those_outside(group, ledgers, policy) { result.has(group) }
-  }
-
-  var everyone = 0, wholly_inside = Map<Group, Int>()
+  var headcount = Headcount {}
   for at, ledger in ledgers {
-    invariant every group in groups {
-      everyone - (wholly_inside.get(group) else 0)
-        == couriers_outside(ledgers[..at], group, policy.min_minutes)
+    invariant every group: Group {
+      if is_split_by(group, by) {
+        headcount.everyone - (headcount.wholly_inside.get(group) else 0)
+          == couriers_outside(ledgers[..at], group, policy.min_minutes)
+      }
     }
 
     if not counts_in_all_work(ledger, policy) { continue }
-    everyone += 1
-    if only_group(ledger, by) is some(group) { wholly_inside.get_or_insert(group, 0) += 1 }
+    headcount.everyone += 1
+    if only_group(ledger, by) is some(group) {
+      headcount.wholly_inside.get_or_insert(group, 0) += 1
+    }
   }
 
-  groups.filter(group => {
-    outside = everyone - (wholly_inside.get(group) else 0)
-    outside == 0 or outside >= policy.min_couriers
-  })
+  headcount
 }
+
+fn Headcount.outside(self, group: Group) -> Int { @everyone - (@wholly_inside.get(group) else 0) }
 
 fn counts_in_all_work(ledger: Ledger, policy: Policy) -> Bool {
   claim result == (seconds_in(ledger.cells.entry_list(), Group {}) >= 60 * policy.min_minutes)
@@ -180,7 +179,6 @@ fn samples_by(ledgers: [Ledger], by: [Dimension], policy: Policy) -> Map<Group, 
 
   claim every group in result.keys() {
     result[group].size == couriers_in(ledgers, group, policy.min_minutes)
-      and result[group].size <= ledgers.count(ledger => has_worked_in(ledger, group))
       and result[group].map(tally => rate_of(tally)) == rates_in(ledgers, group, policy.min_minutes)
   }
 
@@ -208,7 +206,6 @@ fn samples_by(ledgers: [Ledger], by: [Dimension], policy: Policy) -> Map<Group, 
 
   prove every group in samples.keys() {
     samples[group].size == couriers_in(ledgers, group, policy.min_minutes)
-      and samples[group].size <= ledgers.count(ledger => has_worked_in(ledger, group))
       and samples[group].map(tally => rate_of(tally))
         == rates_in(ledgers, group, policy.min_minutes)
   }
@@ -265,7 +262,7 @@ fn add_to_samples(
 }
 
 fn tally_groups(ledger: Ledger, by: [Dimension]) -> Map<Group, Tally> {
-  claim every group, _ in result { has_worked_in(ledger, group) and is_split_by(group, by) }
+  claim every group, _ in result { is_split_by(group, by) }
   claim every group: Group {
     if is_split_by(group, by) {
       is_sum(result.get(group) else Tally {}, ledger.cells.entry_list(), group)
@@ -287,27 +284,22 @@ fn tally_groups(ledger: Ledger, by: [Dimension]) -> Map<Group, Tally> {
   tallies
 }
 
-fn row_for(group: Group, sample: [Tally], policy: Policy, floor: Rupiah?) -> Row? {
-  proved require every tally in sample { seconds_of(tally) > 0 }
-
-  // A group is published just when enough couriers have worked long enough in it.
-  claim (result is not none) == (sample.size >= policy.min_couriers)
-  claim if result is some(row) { row.group == group and row.couriers == sample.size }
-  claim if result is some(row) {
-    is_range_of(row.take_home, sample.map(tally => rate_of(tally)))
-      and is_below_floor_of(
-        row.below_floor,
-        sample.map(tally => rate_of(tally)),
-        floor,
-        policy.min_couriers,
-      )
+// A floor neither publishes nor withholds a group.
+pub proof fn floor_changes_no_group(
+  ledgers: [Ledger],
+  by: [Dimension],
+  policy: Policy,
+  floor: Rupiah,
+) {
+  claim if rows(ledgers, by, policy, floor) returns floored
+      and rows(ledgers, by, policy, none) returns plain {
+    every group: Group {
+      (any row in floored { row.group == group }) == (any row in plain { row.group == group })
+    }
   }
-
-  if sample.size < policy.min_couriers { return none }
-  summarize(group, sample, policy, floor)
 }
 
-// A floor neither publishes nor withholds a group, and changes none of its other figures.
+// Nor does it change any of a group's other figures.
 pub proof fn floor_changes_nothing_else(
   group: Group,
   sample: [Tally],
@@ -316,9 +308,9 @@ pub proof fn floor_changes_nothing_else(
 ) {
   require every tally in sample { seconds_of(tally) > 0 }
 
-  claim if row_for(group, sample, policy, floor) returns floored
-      and row_for(group, sample, policy, none) returns plain {
-    floored.map(row => Row { ..row, below_floor: none }) == plain
+  claim if summarize(group, sample, policy, floor) returns floored
+      and summarize(group, sample, policy, none) returns plain {
+    Row { ..floored, below_floor: none } == plain
   }
 }
 
@@ -422,15 +414,14 @@ pub fn totals(ledgers: [Ledger], policy: Policy) -> Totals? {
   claim (result is not none)
     == (couriers_in(ledgers, Group {}, policy.min_minutes) >= policy.min_couriers)
   claim if result is some(all) {
-    all.couriers == ledgers.count(ledger => has_worked_in(ledger, Group {}))
+    all.couriers == ledgers.count(ledger => ledger.cells.size > 0)
       and all.couriers >= policy.min_couriers
   }
 
   claim if result is some(all) { are_totals_of(all, ledgers) }
 
-  prove ledgers.count(ledger => has_worked_in(ledger, Group {}))
-    == ledgers.count(ledger => not ledger.cells.is_empty())
-  if rows(ledgers, [], policy).is_empty() { return none }
+  in_all_work = ledgers.count(ledger => counts_in_all_work(ledger, policy))
+  if not policy.may_publish(in_all_work, outside: 0) { return none }
   Totals {
     couriers: ledgers.count(ledger => not ledger.cells.is_empty()),
     tally: grand_total(ledgers),
@@ -488,10 +479,6 @@ spec fn couriers_outside(ledgers: [Ledger], group: Group, minutes: Int) -> Int {
 
 spec fn has_work_outside(ledger: Ledger, group: Group) -> Bool {
   any cell in ledger.cells.entry_list() { cell.value != Tally {} and not is_in(cell.key, group) }
-}
-
-spec fn has_worked_in(ledger: Ledger, group: Group) -> Bool {
-  any cell in ledger.cells.keys() { is_in(cell, group) }
 }
 
 spec fn is_in(cell: Cell, group: Group) -> Bool {
