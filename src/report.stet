@@ -17,18 +17,56 @@ pub data Report {
   districts: List<Text>,
 }
 
-fn Report.headings(self) -> List<Text> {
-  floor = if @floor is none { "" } else { "Below Short" }
-  costs = if @with_costs { "Fuel Other" } else { "Fuel" }
-  "Couriers Low Median High {floor} Pay Bonus {costs} Carry Fetch Wait".words()
-    .map(name => "{name}")
+// What a column's figures are. The legend explains the medians.
+type Kind = plain | median_per_hour | median_percent
+
+// The columns after a group's name, in the order that they're printed.
+table Column | heading: Str | csv_heading: Str   | kind: Kind {
+  couriers   | "Couriers"   | "couriers"         | :plain
+  low        | "Low"        | "take_home_low"    | :plain
+  median     | "Median"     | "take_home_median" | :plain
+  high       | "High"       | "take_home_high"   | :plain
+  below      | "Below"      | "below_floor"      | :plain
+  short      | "Short"      | "median_shortfall" | :plain
+  pay        | "Pay"        | "pay"              | :median_per_hour
+  bonus      | "Bonus"      | "bonus"            | :median_per_hour
+  fuel       | "Fuel"       | "fuel"             | :median_per_hour
+  other      | "Other"      | "other"            | :median_per_hour
+  carry      | "Carry"      | "carrying_percent" | :median_percent
+  fetch      | "Fetch"      | "fetching_percent" | :median_percent
+  wait       | "Wait"       | "waiting_percent"  | :median_percent
 }
 
-fn Report.csv_header(self) -> Text {
-  floor = if @floor is none { "" } else { "below_floor median_shortfall" }
-  costs = if @with_costs { "fuel other" } else { "fuel" }
-  "platform district time_of_day couriers take_home_low take_home_median take_home_high "
-    + "{floor} pay bonus {costs} carrying_percent fetching_percent waiting_percent"
+// Returns none where there's no figure to give.
+fn Column.figure(self, row: Row) -> Int? {
+  match self {
+    :couriers => row.couriers
+    :low => row.take_home.low
+    :median => row.take_home.median
+    :high => row.take_home.high
+    :below => (try row.below_floor).couriers
+    :short => (try row.below_floor).median_shortfall
+    :pay => row.pay
+    :bonus => row.bonus
+    :fuel => row.fuel
+    :other => row.other
+    :carry => row.carrying
+    :fetch => row.fetching
+    :wait => row.waiting
+  }
+}
+
+fn Column.cell(self, row: Row) -> Text {
+  figure = @figure(row) else return "-"
+  if @kind is :median_percent { "{figure}%" } else { figure.with_commas() }
+}
+
+fn Report.columns(self) -> List<Column> {
+  Column.all.filter(column => match column {
+    :below | :short => @floor is not none
+    :other => @with_costs
+    else => true
+  })
 }
 
 pub fn Report.text(self) -> Text {
@@ -36,71 +74,60 @@ pub fn Report.text(self) -> Text {
   [
     "Take-home pay per working hour, in rupiah, after {costs}\n",
     @tables_text(),
-    legend(@policy, @with_costs, @floor),
+    legend(@columns(), @policy, @floor),
     totals_text(@totals, @with_costs),
   ].join("\n")
 }
 
+// The tables are aligned as one, so that their columns line up. An empty table's note is no part of
+// that, since it would widen the first column.
 fn Report.tables_text(self) -> Text {
-  headings = @headings()
-  var lines = List<List<Text>>(), notes = List<Size>()
+  columns = @columns()
+  alignments = [Align.left] + List.filled(columns.size, Align.right)
+  aligned = unicode.format_table(@tables.flat_map(each => @cells(each, columns)), alignments)
+  var lines = aligned.split('\n'), texts = List<Text>()
   for each in @tables {
-    title = each.by.map(dimension => dimension.heading).join(" / ")
-    if not lines.is_empty() { lines.push([]) }
-    lines.push([title] + headings)
-    if each.rows.is_empty() {
-      notes.push(lines.size)
-      lines.push([])
+    var text = ""
+    for _ in 0..1 + each.rows.size {
+      text.add("{lines.next() else panic("the headings and each row have a line")}\n")
     }
 
-    for row in @in_order(each.rows) { lines.push([@label(row.group)] + @figures_of(row)) }
+    if each.rows.is_empty() { text.add("(none can be published)\n") }
+    texts.push(text)
   }
 
-  alignments = [Align.left] + List.filled(headings.size, Align.right)
-  var aligned = unicode.format_table(lines, alignments).split('\n').map(line => "{line}")
+  texts.join("\n")
+}
 
-  // The notes go in last, so that they don't widen the first column.
-  for at in notes { aligned[at] = "(none can be published)" }
-  aligned.join("\n")
+// A line of headings, and then a line for each row.
+fn Report.cells(self, shown: Table, columns: [Column]) -> List<List<Text>> {
+  title = shown.by.map(dimension => dimension.heading).join(" / ")
+  [[title] + columns.map(column => "{column.heading}")] + @in_order(shown.rows)
+    .map(row => [@label(row.group)] + columns.map(column => column.cell(row)))
 }
 
 // All of the tables as one. A group's column is empty where it takes in every value.
 pub fn Report.csv(self) -> Text {
   var writer = csv.Writer.for_people(',', line_ending: :lf)
-  writer.write_row(@csv_header().words().map(name => "{name}"))
+  columns = @columns()
+  for name in ["platform", "district", "time_of_day"] { writer.write_cell(name) }
+  for column in columns { writer.write_cell(column.csv_heading) }
+  writer.end_row()
   for each in @tables {
     for row in @in_order(each.rows) {
       for name in @names(row.group) {
         writer.write_cell(printf.replace_control_chars(name else ""))
       }
 
-      for amount in @amounts(row) { writer.write_cell(amount.map(figure => "{figure}") else "") }
-      for share in percentages(row) { writer.write_cell("{share}") }
+      for column in columns {
+        writer.write_cell(column.figure(row).map(figure => "{figure}") else "")
+      }
+
       writer.end_row()
     }
   }
 
   writer.take_text()
-}
-
-// An amount is none where there's no figure to give.
-fn Report.amounts(self, row: Row) -> List<Int?> {
-  range = row.take_home
-  costs: List<Int?> = if @with_costs { [row.fuel, row.other] } else { [row.fuel] }
-  floor: List<Int?> = if row.below_floor is some(below) {
-    [below.couriers, below.median_shortfall]
-  } else {
-    []
-  }
-
-  [row.couriers, range.low, range.median, range.high] + floor + [row.pay, row.bonus] + costs
-}
-
-fn percentages(row: Row) -> List<Int> { [row.carrying, row.fetching, row.waiting] }
-
-fn Report.figures_of(self, row: Row) -> List<Text> {
-  @amounts(row).map(amount => amount?.with_commas() else "-")
-    + percentages(row).map(share => "{share}%")
 }
 
 fn Report.platform(self, group: Group) -> Str? { @platforms[Int(try group.platform)] }
@@ -125,13 +152,9 @@ fn Report.in_order(self, rows: [Row]) -> List<Row> {
   )
 }
 
-fn legend(policy: Policy, with_costs: Bool, floor: Rupiah?) -> Text {
-  (hourly, count) = if with_costs {
-    ("Pay, Bonus, Fuel and Other", "seven")
-  } else {
-    ("Pay, Bonus and Fuel", "six")
-  }
-
+fn legend(columns: [Column], policy: Policy, floor: Rupiah?) -> Text {
+  hourly = columns.filter(column => column.kind is :median_per_hour)
+  shares = columns.filter(column => column.kind is :median_percent)
   floor_line = floor.map(
     amount => "Below is how many take home less than {amount.with_commas()} an hour. Short is their median shortfall.\n"
   )
@@ -144,11 +167,24 @@ fn legend(policy: Policy, with_costs: Bool, floor: Rupiah?) -> Text {
   couriers = policy.min_couriers.with_noun("courier", "couriers")
   """
     Low and High are quartiles: the middle half of a group's couriers take home between them.
-    {floor_line else ""}{hourly} are per hour. Carry, Fetch and Wait are shares of working time.
-    Each of those {count} is its own median, so they need not add up.
+    {floor_line else ""}{listed(hourly)} are per hour. {listed(shares)} are shares of working time.
+    Each of those {in_words(hourly.size + shares.size)} is its own median, so they need not add up.
     A group is left out unless at least {couriers} each worked {policy.min_minutes.with_noun("minute", "minutes")} or more in it.
     {outside_line}
     """
+}
+
+// Returns two or more headings as a list, such as "Pay, Bonus and Fuel".
+fn listed(columns: [Column]) -> Text {
+  headings = columns.map(column => column.heading)
+  last = headings.size - 1
+  "{headings[..last].join(", ")} and {headings[last]}"
+}
+
+// Numbers from ten up are written in digits.
+fn in_words(count: Size) -> Text {
+  words = ["zero", "one", "two", "three", "four", "five", "six", "seven", "eight", "nine"]
+  if count < words.size { words[count] } else { "{count}" }
 }
 
 fn totals_text(totals: Totals, with_costs: Bool) -> Text {
