@@ -3,27 +3,20 @@ import random
 import server/scenarios { write_file }
 import ./problems { Sheet }
 import ./records { Courier }
+import ./sheets { header }
 
 pub type Folder = Int where 0 <= it <= 2
 
 pub const all = "f0 f1 f2"
 pub const platforms: List<Text> = ["Antar", "Kilat", "Laju"]
 pub const districts: List<Text> = ["Tanah Abang", "Tebet"]
-
-table header(sheet: Sheet) -> Str {
-  :trips    => "courier,platform,district,accepted,picked_up,ended,pay,km,order,expenses"
-  :online   => "courier,platform,district,start,end"
-  :bonuses  => "courier,platform,start,end,target,amount"
-  :odometer => "courier,time,km"
-  :fuel     => "courier,time,cost"
-  :costs    => "courier,kind,platform,first_day,last_day,cost"
-}
+const optional_columns: [Str] = ["order", "expenses"]
 
 // A member's rows begin in a folder that depends on `starts`, and run on into the later ones. Each
 // folder spells the member's name in its own way.
 pub fn write(couriers: [Courier], starts: [Folder]) {
   for sheet in Sheet.all {
-    var files = List.filled(3, "{header(sheet)}\n")
+    var files = List.filled(3, header(sheet, optional_columns))
     for member, courier in couriers {
       for index, row in rows(member, courier, sheet) {
         folder = min((starts[member] + Int(sheet)) % 3 + index, 2)
@@ -40,7 +33,7 @@ pub fn write(couriers: [Courier], starts: [Folder]) {
 pub fn write_shuffled(couriers: [Courier], seed: u64) {
   var rng = random.new(seed)
   for sheet in Sheet.all {
-    var lines = List<Text>(), files = List.filled(3, "{header(sheet)}\n")
+    var lines = List<Text>(), files = List.filled(3, header(sheet, optional_columns))
     for member, courier in couriers {
       for row in rows(member, courier, sheet) { lines.push("Member {member},{row}\n") }
     }

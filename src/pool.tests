@@ -1,51 +1,14 @@
 import ./folders { clock }
 import ./riding { Distance }
 import ./ledger { Tally }
+import ./sheets { complaints, header, one_hour, pool_of, pool_with, totals, valid_file }
 
-table valid_file(sheet: Sheet) -> Str {
-  :trips    => "courier,platform,district,accepted,picked_up,ended,pay,km\nAni,Red,Tebet,2027-01-04 07:10,2027-01-04 07:20,2027-01-04 07:50,15000,6\n"
-  :online   => "courier,platform,district,start,end\nAni,Red,Tebet,2027-01-04 07:00,2027-01-04 08:00\n"
-  :bonuses  => "courier,platform,start,end,target,amount\nAni,Red,2027-01-04 00:00,2027-01-05 00:00,1,4000\n"
-  :odometer => "courier,time,km\nAni,2027-01-04 07:00,100\nAni,2027-01-04 08:00,110\n"
-  :fuel     => "courier,time,cost\nAni,2027-01-04 06:50,3000\n"
-  :costs    => "courier,kind,platform,first_day,last_day,cost\nAni,work,Red,2027-01-01,2027-01-31,62000\n"
-}
-
-// Other costs are taken off only if theirs is the file that's changed.
-fn pool_with(changed: Sheet, contents: [u8]) -> Pool {
-  var pool = Pool.new(with_costs: changed is :costs)
-  for sheet in Sheet.all {
-    pool.add_file(sheet, 0, if sheet == changed { contents } else { valid_file(sheet).bytes })
-  }
-
-  pool
-}
-
-fn totals(sheet: Sheet, contents: Str) -> List<Tally> {
-  pool_with(sheet, contents).ledgers().map(ledger => Tally.total(ledger.cells.values()))
-}
-
-fn complaints(sheet: Sheet, contents: [u8]) -> List<Text> {
-  _ = pool_with(sheet, contents).ledgers() catch refused {
-    return refused.problems.map(
-      problem => "{problem.sheet.name}:{problem.origin.line}: {problem.message}"
-    )
-  }
-
-  []
-}
+const not_online = "online.csv has no row for this courier and platform that starts or ends on the day that this trip was accepted"
+const past_diary = "this bonus has no target, and its period goes outside the courier's recorded days; enter only the part that was earned on recorded days"
+const under_two_names = "this order is listed under two names, with the same times; check whose it was, and whether they're one member"
 
 fn complaints_after(sheet: Sheet, from: Str, to: Str) -> List<Text> {
-  complaints(sheet, valid_file(sheet).replace(from, to))
-}
-
-const one_hour = Tally {
-  carrying: 1800,
-  fetching: 600,
-  waiting: 1200,
-  pay: 15_000,
-  bonus: 4000,
-  fuel: 3000,
+  complaints(pool_with(sheet, valid_file(sheet).replace(from, to)))
 }
 
 test "the five files make a ledger" { expect totals(:fuel, valid_file(:fuel)) == [one_hour] }
@@ -85,9 +48,8 @@ test "a bonus with an empty target is shared by every delivery in its period" {
     pool.add_file(sheet, 0, valid_file(sheet).replace(",1,4000", ",,4000"))
   }
 
-  header = valid_file(:trips).lines()[0]
   later = "Ani,Red,Senen,2027-01-04 07:50,2027-01-04 07:52,2027-01-04 08:00,9000,1"
-  pool.add_file(:trips, 1, "{header}\n{later}\n")
+  pool.add_file(:trips, 1, "{header(:trips)}{later}\n")
   expect pool.ledgers()[0].cells.values().map(tally => tally.bonus) == [2000, 2000]
 }
 
@@ -147,9 +109,9 @@ test "a trip or a time online may last 24 hours and no longer, and a bonus has n
   )
   file = valid_file(sheet) + row
   var pool = pool_with(sheet, file.replace("END", "2027-01-05 07:00:59"))
-  pool.add_file(:odometer, 1, "courier,time,km\nAni,2027-01-05 07:00,120\n")
+  pool.add_file(:odometer, 1, header(:odometer) + "Ani,2027-01-05 07:00,120\n")
   expect Tally.total(pool.ledgers()[0].cells.values()).seconds() == 60 * minutes
-  expect complaints(sheet, file.replace("END", "2027-01-05 07:01")) is [only]
+  expect complaints(pool_with(sheet, file.replace("END", "2027-01-05 07:01"))) is [only]
     and only.starts_with("{sheet.name}:3: ")
     and only.contains("lasts more than 24 hours")
   expect totals(:bonuses, valid_file(:bonuses).replace("01-05", "01-11")) == [one_hour]
@@ -176,7 +138,7 @@ test "a bad cost is refused, with its line" {
 
 test "each cost of someone with no reading is refused" {
   rows = "Anni,work,,2027-01-01,2027-01-31,0\nAnni,motorcycle,,2027-01-01,2027-01-31,5\n"
-  expect complaints(:costs, valid_file(:costs) + rows)
+  expect complaints(pool_with(:costs, valid_file(:costs) + rows))
     == [3, 4].map(line => "costs:{line}: this courier has no odometer reading")
 }
 
@@ -187,36 +149,37 @@ test "a cost is written and limited as other amounts are" {
 }
 
 test "a bad file is refused" {
-  expect complaints(:fuel, "") == ["fuel:1: the header lacks courier, time, cost"]
-  expect complaints(:fuel, [0xff]) == ["fuel:1: the file isn't UTF-8; save it as CSV UTF-8"]
+  expect complaints(pool_with(:fuel, "")) == ["fuel:1: the header lacks courier, time, cost"]
+  expect complaints(pool_with(:fuel, [0xff]))
+    == ["fuel:1: the file isn't UTF-8; save it as CSV UTF-8"]
   expect complaints_after(:fuel, "3000", "3,000")
     == ["fuel:2: a row has a different number of cells than the header"]
 }
 
 test "two ditto marks don't hide the row between them" {
-  [header, row] = valid_file(:trips).lines() else panic("the file has one row")
+  [headings, row] = valid_file(:trips).lines() else panic("the file has one row")
   next = "Ani,Red,Tebet,2027-01-04 07:50,2027-01-04 07:52,2027-01-04 08:00,9000,1"
-  expect complaints(:trips, "{header},note\n{row},\"\n{next},\"\n")
+  expect complaints(pool_with(:trips, "{headings},note\n{row},\"\n{next},\"\n"))
     == ["trips:2: a quotation mark joins this row to a later one"]
-  expect complaints(:trips, "{header},\"\n{row},\"\n")
+  expect complaints(pool_with(:trips, "{headings},\"\n{row},\"\n"))
     == ["trips:1: a quotation mark joins this row to a later one"]
 }
 
 test "nor do they hide a cost, though its row has no time" {
-  [header, row] = valid_file(:costs).lines() else panic("the file has one row")
-  expect complaints(:costs, "{header},note\n{row},\"\n{row}0,\"\n")
+  [headings, row] = valid_file(:costs).lines() else panic("the file has one row")
+  expect complaints(pool_with(:costs, "{headings},note\n{row},\"\n{row}0,\"\n"))
     == ["costs:2: a quotation mark joins this row to a later one"]
 }
 
 test "in the other files, a note may have a day on a line of its own" {
-  [header, row] = valid_file(:fuel).lines() else panic("the file has one row")
-  expect totals(:fuel, "{header},note\n{row},\"paid on\n2027-01-04\"\n") == [one_hour]
+  [headings, row] = valid_file(:fuel).lines() else panic("the file has one row")
+  expect totals(:fuel, "{headings},note\n{row},\"paid on\n2027-01-04\"\n") == [one_hour]
 }
 
 test "a note of several lines is ignored" {
-  [header, row] = valid_file(:fuel).lines() else panic("the file has one row")
+  [headings, row] = valid_file(:fuel).lines() else panic("the file has one row")
   note = "Jl. Tebet Raya 5, RT 1, RW 2,\nTebet, Jakarta, paid at 2027-01-04 06:55"
-  expect totals(:fuel, "{header},note\n{row},\"{note}\"\n") == [one_hour]
+  expect totals(:fuel, "{headings},note\n{row},\"{note}\"\n") == [one_hour]
 }
 
 test "money that's listed twice is refused, and time is merged" {
@@ -225,26 +188,27 @@ test "money that's listed twice is refused, and time is merged" {
   if sheet is :online | :odometer {
     expect totals(sheet, file) == [one_hour]
   } else {
-    expect complaints(sheet, file) is [only]
+    expect complaints(pool_with(sheet, file)) is [only]
       and only.starts_with("{sheet.name}:3: ")
       and only.contains("listed twice")
   }
 }
 
 test "two orders with the same times are told apart by their numbers" {
-  [header, row] = valid_file(:trips).lines() else panic("the file has one row")
-  expect totals(:trips, "{header},order\n{row},A\n{row},B\n") == [Tally { ..one_hour, pay: 30_000 }]
+  [headings, row] = valid_file(:trips).lines() else panic("the file has one row")
+  expect totals(:trips, "{headings},order\n{row},A\n{row},B\n")
+    == [Tally { ..one_hour, pay: 30_000 }]
 }
 
 test "a trip that's sent in with and without its number is refused" {
-  [header, row] = valid_file(:trips).lines() else panic("the file has one row")
+  [headings, row] = valid_file(:trips).lines() else panic("the file has one row")
   (orders, line) = each((["A", ""], 3), (["", "A"], 2))
-  expect complaints(:trips, "{header},order\n{row},{orders[0]}\n{row},{orders[1]}\n")
+  expect complaints(pool_with(:trips, "{headings},order\n{row},{orders[0]}\n{row},{orders[1]}\n"))
     == ["trips:{line}: this trip is listed twice; if there were two, give each its own `order`"]
 }
 
 test "an order that's sent in again is refused, though a time or its capitals were corrected" {
-  [header, row] = valid_file(:trips).lines() else panic("the file has one row")
+  [headings, row] = valid_file(:trips).lines() else panic("the file has one row")
   first = "{row},GF-7"
   (from, to) = each(
     ("07:50", "07:51"),
@@ -253,26 +217,26 @@ test "an order that's sent in again is refused, though a time or its capitals we
     ("GF", "gf"),
     ("GF", "\u{200e}GF"),
   )
-  expect complaints(:trips, "{header},order\n{first}\n{first.replace(from, to)}\n")
+  expect complaints(pool_with(:trips, "{headings},order\n{first}\n{first.replace(from, to)}\n"))
     == ["trips:3: this order is listed twice; if there were two, give each its own `order`"]
 }
 
 test "an order's number may be used again once that trip is over" {
-  [header, row] = valid_file(:trips).lines() else panic("the file has one row")
+  [headings, row] = valid_file(:trips).lines() else panic("the file has one row")
   next = "Ani,Red,Tebet,2027-01-04 07:50,2027-01-04 07:52,2027-01-04 08:00,9000,1"
-  expect totals(:trips, "{header},order\n{next},1\n{row},1\n").map(tally => tally.pay) == [24_000]
+  expect totals(:trips, "{headings},order\n{next},1\n{row},1\n").map(tally => tally.pay) == [24_000]
 }
 
 test "a second copy of a trip is refused, whatever it says of pay, distance, district or pickup" {
   (from, to) = each(("15000", "16000"), (",6", ",3"), ("Tebet", "Senen"), ("07:20", "07:25"))
   again = valid_file(:trips).lines()[1].replace(from, to)
-  expect complaints(:trips, valid_file(:trips) + again)
+  expect complaints(pool_with(:trips, valid_file(:trips) + again))
     == ["trips:3: this trip is listed twice; if there were two, give each its own `order`"]
 }
 
 test "a copy is found even if its delivery took under a minute" {
   again = "Ani,Red,Tebet,2027-01-04 07:10,2027-01-04 07:50,2027-01-04 07:50,15000,1"
-  expect complaints(:trips, valid_file(:trips) + again)
+  expect complaints(pool_with(:trips, valid_file(:trips) + again))
     == ["trips:3: this trip is listed twice; if there were two, give each its own `order`"]
 }
 
@@ -284,7 +248,7 @@ test "a damaged file is read or refused, and never crashes" (
   var contents = copy valid_file(sheet).bytes
   index = Int(position) % contents.size
   if byte is some(changed) { contents[index] = changed } else { contents.truncate(index) }
-  _ = complaints(sheet, contents)
+  _ = complaints(pool_with(sheet, contents))
 }
 
 type Mark = alone | before | after
@@ -329,23 +293,6 @@ test "wherever quotation marks fall, every row is read or the file is refused" (
   expect not pool.problems.is_empty() or pool.couriers.sum(courier => record_count(courier)) == 3
 }
 
-// The lines of one sheet that are refused, when the files have these rows. Any other problem fails
-// the test.
-fn refused_lines(sheet: Sheet, files: [(Sheet, List<Text>)]) -> List<Int> {
-  var pool = Pool.new()
-  for (each, rows) in files {
-    header = valid_file(each).lines()[0].replace("pay,km", "pay,km,order")
-    pool.add_file(each, 0, "{header}\n{rows.join("\n")}")
-  }
-
-  _ = pool.ledgers() catch refused {
-    expect refused.problems.all(problem => problem.sheet == sheet)
-    return refused.problems.map(problem => problem.origin.line).sorted()
-  }
-
-  []
-}
-
 // Times are drawn in half days, and may be a minute to either side.
 type HalfDays = Int where 1 <= it <= 5
 type Nudge = Int where -1 <= it <= 1
@@ -379,7 +326,7 @@ test "a trip is refused just when its member and platform have no time online on
     )
   })
 
-  expect expected == refused_lines(:trips, [
+  pool = pool_of([
     (:trips, trips.map(trip => "{trip.names()},{clock(trip.start())},,{clock(trip.end())},2000,,")),
     (:online, shifts.map(shift => "{shift.names()},{clock(shift.start())},{clock(shift.end())}")),
     (
@@ -388,6 +335,7 @@ test "a trip is refused just when its member and platform have no time online on
     ),
     (:fuel, ["Ani,{clock(0)},0", "Budi,{clock(0)},0"]),
   ])
+  expect complaints(pool).sorted() == expected.map(line => "trips:{line}: {not_online}").sorted()
 }
 
 // A bonus's period, which begins some half days before a delivery and ends some after it.
@@ -422,13 +370,14 @@ test "a bonus is refused just when it has no target, and a minute that's on no r
   }
 
   readings = [(first, 0), (noon, km[0]), (noon + 60, km[0] + 9), (last, km[0] + 9 + km[1])]
-  expect expected == refused_lines(:bonuses, [
+  pool = pool_of([
     (:trips, ["Ani,Red,Tebet,{clock(noon)},{clock(noon)},{clock(noon + 30)},9000,5,"]),
     (:online, ["Ani,Red,Tebet,{clock(noon)},{clock(noon + 60)}"]),
     (:bonuses, bonuses),
     (:odometer, readings.map(((time, shown)) => "Ani,{clock(time)},{shown}")),
     (:fuel, ["Ani,{clock(noon)},0"]),
   ])
+  expect complaints(pool).sorted() == expected.map(line => "bonuses:{line}: {past_diary}").sorted()
 }
 
 type Third = Int where 0 <= it <= 2
@@ -459,7 +408,7 @@ test "a trip is refused just when an earlier row has its platform, order and tim
 
   members: List<Text> = ["M2", "M1", "M0"]
   platforms: List<Text> = ["Red", "Green", "RedFood", "GreenFood"]
-  expect expected == refused_lines(:trips, [
+  pool = pool_of([
     (:fuel, members.map(name => "{name},{clock(0)},0")),
     (:odometer, members.flat_map(name => ["{name},{clock(0)},0", "{name},{clock(60)},9"])),
     (
@@ -468,4 +417,6 @@ test "a trip is refused just when an earlier row has its platform, order and tim
     ),
     (:trips, rows),
   ])
+  expect complaints(pool).sorted()
+    == expected.map(line => "trips:{line}: {under_two_names}").sorted()
 }
