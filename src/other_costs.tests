@@ -1,6 +1,7 @@
 import ./problems { Refused }
 import ./records { Origin, Reading, Rupiah }
 import ./samples { BreakMeters, cost, green, online, reading, red, short_day }
+import ./sheets { complaints, pool_with, valid_file }
 import ./work
 
 fn shares(courier: Courier) -> Shares {
@@ -106,4 +107,10 @@ test "what's ridden in a break and paid for its whole days never changes the cos
   var courier = short_day([cost(:motorcycle, 0, 4, 25_000), cost(:motorcycle, 1, 3, paid)])
   courier.readings.push(reading(4 * 1440, 110_000 + meters))
   expect shares(courier) == Shares { by_piece: [2000, 1000, 6000], not_taken: 16_000 + paid }
+}
+
+test "each cost of someone with no reading is refused" {
+  rows = "Anni,work,,2027-01-01,2027-01-31,0\nAnni,motorcycle,,2027-01-01,2027-01-31,5\n"
+  expect complaints(pool_with(:costs, valid_file(:costs) + rows))
+    == [3, 4].map(line => "costs:{line}: this courier has no odometer reading")
 }

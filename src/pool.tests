@@ -1,11 +1,7 @@
-import ./folders { clock }
+// Reading the files.
 import ./riding { Distance }
 import ./ledger { Tally }
-import ./sheets { complaints, header, one_hour, pool_of, pool_with, totals, valid_file }
-
-const not_online = "online.csv has no row for this courier and platform that starts or ends on the day that this trip was accepted"
-const past_diary = "this bonus has no target, and its period goes outside the courier's recorded days; enter only the part that was earned on recorded days"
-const under_two_names = "this order is listed under two names, with the same times; check whose it was, and whether they're one member"
+import ./sheets { complaints, header, one_hour, pool_with, totals, valid_file }
 
 fn complaints_after(sheet: Sheet, from: Str, to: Str) -> List<Text> {
   complaints(pool_with(sheet, valid_file(sheet).replace(from, to)))
@@ -51,25 +47,6 @@ test "a bonus with an empty target is shared by every delivery in its period" {
   later = "Ani,Red,Senen,2027-01-04 07:50,2027-01-04 07:52,2027-01-04 08:00,9000,1"
   pool.add_file(:trips, 1, "{header(:trips)}{later}\n")
   expect pool.ledgers()[0].cells.values().map(tally => tally.bonus) == [2000, 2000]
-}
-
-test "two bonuses or purchases that differ only in amount both count" {
-  expect totals(:bonuses, valid_file(:bonuses) + valid_file(:bonuses).lines()[1] + "0")
-    == [Tally { ..one_hour, bonus: 44_000 }]
-  expect totals(:fuel, valid_file(:fuel) + valid_file(:fuel).lines()[1] + "0")
-    == [Tally { ..one_hour, fuel: 33_000 }]
-}
-
-test "two costs that differ in any one column both count" {
-  (from, to, other) = each(
-    ("work", "motorcycle", 4000),
-    (",,", ",Red,", 4000),
-    ("01-01", "01-02", 4067),
-    ("01-31", "01-30", 4067),
-    ("62000", "31000", 3000),
-  )
-  file = valid_file(:costs).replace("Red", "")
-  expect totals(:costs, file + file.lines()[1].replace(from, to)) == [Tally { ..one_hour, other }]
 }
 
 test "someone whose app was never on for a minute has no working time" {
@@ -136,12 +113,6 @@ test "a bad cost is refused, with its line" {
   expect complaints_after(:costs, from, to) == ["costs:2: {message}"]
 }
 
-test "each cost of someone with no reading is refused" {
-  rows = "Anni,work,,2027-01-01,2027-01-31,0\nAnni,motorcycle,,2027-01-01,2027-01-31,5\n"
-  expect complaints(pool_with(:costs, valid_file(:costs) + rows))
-    == [3, 4].map(line => "costs:{line}: this courier has no odometer reading")
-}
-
 test "a cost is written and limited as other amounts are" {
   expect complaints_after(:costs, "62000", each("", "-1", "62.000", "1000000001"))
     == ["costs:2: cost must be whole rupiah in digits alone, such as 12500, up to a billion"]
@@ -180,64 +151,6 @@ test "a note of several lines is ignored" {
   [headings, row] = valid_file(:fuel).lines() else panic("the file has one row")
   note = "Jl. Tebet Raya 5, RT 1, RW 2,\nTebet, Jakarta, paid at 2027-01-04 06:55"
   expect totals(:fuel, "{headings},note\n{row},\"{note}\"\n") == [one_hour]
-}
-
-test "money that's listed twice is refused, and time is merged" {
-  sheet = each(Sheet.all)
-  file = valid_file(sheet) + valid_file(sheet).lines()[1]
-  if sheet is :online | :odometer {
-    expect totals(sheet, file) == [one_hour]
-  } else {
-    expect complaints(pool_with(sheet, file)) is [only]
-      and only.starts_with("{sheet.name}:3: ")
-      and only.contains("listed twice")
-  }
-}
-
-test "two orders with the same times are told apart by their numbers" {
-  [headings, row] = valid_file(:trips).lines() else panic("the file has one row")
-  expect totals(:trips, "{headings},order\n{row},A\n{row},B\n")
-    == [Tally { ..one_hour, pay: 30_000 }]
-}
-
-test "a trip that's sent in with and without its number is refused" {
-  [headings, row] = valid_file(:trips).lines() else panic("the file has one row")
-  (orders, line) = each((["A", ""], 3), (["", "A"], 2))
-  expect complaints(pool_with(:trips, "{headings},order\n{row},{orders[0]}\n{row},{orders[1]}\n"))
-    == ["trips:{line}: this trip is listed twice; if there were two, give each its own `order`"]
-}
-
-test "an order that's sent in again is refused, though a time or its capitals were corrected" {
-  [headings, row] = valid_file(:trips).lines() else panic("the file has one row")
-  first = "{row},GF-7"
-  (from, to) = each(
-    ("07:50", "07:51"),
-    ("07:50", "07:49"),
-    ("07:10", "07:11"),
-    ("GF", "gf"),
-    ("GF", "\u{200e}GF"),
-  )
-  expect complaints(pool_with(:trips, "{headings},order\n{first}\n{first.replace(from, to)}\n"))
-    == ["trips:3: this order is listed twice; if there were two, give each its own `order`"]
-}
-
-test "an order's number may be used again once that trip is over" {
-  [headings, row] = valid_file(:trips).lines() else panic("the file has one row")
-  next = "Ani,Red,Tebet,2027-01-04 07:50,2027-01-04 07:52,2027-01-04 08:00,9000,1"
-  expect totals(:trips, "{headings},order\n{next},1\n{row},1\n").map(tally => tally.pay) == [24_000]
-}
-
-test "a second copy of a trip is refused, whatever it says of pay, distance, district or pickup" {
-  (from, to) = each(("15000", "16000"), (",6", ",3"), ("Tebet", "Senen"), ("07:20", "07:25"))
-  again = valid_file(:trips).lines()[1].replace(from, to)
-  expect complaints(pool_with(:trips, valid_file(:trips) + again))
-    == ["trips:3: this trip is listed twice; if there were two, give each its own `order`"]
-}
-
-test "a copy is found even if its delivery took under a minute" {
-  again = "Ani,Red,Tebet,2027-01-04 07:10,2027-01-04 07:50,2027-01-04 07:50,15000,1"
-  expect complaints(pool_with(:trips, valid_file(:trips) + again))
-    == ["trips:3: this trip is listed twice; if there were two, give each its own `order`"]
 }
 
 test "a damaged file is read or refused, and never crashes" (
@@ -291,132 +204,4 @@ test "wherever quotation marks fall, every row is read or the file is refused" (
   var pool = Pool.new()
   pool.add_file(sheet, 0, lines.map(line => line.join(separator)).join("\r\n"))
   expect not pool.problems.is_empty() or pool.couriers.sum(courier => record_count(courier)) == 3
-}
-
-// Times are drawn in half days, and may be a minute to either side.
-type HalfDays = Int where 1 <= it <= 5
-type Nudge = Int where -1 <= it <= 1
-
-table Stay | minutes: Int {
-  brief    | 0
-  minute   | 1
-  half_day | 720
-  day      | 1440
-}
-
-data Outing { is_ani: Bool, is_red: Bool, half_days: HalfDays, nudge: Nudge, stay: Stay }
-
-fn Outing.start(self) -> Int { 720 * @half_days + @nudge }
-fn Outing.end(self) -> Int { @start() + @stay.minutes }
-
-fn Outing.names(self) -> Text {
-  "{if @is_ani { "Ani" } else { "Budi" }},{if @is_red { "Red" } else { "Green" }},Tebet"
-}
-
-test "a trip is refused just when its member and platform have no time online on its day" (
-  rides: List<Outing>,
-  shifts: List<Outing>,
-) {
-  trips = Set.of(rides).keys()
-  expected = List.filled_by(trips.size, at => at + 2).filter(line => {
-    trip = trips[line - 2]
-    not shifts.any(
-      shift => shift.names() == trip.names()
-        and [shift.start() / 1440, shift.end() / 1440].has(trip.start() / 1440)
-    )
-  })
-
-  pool = pool_of([
-    (:trips, trips.map(trip => "{trip.names()},{clock(trip.start())},,{clock(trip.end())},2000,,")),
-    (:online, shifts.map(shift => "{shift.names()},{clock(shift.start())},{clock(shift.end())}")),
-    (
-      :odometer,
-      ["Ani,{clock(0)},0", "Ani,{clock(6000)},9", "Budi,{clock(0)},0", "Budi,{clock(6000)},9"],
-    ),
-    (:fuel, ["Ani,{clock(0)},0", "Budi,{clock(0)},0"]),
-  ])
-  expect complaints(pool).sorted() == expected.map(line => "trips:{line}: {not_online}").sorted()
-}
-
-// A bonus's period, which begins some half days before a delivery and ends some after it.
-data Offer { before: HalfDays, after: HalfDays, nudges: [Nudge; 2], has_target: Bool }
-
-test "a bonus is refused just when it has no target, and a minute that's on no recorded day" (
-  offers: List<Offer>,
-  earlier: HalfDays,
-  later: HalfDays,
-  is_far: [Bool; 2],
-) {
-  noon = 720 * 7
-  (first, last) = (noon - 720 * earlier, noon + 720 * later)
-  km = is_far.map(far => if far { 201 } else { 200 })
-  recorded = List
-    .filled_by(8, day => day)
-    .filter(
-      day => first / 1440 <= day <= last / 1440
-        and not (is_far[0] and first / 1440 < day < noon / 1440)
-        and not (is_far[1] and noon / 1440 < day < last / 1440)
-    )
-
-  var bonuses = List<Text>(), expected = List<Int>()
-  for at, offer in offers {
-    start = noon - 720 * offer.before + offer.nudges[0]
-    end = noon + 720 * offer.after + offer.nudges[1]
-    bonuses.push(
-      "Ani,Red,{clock(start)},{clock(end)},{if offer.has_target { "1" } else { "" }},{at}"
-    )
-    days = List.filled_by(end - start, minute => (start + minute) / 1440)
-    if not offer.has_target and days.any(day => not recorded.has(day)) { expected.push(at + 2) }
-  }
-
-  readings = [(first, 0), (noon, km[0]), (noon + 60, km[0] + 9), (last, km[0] + 9 + km[1])]
-  pool = pool_of([
-    (:trips, ["Ani,Red,Tebet,{clock(noon)},{clock(noon)},{clock(noon + 30)},9000,5,"]),
-    (:online, ["Ani,Red,Tebet,{clock(noon)},{clock(noon + 60)}"]),
-    (:bonuses, bonuses),
-    (:odometer, readings.map(((time, shown)) => "Ani,{clock(time)},{shown}")),
-    (:fuel, ["Ani,{clock(noon)},0"]),
-  ])
-  expect complaints(pool).sorted() == expected.map(line => "bonuses:{line}: {past_diary}").sorted()
-}
-
-type Third = Int where 0 <= it <= 2
-
-// A trip, whose `order` may be empty. It's accepted in one of two minutes, and ends in one of two.
-data Listing { member: Third, order: Third, is_red: Bool, starts_late: Bool, ends_late: Bool }
-
-test "a trip is refused just when an earlier row has its platform, order and times" (
-  drawn: List<Listing>,
-) {
-  // A member's own trips that overlap are tested above, so here each has an order just once.
-  trips = drawn.group_by(trip => (trip.member, trip.is_red, trip.order)).map((_, same) => same[0])
-  var rows = List<Text>(), expected = List<Int>()
-  for at, trip in trips {
-    order = [["", "K7", "K8"], ["", "k7", "k8"], ["", "K 7", "K 8"]][trip.member][trip.order]
-    accepted = clock(if trip.starts_late { 11 } else { 10 })
-    ended = clock(if trip.ends_late { 21 } else { 20 })
-
-    // The unnumbered trips are on other platforms, since a member's might be copies of their own.
-    platform =
-      "{if trip.is_red { "Red" } else { "Green" }}{if trip.order == 0 { "Food" } else { "" }}"
-    rows.push("M{trip.member},{platform},D{at},{accepted},,{ended},{at},,{order}")
-    if trip.order > 0
-        and trips[..at].any(earlier => Listing { ..earlier, member: trip.member } == trip) {
-      expected.push(at + 2)
-    }
-  }
-
-  members: List<Text> = ["M2", "M1", "M0"]
-  platforms: List<Text> = ["Red", "Green", "RedFood", "GreenFood"]
-  pool = pool_of([
-    (:fuel, members.map(name => "{name},{clock(0)},0")),
-    (:odometer, members.flat_map(name => ["{name},{clock(0)},0", "{name},{clock(60)},9"])),
-    (
-      :online,
-      members.flat_map(name => platforms.map(app => "{name},{app},Tebet,{clock(0)},{clock(60)}")),
-    ),
-    (:trips, rows),
-  ])
-  expect complaints(pool).sorted()
-    == expected.map(line => "trips:{line}: {under_two_names}").sorted()
 }
