@@ -1,57 +1,23 @@
 // These tests run the real main on a simulated machine.
 import csv
-import server/scenarios { CommandResult, run_command, write_file }
+import server/scenarios { CommandResult, run_command }
+import ./diaries { Diary, courier_names, mornings_paying, on_two_apps }
 import ./drawn { Bill, Day }
 import ./folders { Folder }
 import ./ledger { Ledger }
 import ./plain_report { Split }
 import ./records { Rupiah }
+import ./results { published, refused, too_few, total }
 import ./samples
-
-// Two hours across 11:00, on Red throughout and on Green for the first. There's one trip on each.
-// Riding is 10 km with an order, 12 km empty and 8 km off duty, at 300 rupiah a kilometer.
-fn add_member(name: Str, pay: Int, second_district: Str = "Menteng") {
-  day = "2027-01-04"
-  write_file(
-    "{name}/trips.csv",
-    """
-      courier,platform,district,accepted,picked_up,ended,pay,km
-      {name},Green,Tebet,{day} 10:20,{day} 10:30,{day} 11:00,{pay},4
-      {name},Red,{second_district},{day} 11:10,{day} 11:20,{day} 11:50,20000,6
-      """,
-  )
-  write_file(
-    "{name}/online.csv",
-    """
-      courier,platform,district,start,end
-      {name},Red,Tebet,{day} 10:00,{day} 12:00
-      {name},Green,Tebet,{day} 10:00,{day} 11:00
-      """,
-  )
-  write_file(
-    "{name}/bonuses.csv",
-    """
-      courier,platform,start,end,target,amount
-      {name},Red,{day} 00:00,2027-01-05 00:00,1,5000
-      """,
-  )
-  write_file(
-    "{name}/odometer.csv",
-    """
-      courier,time,km
-      {name},{day} 10:00,1000
-      {name},{day} 12:00,1022
-      {name},{day} 20:00,1030
-      """,
-  )
-  write_file("{name}/fuel.csv", "courier,time,cost\n{name},{day} 09:00,9000\n")
-}
 
 const everyone = "ani budi citra dewi eko"
 
 fn with_members(scene: fn()) {
   scenarios.run(main, autostart: false, () => {
-    for index, name in everyone.words().list() { add_member(name, 10_000 + 2000 * index) }
+    for index, name in everyone.words().list() {
+      on_two_apps(name, 10_000 + 2000 * index).write(name)
+    }
+
     scene()
   })
 }
@@ -103,13 +69,6 @@ test "the report for five couriers, as worked out by hand" with scenarios {
   })
 }
 
-fn too_few(minimum: Int) -> CommandResult {
-  CommandResult {
-    exit_code: 1,
-    stderr: "earnings: no report, because too few couriers worked long enough (the minimum is {minimum})\n",
-  }
-}
-
 test "nothing is published for four couriers" with scenarios {
   with_members(() => {
     expect run_command("ani budi citra dewi") == too_few(5)
@@ -121,19 +80,14 @@ test "nothing is published for four couriers" with scenarios {
 test "a member's second folder, under a name that reads the same, isn't a fifth courier"
     with scenarios {
   with_members(() => {
-    add_member("again", 0)
     name = each("\u{200e}ani", "\u{202a}ani\u{202c}", "A ni")
-    write_file("again/trips.csv", "courier,platform,district,accepted,picked_up,ended,pay,km\n")
-    write_file("again/bonuses.csv", "courier,platform,start,end,target,amount\n")
-    write_file(
-      "again/online.csv",
-      "courier,platform,district,start,end\n{name},Red,Tebet,2027-01-05 10:00,2027-01-05 12:00\n",
-    )
-    write_file(
-      "again/odometer.csv",
-      "courier,time,km\n{name},2027-01-05 10:00,1030\n{name},2027-01-05 12:00,1040\n",
-    )
-    write_file("again/fuel.csv", "courier,time,cost\n{name},2027-01-05 09:00,3000\n")
+    again = Diary {
+      online: "{name},Red,Tebet,2027-01-05 10:00,2027-01-05 12:00\n",
+      odometer: "{name},2027-01-05 10:00,1030\n{name},2027-01-05 12:00,1040\n",
+      fuel: "{name},2027-01-05 09:00,3000\n",
+    }
+
+    again.write("again")
     expect run_command("ani budi citra dewi again") == too_few(5)
   })
 }
@@ -142,7 +96,10 @@ test "a stricter minimum withholds what the usual one would publish" with scenar
   with_members(() => {
     expect run_command("{everyone} --min-couriers 6") == too_few(6)
 
-    for name in ["fitri", "gita", "hadi"] { add_member(name, 20_000, second_district: "Senen") }
+    for name in ["fitri", "gita", "hadi"] {
+      on_two_apps(name, 20_000, second_district: "Senen").write(name)
+    }
+
     eight = "{everyone} fitri gita hadi --by district {each("", "--csv")}"
     expect run_command(eight).stdout.contains("Menteng")
     strict = run_command("{eight} --min-couriers 8").stdout
@@ -154,7 +111,7 @@ test "a stricter minimum withholds what the usual one would publish" with scenar
 test "every one of many folders is read, and is in the totals" with scenarios {
   with_members(() => {
     folder_names = List.filled_by(60, number => "m{number}")
-    for name in folder_names { add_member(name, 10_000) }
+    for name in folder_names { on_two_apps(name, 10_000).write(name) }
     report = run_command("{folder_names.join(" ")} --min-couriers 60").stdout
     expect report.ends_with("""
       Totals for 60 couriers
@@ -185,9 +142,7 @@ test "a table with no group to publish says only that" with scenarios {
 
 test "a courier who waited all day and got no trip is counted, with their loss" with scenarios {
   with_members(() => {
-    add_member("fitri", 0)
-    write_file("fitri/trips.csv", "courier,platform,district,accepted,picked_up,ended,pay,km\n")
-    write_file("fitri/bonuses.csv", "courier,platform,start,end,target,amount\n")
+    Diary { ..on_two_apps("fitri", 0), trips: "", bonuses: "" }.write("fitri")
     expect run_command("fitri --min-couriers 1 --csv").stdout.lines()[1].replace("\"", "")
       == ",,,1,-3300,-3300,-3300,0,0,3300,0,0,100"
     report = run_command("{everyone} fitri --min-couriers 6").stdout
@@ -198,10 +153,7 @@ test "a courier who waited all day and got no trip is counted, with their loss" 
 test "a member who never worked isn't a courier, but their fuel is in the off-duty total"
     with scenarios {
   with_members(() => {
-    add_member("fitri", 0)
-    write_file("fitri/trips.csv", "courier,platform,district,accepted,picked_up,ended,pay,km\n")
-    write_file("fitri/online.csv", "courier,platform,district,start,end\n")
-    write_file("fitri/bonuses.csv", "courier,platform,start,end,target,amount\n")
+    Diary { ..on_two_apps("fitri", 0), trips: "", online: "", bonuses: "" }.write("fitri")
     report = run_command("{everyone} fitri").stdout
     expect total(report, "Fuel off duty") == 12_000 + 9000
     expect total(report, "Fuel for work") == 33_000 and report.contains("Totals for 5 couriers")
@@ -211,9 +163,7 @@ test "a member who never worked isn't a courier, but their fuel is in the off-du
 
 test "a trip that's sent in again from another folder, with other pay, is refused" with scenarios {
   with_members(() => {
-    add_member("ANI", 99_000)
-    write_file("ANI/bonuses.csv", "courier,platform,start,end,target,amount\n")
-    write_file("ANI/fuel.csv", "courier,time,cost\n")
+    Diary { ..on_two_apps("ANI", 99_000), bonuses: "", fuel: "" }.write("ANI")
     expect run_command("{everyone} ANI") == CommandResult {
       exit_code: 1,
       stderr: """
@@ -228,8 +178,7 @@ test "a trip that's sent in again from another folder, with other pay, is refuse
 
 test "one member's bad records stop everyone's report" with scenarios {
   with_members(() => {
-    add_member("fitri", 10_000)
-    write_file("fitri/fuel.csv", each("courier,time,cost\n", "courier,time,cost\nfitri,,9000\n"))
+    Diary { ..on_two_apps("fitri", 10_000), fuel: each("", "fitri,,9000\n") }.write("fitri")
     result = run_command("{everyone} fitri")
     expect result.exit_code == 1 and result.stdout == ""
     expect result.stderr.ends_with("no report, because of 1 problem in the records\n")
@@ -238,7 +187,7 @@ test "one member's bad records stop everyone's report" with scenarios {
 
 test "a district with too few couriers isn't even named" with scenarios {
   with_members(() => {
-    add_member("eko", 10_000, second_district: "Senen")
+    on_two_apps("eko", 10_000, second_district: "Senen").write("eko")
     output = run_command(everyone).stdout
     expect output.contains("Tebet")
       and not output.contains("Senen")
@@ -289,63 +238,11 @@ test "--by combines groups, and --csv prints them for a spreadsheet" with scenar
 
 test "in a spreadsheet, a name can't run as a formula and a loss is still a number" with scenarios {
   with_members(() => {
-    add_member("ani", 0, second_district: "=1+1")
+    on_two_apps("ani", 0, second_district: "=1+1").write("ani")
     output = run_command("ani --min-couriers 1 --by district --csv").stdout
     expect csv.rows(output, ',')[2..].map(row => "{row[1]} {row[5]}")
       == ["'=1+1 21400", "Tebet -3000"]
   })
-}
-
-// The rows of one folder.
-data Diary {
-  trips: Text = "",
-  online: Text = "",
-  bonuses: Text = "",
-  odometer: Text = "",
-  fuel: Text = "",
-  costs: Text = "",
-  extra_column: Text? = none,  // Of trips.csv.
-}
-
-// Two hours from 08:00 on a day such as "01-04", with an order of 20 km and 9,000 rupiah of fuel.
-fn Diary.add_morning(
-  edit self,
-  day: Str,
-  opening: Int,
-  closing: Int,
-  name: Str = "Ani",
-  district: Str = "Tebet",
-  platform: Str = "Kilat",
-  pay: Int = 40_000,
-) {
-  date = "2027-{day}"
-  @trips.add("{name},{platform},{district},{date} 08:00,{date} 08:30,{date} 09:30,{pay},20\n")
-  @online.add("{name},{platform},{district},{date} 08:00,{date} 10:00\n")
-  @odometer.add("{name},{date} 08:00,{opening}\n{name},{date} 10:00,{closing}\n")
-  @fuel.add("{name},{date} 07:50,9000\n")
-}
-
-fn Diary.write(self, folder: Str) {
-  last = @extra_column.map(name => "km,{name}") else "km"
-  write_file(
-    "{folder}/trips.csv",
-    "courier,platform,district,accepted,picked_up,ended,pay,{last}\n{@trips}",
-  )
-  write_file("{folder}/online.csv", "courier,platform,district,start,end\n{@online}")
-  write_file("{folder}/bonuses.csv", "courier,platform,start,end,target,amount\n{@bonuses}")
-  write_file("{folder}/odometer.csv", "courier,time,km\n{@odometer}")
-  write_file("{folder}/fuel.csv", "courier,time,cost\n{@fuel}")
-  write_file("{folder}/costs.csv", "courier,kind,platform,first_day,last_day,cost\n{@costs}")
-}
-
-fn Diary.report(self, options: Str = "--by district --csv") -> CommandResult {
-  @write("p")
-  run_command("p --min-couriers 1 {options}")
-}
-
-fn published(rows: [Str]) -> CommandResult {
-  header = "platform,district,time_of_day,couriers,take_home_low,take_home_median,take_home_high,pay,bonus,fuel,carrying_percent,fetching_percent,waiting_percent"
-  CommandResult { stdout: "{header}\n{rows.join("\n")}\n" }
 }
 
 test "a month that wasn't recorded doesn't make fuel look cheap" with scenarios {
@@ -425,13 +322,6 @@ test "a break takes more than 200 km and a whole day" with scenarios {
   })
 }
 
-fn refused(problem: Str) -> CommandResult {
-  CommandResult {
-    exit_code: 1,
-    stderr: "{problem}\nearnings: no report, because of 1 problem in the records\n",
-  }
-}
-
 test "a copied reading is refused, though the next day has spare kilometers" with scenarios {
   var diary = Diary {}
   diary.add_morning("01-04", 1000, 1000)
@@ -457,9 +347,14 @@ test "an extra digit in the last reading is refused" with scenarios {
 test "a time online or a trip that ends on the wrong day is refused" with scenarios {
   var diary = Diary {}
   diary.add_morning("01-04", 1000, 1030)
-  diary.add_morning("01-06", 1030, 1060)
-  late_online = Diary { ..diary, online: diary.online.replace("01-04 10:00", "01-05 10:00") }
-  late_trip = Diary { ..diary, trips: diary.trips.replace("01-04 09:30", "01-05 08:01") }
+  var late_online = Diary { ..diary, online: "Ani,Kilat,Tebet,2027-01-04 08:00,2027-01-05 10:00\n" }
+  var late_trip = Diary {
+    ..diary,
+    trips: "Ani,Kilat,Tebet,2027-01-04 08:00,2027-01-04 08:30,2027-01-05 08:01,40000,20\n",
+  }
+
+  late_online.add_morning("01-06", 1030, 1060)
+  late_trip.add_morning("01-06", 1030, 1060)
   scenarios.run(main, autostart: false, () => {
     expect late_online.report() == refused(
       "p/online.csv:2: this time online lasts more than 24 hours; check the dates of start and end"
@@ -529,26 +424,16 @@ test "a week's bonus with no target is refused on a day's diary, and the day's o
   })
 }
 
-fn published_with_costs(rows: [Str]) -> CommandResult {
-  CommandResult { stdout: published(rows).stdout.replace(",fuel,", ",fuel,other,") }
-}
-
-fn morning_with_expenses(cell: Str) -> Diary {
-  var diary = Diary { costs: "Ani,work,,2027-01-01,2027-01-31,0\n", extra_column: "expenses" }
-  diary.add_morning("01-04", 1000, 1030)
-  diary.trips = diary.trips.replace("\n", ",{cell}\n")
-  diary
-}
-
 test "a trip's expenses are taken off with --costs, and an empty cell is 0" with scenarios {
   (cell, row) = each(
     ("2000", "1,14500,14500,14500,20000,0,4500,1000,50,25,25"),
     ("", "1,15500,15500,15500,20000,0,4500,0,50,25,25"),
   )
-  diary = morning_with_expenses(cell)
+  var diary = Diary { costs: "Ani,work,,2027-01-01,2027-01-31,0\n", extra_column: "expenses" }
+  diary.add_morning("01-04", 1000, 1030, extra_cell: cell)
   scenarios.run(main, autostart: false, () => {
     expect diary.report("--costs --by platform --csv")
-      == published_with_costs([",,,{row}", "Kilat,,,{row}"])
+      == published([",,,{row}", "Kilat,,,{row}"], with_costs: true)
   })
 }
 
@@ -627,11 +512,14 @@ test "a platform's subscription is borne by its own time, and phone data by all"
   }
 
   scenarios.run(main, autostart: false, () => {
-    expect diary.report("--costs --by platform --csv") == published_with_costs([
-      ",,,1,12100,12100,12100,17500,0,3150,2250,50,12,38",
-      "Antar,,,1,16400,16400,16400,20000,0,2600,1000,67,0,33",
-      "Kilat,,,1,9520,9520,9520,16000,0,3480,3000,40,20,40",
-    ])
+    expect diary.report("--costs --by platform --csv") == published(
+      [
+        ",,,1,12100,12100,12100,17500,0,3150,2250,50,12,38",
+        "Antar,,,1,16400,16400,16400,20000,0,2600,1000,67,0,33",
+        "Kilat,,,1,9520,9520,9520,16000,0,3480,3000,40,20,40",
+      ],
+      with_costs: true,
+    )
   })
 }
 
@@ -652,23 +540,23 @@ test "costs count for days off but not for a break, and a cost of 0 will do" wit
 
   diary.add_morning("01-04", 1000, 1030, "Ani", "Cilandak")
   diary.add_morning("01-10", 1630, 1660, "Ani", "Cilandak")
-  diary.add_morning("01-04", 1000, 1030, "Budi", "Gambir")
-  diary.add_morning("01-10", 1170, 1200, "Budi", "Gambir")
+  diary.add_morning("01-04", 1000, 1030, "Budi", "Gambir", fuel: 30_000)
+  diary.add_morning("01-10", 1170, 1200, "Budi", "Gambir", fuel: 30_000)
   diary.add_morning("01-04", 1000, 1030, "Citra", "Menteng")
   diary.add_morning("01-04", 1000, 1030, "Dewi", "Senen")
   diary.add_morning("01-04", 1000, 1030, "Eko", "Tebet")
-  diary.fuel = diary.fuel
-    .replace("Budi,2027-01-04 07:50,9000", "Budi,2027-01-04 07:50,30000")
-    .replace("Budi,2027-01-10 07:50,9000", "Budi,2027-01-10 07:50,30000")
   scenarios.run(main, autostart: false, () => {
-    expect diary.report("--costs --by district --csv") == published_with_costs([
-      ",,,5,8500,10000,14500,20000,0,4500,5500,50,25,25",
-      ",Cilandak,,1,10000,10000,10000,20000,0,4500,5500,50,25,25",
-      ",Gambir,,1,8500,8500,8500,20000,0,4500,7000,50,25,25",
-      ",Menteng,,1,15500,15500,15500,20000,0,4500,0,50,25,25",
-      ",Senen,,1,14500,14500,14500,20000,0,4500,1000,50,25,25",
-      ",Tebet,,1,500,500,500,20000,0,4500,15000,50,25,25",
-    ])
+    expect diary.report("--costs --by district --csv") == published(
+      [
+        ",,,5,8500,10000,14500,20000,0,4500,5500,50,25,25",
+        ",Cilandak,,1,10000,10000,10000,20000,0,4500,5500,50,25,25",
+        ",Gambir,,1,8500,8500,8500,20000,0,4500,7000,50,25,25",
+        ",Menteng,,1,15500,15500,15500,20000,0,4500,0,50,25,25",
+        ",Senen,,1,14500,14500,14500,20000,0,4500,1000,50,25,25",
+        ",Tebet,,1,500,500,500,20000,0,4500,15000,50,25,25",
+      ],
+      with_costs: true,
+    )
   })
 }
 
@@ -730,8 +618,12 @@ test "a canceled trip's expenses go with its minutes, and take-home pay may be n
 }
 
 test "without --costs, the records of other costs aren't read" with scenarios {
-  var diary = morning_with_expenses("parking")
-  diary.costs = "Ani,motorcycle,,2027-01-01,2027-01-31,310000\nAni,tires,,soon,,a lot\n"
+  var diary = Diary {
+    costs: "Ani,motorcycle,,2027-01-01,2027-01-31,310000\nAni,tires,,soon,,a lot\n",
+    extra_column: "expenses",
+  }
+
+  diary.add_morning("01-04", 1000, 1030, extra_cell: "parking")
   scenarios.run(main, autostart: false, () => {
     expect diary.report("--by platform --csv") == published([
       ",,,1,15500,15500,15500,20000,0,4500,50,25,25",
@@ -751,7 +643,7 @@ test "without --costs, the records of other costs aren't read" with scenarios {
 
 test "with --costs, every folder needs costs.csv" with scenarios {
   with_members(() => {
-    write_file("ani/costs.csv", "courier,kind,platform,first_day,last_day,cost\n")
+    Diary { ..on_two_apps("ani", 10_000), costs: "" }.write("ani")
     expect run_command("{everyone} --costs") == CommandResult {
       exit_code: 2,
       stderr: "earnings: budi/costs.csv: no such file or folder\n",
@@ -803,17 +695,20 @@ test "a member whose only cost is for last year is refused" with scenarios {
 }
 
 test "a cost in an earlier folder doesn't change how its platform is printed" with scenarios {
-  var diary = Diary {}
+  var diary = Diary { costs: "" }
   diary.add_morning("01-04", 1000, 1030)
   scenarios.run(main, autostart: false, () => {
     diary.write("q")
     expect Diary { costs: "ani,work,KI LAT,2027-01-04,2027-01-04,2000\n" }.report(
       "q --costs --by platform --csv"
     )
-      == published_with_costs([
-        ",,,1,14500,14500,14500,20000,0,4500,1000,50,25,25",
-        "Kilat,,,1,14500,14500,14500,20000,0,4500,1000,50,25,25",
-      ])
+      == published(
+        [
+          ",,,1,14500,14500,14500,20000,0,4500,1000,50,25,25",
+          "Kilat,,,1,14500,14500,14500,20000,0,4500,1000,50,25,25",
+        ],
+        with_costs: true,
+      )
   })
 }
 
@@ -853,22 +748,6 @@ test "Short is given only where the minimum number of couriers are below" with s
     expect rows[1..].map(row => row[7..9].join(" ")).join(" / ")
       == expected.replace("-", "").replace(",", "")
   })
-}
-
-const courier_names: List<Text> = ["Ani", "Budi", "Citra", "Dewi", "Eko", "Fajar"]
-
-// One morning each, so that each takes home (pay - 9,000) / 2 an hour.
-fn mornings_paying(pays: [Int], platform: Str = "Kilat") -> Diary {
-  var diary = Diary {}
-  for at, pay in pays {
-    diary.add_morning("01-04", 1000, 1030, courier_names[at], platform: platform, pay: pay)
-  }
-
-  diary
-}
-
-fn with_floor_columns(result: CommandResult) -> CommandResult {
-  CommandResult { stdout: result.stdout.replace("_high,", "_high,below_floor,median_shortfall,") }
 }
 
 test "every table shows who is below the floor, and a rate that equals it isn't below"
@@ -914,10 +793,13 @@ test "every table shows who is below the floor, and a rate that equals it isn't 
         """,
     }
 
-    expect run_command("p --by platform --csv --floor 12000") == with_floor_columns(published([
-      ",,,6,13250,14500,15375,0,,19000,0,4500,50,25,25",
-      "Kilat,,,6,13250,14500,15375,0,,19000,0,4500,50,25,25",
-    ]))
+    expect run_command("p --by platform --csv --floor 12000") == published(
+      [
+        ",,,6,13250,14500,15375,0,,19000,0,4500,50,25,25",
+        "Kilat,,,6,13250,14500,15375,0,,19000,0,4500,50,25,25",
+      ],
+      with_floor: true,
+    )
   })
 }
 
@@ -968,11 +850,13 @@ test "a courier may be below the floor on one platform and not on another" with 
 test "a median shortfall of 1,500.5 goes to the even rupiah" with scenarios {
   scenarios.run(main, autostart: false, () => {
     mornings_paying([37_000, 39_002, 41_002]).write("p")
-    expect run_command("p --by district --csv --min-couriers 2 --floor 16001")
-      == with_floor_columns(published([
+    expect run_command("p --by district --csv --min-couriers 2 --floor 16001") == published(
+      [
         ",,,3,14500,15001,15501,2,1500,19501,0,4500,50,25,25",
         ",Tebet,,3,14500,15001,15501,2,1500,19501,0,4500,50,25,25",
-      ]))
+      ],
+      with_floor: true,
+    )
   })
 }
 
@@ -984,11 +868,13 @@ test "Below leaves out a rate that rounds up to the floor, and someone who worke
   diary.fuel.add("Dewi,2027-01-04 07:50,1500\n")
   scenarios.run(main, autostart: false, () => {
     diary.write("p")
-    expect run_command("p --by time --csv --min-couriers 2 --floor 16000")
-      == with_floor_columns(published([
+    expect run_command("p --by time --csv --min-couriers 2 --floor 16000") == published(
+      [
         ",,,3,14500,15000,15500,2,1500,19500,0,4500,50,25,25",
         ",,Morning 06-11,3,14500,15000,15500,2,1500,19500,0,4500,50,25,25",
-      ]))
+      ],
+      with_floor: true,
+    )
   })
 }
 
@@ -998,11 +884,14 @@ test "with --costs, the floor is compared with what's left after them" with scen
     "Ani,motorcycle,,2027-01-01,2027-01-31,310000\nBudi,work,,2027-01-01,2027-01-31,186000\n"
   scenarios.run(main, autostart: false, () => {
     diary.write("p")
-    expect run_command("p --costs --by platform --csv --min-couriers 2 --floor 15000")
-      == with_floor_columns(published_with_costs([
+    expect run_command("p --costs --by platform --csv --min-couriers 2 --floor 15000") == published(
+      [
         ",,,2,11500,12500,13500,2,2500,21000,0,4500,4000,50,25,25",
         "Kilat,,,2,11500,12500,13500,2,2500,21000,0,4500,4000,50,25,25",
-      ]))
+      ],
+      with_costs: true,
+      with_floor: true,
+    )
   })
 }
 
@@ -1167,17 +1056,13 @@ test "each of three orders has an equal share of the waits before and after them
   })
 }
 
-fn with_order(diary: Diary, order: Str) -> Diary {
-  Diary { ..diary, trips: diary.trips.replace("\n", ",{order}\n"), extra_column: "order" }
-}
-
 test "an order that two members list with the same times is refused in the later folder"
     with scenarios {
   scenarios.run(main, autostart: false, () => {
     for (folder, name) in [("p", "Ani"), ("q", "Budi")] {
-      var diary = Diary {}
-      diary.add_morning("01-04", 1000, 1030, name)
-      with_order(diary, "K77").write(folder)
+      var diary = Diary { extra_column: "order" }
+      diary.add_morning("01-04", 1000, 1030, name, extra_cell: "K77")
+      diary.write(folder)
     }
 
     (first, later) = each(("p", "q"), ("q", "p"))
@@ -1190,7 +1075,7 @@ test "an order that two members list with the same times is refused in the later
 // Ani's time online ends on her trip's day, and her bonus with a target outlasts her diary.
 test "members may use one order number on other platforms or at other times" with scenarios {
   var diary = Diary {
-    trips: "Ani,Kilat,Tebet,2027-01-04 07:00,2027-01-04 07:30,2027-01-04 08:00,30000,20\n",
+    trips: "Ani,Kilat,Tebet,2027-01-04 07:00,2027-01-04 07:30,2027-01-04 08:00,30000,20,7\n",
     online: "Ani,Kilat,Tebet,2027-01-03 23:30,2027-01-04 00:30\n",
     bonuses: """
       Ani,Kilat,2027-01-03 00:00,2027-01-05 00:00,,6000
@@ -1198,12 +1083,13 @@ test "members may use one order number on other platforms or at other times" wit
       """,
     odometer: "Ani,2027-01-03 23:30,1000\nAni,2027-01-04 08:00,1030\n",
     fuel: "Ani,2027-01-04 06:50,9000\n",
+    extra_column: "order",
   }
 
-  diary.add_morning("01-04", 1000, 1030, "Budi", platform: "Antar")
-  diary.add_morning("01-04", 1000, 1030, "Citra")
+  diary.add_morning("01-04", 1000, 1030, "Budi", platform: "Antar", extra_cell: "7")
+  diary.add_morning("01-04", 1000, 1030, "Citra", extra_cell: "7")
   scenarios.run(main, autostart: false, () => {
-    expect with_order(diary, "7").report("--by platform --csv") == published([
+    expect diary.report("--by platform --csv") == published([
       ",,,3,15500,15500,15500,20000,0,4500,50,25,25",
       "Antar,,,1,15500,15500,15500,20000,0,4500,50,25,25",
       "Kilat,,,2,15500,15500,15500,17500,2500,4500,38,25,38",
@@ -1213,12 +1099,6 @@ test "members may use one order number on other platforms or at other times" wit
 
 type Minimum = Int where 1 <= it <= 10
 type Minutes = Int where 1 <= it <= 60
-
-// The number that ends the line of the totals which has this title.
-fn total(report: Str, title: Str) -> Int? {
-  line = try report.lines().first_where(each => each.starts_with(title))
-  line.cut_last(' ').1?.replace(",", "").to_int()
-}
 
 // The members' rates for all work, and a rupiah above each, where those may be a floor.
 fn floors_at_rates(ledgers: [Ledger]) -> List<Rupiah> {
