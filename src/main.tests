@@ -10,101 +10,18 @@ import ./records { Rupiah }
 import ./results { published, refused, too_few, total }
 import ./samples
 
-const everyone = "ani budi citra dewi eko"
+pub fn on_machine(scene: fn()) { scenarios.run(main, autostart: false, scene) }
 
-fn with_members(scene: fn()) {
-  scenarios.run(main, autostart: false, () => {
+pub const everyone = "ani budi citra dewi eko"
+
+// Each of `everyone` has a folder under their own name.
+pub fn with_members(scene: fn()) {
+  on_machine(() => {
     for index, name in everyone.words().list() {
       on_two_apps(name, 10_000 + 2000 * index).write(name)
     }
 
     scene()
-  })
-}
-
-test "the report for five couriers, as worked out by hand" with scenarios {
-  with_members(() => {
-    expect run_command(everyone) == CommandResult {
-      stdout: """
-        Take-home pay per working hour, in rupiah, after fuel
-
-                       Couriers     Low  Median    High     Pay  Bonus   Fuel  Carry  Fetch  Wait
-        All work              5  15,200  16,200  17,200  17,000  2,500  3,300    50%    17%   33%
-
-        Platform       Couriers     Low  Median    High     Pay  Bonus   Fuel  Carry  Fetch  Wait
-        Red                   5  17,829  17,829  17,829  17,143  4,286  3,600    43%    14%   43%
-
-        District       Couriers     Low  Median    High     Pay  Bonus   Fuel  Carry  Fetch  Wait
-        Menteng               5  21,400  21,400  21,400  20,000  5,000  3,600    50%    17%   33%
-        Tebet                 5   9,000  11,000  13,000  14,000      0  3,000    50%    17%   33%
-
-        Time of day    Couriers     Low  Median    High     Pay  Bonus   Fuel  Carry  Fetch  Wait
-        Morning 06-11         5   9,000  11,000  13,000  14,000      0  3,000    50%    17%   33%
-        Midday 11-15          5  21,400  21,400  21,400  20,000  5,000  3,600    50%    17%   33%
-
-        Low and High are quartiles: the middle half of a group's couriers take home between them.
-        Pay, Bonus and Fuel are per hour. Carry, Fetch and Wait are shares of working time.
-        Each of those six is its own median, so they need not add up.
-        A group is left out unless at least 5 couriers each worked 60 minutes or more in it.
-        It's also left out if some couriers, but fewer than 5, worked outside it.
-
-        Totals for 5 couriers
-        Working hours                    10.0
-          carrying                        5.0
-          fetching                        1.7
-          waiting                         3.3
-        Kilometers carrying              50.0
-        Kilometers empty                 60.0
-        Kilometers off duty              40.0
-        Pay and bonuses               195,000
-        Fuel for work                  33,000
-        Take-home pay                 162,000
-        Fuel off duty, not taken off   12,000
-
-        """,
-    }
-
-    expect run_command("eko dewi citra budi ani") == run_command(everyone)
-    expect run_command("{everyone} --min-minutes 50").stdout.contains("Green")
-  })
-}
-
-test "nothing is published for four couriers" with scenarios {
-  with_members(() => {
-    expect run_command("ani budi citra dewi") == too_few(5)
-    expect run_command("ani budi citra dewi --min-couriers 4").exit_code == 0
-  })
-}
-
-// A name that's copied from a chat app often has a direction mark around it.
-test "a member's second folder, under a name that reads the same, isn't a fifth courier"
-    with scenarios {
-  with_members(() => {
-    name = each("\u{200e}ani", "\u{202a}ani\u{202c}", "A ni")
-    again = Diary {
-      online: "{name},Red,Tebet,2027-01-05 10:00,2027-01-05 12:00\n",
-      odometer: "{name},2027-01-05 10:00,1030\n{name},2027-01-05 12:00,1040\n",
-      fuel: "{name},2027-01-05 09:00,3000\n",
-    }
-
-    again.write("again")
-    expect run_command("ani budi citra dewi again") == too_few(5)
-  })
-}
-
-test "a stricter minimum withholds what the usual one would publish" with scenarios {
-  with_members(() => {
-    expect run_command("{everyone} --min-couriers 6") == too_few(6)
-
-    for name in ["fitri", "gita", "hadi"] {
-      on_two_apps(name, 20_000, second_district: "Senen").write(name)
-    }
-
-    eight = "{everyone} fitri gita hadi --by district {each("", "--csv")}"
-    expect run_command(eight).stdout.contains("Menteng")
-    strict = run_command("{eight} --min-couriers 8").stdout
-    expect strict.contains("Tebet") and not strict.contains("Menteng")
-    expect run_command("{eight} --min-couriers 9") == too_few(9)
   })
 }
 
@@ -128,36 +45,6 @@ test "every one of many folders is read, and is in the totals" with scenarios {
       Fuel off duty, not taken off    144,000
 
       """)
-  })
-}
-
-test "a table with no group to publish says only that" with scenarios {
-  with_members(() => {
-    lines = run_command("{everyone} --by platform --min-minutes 120").stdout
-      .lines()
-      .map(line => line.words().list().join(" "))
-    expect lines[5].starts_with("Platform ") and lines[6..8] == ["(none can be published)", ""]
-  })
-}
-
-test "a courier who waited all day and got no trip is counted, with their loss" with scenarios {
-  with_members(() => {
-    Diary { ..on_two_apps("fitri", 0), trips: "", bonuses: "" }.write("fitri")
-    expect run_command("fitri --min-couriers 1 --csv").stdout.lines()[1].replace("\"", "")
-      == ",,,1,-3300,-3300,-3300,0,0,3300,0,0,100"
-    report = run_command("{everyone} fitri --min-couriers 6").stdout
-    expect total(report, "Take-home pay  ") == 162_000 - 6600
-  })
-}
-
-test "a member who never worked isn't a courier, but their fuel is in the off-duty total"
-    with scenarios {
-  with_members(() => {
-    Diary { ..on_two_apps("fitri", 0), trips: "", online: "", bonuses: "" }.write("fitri")
-    report = run_command("{everyone} fitri").stdout
-    expect total(report, "Fuel off duty") == 12_000 + 9000
-    expect total(report, "Fuel for work") == 33_000 and report.contains("Totals for 5 couriers")
-    expect run_command("ani budi citra dewi fitri") == too_few(5)
   })
 }
 
@@ -185,16 +72,6 @@ test "one member's bad records stop everyone's report" with scenarios {
   })
 }
 
-test "a district with too few couriers isn't even named" with scenarios {
-  with_members(() => {
-    on_two_apps("eko", 10_000, second_district: "Senen").write("eko")
-    output = run_command(everyone).stdout
-    expect output.contains("Tebet")
-      and not output.contains("Senen")
-      and not output.contains("Menteng")
-  })
-}
-
 test "a folder that's given twice is refused, with each repeated row" with scenarios {
   with_members(() => {
     expect run_command("{everyone} ani/") == CommandResult {
@@ -219,37 +96,11 @@ test "a missing file or a wrong option exits with 2" with scenarios {
   })
 }
 
-test "--by combines groups, and --csv prints them for a spreadsheet" with scenarios {
-  with_members(() => {
-    expect run_command("{everyone} --by time --by platform --by time --min-minutes 30 --csv")
-      == CommandResult {
-        stdout: """
-          platform,district,time_of_day,couriers,take_home_low,take_home_median,take_home_high,pay,bonus,fuel,carrying_percent,fetching_percent,waiting_percent
-          ,,,5,15200,16200,17200,17000,2500,3300,50,17,33
-          Green,,Morning 06-11,5,11520,13920,16320,16800,0,2880,60,20,20
-          Red,,Midday 11-15,5,21400,21400,21400,20000,5000,3600,50,17,33
-
-          """,
-      }
-
-    expect run_command("{everyone} --by platform --by district").stdout.contains("\nRed / Menteng ")
-  })
-}
-
-test "in a spreadsheet, a name can't run as a formula and a loss is still a number" with scenarios {
-  with_members(() => {
-    on_two_apps("ani", 0, second_district: "=1+1").write("ani")
-    output = run_command("ani --min-couriers 1 --by district --csv").stdout
-    expect csv.rows(output, ',')[2..].map(row => "{row[1]} {row[5]}")
-      == ["'=1+1 21400", "Tebet -3000"]
-  })
-}
-
 test "a month that wasn't recorded doesn't make fuel look cheap" with scenarios {
   var diary = Diary {}
   diary.add_morning("01-04", 1000, 1030)
   diary.add_morning("02-04", 4030, 4060)
-  scenarios.run(main, autostart: false, () => {
+  on_machine(() => {
     expect diary.report() == published([
       ",,,1,15500,15500,15500,20000,0,4500,50,25,25",
       ",Tebet,,1,15500,15500,15500,20000,0,4500,50,25,25",
@@ -270,7 +121,7 @@ test "fuel from a break's whole days is off duty, and so is all of it with no ot
     Ani,2027-01-19 23:59,30000
     Budi,2027-01-04 09:00,7000
     """)
-  scenarios.run(main, autostart: false, () => {
+  on_machine(() => {
     expect diary.report("--by platform") == CommandResult {
       stdout: """
         Take-home pay per working hour, in rupiah, after fuel
@@ -312,7 +163,7 @@ test "a break takes more than 200 km and a whole day" with scenarios {
   diary.add_morning("01-06", 1251, 1301, "Budi", "Menteng")
   diary.add_morning("01-04", 1000, 1050, "Citra", "Tebet")
   diary.add_morning("01-05", 1350, 1400, "Citra", "Tebet")
-  scenarios.run(main, autostart: false, () => {
+  on_machine(() => {
     expect diary.report() == published([
       ",,,3,17000,18500,18688,20000,0,1500,50,25,25",
       ",Cilandak,,1,18500,18500,18500,20000,0,1500,50,25,25",
@@ -326,7 +177,7 @@ test "a copied reading is refused, though the next day has spare kilometers" wit
   var diary = Diary {}
   diary.add_morning("01-04", 1000, 1000)
   diary.add_morning("01-05", 1050, 1100)
-  scenarios.run(main, autostart: false, () => {
+  on_machine(() => {
     expect diary.report() == refused(
       "p/trips.csv:2: this trip's km is more than 2 km above what the odometer rose; check it, and the readings just before and after it in odometer.csv"
     )
@@ -337,7 +188,7 @@ test "an extra digit in the last reading is refused" with scenarios {
   var diary = Diary {}
   diary.add_morning("01-04", 1000, 1030)
   diary.odometer.add("Ani,2027-01-04 21:00,10350\n")
-  scenarios.run(main, autostart: false, () => {
+  on_machine(() => {
     expect diary.report() == refused(
       "p/odometer.csv:4: the reading is more than 1,000 km a day above the one before it; check both for a wrong digit or date"
     )
@@ -355,7 +206,7 @@ test "a time online or a trip that ends on the wrong day is refused" with scenar
 
   late_online.add_morning("01-06", 1030, 1060)
   late_trip.add_morning("01-06", 1030, 1060)
-  scenarios.run(main, autostart: false, () => {
+  on_machine(() => {
     expect late_online.report() == refused(
       "p/online.csv:2: this time online lasts more than 24 hours; check the dates of start and end"
     )
@@ -376,7 +227,7 @@ test "24 hours online, 1,000 km in them and a trip 2 km over the odometer count 
 
   diary.add_morning("01-04", 1000, 1018, "Budi")
   diary.add_morning("01-05", 1018, 1060, "Budi")
-  scenarios.run(main, autostart: false, () => {
+  on_machine(() => {
     expect diary.report() == published([
       ",,,2,16625,17750,18875,25000,0,7250,50,25,25",
       ",Menteng,,1,20000,20000,20000,30000,0,10000,50,25,25",
@@ -392,7 +243,7 @@ test "a trip is refused if its platform has another name in online.csv" with sce
   diary.add_morning("01-04", 1000, 1030)
   diary.trips.add("Ani,Antar,Tebet,2027-01-04 09:35,2027-01-04 09:40,2027-01-04 09:55,10000,3\n")
   diary.online.add("Ani,AntarFood,Tebet,2027-01-04 08:00,2027-01-04 10:00\n")
-  scenarios.run(main, autostart: false, () => {
+  on_machine(() => {
     expect diary.report() == refused("p/trips.csv:3: {not_online}")
   })
 }
@@ -402,7 +253,7 @@ test "a trip is refused if its day's times online are missing" with scenarios {
   diary.add_morning("01-04", 1000, 1030)
   diary.add_morning("01-05", 1030, 1060)
   diary.online = "Ani,Kilat,Tebet,2027-01-04 08:00,2027-01-04 10:00\n"
-  scenarios.run(main, autostart: false, () => {
+  on_machine(() => {
     expect diary.report() == refused("p/trips.csv:3: {not_online}")
   })
 }
@@ -417,7 +268,7 @@ test "a week's bonus with no target is refused on a day's diary, and the day's o
   }
 
   diary.add_morning("01-04", 1000, 1030)
-  scenarios.run(main, autostart: false, () => {
+  on_machine(() => {
     expect diary.report() == refused(
       "p/bonuses.csv:3: this bonus has no target, and its period goes outside the courier's recorded days; enter only the part that was earned on recorded days"
     )
@@ -431,7 +282,7 @@ test "a trip's expenses are taken off with --costs, and an empty cell is 0" with
   )
   var diary = Diary { costs: "Ani,work,,2027-01-01,2027-01-31,0\n", extra_column: "expenses" }
   diary.add_morning("01-04", 1000, 1030, extra_cell: cell)
-  scenarios.run(main, autostart: false, () => {
+  on_machine(() => {
     expect diary.report("--costs --by platform --csv")
       == published([",,,{row}", "Kilat,,,{row}"], with_costs: true)
   })
@@ -454,7 +305,7 @@ test "a day bears 1/31 of a month's costs, and the totals show the rest" with sc
     extra_column: "expenses",
   }
 
-  scenarios.run(main, autostart: false, () => {
+  on_machine(() => {
     expect diary.report("--costs --by platform") == CommandResult {
       stdout: """
         Take-home pay per working hour, in rupiah, after fuel and other costs
@@ -511,7 +362,7 @@ test "a platform's subscription is borne by its own time, and phone data by all"
       """,
   }
 
-  scenarios.run(main, autostart: false, () => {
+  on_machine(() => {
     expect diary.report("--costs --by platform --csv") == published(
       [
         ",,,1,12100,12100,12100,17500,0,3150,2250,50,12,38",
@@ -545,7 +396,7 @@ test "costs count for days off but not for a break, and a cost of 0 will do" wit
   diary.add_morning("01-04", 1000, 1030, "Citra", "Menteng")
   diary.add_morning("01-04", 1000, 1030, "Dewi", "Senen")
   diary.add_morning("01-04", 1000, 1030, "Eko", "Tebet")
-  scenarios.run(main, autostart: false, () => {
+  on_machine(() => {
     expect diary.report("--costs --by district --csv") == published(
       [
         ",,,5,8500,10000,14500,20000,0,4500,5500,50,25,25",
@@ -580,7 +431,7 @@ test "a canceled trip's expenses go with its minutes, and take-home pay may be n
     extra_column: "expenses",
   }
 
-  scenarios.run(main, autostart: false, () => {
+  on_machine(() => {
     expect diary.report("--costs --by time") == CommandResult {
       stdout: """
         Take-home pay per working hour, in rupiah, after fuel and other costs
@@ -624,7 +475,7 @@ test "without --costs, the records of other costs aren't read" with scenarios {
   }
 
   diary.add_morning("01-04", 1000, 1030, extra_cell: "parking")
-  scenarios.run(main, autostart: false, () => {
+  on_machine(() => {
     expect diary.report("--by platform --csv") == published([
       ",,,1,15500,15500,15500,20000,0,4500,50,25,25",
       "Kilat,,,1,15500,15500,15500,20000,0,4500,50,25,25",
@@ -658,7 +509,7 @@ test "a cost for a platform that only someone else worked on is refused" with sc
 
   diary.add_morning("01-04", 1000, 1030)
   diary.add_morning("01-04", 1000, 1030, "Budi", platform: "Antar")
-  scenarios.run(main, autostart: false, () => {
+  on_machine(() => {
     expect diary.report("--costs")
       == refused("p/costs.csv:3: this courier has no working time on this platform")
   })
@@ -672,7 +523,7 @@ test "a cost that's sent in again from another folder is refused" with scenarios
 
   ani.add_morning("01-04", 1000, 1030)
   budi.add_morning("01-04", 1000, 1030, "Budi")
-  scenarios.run(main, autostart: false, () => {
+  on_machine(() => {
     ani.write("p")
     budi.write("q")
     expect run_command("p q --costs --min-couriers 1")
@@ -687,7 +538,7 @@ test "a member whose only cost is for last year is refused" with scenarios {
 
   diary.add_morning("01-04", 1000, 1030)
   diary.add_morning("01-04", 1000, 1030, "Budi")
-  scenarios.run(main, autostart: false, () => {
+  on_machine(() => {
     expect diary.report("--costs") == refused(
       "p/odometer.csv:4: this courier has no row in costs.csv for any of their recorded days; if there were no costs, add a cost of 0"
     )
@@ -697,7 +548,7 @@ test "a member whose only cost is for last year is refused" with scenarios {
 test "a cost in an earlier folder doesn't change how its platform is printed" with scenarios {
   var diary = Diary { costs: "" }
   diary.add_morning("01-04", 1000, 1030)
-  scenarios.run(main, autostart: false, () => {
+  on_machine(() => {
     diary.write("q")
     expect Diary { costs: "ani,work,KI LAT,2027-01-04,2027-01-04,2000\n" }.report(
       "q --costs --by platform --csv"
@@ -752,7 +603,7 @@ test "Short is given only where the minimum number of couriers are below" with s
 
 test "every table shows who is below the floor, and a rate that equals it isn't below"
     with scenarios {
-  scenarios.run(main, autostart: false, () => {
+  on_machine(() => {
     mornings_paying([33_000, 35_000, 37_000, 39_000, 40_000, 45_000]).write("p")
     expect run_command("p --floor 16000") == CommandResult {
       stdout: """
@@ -809,7 +660,7 @@ test "a courier may be below the floor on one platform and not on another" with 
     diary.add_morning("01-05", 1030, 1060, courier_names[at], pay: pay)
   }
 
-  scenarios.run(main, autostart: false, () => {
+  on_machine(() => {
     diary.write("p")
     expect run_command("p --by platform --min-couriers 2 --floor 16000") == CommandResult {
       stdout: """
@@ -848,7 +699,7 @@ test "a courier may be below the floor on one platform and not on another" with 
 }
 
 test "a median shortfall of 1,500.5 goes to the even rupiah" with scenarios {
-  scenarios.run(main, autostart: false, () => {
+  on_machine(() => {
     mornings_paying([37_000, 39_002, 41_002]).write("p")
     expect run_command("p --by district --csv --min-couriers 2 --floor 16001") == published(
       [
@@ -866,7 +717,7 @@ test "Below leaves out a rate that rounds up to the floor, and someone who worke
   diary.online.add("Dewi,Kilat,Tebet,2027-01-04 08:00,2027-01-04 08:30\n")
   diary.odometer.add("Dewi,2027-01-04 08:00,500\nDewi,2027-01-04 08:30,505\n")
   diary.fuel.add("Dewi,2027-01-04 07:50,1500\n")
-  scenarios.run(main, autostart: false, () => {
+  on_machine(() => {
     diary.write("p")
     expect run_command("p --by time --csv --min-couriers 2 --floor 16000") == published(
       [
@@ -882,7 +733,7 @@ test "with --costs, the floor is compared with what's left after them" with scen
   var diary = mornings_paying([40_000, 44_000])
   diary.costs =
     "Ani,motorcycle,,2027-01-01,2027-01-31,310000\nBudi,work,,2027-01-01,2027-01-31,186000\n"
-  scenarios.run(main, autostart: false, () => {
+  on_machine(() => {
     diary.write("p")
     expect run_command("p --costs --by platform --csv --min-couriers 2 --floor 15000") == published(
       [
@@ -898,7 +749,7 @@ test "with --costs, the floor is compared with what's left after them" with scen
 test "a loss is below a floor of 0" with scenarios {
   var diary = mornings_paying([40_000])
   diary.costs = "Ani,motorcycle,,2027-01-04,2027-01-04,35000\n"
-  scenarios.run(main, autostart: false, () => {
+  on_machine(() => {
     expect diary.report("--costs --by platform --floor 0") == CommandResult {
       stdout: """
         Take-home pay per working hour, in rupiah, after fuel and other costs
@@ -935,79 +786,6 @@ test "a loss is below a floor of 0" with scenarios {
   })
 }
 
-test "a platform is withheld if All work differs from it by one courier" with scenarios {
-  var diary = Diary {}
-  for at, pay in [11_000, 13_000, 15_000, 19_000, 21_000, 16_432] {
-    (name, platform) = (courier_names[at], if at < 5 { "Antar" } else { "Kilat" })
-    (start, end) = ("2027-01-04 08:00", "2027-01-04 09:00")
-    diary.trips.add("{name},{platform},Tebet,{start},{start},{end},{pay},10\n")
-    diary.online.add("{name},{platform},Tebet,{start},{end}\n")
-    diary.odometer.add("{name},{start},100\n{name},{end},110\n")
-    diary.fuel.add("{name},{start},1000\n")
-  }
-
-  scenarios.run(main, autostart: false, () => {
-    diary.write("p")
-    expect run_command("p") == CommandResult {
-      stdout: """
-        Take-home pay per working hour, in rupiah, after fuel
-
-                       Couriers     Low  Median    High     Pay  Bonus   Fuel  Carry  Fetch  Wait
-        All work              6  12,500  14,716  17,358  15,716      0  1,000   100%     0%    0%
-
-        Platform       Couriers     Low  Median    High     Pay  Bonus   Fuel  Carry  Fetch  Wait
-        (none can be published)
-
-        District       Couriers     Low  Median    High     Pay  Bonus   Fuel  Carry  Fetch  Wait
-        Tebet                 6  12,500  14,716  17,358  15,716      0  1,000   100%     0%    0%
-
-        Time of day    Couriers     Low  Median    High     Pay  Bonus   Fuel  Carry  Fetch  Wait
-        Morning 06-11         6  12,500  14,716  17,358  15,716      0  1,000   100%     0%    0%
-
-        Low and High are quartiles: the middle half of a group's couriers take home between them.
-        Pay, Bonus and Fuel are per hour. Carry, Fetch and Wait are shares of working time.
-        Each of those six is its own median, so they need not add up.
-        A group is left out unless at least 5 couriers each worked 60 minutes or more in it.
-        It's also left out if some couriers, but fewer than 5, worked outside it.
-
-        Totals for 6 couriers
-        Working hours                    6.0
-          carrying                       6.0
-          fetching                       0.0
-          waiting                        0.0
-        Kilometers carrying             60.0
-        Kilometers empty                 0.0
-        Kilometers off duty              0.0
-        Pay and bonuses               95,432
-        Fuel for work                  6,000
-        Take-home pay                 89,432
-        Fuel off duty, not taken off       0
-
-        """,
-    }
-  })
-}
-
-// Only Dewi worked outside Tebet. Eko worked outside the morning, but too little to be in All work.
-test "a group is published if none of All work's couriers worked outside it, or the minimum did"
-    with scenarios {
-  var diary = mornings_paying([33_000, 41_000], "Antar")
-  diary.add_morning("01-04", 1000, 1030, "Citra", pay: 49_000)
-  diary.add_morning("01-04", 1000, 1030, "Dewi", "Menteng", pay: 57_000)
-  diary.online.add("Eko,Laju,Menteng,2027-01-04 16:00,2027-01-04 16:30\n")
-  diary.odometer.add("Eko,2027-01-04 16:00,500\nEko,2027-01-04 16:30,501\n")
-  diary.fuel.add("Eko,2027-01-04 16:00,300\n")
-  scenarios.run(main, autostart: false, () => {
-    diary.write("p")
-    expect run_command("p --min-couriers 2 --csv") == published([
-      ",,,4,15000,18000,21000,22500,0,4500,50,25,25",
-      "Antar,,,2,13000,14000,15000,18500,0,4500,50,25,25",
-      "Kilat,,,2,21000,22000,23000,26500,0,4500,50,25,25",
-      ",,Morning 06-11,4,15000,18000,21000,22500,0,4500,50,25,25",
-    ])
-  })
-}
-
 test "two orders that are accepted together share the wait, whichever row or folder comes first"
     with scenarios {
   tebet = "Ani,Antar,Tebet,2027-01-04 10:00,2027-01-04 10:10,2027-01-04 11:50,40000,20\n"
@@ -1024,7 +802,7 @@ test "two orders that are accepted together share the wait, whichever row or fol
     ",Menteng,,1,17040,17040,17040,19200,0,2160,48,4,48",
     ",Tebet,,1,18522,18522,18522,20870,0,2348,43,4,52",
   ])
-  scenarios.run(main, autostart: false, () => {
+  on_machine(() => {
     expect Diary { ..diary, trips: each(tebet + menteng, menteng + tebet) }.report() == shared
 
     diary.write("p")
@@ -1047,7 +825,7 @@ test "each of three orders has an equal share of the waits before and after them
     extra_column: "order",
   }
 
-  scenarios.run(main, autostart: false, () => {
+  on_machine(() => {
     expect diary.report() == published([
       ",,,1,11975,11975,11975,14000,0,2025,25,0,75",
       ",Menteng,,1,15975,15975,15975,18000,0,2025,25,0,75",
@@ -1058,7 +836,7 @@ test "each of three orders has an equal share of the waits before and after them
 
 test "an order that two members list with the same times is refused in the later folder"
     with scenarios {
-  scenarios.run(main, autostart: false, () => {
+  on_machine(() => {
     for (folder, name) in [("p", "Ani"), ("q", "Budi")] {
       var diary = Diary { extra_column: "order" }
       diary.add_morning("01-04", 1000, 1030, name, extra_cell: "K77")
@@ -1088,7 +866,7 @@ test "members may use one order number on other platforms or at other times" wit
 
   diary.add_morning("01-04", 1000, 1030, "Budi", platform: "Antar", extra_cell: "7")
   diary.add_morning("01-04", 1000, 1030, "Citra", extra_cell: "7")
-  scenarios.run(main, autostart: false, () => {
+  on_machine(() => {
     expect diary.report("--by platform --csv") == published([
       ",,,3,15500,15500,15500,20000,0,4500,50,25,25",
       "Antar,,,1,15500,15500,15500,20000,0,4500,50,25,25",
@@ -1149,7 +927,7 @@ test "the report agrees with a plain version, for members whose rows are in seve
   }
 
   expected = splits.flat_map(each => plain_report.rows(ledgers, each, minimum, minutes, with_costs))
-  scenarios.run(main, autostart: false, () => {
+  on_machine(() => {
     folders.write(couriers, starts)
     (as_csv, as_text) = (run_command("{command} --csv"), run_command(command))
     if expected.is_empty() {
@@ -1206,7 +984,7 @@ test "the order of rows and folders changes nothing in the report" (
     "--min-couriers 1 --min-minutes 1 --by platform --by district --by time --costs",
     "--min-couriers 2 --min-minutes 7 --floor 1000000000",
   ]
-  scenarios.run(main, autostart: false, () => {
+  on_machine(() => {
     folders.write(couriers, [0, 0, 0])
     reports = options.map(each => run_command("{folders.all} {each}"))
     expect reports[0].exit_code == 0 or reports[0] == too_few(1)
