@@ -1,5 +1,9 @@
 // Pay that comes without the time that it took to earn.
+import server/scenarios
+import ./diaries { Diary }
 import ./folders { clock }
+import ./main { on_machine }
+import ./results { refused }
 import ./sheets { complaints, pool_of }
 
 const not_online = "online.csv has no row for this courier and platform that starts or ends on the day that this trip was accepted"
@@ -93,4 +97,39 @@ test "a bonus is refused just when it has no target, and a minute that's on no r
     (:fuel, ["Ani,{clock(noon)},0"]),
   ])
   expect complaints(pool).sorted() == expected.map(line => "bonuses:{line}: {past_diary}").sorted()
+}
+
+test "a trip is refused if its platform has another name in online.csv" with scenarios {
+  var diary = Diary {}
+  diary.add_morning("01-04", 1000, 1030)
+  diary.trips.add("Ani,Antar,Tebet,2027-01-04 09:35,2027-01-04 09:40,2027-01-04 09:55,10000,3\n")
+  diary.online.add("Ani,AntarFood,Tebet,2027-01-04 08:00,2027-01-04 10:00\n")
+  on_machine(() => {
+    expect diary.report() == refused("p/trips.csv:3: {not_online}")
+  })
+}
+
+test "a trip is refused if its day's times online are missing" with scenarios {
+  var diary = Diary {}
+  diary.add_morning("01-04", 1000, 1030)
+  diary.add_morning("01-05", 1030, 1060)
+  diary.online = "Ani,Kilat,Tebet,2027-01-04 08:00,2027-01-04 10:00\n"
+  on_machine(() => {
+    expect diary.report() == refused("p/trips.csv:3: {not_online}")
+  })
+}
+
+test "a week's bonus with no target is refused on a day's diary, and the day's own isn't"
+    with scenarios {
+  var diary = Diary {
+    bonuses: """
+      Ani,Kilat,2027-01-04 00:00,2027-01-05 00:00,,5000
+      Ani,Kilat,2027-01-04 00:00,2027-01-11 00:00,,70000
+      """,
+  }
+
+  diary.add_morning("01-04", 1000, 1030)
+  on_machine(() => {
+    expect diary.report() == refused("p/bonuses.csv:3: {past_diary}")
+  })
 }

@@ -48,21 +48,6 @@ test "every one of many folders is read, and is in the totals" with scenarios {
   })
 }
 
-test "a trip that's sent in again from another folder, with other pay, is refused" with scenarios {
-  with_members(() => {
-    Diary { ..on_two_apps("ANI", 99_000), bonuses: "", fuel: "" }.write("ANI")
-    expect run_command("{everyone} ANI") == CommandResult {
-      exit_code: 1,
-      stderr: """
-        ANI/trips.csv:2: this trip is listed twice; if there were two, give each its own `order`
-        ANI/trips.csv:3: this trip is listed twice; if there were two, give each its own `order`
-        earnings: no report, because of 2 problems in the records
-
-        """,
-    }
-  })
-}
-
 test "one member's bad records stop everyone's report" with scenarios {
   with_members(() => {
     Diary { ..on_two_apps("fitri", 10_000), fuel: each("", "fitri,,9000\n") }.write("fitri")
@@ -72,206 +57,11 @@ test "one member's bad records stop everyone's report" with scenarios {
   })
 }
 
-test "a folder that's given twice is refused, with each repeated row" with scenarios {
-  with_members(() => {
-    expect run_command("{everyone} ani/") == CommandResult {
-      exit_code: 1,
-      stderr: """
-        ani/trips.csv:2: this trip is listed twice; if there were two, give each its own `order`
-        ani/trips.csv:3: this trip is listed twice; if there were two, give each its own `order`
-        ani/bonuses.csv:2: this bonus is listed twice
-        ani/fuel.csv:2: this purchase is listed twice
-        earnings: no report, because of 4 problems in the records
-
-        """,
-    }
-  })
-}
-
 test "a missing file or a wrong option exits with 2" with scenarios {
   with_members(() => {
     expect run_command("x")
       == CommandResult { exit_code: 2, stderr: "earnings: x/trips.csv: no such file or folder\n" }
     expect run_command(each("", "ani --min-couriers 0", "ani --min-minutes 0")).exit_code == 2
-  })
-}
-
-test "a month that wasn't recorded doesn't make fuel look cheap" with scenarios {
-  var diary = Diary {}
-  diary.add_morning("01-04", 1000, 1030)
-  diary.add_morning("02-04", 4030, 4060)
-  on_machine(() => {
-    expect diary.report() == published([
-      ",,,1,15500,15500,15500,20000,0,4500,50,25,25",
-      ",Tebet,,1,15500,15500,15500,20000,0,4500,50,25,25",
-    ])
-  })
-}
-
-test "fuel from a break's whole days is off duty, and so is all of it with no other riding"
-    with scenarios {
-  var diary = Diary {}
-  diary.add_morning("01-04", 1000, 1030)
-  diary.add_morning("01-05", 1060, 1090)
-  diary.add_morning("01-20", 2090, 2120)
-  diary.odometer.add("Budi,2027-01-04 08:00,500\nBudi,2027-01-10 08:00,800\n")
-  diary.fuel.add("""
-    Ani,2027-01-05 23:59,9000
-    Ani,2027-01-06 00:00,20000
-    Ani,2027-01-19 23:59,30000
-    Budi,2027-01-04 09:00,7000
-    """)
-  on_machine(() => {
-    expect diary.report("--by platform") == CommandResult {
-      stdout: """
-        Take-home pay per working hour, in rupiah, after fuel
-
-                  Couriers     Low  Median    High     Pay  Bonus   Fuel  Carry  Fetch  Wait
-        All work         1  15,500  15,500  15,500  20,000      0  4,500    50%    25%   25%
-
-        Platform  Couriers     Low  Median    High     Pay  Bonus   Fuel  Carry  Fetch  Wait
-        Kilat            1  15,500  15,500  15,500  20,000      0  4,500    50%    25%   25%
-
-        Low and High are quartiles: the middle half of a group's couriers take home between them.
-        Pay, Bonus and Fuel are per hour. Carry, Fetch and Wait are shares of working time.
-        Each of those six is its own median, so they need not add up.
-        A group is left out unless at least 1 courier each worked 60 minutes or more in it.
-
-        Totals for 1 courier
-        Working hours                     6.0
-          carrying                        3.0
-          fetching                        1.5
-          waiting                         1.5
-        Kilometers carrying              60.0
-        Kilometers empty                 30.0
-        Kilometers off duty           1,330.0
-        Pay and bonuses               120,000
-        Fuel for work                  27,000
-        Take-home pay                  93,000
-        Fuel off duty, not taken off   66,000
-
-        """,
-    }
-  })
-}
-
-test "a break takes more than 200 km and a whole day" with scenarios {
-  var diary = Diary {}
-  diary.add_morning("01-04", 1000, 1050, "Ani", "Cilandak")
-  diary.add_morning("01-06", 1250, 1300, "Ani", "Cilandak")
-  diary.add_morning("01-04", 1000, 1050, "Budi", "Menteng")
-  diary.add_morning("01-06", 1251, 1301, "Budi", "Menteng")
-  diary.add_morning("01-04", 1000, 1050, "Citra", "Tebet")
-  diary.add_morning("01-05", 1350, 1400, "Citra", "Tebet")
-  on_machine(() => {
-    expect diary.report() == published([
-      ",,,3,17000,18500,18688,20000,0,1500,50,25,25",
-      ",Cilandak,,1,18500,18500,18500,20000,0,1500,50,25,25",
-      ",Menteng,,1,15500,15500,15500,20000,0,4500,50,25,25",
-      ",Tebet,,1,18875,18875,18875,20000,0,1125,50,25,25",
-    ])
-  })
-}
-
-test "a copied reading is refused, though the next day has spare kilometers" with scenarios {
-  var diary = Diary {}
-  diary.add_morning("01-04", 1000, 1000)
-  diary.add_morning("01-05", 1050, 1100)
-  on_machine(() => {
-    expect diary.report() == refused(
-      "p/trips.csv:2: this trip's km is more than 2 km above what the odometer rose; check it, and the readings just before and after it in odometer.csv"
-    )
-  })
-}
-
-test "an extra digit in the last reading is refused" with scenarios {
-  var diary = Diary {}
-  diary.add_morning("01-04", 1000, 1030)
-  diary.odometer.add("Ani,2027-01-04 21:00,10350\n")
-  on_machine(() => {
-    expect diary.report() == refused(
-      "p/odometer.csv:4: the reading is more than 1,000 km a day above the one before it; check both for a wrong digit or date"
-    )
-  })
-}
-
-test "a time online or a trip that ends on the wrong day is refused" with scenarios {
-  var diary = Diary {}
-  diary.add_morning("01-04", 1000, 1030)
-  var late_online = Diary { ..diary, online: "Ani,Kilat,Tebet,2027-01-04 08:00,2027-01-05 10:00\n" }
-  var late_trip = Diary {
-    ..diary,
-    trips: "Ani,Kilat,Tebet,2027-01-04 08:00,2027-01-04 08:30,2027-01-05 08:01,40000,20\n",
-  }
-
-  late_online.add_morning("01-06", 1030, 1060)
-  late_trip.add_morning("01-06", 1030, 1060)
-  on_machine(() => {
-    expect late_online.report() == refused(
-      "p/online.csv:2: this time online lasts more than 24 hours; check the dates of start and end"
-    )
-    expect late_trip.report() == refused(
-      "p/trips.csv:2: this trip lasts more than 24 hours; check the dates of accepted and ended"
-    )
-  })
-}
-
-test "24 hours online, 1,000 km in them and a trip 2 km over the odometer count in full"
-    with scenarios {
-  var diary = Diary {
-    trips: "Ani,Kilat,Menteng,2027-01-04 08:00,2027-01-04 14:00,2027-01-05 02:00,720000,600\n",
-    online: "Ani,Kilat,Menteng,2027-01-04 08:00,2027-01-05 08:00\n",
-    odometer: "Ani,2027-01-04 08:00,1000\nAni,2027-01-05 08:00,2000\n",
-    fuel: "Ani,2027-01-04 08:00,240000\n",
-  }
-
-  diary.add_morning("01-04", 1000, 1018, "Budi")
-  diary.add_morning("01-05", 1018, 1060, "Budi")
-  on_machine(() => {
-    expect diary.report() == published([
-      ",,,2,16625,17750,18875,25000,0,7250,50,25,25",
-      ",Menteng,,1,20000,20000,20000,30000,0,10000,50,25,25",
-      ",Tebet,,1,15500,15500,15500,20000,0,4500,50,25,25",
-    ])
-  })
-}
-
-const not_online = "online.csv has no row for this courier and platform that starts or ends on the day that this trip was accepted"
-
-test "a trip is refused if its platform has another name in online.csv" with scenarios {
-  var diary = Diary {}
-  diary.add_morning("01-04", 1000, 1030)
-  diary.trips.add("Ani,Antar,Tebet,2027-01-04 09:35,2027-01-04 09:40,2027-01-04 09:55,10000,3\n")
-  diary.online.add("Ani,AntarFood,Tebet,2027-01-04 08:00,2027-01-04 10:00\n")
-  on_machine(() => {
-    expect diary.report() == refused("p/trips.csv:3: {not_online}")
-  })
-}
-
-test "a trip is refused if its day's times online are missing" with scenarios {
-  var diary = Diary {}
-  diary.add_morning("01-04", 1000, 1030)
-  diary.add_morning("01-05", 1030, 1060)
-  diary.online = "Ani,Kilat,Tebet,2027-01-04 08:00,2027-01-04 10:00\n"
-  on_machine(() => {
-    expect diary.report() == refused("p/trips.csv:3: {not_online}")
-  })
-}
-
-test "a week's bonus with no target is refused on a day's diary, and the day's own isn't"
-    with scenarios {
-  var diary = Diary {
-    bonuses: """
-      Ani,Kilat,2027-01-04 00:00,2027-01-05 00:00,,5000
-      Ani,Kilat,2027-01-04 00:00,2027-01-11 00:00,,70000
-      """,
-  }
-
-  diary.add_morning("01-04", 1000, 1030)
-  on_machine(() => {
-    expect diary.report() == refused(
-      "p/bonuses.csv:3: this bonus has no target, and its period goes outside the courier's recorded days; enter only the part that was earned on recorded days"
-    )
   })
 }
 
@@ -515,22 +305,6 @@ test "a cost for a platform that only someone else worked on is refused" with sc
   })
 }
 
-test "a cost that's sent in again from another folder is refused" with scenarios {
-  var ani = Diary { costs: "Ani,work,Kilat,2027-01-01,2027-01-31,62000\n" }
-  var budi = Diary {
-    costs: "Budi,work,Kilat,2027-01-01,2027-01-31,62000\nANI,Work,kilat,2027-01-01,2027-01-31,62000\n",
-  }
-
-  ani.add_morning("01-04", 1000, 1030)
-  budi.add_morning("01-04", 1000, 1030, "Budi")
-  on_machine(() => {
-    ani.write("p")
-    budi.write("q")
-    expect run_command("p q --costs --min-couriers 1")
-      == refused("q/costs.csv:3: this cost is listed twice")
-  })
-}
-
 test "a member whose only cost is for last year is refused" with scenarios {
   var diary = Diary {
     costs: "Ani,work,,2027-01-01,2027-01-31,62000\nBudi,work,,2026-01-01,2026-01-31,62000\n",
@@ -560,47 +334,6 @@ test "a cost in an earlier folder doesn't change how its platform is printed" wi
         ],
         with_costs: true,
       )
-  })
-}
-
-test "an order that two members list with the same times is refused in the later folder"
-    with scenarios {
-  on_machine(() => {
-    for (folder, name) in [("p", "Ani"), ("q", "Budi")] {
-      var diary = Diary { extra_column: "order" }
-      diary.add_morning("01-04", 1000, 1030, name, extra_cell: "K77")
-      diary.write(folder)
-    }
-
-    (first, later) = each(("p", "q"), ("q", "p"))
-    expect run_command("{first} {later} --min-couriers 1") == refused(
-      "{later}/trips.csv:2: this order is listed under two names, with the same times; check whose it was, and whether they're one member"
-    )
-  })
-}
-
-// Ani's time online ends on her trip's day, and her bonus with a target outlasts her diary.
-test "members may use one order number on other platforms or at other times" with scenarios {
-  var diary = Diary {
-    trips: "Ani,Kilat,Tebet,2027-01-04 07:00,2027-01-04 07:30,2027-01-04 08:00,30000,20,7\n",
-    online: "Ani,Kilat,Tebet,2027-01-03 23:30,2027-01-04 00:30\n",
-    bonuses: """
-      Ani,Kilat,2027-01-03 00:00,2027-01-05 00:00,,6000
-      Ani,Kilat,2027-01-01 00:00,2027-02-01 00:00,1,4000
-      """,
-    odometer: "Ani,2027-01-03 23:30,1000\nAni,2027-01-04 08:00,1030\n",
-    fuel: "Ani,2027-01-04 06:50,9000\n",
-    extra_column: "order",
-  }
-
-  diary.add_morning("01-04", 1000, 1030, "Budi", platform: "Antar", extra_cell: "7")
-  diary.add_morning("01-04", 1000, 1030, "Citra", extra_cell: "7")
-  on_machine(() => {
-    expect diary.report("--by platform --csv") == published([
-      ",,,3,15500,15500,15500,20000,0,4500,50,25,25",
-      "Antar,,,1,15500,15500,15500,20000,0,4500,50,25,25",
-      "Kilat,,,2,15500,15500,15500,17500,2500,4500,38,25,38",
-    ])
   })
 }
 

@@ -1,8 +1,12 @@
+import server/scenarios
+import ./diaries { Diary }
 import ./drawn { Day }
+import ./main { on_machine }
 import ./problems { Refused, Sheet }
 import ./records { Origin }
-import ./samples { green, ledger_of, online, purchase, reading, red, short_day, trip }
+import ./results { published, refused }
 import ./riding { Distance }
+import ./samples { green, ledger_of, online, purchase, reading, red, short_day, trip }
 
 fn refused_sheets(courier: Courier) -> List<Sheet> {
   _ = ledger_of(courier) catch Refused(refused) {
@@ -136,4 +140,46 @@ test "a time online with no minutes isn't work, and needs no readings around it"
   minute = each(-1, 200, 501)
   courier.online.push(online(green, minute, minute))
   expect ledger_of(courier) == ledger_of(short_day())
+}
+
+test "a copied reading is refused, though the next day has spare kilometers" with scenarios {
+  var diary = Diary {}
+  diary.add_morning("01-04", 1000, 1000)
+  diary.add_morning("01-05", 1050, 1100)
+  on_machine(() => {
+    expect diary.report() == refused(
+      "p/trips.csv:2: this trip's km is more than 2 km above what the odometer rose; check it, and the readings just before and after it in odometer.csv"
+    )
+  })
+}
+
+test "an extra digit in the last reading is refused" with scenarios {
+  var diary = Diary {}
+  diary.add_morning("01-04", 1000, 1030)
+  diary.odometer.add("Ani,2027-01-04 21:00,10350\n")
+  on_machine(() => {
+    expect diary.report() == refused(
+      "p/odometer.csv:4: the reading is more than 1,000 km a day above the one before it; check both for a wrong digit or date"
+    )
+  })
+}
+
+test "24 hours online, 1,000 km in them and a trip 2 km over the odometer count in full"
+    with scenarios {
+  var diary = Diary {
+    trips: "Ani,Kilat,Menteng,2027-01-04 08:00,2027-01-04 14:00,2027-01-05 02:00,720000,600\n",
+    online: "Ani,Kilat,Menteng,2027-01-04 08:00,2027-01-05 08:00\n",
+    odometer: "Ani,2027-01-04 08:00,1000\nAni,2027-01-05 08:00,2000\n",
+    fuel: "Ani,2027-01-04 08:00,240000\n",
+  }
+
+  diary.add_morning("01-04", 1000, 1018, "Budi")
+  diary.add_morning("01-05", 1018, 1060, "Budi")
+  on_machine(() => {
+    expect diary.report() == published([
+      ",,,2,16625,17750,18875,25000,0,7250,50,25,25",
+      ",Menteng,,1,20000,20000,20000,30000,0,10000,50,25,25",
+      ",Tebet,,1,15500,15500,15500,20000,0,4500,50,25,25",
+    ])
+  })
 }

@@ -1,6 +1,10 @@
 // Reading the files.
-import ./riding { Distance }
+import server/scenarios
+import ./diaries { Diary }
 import ./ledger { Tally }
+import ./main { on_machine }
+import ./results { refused }
+import ./riding { Distance }
 import ./sheets { complaints, header, one_hour, pool_with, totals, valid_file }
 
 fn complaints_after(sheet: Sheet, from: Str, to: Str) -> List<Text> {
@@ -204,4 +208,25 @@ test "wherever quotation marks fall, every row is read or the file is refused" (
   var pool = Pool.new()
   pool.add_file(sheet, 0, lines.map(line => line.join(separator)).join("\r\n"))
   expect not pool.problems.is_empty() or pool.couriers.sum(courier => record_count(courier)) == 3
+}
+
+test "a time online or a trip that ends on the wrong day is refused" with scenarios {
+  var diary = Diary {}
+  diary.add_morning("01-04", 1000, 1030)
+  var late_online = Diary { ..diary, online: "Ani,Kilat,Tebet,2027-01-04 08:00,2027-01-05 10:00\n" }
+  var late_trip = Diary {
+    ..diary,
+    trips: "Ani,Kilat,Tebet,2027-01-04 08:00,2027-01-04 08:30,2027-01-05 08:01,40000,20\n",
+  }
+
+  late_online.add_morning("01-06", 1030, 1060)
+  late_trip.add_morning("01-06", 1030, 1060)
+  on_machine(() => {
+    expect late_online.report() == refused(
+      "p/online.csv:2: this time online lasts more than 24 hours; check the dates of start and end"
+    )
+    expect late_trip.report() == refused(
+      "p/trips.csv:2: this trip lasts more than 24 hours; check the dates of accepted and ended"
+    )
+  })
 }

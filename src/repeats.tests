@@ -1,7 +1,11 @@
 // What counts as a repeat, within one member's records and between members.
+import server/scenarios { CommandResult, run_command }
+import ./diaries { Diary, on_two_apps }
 import ./folders { clock }
 import ./ledger { Tally }
+import ./main { everyone, on_machine, with_members }
 import ./problems { Sheet }
+import ./results { published, refused }
 import ./sheets { complaints, one_hour, pool_of, pool_with, totals, valid_file }
 
 const under_two_names = "this order is listed under two names, with the same times; check whose it was, and whether they're one member"
@@ -122,4 +126,91 @@ test "a trip is refused just when an earlier row has its platform, order and tim
   ])
   expect complaints(pool).sorted()
     == expected.map(line => "trips:{line}: {under_two_names}").sorted()
+}
+
+test "a trip that's sent in again from another folder, with other pay, is refused" with scenarios {
+  with_members(() => {
+    Diary { ..on_two_apps("ANI", 99_000), bonuses: "", fuel: "" }.write("ANI")
+    expect run_command("{everyone} ANI") == CommandResult {
+      exit_code: 1,
+      stderr: """
+        ANI/trips.csv:2: this trip is listed twice; if there were two, give each its own `order`
+        ANI/trips.csv:3: this trip is listed twice; if there were two, give each its own `order`
+        earnings: no report, because of 2 problems in the records
+
+        """,
+    }
+  })
+}
+
+test "a folder that's given twice is refused, with each repeated row" with scenarios {
+  with_members(() => {
+    expect run_command("{everyone} ani/") == CommandResult {
+      exit_code: 1,
+      stderr: """
+        ani/trips.csv:2: this trip is listed twice; if there were two, give each its own `order`
+        ani/trips.csv:3: this trip is listed twice; if there were two, give each its own `order`
+        ani/bonuses.csv:2: this bonus is listed twice
+        ani/fuel.csv:2: this purchase is listed twice
+        earnings: no report, because of 4 problems in the records
+
+        """,
+    }
+  })
+}
+
+test "a cost that's sent in again from another folder is refused" with scenarios {
+  var ani = Diary { costs: "Ani,work,Kilat,2027-01-01,2027-01-31,62000\n" }
+  var budi = Diary {
+    costs: "Budi,work,Kilat,2027-01-01,2027-01-31,62000\nANI,Work,kilat,2027-01-01,2027-01-31,62000\n",
+  }
+
+  ani.add_morning("01-04", 1000, 1030)
+  budi.add_morning("01-04", 1000, 1030, "Budi")
+  on_machine(() => {
+    ani.write("p")
+    budi.write("q")
+    expect run_command("p q --costs --min-couriers 1")
+      == refused("q/costs.csv:3: this cost is listed twice")
+  })
+}
+
+test "an order that two members list with the same times is refused in the later folder"
+    with scenarios {
+  on_machine(() => {
+    for (folder, name) in [("p", "Ani"), ("q", "Budi")] {
+      var diary = Diary { extra_column: "order" }
+      diary.add_morning("01-04", 1000, 1030, name, extra_cell: "K77")
+      diary.write(folder)
+    }
+
+    (first, later) = each(("p", "q"), ("q", "p"))
+    expect run_command("{first} {later} --min-couriers 1")
+      == refused("{later}/trips.csv:2: {under_two_names}")
+  })
+}
+
+// Ani's time online ends on her trip's day, and her bonus with a target outlasts her diary.
+test "members may use one order number on other platforms or at other times" with scenarios {
+  var diary = Diary {
+    trips: "Ani,Kilat,Tebet,2027-01-04 07:00,2027-01-04 07:30,2027-01-04 08:00,30000,20,7\n",
+    online: "Ani,Kilat,Tebet,2027-01-03 23:30,2027-01-04 00:30\n",
+    bonuses: """
+      Ani,Kilat,2027-01-03 00:00,2027-01-05 00:00,,6000
+      Ani,Kilat,2027-01-01 00:00,2027-02-01 00:00,1,4000
+      """,
+    odometer: "Ani,2027-01-03 23:30,1000\nAni,2027-01-04 08:00,1030\n",
+    fuel: "Ani,2027-01-04 06:50,9000\n",
+    extra_column: "order",
+  }
+
+  diary.add_morning("01-04", 1000, 1030, "Budi", platform: "Antar", extra_cell: "7")
+  diary.add_morning("01-04", 1000, 1030, "Citra", extra_cell: "7")
+  on_machine(() => {
+    expect diary.report("--by platform --csv") == published([
+      ",,,3,15500,15500,15500,20000,0,4500,50,25,25",
+      "Antar,,,1,15500,15500,15500,20000,0,4500,50,25,25",
+      "Kilat,,,2,15500,15500,15500,17500,2500,4500,38,25,38",
+    ])
+  })
 }
