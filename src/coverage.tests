@@ -12,7 +12,6 @@ const past_diary = "this bonus has no target, and its period goes outside the co
 
 // Times are drawn in half days, and may be a minute to either side.
 type HalfDays = Int where 1 <= it <= 5
-
 type Nudge = Int where -1 <= it <= 1
 
 table Stay | minutes: Int {

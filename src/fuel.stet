@@ -1,6 +1,6 @@
 // Divides a courier's fuel between their working time and their riding off duty.
 import ./logbook {
-  Logbook, in_order, has_break, is_on_break, ridden, ridden_between, ridden_in_breaks,
+  Logbook, has_break, in_order, is_on_break, ridden, ridden_between, ridden_in_breaks,
 }
 import ./minutes
 import ./money

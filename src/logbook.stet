@@ -113,7 +113,7 @@ fn recorded_days(readings: [Reading], outings: [Outing], courier: ProofOnly<Cour
   recorded
 }
 
-// The terms that the claims use. They read only the courier's records.
+// The terms that the claims use, here and in other modules.
 
 pub spec fn Logbook.is_of(self, courier: Courier) -> Bool {
   identical(@readings, in_order(courier))

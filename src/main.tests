@@ -30,7 +30,6 @@ pub fn with_members(scene: fn()) {
 }
 
 type Minimum = Int where 1 <= it <= 10
-
 type Minutes = Int where 1 <= it <= 60
 
 // The members' rates for all work, and a rupiah above each, where those may be a floor.

@@ -28,7 +28,6 @@ pub fn find_missing_records(courier: Courier, logbook: Logbook) -> List<Problem>
   }
 
   recorded = logbook.recorded_days
-
   if courier.costs.any(cost => recorded.count(cost.first_day, cost.last_day) > 0) { return [] }
   message = "this courier has no row in costs.csv for any of their recorded days; if there were no costs, add a cost of 0"
   [Problem { sheet: :odometer, origin: first.origin, message }]
