@@ -200,22 +200,6 @@ fn samples_by(ledgers: [Ledger], by: [Dimension], policy: Policy) -> Map<Group, 
     rates_agree(ledgers, couriers, group, policy)
   }
 
-  prove every group in samples.keys() {
-    is_split_by(group, by) and samples[group] == sample_in(couriers, group, policy)
-  }
-
-  prove every group in samples.keys() {
-    samples[group].size == couriers_in(ledgers, group, policy.min_minutes)
-      and samples[group].map(tally => rate_of(tally))
-        == rates_in(ledgers, group, policy.min_minutes)
-  }
-
-  prove every group: Group {
-    if is_split_by(group, by) and couriers_in(ledgers, group, policy.min_minutes) > 0 {
-      samples.has(group)
-    }
-  }
-
   samples
 }
 

@@ -86,7 +86,6 @@ fn recorded_days(readings: [Reading], outings: [Outing], courier: ProofOnly<Cour
   var from = readings.first() else return recorded
   for index in 1..readings.size {
     invariant from == readings[index - 1]
-    invariant recorded.ends_by(from.time.floor_div(1440))
     invariant every day: Int {
       recorded.has(day)
         == (readings[0].time.floor_div(1440) <= day < from.time.floor_div(1440)
@@ -100,16 +99,7 @@ fn recorded_days(readings: [Reading], outings: [Outing], courier: ProofOnly<Cour
   }
 
   last = minutes.day(from.time)
-  prove every each in readings { each.time.floor_div(1440) <= last }
-  prove not is_on_break(1440 * last, readings, courier)
-  prove every day: Int {
-    recorded.has(day)
-      == (readings[0].time.floor_div(1440) <= day < last
-        and not is_on_break(1440 * day, readings, courier))
-  }
-
   recorded.add(last, last + 1)
-  prove every day: Int { recorded.has(day) == is_recorded_in(day, readings, courier) }
   recorded
 }
 

@@ -1,5 +1,5 @@
 // Checks that a courier's odometer readings agree with each other, and cover their work and fuel.
-import ./logbook { Logbook, in_order, Ridden }
+import ./logbook { Logbook, Ridden, in_order }
 import ./minutes
 import ./problems { Problem, Refused, refuse_if_any }
 import ./records { Courier, Reading, Trip }

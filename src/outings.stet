@@ -5,7 +5,10 @@ import ./records { Courier }
 pub data Outing { start: Int, until: Int }
 
 pub fn outings_of(courier: Courier) -> List<Outing> {
-  claim are_outings_of(result, courier)
+  claim is_rising(result)
+  claim every from: Int, to: Int {
+    overlaps(result, from, to) == works_between(courier, from, to)
+  }
 
   var outings = courier.online
       .filter(online => online.has_minutes())
